@@ -1,0 +1,25 @@
+# Notes
+
+## Open questions about the spec
+- **What is a period?** The spec doesn't say, so it's one day. Within a day, rows happen in the order
+  that they're written. A date that goes backward is refused and not sorted, because a row in the
+  wrong place can hide a contact.
+- **What if a bin still holds grain at its cleanout?** The cleanout has to give exactly that weight,
+  which leaves the elevator as sweepings. Otherwise it's refused, so that a cleanout of the wrong bin
+  can't wipe out grain and its contacts. There's no other way to write off shrink.
+- **How does grain mix?** Completely and at once. Real bins flow in layers and funnels, so a share is
+  an estimate. Possible contact doesn't depend on this.
+- **Do legs, pits and conveyors carry contact?** Only if the ledger moves grain through them as bins.
+- **What's the tolerance?** One billionth of the weight of the shipment or bin.
+
+## Rules that must always hold
+1. Every kilogram that was delivered is in a bin, in a shipment or in a cleanout's sweepings, exactly.
+2. Nobody can take more out of a bin than it holds. A ledger that tries is refused.
+3. If a delivery could have reached a shipment, I'm told, however small its estimated share.
+4. Only a recorded cleanout clears a bin. Running it empty doesn't.
+5. No delivery is blamed for a shipment that it had no way to reach.
+6. Shares match a plain replay of the ledger, row by row, within the tolerance.
+
+## Other rules
+- Bins start empty and clean. Opening stock is entered as a delivery.
+- A move from a bin to itself (turning it) is allowed, and changes nothing.
