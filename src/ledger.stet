@@ -30,7 +30,13 @@ pub data Invalid { line: Size, message: Text }
 pub fn Ledger.find_shipment(self, name: Str) -> PlaceId? { try @shipment_ids.get(name) }
 pub fn Ledger.find_delivery(self, name: Str) -> DeliveryId? { try @delivery_ids.get(name) }
 
-pub fn parse(text: Str) -> Ledger fails Invalid {
+pub fn parse(bytes: [u8]) -> Ledger fails Invalid {
+  text = bytes.utf8() else {
+    good_lines = bytes.split('\n').list().find_where(line => line.utf8() is none)
+      else panic("a line break never splits a character")
+    fail Invalid { line: good_lines + 1, message: "the text isn't UTF-8" }
+  }
+
   {
     var reader = csv.named_reader(text, ','), ledger = Ledger {}
     positions = Column.all.map(column => position_of(column, reader.names))

@@ -93,3 +93,10 @@ test "other mistakes in a row are refused" {
   expect complaint("2026-09-02,move,,A,B,1")
     == "a row has a different number of cells than the header"
 }
+
+test "text in another encoding is refused" {
+  expect parse(concat([header, first_row, [u8(0xe9)]])) fails Invalid {
+    line: 3,
+    message: "the text isn't UTF-8",
+  }
+}
