@@ -4,11 +4,15 @@ import io
 import system
 import ./ledger { Ledger }
 import ./reports
+import ./weights { PlaceId }
 
 // Traces farmers' deliveries through a grain elevator. LEDGER is a CSV file with the columns date,
 // event, id, from, to, kg, farmer and protein, or - for standard input.
 type Command =
-  | bins(ledger: cli.FileOrDash)  // check the ledger, and list what each bin holds
+  | bins(ledger: cli.FileOrDash)       // check the ledger, and list what each bin holds
+  | shipments(ledger: cli.FileOrDash)  // list each shipment's weight and estimated protein
+  // list the deliveries that could be in a shipment
+  | makeup(ledger: cli.FileOrDash, shipment: Text)
 
 Command is cli.Cli
 
@@ -16,9 +20,21 @@ fn read_ledger(file: cli.FileOrDash) -> Ledger {
   ledger.parse(io.reader_or_stdin(file.path()).read_all())
 }
 
+// An unknown name is an error, so that a typo can't pass for a clean result.
+data Unknown { kind: Text, name: Text }
+
+fn shipment_named(records: Ledger, name: Str) -> PlaceId {
+  records.find_shipment(name) else fail Unknown { kind: "shipment", name }
+}
+
 fn report(command: Command) -> Text {
   match command {
     :bins(file) => reports.bins(read_ledger(file))
+    :shipments(file) => reports.shipments(read_ledger(file))
+    :makeup(file, name) => {
+      records = read_ledger(file)
+      reports.makeup(records, shipment_named(records, name))
+    }
   }
 }
 
@@ -31,6 +47,7 @@ fn main() -> u8 {
   text = report(command) catch e {
     return match e {
       ledger.Invalid(invalid) => complain(1, "line {invalid.line}: {invalid.message}")
+      Unknown(unknown) => complain(2, "the ledger has no {unknown.kind} {unknown.name}")
       io.Error(reason) => complain(2, "{reason}")
     }
   }

@@ -30,6 +30,51 @@ test "bins accounts for every kilogram" with scenarios {
   )
 }
 
+test "shipments estimates protein" with scenarios {
+  expect_report(
+    "shipments harvest.csv",
+    """
+      shipment     kg  protein  possible deliveries
+      T1        20000   12.50%                    2
+      T2        40000   12.06%                    4
+      T3        14900   13.00%                    3
+      T4        12000   12.40%                    1
+      """,
+  )
+}
+
+test "makeup lists the largest part first" with scenarios {
+  expect_report(
+    "makeup harvest.csv T2",
+    """
+      delivery  farmer  protein         kg     share
+      D3        Cho      11.00%  15000.000  37.5000%
+      D1        Ames     12.00%  11250.000  28.1250%
+      D4        Dietz    13.00%  10000.000  25.0000%
+      D2        Brandt   14.00%   3750.000   9.3750%
+      """,
+  )
+}
+
+test "makeup shows what an emptied bin may have passed on" with scenarios {
+  expect_report(
+    "makeup harvest.csv T3",
+    """
+      delivery  farmer  protein         kg      share
+      D4        Dietz    13.00%  14900.000  100.0000%
+      D1        Ames     12.00%      trace      trace
+      D2        Brandt   14.00%      trace      trace
+      """,
+  )
+}
+
+test "a name that isn't in the ledger is an error" with scenarios {
+  with_tool(() => {
+    expect run_command("makeup harvest.csv North")
+      == CommandResult { exit_code: 2, stderr: "graintrace: the ledger has no shipment North\n" }
+  })
+}
+
 test "a ledger that overdraws a bin gets no report" with scenarios {
   with_tool(() => {
     expect run_command("bins -", input: "{header}2026-09-01,ship,T1,A,,1,,\n") == CommandResult {

@@ -1,7 +1,8 @@
 // The text that each command prints.
 import unicode
 import ./ledger { Ledger, PlaceKind }
-import ./weights { Kg }
+import ./queries
+import ./weights { Kg, PlaceId }
 
 // Lists what each bin holds at the end of the ledger, and accounts for all that was delivered.
 pub fn bins(ledger: Ledger) -> Text {
@@ -23,3 +24,53 @@ fn total_kg(ledger: Ledger, kind: PlaceKind) -> Kg {
 
   total
 }
+
+pub fn shipments(ledger: Ledger) -> Text {
+  var rows: List<List<Text>> = [["shipment", "kg", "protein", "possible deliveries"]]
+  for summary in queries.summaries(ledger) {
+    id = summary.shipment
+    rows.push([
+      ledger.places[id].name,
+      "{ledger.weights.held[id]}",
+      protein_text(summary.protein),
+      "{summary.contacts}",
+    ])
+  }
+
+  unicode.format_table(rows, [:left, :right, :right, :right])
+}
+
+pub fn makeup(ledger: Ledger, shipment: PlaceId) -> Text {
+  var rows: List<List<Text>> = [["delivery", "farmer", "protein", "kg", "share"]]
+  for part in queries.makeup(ledger, shipment) {
+    delivery = ledger.deliveries[part.delivery]
+    rows.push([
+      delivery.name,
+      delivery.farmer,
+      protein_text(delivery.protein),
+      kg_text(part.kg),
+      share_text(ledger, part),
+    ])
+  }
+
+  unicode.format_table(rows, [:left, :left, :right, :right, :right])
+}
+
+fn protein_text(percent: F64) -> Text { "{percent.to_fixed(2)}%" }
+
+// A possible contact is never shown as 0, which would read as clean. What would round to 0 is this.
+const too_small = "trace"
+
+fn kg_text(kg: F64) -> Text {
+  if kg < 0.0005 { too_small } else { kg.to_fixed(3) }
+}
+
+// The part's share of its place's weight.
+fn share_text(ledger: Ledger, part: queries.Part) -> Text {
+  held = ledger.weights.held[part.place]
+  if held == 0 { return too_small }
+  percent = 100.0 * part.kg / F64(held)
+  if percent < 0.00005 { too_small } else { "{percent.to_fixed(4)}%" }
+}
+
+expect kg_text(0.0) == "trace" and kg_text(0.000_499) == "trace" and kg_text(0.0005) == "0.001"

@@ -1,0 +1,55 @@
+// Answers each command's question from the traced blocks.
+import ./ledger { Ledger }
+import ./trace
+import ./weights { DeliveryId, PlaceId }
+
+// `protein` is an estimated percentage. `contacts` is how many deliveries could be in the shipment.
+pub data Summary { shipment: PlaceId, protein: F64 = 0.0, contacts: Int = 0 }
+
+// Summarizes every shipment, in the ledger's order.
+pub fn summaries(ledger: Ledger) -> List<Summary> {
+  var empty = List<Summary>()
+  for id, place in ledger.places {
+    if place.kind is :shipment { empty.push(Summary { shipment: id }) }
+  }
+
+  trace.fold_blocks(
+    ledger,
+    empty,
+    (edit totals, block) => {
+      for edit total in totals {
+        var protein_kg = 0.0
+        block.each_in(total.shipment, (delivery, kg) => {
+          protein_kg += kg * ledger.deliveries[delivery].protein
+          total.contacts += 1
+        })
+
+        total.protein += protein_kg / F64(ledger.weights.held[total.shipment])
+      }
+    },
+    (edit totals, take later) => {
+      for at, edit total in totals {
+        total.protein += later[at].protein
+        total.contacts += later[at].contacts
+      }
+    },
+  )
+}
+
+// A delivery that could be in a place, and the estimated kilograms of it that are.
+pub data Part { delivery: DeliveryId, place: PlaceId, kg: F64 }
+
+// Lists every delivery that could be in a shipment, the largest part first.
+pub fn makeup(ledger: Ledger, shipment: PlaceId) -> List<Part> {
+  var parts = trace.fold_blocks(
+    ledger,
+    List<Part>(),
+    (edit found, block) => {
+      block.each_in(shipment, (delivery, kg) => found.push(Part { delivery, place: shipment, kg }))
+    },
+    (edit found, take later) => found.append(later),
+  )
+
+  parts.sort_by(part => -part.kg)
+  parts
+}

@@ -1,0 +1,45 @@
+import ./replay { Lot, Replay, Step }
+
+const tolerance = 1e-9
+
+// Checks each query's answers against the plain replay's lots.
+fn expect_answers(plain: Replay) {
+  parsed = ledger.parse(plain.csv)
+  lots = parsed.places.map(place => plain.lots["{place.kind.name} {place.name}"])
+  shipments = List.filled_by(lots.size, id => id).filter(id => parsed.places[id].kind is :shipment)
+
+  found = summaries(parsed)
+  expect found.map(summary => Int(summary.shipment)) == shipments
+  for summary in found {
+    lot = lots[summary.shipment]
+    protein = lot.shares.map((name, share) => share * plain.proteins[name]).sum()
+    expect summary.contacts == lot.shares.size and (summary.protein - protein).abs() <= tolerance
+    expect_makeup(parsed, summary.shipment, lot)
+  }
+}
+
+fn expect_makeup(parsed: Ledger, shipment: PlaceId, lot: Lot) {
+  parts = makeup(parsed, shipment)
+  expect parts.map(part => parsed.deliveries[part.delivery].name).sorted()
+    == lot.shares.keys().sorted()
+  for at, part in parts {
+    expect part.place == shipment and is_close(parsed, part, lot)
+    expect at == 0 or parts[at - 1].kg >= part.kg
+  }
+}
+
+fn is_close(parsed: Ledger, part: Part, lot: Lot) -> Bool {
+  expected = lot.shares[parsed.deliveries[part.delivery].name] * F64(lot.kg)
+  (part.kg - expected).abs() <= tolerance * F64(lot.kg)
+}
+
+test "the answers match plain replay" (steps: List<Step>) {
+  stock: List<Step> = [:deliver(0, 1000), :deliver(1, 77), :ship(0, 0, :third), :ship(1, 1, :third)]
+  expect_answers(replay.of_steps(stock + steps))
+}
+
+test "the answers match plain replay over several blocks" {
+  expect_answers(replay.of_season(3, rows: 400, bins: 8, rows_a_day: 20))
+}
+
+test "a ledger with no rows has no shipments" { expect_answers(replay.of_steps([])) }
