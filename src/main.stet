@@ -4,7 +4,7 @@ import io
 import system
 import ./ledger { Ledger }
 import ./reports
-import ./weights { PlaceId }
+import ./weights { DeliveryId, PlaceId }
 
 // Traces farmers' deliveries through a grain elevator. LEDGER is a CSV file with the columns date,
 // event, id, from, to, kg, farmer and protein, or - for standard input.
@@ -13,6 +13,8 @@ type Command =
   | shipments(ledger: cli.FileOrDash)  // list each shipment's weight and estimated protein
   // list the deliveries that could be in a shipment
   | makeup(ledger: cli.FileOrDash, shipment: Text)
+  // list the shipments, bins and sweepings that a delivery could be in
+  | reach(ledger: cli.FileOrDash, delivery: Text)
 
 Command is cli.Cli
 
@@ -27,6 +29,10 @@ fn shipment_named(records: Ledger, name: Str) -> PlaceId {
   records.find_shipment(name) else fail Unknown { kind: "shipment", name }
 }
 
+fn delivery_named(records: Ledger, name: Str) -> DeliveryId {
+  records.find_delivery(name) else fail Unknown { kind: "delivery", name }
+}
+
 fn report(command: Command) -> Text {
   match command {
     :bins(file) => reports.bins(read_ledger(file))
@@ -34,6 +40,10 @@ fn report(command: Command) -> Text {
     :makeup(file, name) => {
       records = read_ledger(file)
       reports.makeup(records, shipment_named(records, name))
+    }
+    :reach(file, name) => {
+      records = read_ledger(file)
+      reports.reach(records, delivery_named(records, name))
     }
   }
 }

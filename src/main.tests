@@ -68,10 +68,34 @@ test "makeup shows what an emptied bin may have passed on" with scenarios {
   )
 }
 
+test "reach follows a delivery as far as the cleanout" with scenarios {
+  expect_report(
+    "reach harvest.csv D2",
+    """
+      kind       name                       kg     share
+      shipment   T1                   5000.000  25.0000%
+      shipment   T2                   3750.000   9.3750%
+      shipment   T3                      trace     trace
+      bin        South                1250.000  12.5000%
+      sweepings  North on 2026-09-04     trace     trace
+      """,
+  )
+}
+
+test "reach lists a bin that's empty but hasn't been cleaned" with scenarios {
+  input = "{header}2026-09-01,deliver,D1,,A,5,Ames,12\n2026-09-01,move,,A,B,5,,\n"
+  with_tool(() => {
+    expect run_command("reach - D1", input: input).stdout.lines()[1..]
+      == ["bin   A     trace      trace", "bin   B     5.000  100.0000%"]
+  })
+}
+
 test "a name that isn't in the ledger is an error" with scenarios {
   with_tool(() => {
     expect run_command("makeup harvest.csv North")
       == CommandResult { exit_code: 2, stderr: "graintrace: the ledger has no shipment North\n" }
+    expect run_command("reach harvest.csv T1")
+      == CommandResult { exit_code: 2, stderr: "graintrace: the ledger has no delivery T1\n" }
   })
 }
 

@@ -53,3 +53,16 @@ pub fn makeup(ledger: Ledger, shipment: PlaceId) -> List<Part> {
   parts.sort_by(part => -part.kg)
   parts
 }
+
+// Lists every place that a delivery could be in at the end of the ledger: shipments, then bins,
+// then sweepings, each in the ledger's order.
+pub fn reach(ledger: Ledger, delivery: DeliveryId) -> List<Part> {
+  block = trace.block_with(ledger, delivery)
+  var parts = List<Part>()
+  for place in 0..ledger.places.size {
+    if block.kg(place, delivery) is some(kg) { parts.push(Part { delivery, place, kg }) }
+  }
+
+  parts.sort_by_int(part => Int(ledger.places[part.place].kind))
+  parts
+}

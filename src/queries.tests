@@ -16,6 +16,11 @@ fn expect_answers(plain: Replay) {
     expect summary.contacts == lot.shares.size and (summary.protein - protein).abs() <= tolerance
     expect_makeup(parsed, summary.shipment, lot)
   }
+
+  // Each reach builds the matrices again, so a long ledger has only some of its deliveries tried.
+  for delivery in 0..parsed.deliveries.size by 1 + parsed.deliveries.size / 10 {
+    expect_reach(parsed, delivery, lots)
+  }
 }
 
 fn expect_makeup(parsed: Ledger, shipment: PlaceId, lot: Lot) {
@@ -26,6 +31,18 @@ fn expect_makeup(parsed: Ledger, shipment: PlaceId, lot: Lot) {
     expect part.place == shipment and is_close(parsed, part, lot)
     expect at == 0 or parts[at - 1].kg >= part.kg
   }
+}
+
+fn expect_reach(parsed: Ledger, delivery: DeliveryId, lots: [Lot]) {
+  parts = reach(parsed, delivery)
+  name = parsed.deliveries[delivery].name
+  expect parts.map(part => Int(part.place)).sorted()
+    == List.filled_by(lots.size, id => id).filter(id => lots[id].shares.has(name))
+  expect parts.all(part => part.delivery == delivery and is_close(parsed, part, lots[part.place]))
+
+  // All of the delivery is somewhere.
+  delivered = F64(parsed.deliveries[delivery].kg)
+  expect (parts.sum(part => part.kg) - delivered).abs() <= tolerance * delivered
 }
 
 fn is_close(parsed: Ledger, part: Part, lot: Lot) -> Bool {

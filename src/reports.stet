@@ -2,7 +2,7 @@
 import unicode
 import ./ledger { Ledger, PlaceKind }
 import ./queries
-import ./weights { Kg, PlaceId }
+import ./weights { DeliveryId, Kg, PlaceId }
 
 // Lists what each bin holds at the end of the ledger, and accounts for all that was delivered.
 pub fn bins(ledger: Ledger) -> Text {
@@ -54,6 +54,16 @@ pub fn makeup(ledger: Ledger, shipment: PlaceId) -> Text {
   }
 
   unicode.format_table(rows, [:left, :left, :right, :right, :right])
+}
+
+pub fn reach(ledger: Ledger, suspect: DeliveryId) -> Text {
+  var rows: List<List<Text>> = [["kind", "name", "kg", "share"]]
+  for part in queries.reach(ledger, suspect) {
+    place = ledger.places[part.place]
+    rows.push([place.kind.name, place.name, kg_text(part.kg), share_text(ledger, part)])
+  }
+
+  unicode.format_table(rows, [:left, :left, :right, :right])
 }
 
 fn protein_text(percent: F64) -> Text { "{percent.to_fixed(2)}%" }
