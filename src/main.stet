@@ -15,8 +15,18 @@ type Command =
   | makeup(ledger: cli.FileOrDash, shipment: Text)
   // list the shipments, bins and sweepings that a delivery could be in
   | reach(ledger: cli.FileOrDash, delivery: Text)
+  // list the deliveries that could be in all of these rejected shipments
+  | explain(ledger: cli.FileOrDash, shipments: Names, Explain)
+
+data Explain {
+  at_least: Count?,  // list those that could be in at least N of them
+}
+
+type Names = List<Text> where it.size > 0
+type Count = Int where it >= 1
 
 Command is cli.Cli
+Explain is cli.Cli { at_least as "--at-least N" }
 
 fn read_ledger(file: cli.FileOrDash) -> Ledger {
   ledger.parse(io.reader_or_stdin(file.path()).read_all())
@@ -45,6 +55,16 @@ fn report(command: Command) -> Text {
       records = read_ledger(file)
       reports.reach(records, delivery_named(records, name))
     }
+    :explain(file, names, options) => {
+      distinct_names = Set.of(names).keys()
+      at_least = options.at_least else distinct_names.size
+      if at_least > distinct_names.size {
+        fail cli.invalid("graintrace", "--at-least is more than the number of shipments")
+      }
+
+      records = read_ledger(file)
+      reports.explain(records, distinct_names.map(name => shipment_named(records, name)), at_least)
+    }
   }
 }
 
@@ -58,6 +78,7 @@ fn main() -> u8 {
     return match e {
       ledger.Invalid(invalid) => complain(1, "line {invalid.line}: {invalid.message}")
       Unknown(unknown) => complain(2, "the ledger has no {unknown.kind} {unknown.name}")
+      cli.Error(misuse) => cli.report(misuse)
       io.Error(reason) => complain(2, "{reason}")
     }
   }

@@ -90,6 +90,45 @@ test "reach lists a bin that's empty but hasn't been cleaned" with scenarios {
   })
 }
 
+test "explain lists what the rejected shipments have in common" with scenarios {
+  expect_report(
+    "explain harvest.csv {each("T1 T2", "T1 T2 T1")}",
+    """
+      delivery  farmer        T1        T2
+      D1        Ames    75.0000%  28.1250%
+      D2        Brandt  25.0000%   9.3750%
+      """,
+  )
+}
+
+test "explain counts a trace as a contact" with scenarios {
+  expect_report(
+    "explain harvest.csv T3 T2 T1 --at-least 2",
+    """
+      delivery  farmer         T3        T2        T1
+      D1        Ames        trace  28.1250%  75.0000%
+      D2        Brandt      trace   9.3750%  25.0000%
+      D4        Dietz   100.0000%  25.0000%         -
+      """,
+  )
+}
+
+test "explain says when no one delivery will do" with scenarios {
+  expect_report(
+    "explain harvest.csv T3 T4",
+    "No one delivery could be in 2 of these shipments. Try a lower --at-least.",
+  )
+}
+
+test "explain refuses a question that has no answer" with scenarios {
+  with_tool(() => {
+    for rest in ["", "T1 T9", "T1 --at-least 0", "T1 T1 --at-least 2"] {
+      outcome = run_command("explain harvest.csv {rest}")
+      expect outcome.exit_code == 2 and outcome.stdout == ""
+    }
+  })
+}
+
 test "a name that isn't in the ledger is an error" with scenarios {
   with_tool(() => {
     expect run_command("makeup harvest.csv North")

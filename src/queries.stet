@@ -39,6 +39,12 @@ pub fn summaries(ledger: Ledger) -> List<Summary> {
 // A delivery that could be in a place, and the estimated kilograms of it that are.
 pub data Part { delivery: DeliveryId, place: PlaceId, kg: F64 }
 
+// Returns the part's fraction of its place's weight, which is 0 in an empty place.
+pub fn Part.share(self, ledger: Ledger) -> F64 {
+  held = ledger.weights.held[@place]
+  if held == 0 { 0.0 } else { @kg / F64(held) }
+}
+
 // Lists every delivery that could be in a shipment, the largest part first.
 pub fn makeup(ledger: Ledger, shipment: PlaceId) -> List<Part> {
   var parts = trace.fold_blocks(
@@ -65,4 +71,38 @@ pub fn reach(ledger: Ledger, delivery: DeliveryId) -> List<Part> {
 
   parts.sort_by_int(part => Int(ledger.places[part.place].kind))
   parts
+}
+
+// `parts` has one for each rejected shipment that the delivery could be in, in the order asked for.
+pub data Suspect { delivery: DeliveryId, parts: List<Part> }
+
+// Lists the deliveries that could be in at least `at_least` of the rejected shipments. Those in the
+// most come first. Among them, a delivery ranks by its smallest share of one, since a culprit has
+// to be present enough in each.
+pub fn suspects(ledger: Ledger, rejected: [PlaceId], at_least: Int) -> List<Suspect> {
+  require at_least >= 1
+
+  var suspects = trace.fold_blocks(
+    ledger,
+    List<Suspect>(),
+    (edit found, block) => {
+      for delivery in block.first..min(block.first + trace.block_size, ledger.deliveries.size) {
+        parts = rejected.filter_map(place => {
+          Part { delivery, place, kg: try block.kg(place, delivery) }
+        })
+
+        if parts.size >= at_least { found.push(Suspect { delivery, parts }) }
+      }
+    },
+    (edit found, take later) => found.append(later),
+  )
+
+  suspects.sort_by(suspect => (-suspect.parts.size, -suspect.smallest_share(ledger)))
+  suspects
+}
+
+fn Suspect.smallest_share(self, ledger: Ledger) -> F64 {
+  var smallest = F64.infinity()
+  for part in @parts { smallest = min(smallest, part.share(ledger)) }
+  smallest
 }

@@ -17,6 +17,9 @@ fn expect_answers(plain: Replay) {
     expect_makeup(parsed, summary.shipment, lot)
   }
 
+  rejected = shipments.last_items(3).map(id => PlaceId(id))
+  for at_least in 1..=rejected.size { expect_suspects(parsed, rejected, at_least, lots) }
+
   // Each reach builds the matrices again, so a long ledger has only some of its deliveries tried.
   for delivery in 0..parsed.deliveries.size by 1 + parsed.deliveries.size / 10 {
     expect_reach(parsed, delivery, lots)
@@ -43,6 +46,25 @@ fn expect_reach(parsed: Ledger, delivery: DeliveryId, lots: [Lot]) {
   // All of the delivery is somewhere.
   delivered = F64(parsed.deliveries[delivery].kg)
   expect (parts.sum(part => part.kg) - delivered).abs() <= tolerance * delivered
+}
+
+fn expect_suspects(parsed: Ledger, rejected: [PlaceId], at_least: Int, lots: [Lot]) {
+  found = suspects(parsed, rejected, at_least)
+  names = parsed.deliveries.map(delivery => delivery.name)
+  expect found.map(suspect => names[suspect.delivery]).sorted()
+    == names.filter(name => rejected.count(id => lots[id].shares.has(name)) >= at_least).sorted()
+
+  var previous = (rejected.size, 1.0)
+  for suspect in found {
+    name = names[suspect.delivery]
+    expect suspect.parts.map(part => part.place) == rejected.filter(id => lots[id].shares.has(name))
+    expect suspect.parts.all(part => is_close(parsed, part, lots[part.place]))
+
+    var smallest = 1.0
+    for part in suspect.parts { smallest = min(smallest, lots[part.place].shares[name]) }
+    expect (suspect.parts.size, smallest - tolerance) <= previous
+    previous = (suspect.parts.size, smallest)
+  }
 }
 
 fn is_close(parsed: Ledger, part: Part, lot: Lot) -> Bool {

@@ -66,6 +66,31 @@ pub fn reach(ledger: Ledger, suspect: DeliveryId) -> Text {
   unicode.format_table(rows, [:left, :left, :right, :right])
 }
 
+// Each rejected shipment gets a column, with the delivery's share of it, or - for no contact.
+pub fn explain(ledger: Ledger, rejected: [PlaceId], at_least: Int) -> Text {
+  suspects = queries.suspects(ledger, rejected, at_least)
+  if suspects.is_empty() {
+    return "No one delivery could be in {at_least} of these shipments. Try a lower --at-least.\n"
+  }
+
+  var rows: List<List<Text>> = [["delivery", "farmer"]]
+  rows[0].append(rejected.map(id => ledger.places[id].name))
+  for suspect in suspects {
+    delivery = ledger.deliveries[suspect.delivery]
+    var row: List<Text> = [delivery.name, delivery.farmer]
+    for id in rejected {
+      part = suspect.parts.first_where(part => part.place == id)
+      row.push(if part is some(found) { share_text(ledger, found) } else { "-" })
+    }
+
+    rows.push(row)
+  }
+
+  var alignments: List<unicode.Align> = [:left, :left]
+  alignments.grow_by(rejected.size, :right)
+  unicode.format_table(rows, alignments)
+}
+
 fn protein_text(percent: F64) -> Text { "{percent.to_fixed(2)}%" }
 
 // A possible contact is never shown as 0, which would read as clean. What would round to 0 is this.
@@ -75,11 +100,8 @@ fn kg_text(kg: F64) -> Text {
   if kg < 0.0005 { too_small } else { kg.to_fixed(3) }
 }
 
-// The part's share of its place's weight.
 fn share_text(ledger: Ledger, part: queries.Part) -> Text {
-  held = ledger.weights.held[part.place]
-  if held == 0 { return too_small }
-  percent = 100.0 * part.kg / F64(held)
+  percent = 100.0 * part.share(ledger)
   if percent < 0.00005 { too_small } else { "{percent.to_fixed(4)}%" }
 }
 

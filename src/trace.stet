@@ -8,7 +8,7 @@ import ./mixing { Arrival, Matrix, Term }
 import ./weights { DeliveryId, PlaceId }
 
 // A place's contacts with one block fit in a u64.
-const block_size = 64
+pub const block_size = 64
 
 // The kilograms of each of a block's deliveries.
 type Amounts = [F64; block_size]
@@ -23,7 +23,7 @@ data Holding { contacts: u64 = 0, slot: Size = 0 }
 
 // Where the deliveries numbered from `first` are.
 pub type Block {
-  first: DeliveryId,
+  pub readonly first: DeliveryId,
   holdings: List<Holding>,
   slots: List<Amounts> = [[0.0; block_size]],
   free_slots: List<Size> = [],
