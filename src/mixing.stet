@@ -11,11 +11,18 @@ pub const max_entries = 512
 // Only the cells that are true in the Boolean table of contact are stored, so one structure holds
 // both tables. A term or an arrival records a possible contact even if its amount is 0.
 //
-// A place with no row keeps what it had. `arrivals` is in order of delivery.
-pub data Matrix { rows: List<Row>, arrivals: List<Arrival> }
+// A place with no row keeps what it had. `arrivals` is in order of delivery, and `delivery_end` is
+// past the last delivery in it. Every block of deliveries reads all of `terms`, so it's one list,
+// in the order of the rows.
+pub data Matrix {
+  rows: List<Row> = [],
+  terms: List<Term> = [],
+  arrivals: List<Arrival> = [],
+  delivery_end: DeliveryId = 0,
+}
 
-// At the end of the period, `place` holds the sum of these terms, and its arrivals.
-pub data Row { place: PlaceId, terms: List<Term> }
+// At the end of the period, `place` holds the sum of `terms[start..end]`, and its arrivals.
+pub data Row { place: PlaceId, start: Size, end: Size }
 
 // A fraction of what `source` held as the period began.
 pub data Term { source: PlaceId, fraction: F64 }
@@ -52,7 +59,7 @@ fn matrix_of(entries: [Entry]) -> Matrix {
 fn stored(amounts: Amounts, contacts: contact.Table, numbering: Numbering) -> Matrix {
   places = numbering.places.keys()
   deliveries = numbering.deliveries.keys()
-  var matrix = Matrix { rows: [], arrivals: [] }
+  var matrix = Matrix {}, changed = List<(PlaceId, List<Term>)>()
   for row, place in places {
     var terms = List<Term>()
     for column in contacts.rows[row].iter() {
@@ -60,15 +67,21 @@ fn stored(amounts: Amounts, contacts: contact.Table, numbering: Numbering) -> Ma
       if column < places.size {
         terms.push(Term { source: places[column], fraction: amount })
       } else {
-        matrix.arrivals.push(Arrival {
-          delivery: deliveries[column - places.size],
-          place,
-          kg: amount,
-        })
+        delivery = deliveries[column - places.size]
+        matrix.arrivals.push(Arrival { delivery, place, kg: amount })
+        matrix.delivery_end = max(matrix.delivery_end, delivery + 1)
       }
     }
 
-    if terms != [Term { source: place, fraction: 1.0 }] { matrix.rows.push(Row { place, terms }) }
+    if terms != [Term { source: place, fraction: 1.0 }] { changed.push((place, terms)) }
+  }
+
+  // With rows of equal length together, the processor can predict where each one ends.
+  changed.sort_by(((_, terms)) => terms.size)
+  for (place, terms) in changed {
+    start = matrix.terms.size
+    matrix.terms.extend(terms)
+    matrix.rows.push(Row { place, start, end: matrix.terms.size })
   }
 
   matrix.arrivals.sort_by_int(arrival => arrival.delivery)

@@ -9,17 +9,18 @@ fn periods(second_day: [Str]) -> List<Period> {
 
 fn second_matrix(rows: [Str]) -> Matrix { matrices(periods(rows))[1] }
 
-fn row(place: PlaceId, terms: [(PlaceId, F64)]) -> Row {
-  Row { place, terms: terms.map(((source, fraction)) => Term { source, fraction }) }
+// Returns each source and fraction in a place's row, or none if it has no row.
+fn Matrix.row(self, place: PlaceId) -> List<(Int, F64)>? {
+  row = try @rows.first_where(each_row => each_row.place == place)
+  @terms[row.start..row.end].map(term => (Int(term.source), term.fraction))
 }
 
 test "a period's moves are multiplied into one matrix" {
   matrix = second_matrix(["move,,A,B,100,,", "move,,B,A,50,,", "ship,T,A,,25,,"])
-  expect matrix.rows == [
-    row(0, [(0, 0.125), (1, 0.125)]),
-    row(1, [(0, 0.75), (1, 0.75)]),
-    row(2, [(0, 0.125), (1, 0.125), (2, 1.0)]),
-  ]
+  expect matrix.rows.size == 3
+  expect matrix.row(0) == [(0, 0.125), (1, 0.125)]
+  expect matrix.row(1) == [(0, 0.75), (1, 0.75)]
+  expect matrix.row(2) == [(0, 0.125), (1, 0.125), (2, 1.0)]
 }
 
 test "a delivery only joins what leaves after it" {
@@ -29,8 +30,8 @@ test "a delivery only joins what leaves after it" {
 }
 
 test "an emptied bin keeps its term, and a cleaned one doesn't" {
-  expect second_matrix(["ship,T,A,,100,,"]).rows[0] == row(0, [(0, 0.0)])
-  expect second_matrix(["ship,T,A,,100,,", "cleanout,,A,,0,,"]).rows[0] == row(0, [])
+  expect second_matrix(["ship,T,A,,100,,"]).row(0) == [(0, 0.0)]
+  expect second_matrix(["ship,T,A,,100,,", "cleanout,,A,,0,,"]).row(0)?.size == 0
 }
 
 test "a bin that keeps its grain needs no row" {

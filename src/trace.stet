@@ -84,12 +84,13 @@ fn traced(matrices: [Matrix], place_count: Size, first: DeliveryId) -> Block {
   tested claim every holding in result.holdings { result.is_within_contacts(holding) }
 
   var block = Block { first, holdings: List.filled(place_count, Holding {}) }
-  var products = List<Holding>(), has_begun = false
+  var products = List<Holding>()
+  var arrived = 0  // How many deliveries have come. It isn't kept up once all of the block's have.
   for matrix in matrices {
-    if has_begun { block.multiply(matrix, edit products) }
-    for arrival in arrivals_from(matrix, first) {
-      block.receive(arrival)
-      has_begun = true
+    if arrived > first { block.multiply(matrix, edit products) }
+    if arrived < first + block_size and matrix.delivery_end > first {
+      for arrival in arrivals_from(matrix, first) { block.receive(arrival) }
+      arrived = matrix.delivery_end
     }
   }
 
@@ -114,15 +115,16 @@ fn arrivals_from(matrix: Matrix, first: DeliveryId) -> [Arrival] {
 simd fn Block.multiply(edit self, matrix: Matrix, edit products: List<Holding>) {
   products.clear()
   for row in matrix.rows {
+    terms = matrix.terms[row.start..row.end]
     var contacts: u64 = 0
-    for term in row.terms { contacts |= @holdings[term.source].contacts }
+    for term in terms { contacts |= @holdings[term.source].contacts }
     if contacts == 0 {
       products.push(Holding {})
       continue
     }
 
     slot = @spare_slot()
-    @store_sum(row.terms, slot)
+    @store_sum(terms, slot)
     products.push(Holding { contacts, slot })
   }
 
@@ -132,24 +134,24 @@ simd fn Block.multiply(edit self, matrix: Matrix, edit products: List<Holding>) 
   }
 }
 
-// Half a block's sums are 8 vectors of 4, which leaves AVX2 enough registers to hold them.
+// The sums are made half a block at a time, which is as many as fit in AVX2's registers.
 inline fn Block.store_sum(edit self, terms: [Term], slot: Size) {
   for half in 0..2 {
-    var sums = [[0.0; 4]; 8]
+    var sums = [[0.0; 8]; 4]
     for term in terms {
       source = @slots[@holdings[term.source].slot]
-      for vector in 0..8 {
-        for k in 0..4 {
-          sums[vector][k] += source[half * 32 + vector * 4 + k] * term.fraction
+      for vector in 0..4 {
+        for k in 0..8 {
+          sums[vector][k] += source[half * 32 + vector * 8 + k] * term.fraction
         }
       }
     }
 
     edit target = @slots[slot]
-    for vector in 0..8 {
-      for k in 0..4 {
+    for vector in 0..4 {
+      for k in 0..8 {
         kg = sums[vector][k]
-        target[half * 32 + vector * 4 + k] = if kg < negligible_kg { 0.0 } else { kg }
+        target[half * 32 + vector * 8 + k] = if kg < negligible_kg { 0.0 } else { kg }
       }
     }
   }
