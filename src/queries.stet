@@ -1,6 +1,7 @@
-// Answers each command's question from the traced blocks.
+// Answers each command's question from the product of the matrices.
 import ./ledger { Ledger }
-import ./trace
+import ./mixing
+import ./trace { Content }
 import ./weights { DeliveryId, PlaceId }
 
 // `protein` is an estimated percentage. `contacts` is how many deliveries could be in the shipment.
@@ -8,32 +9,28 @@ pub data Summary { shipment: PlaceId, protein: F64 = 0.0, contacts: Int = 0 }
 
 // Summarizes every shipment, in the ledger's order.
 pub fn summaries(ledger: Ledger) -> List<Summary> {
-  var empty = List<Summary>()
+  matrices = mixing.matrices(ledger.periods)
+  var shipments = List<PlaceId>()
   for id, place in ledger.places {
-    if place.kind is :shipment { empty.push(Summary { shipment: id }) }
+    if place.kind is :shipment { shipments.push(id) }
   }
 
-  trace.fold_blocks(
-    ledger,
-    empty,
-    (edit totals, block) => {
-      for edit total in totals {
-        var protein_kg = 0.0
-        block.each_in(total.shipment, (delivery, kg) => {
-          protein_kg += kg * ledger.deliveries[delivery].protein
-          total.contacts += 1
-        })
+  counts = trace.contact_counts(ledger, matrices, shipments)
+  proteins =
+    trace.forward(ledger, matrices, id => Content { amount: ledger.deliveries[id].protein })
+  List.filled_by(shipments.size, at => {
+    shipment = shipments[at]
+    protein = proteins[shipment].amount / F64(ledger.weights.held[shipment])
+    Summary { shipment, protein, contacts: counts[at] }
+  })
+}
 
-        total.protein += protein_kg / F64(ledger.weights.held[total.shipment])
-      }
-    },
-    (edit totals, take later) => {
-      for at, edit total in totals {
-        total.protein += later[at].protein
-        total.contacts += later[at].contacts
-      }
-    },
-  )
+// An estimate below this many kilograms counts as 0, so such traces are listed in the ledger's
+// order.
+const negligible_kg = 1e-100
+
+inline fn estimate(kg: F64) -> F64 {
+  if kg < negligible_kg { 0.0 } else { kg }
 }
 
 // A delivery that could be in a place, and the estimated kilograms of it that are.
@@ -47,14 +44,12 @@ pub fn Part.share(self, ledger: Ledger) -> F64 {
 
 // Lists every delivery that could be in a shipment, the largest part first.
 pub fn makeup(ledger: Ledger, shipment: PlaceId) -> List<Part> {
-  var parts = trace.fold_blocks(
-    ledger,
-    List<Part>(),
-    (edit found, block) => {
-      block.each_in(shipment, (delivery, kg) => found.push(Part { delivery, place: shipment, kg }))
-    },
-    (edit found, take later) => found.append(later),
-  )
+  var parts = List<Part>()
+  for delivery, fate in trace.backward(ledger, mixing.matrices(ledger.periods), [shipment]) {
+    if fate.contacts != 0 {
+      parts.push(Part { delivery, place: shipment, kg: estimate(fate.amounts[0]) })
+    }
+  }
 
   parts.sort_by(part => -part.kg)
   parts
@@ -63,10 +58,15 @@ pub fn makeup(ledger: Ledger, shipment: PlaceId) -> List<Part> {
 // Lists every place that a delivery could be in at the end of the ledger: shipments, then bins,
 // then sweepings, each in the ledger's order.
 pub fn reach(ledger: Ledger, delivery: DeliveryId) -> List<Part> {
-  block = trace.block_with(ledger, delivery)
+  contents = trace.forward(ledger, mixing.matrices(ledger.periods), id => {
+    if id == delivery { Content { amount: 1.0, is_contact: true } } else { Content {} }
+  })
+
   var parts = List<Part>()
-  for place in 0..ledger.places.size {
-    if block.kg(place, delivery) is some(kg) { parts.push(Part { delivery, place, kg }) }
+  for place, content in contents {
+    if content.is_contact {
+      parts.push(Part { delivery, place, kg: estimate(content.amount) })
+    }
   }
 
   parts.sort_by_int(part => Int(ledger.places[part.place].kind))
@@ -82,21 +82,18 @@ pub data Suspect { delivery: DeliveryId, parts: List<Part> }
 pub fn suspects(ledger: Ledger, rejected: [PlaceId], at_least: Int) -> List<Suspect> {
   require at_least >= 1
 
-  var suspects = trace.fold_blocks(
-    ledger,
-    List<Suspect>(),
-    (edit found, block) => {
-      for delivery in block.first..min(block.first + trace.block_size, ledger.deliveries.size) {
-        parts = rejected.filter_map(place => {
-          Part { delivery, place, kg: try block.kg(place, delivery) }
-        })
-
-        if parts.size >= at_least { found.push(Suspect { delivery, parts }) }
+  matrices = mixing.matrices(ledger.periods)
+  var suspects = List.filled_by(ledger.deliveries.size, delivery => Suspect { delivery, parts: [] })
+  for block in rejected.chunks(trace.lanes) {
+    for delivery, fate in trace.backward(ledger, matrices, block) {
+      for lane, place in block {
+        if (fate.contacts >> lane) & 1 == 0 { continue }
+        suspects[delivery].parts.push(Part { delivery, place, kg: estimate(fate.amounts[lane]) })
       }
-    },
-    (edit found, take later) => found.append(later),
-  )
+    }
+  }
 
+  suspects.retain(suspect => suspect.parts.size >= at_least)
   suspects.sort_by(suspect => (-suspect.parts.size, -suspect.smallest_share(ledger)))
   suspects
 }

@@ -1,178 +1,165 @@
-// Multiplies the periods' matrices against the deliveries, 64 deliveries at a time.
+// Multiplies the periods' matrices together, from whichever end of the ledger the question is at.
 //
-// A block of deliveries is carried through every period before the next block starts, so its
-// amounts stay in the processor's cache, and the blocks can run on different cores.
+// Carrying every delivery forward would take a pass through the matrices for each block of them.
+// But a product can be grouped either way. So a question about a shipment starts from that shipment
+// and goes backward, and one pass meets all the deliveries.
+import masks
 import parallel
 import ./ledger { Ledger }
-import ./mixing { Arrival, Matrix, Term }
+import ./mixing { Matrix }
 import ./weights { DeliveryId, PlaceId }
 
-// A place's contacts with one block fit in a u64.
-pub const block_size = 64
+// An amount below this becomes 0, because arithmetic on subnormal numbers is very slow on some
+// processors. Its contact stays.
+const negligible = 1e-150
 
-// The kilograms of each of a block's deliveries.
-type Amounts = [F64; block_size]
-
-// An estimate below this many kilograms becomes 0, because arithmetic on subnormal numbers is very
-// slow on some processors. Its contact stays.
-const negligible_kg = 1e-100
-
-// Bit k of `contacts` says that delivery `first + k` could be in the place. Its amounts are in
-// `slots[slot]`. Every place with no contacts shares slot 0, which stays all zeros.
-data Holding { contacts: u64 = 0, slot: Size = 0 }
-
-// Where the deliveries numbered from `first` are.
-pub type Block {
-  pub readonly first: DeliveryId,
-  holdings: List<Holding>,
-  slots: List<Amounts> = [[0.0; block_size]],
-  free_slots: List<Size> = [],
+inline fn flushed(amount: F64) -> F64 {
+  if amount < negligible { 0.0 } else { amount }
 }
 
-// Returns the estimated kilograms of a delivery in a place, or none if it can't have got there.
-pub fn Block.kg(self, place: PlaceId, delivery: DeliveryId) -> F64? {
-  require @first <= delivery < @first + block_size
+// How much of something is in a place, and whether any of it could be.
+pub data Content { amount: F64 = 0.0, is_contact: Bool = false }
 
-  holding = @holdings[place]
-  lane = delivery - @first
-  if (holding.contacts >> lane) & 1 == 0 { return none }
-  @slots[holding.slot][lane]
+inline fn Content.add(edit self, source: Content, factor: F64) {
+  @amount += source.amount * factor
+  @is_contact |= source.is_contact
 }
 
-// Visits each delivery that could be in a place, in order, with its estimated kilograms.
-pub fn Block.each_in(self, place: PlaceId, visit: fn(DeliveryId, F64)) {
-  holding = @holdings[place]
-  var rest = holding.contacts
-  while rest != 0 {
-    lane = rest.trailing_zeros()
-    visit(@first + lane, @slots[holding.slot][lane])
-    rest &= rest - 1
-  }
-}
-
-// Traces just the block that has this delivery, to the end of the ledger.
-pub fn block_with(ledger: Ledger, delivery: DeliveryId) -> Block {
-  traced(mixing.matrices(ledger.periods), ledger.places.size, delivery.round_down(block_size))
-}
-
-// The number is fixed so that sums of floats come out the same on any number of cores.
-const fold_parts = 64
-
-// Traces every block to the end of the ledger, and gathers what `add` takes from each. `join`
-// combines the results of two runs of blocks, the earlier one first.
-pub fn fold_blocks<T: Owned + Copy>(
+// Returns each place's content at the end of the ledger, given that of one kilogram of each
+// delivery.
+pub fn forward(
   ledger: Ledger,
-  empty: T,
-  add: pure fn(edit T, Block),
-  join: pure fn(edit T, take T),
-) -> T {
-  matrices = mixing.matrices(ledger.periods)
-  parallel.fold(
-    ledger.deliveries.size.ceil_div(block_size),
-    fold_parts,
-    empty,
-    (edit total, number) => add(
-      edit total,
-      traced(matrices, ledger.places.size, number * block_size),
-    ),
-    join,
-  )
-}
-
-fn traced(matrices: [Matrix], place_count: Size, first: DeliveryId) -> Block {
-  // No grain is estimated to be where it couldn't have got.
-  tested claim every holding in result.holdings { result.is_within_contacts(holding) }
-
-  var block = Block { first, holdings: List.filled(place_count, Holding {}) }
-  var products = List<Holding>()
-  var arrived = 0  // How many deliveries have come. It isn't kept up once all of the block's have.
+  matrices: [Matrix],
+  per_kg: fn(DeliveryId) -> Content,
+) -> List<Content> {
+  var contents = List.filled(ledger.places.size, Content {}), products = List<Content>()
   for matrix in matrices {
-    if arrived > first { block.multiply(matrix, edit products) }
-    if arrived < first + block_size and matrix.delivery_end > first {
-      for arrival in arrivals_from(matrix, first) { block.receive(arrival) }
-      arrived = matrix.delivery_end
+    products.clear()
+    for row in matrix.rows {
+      var sum = Content {}
+      for term in matrix.terms[row.start..row.end] { sum.add(contents[term.source], term.fraction) }
+      products.push(Content { ..sum, amount: flushed(sum.amount) })
+    }
+
+    for at, row in matrix.rows { contents[row.place] = products[at] }
+    for arrival in matrix.arrivals {
+      contents[arrival.place].add(per_kg(arrival.delivery), arrival.kg)
     }
   }
 
-  block
+  contents
 }
 
-spec fn Block.is_within_contacts(self, holding: Holding) -> Bool {
-  every lane in 0..block_size {
-    (holding.contacts >> lane) & 1 == 1 or @slots[holding.slot][lane] == 0.0
+// A backward pass follows this many shipments, one in each lane of a vector.
+pub const lanes = 8
+
+// How much of some grain ends up in each lane's shipment. Bit k of `contacts` says that some of it
+// could be in lane k's.
+pub data Fate { amounts: [F64; lanes] = [0.0; lanes], contacts: u8 = 0 }
+
+inline fn Fate.add(edit self, later: Fate, factor: F64) {
+  for k in 0..lanes { @amounts[k] += flushed(later.amounts[k] * factor) }
+  @contacts |= later.contacts
+}
+
+// Returns the fate of each delivery, in kilograms.
+pub simd fn backward(ledger: Ledger, matrices: [Matrix], shipments: [PlaceId]) -> List<Fate> {
+  require shipments.size <= lanes, shipments.all(shipment => shipment < ledger.places.size)
+
+  // No grain is estimated to be where it couldn't have got.
+  tested claim every fate in result { fate.is_within_contacts() }
+
+  var fates = List.filled(ledger.places.size, Fate {}), later = List<Fate>()
+  for lane, shipment in shipments {
+    fates[shipment].amounts[lane] = 1.0
+    fates[shipment].contacts |= u8(1) << lane
   }
-}
 
-// Returns the arrivals of the block that starts at `first`.
-fn arrivals_from(matrix: Matrix, first: DeliveryId) -> [Arrival] {
-  start = matrix.arrivals.partition_point(arrival => arrival.delivery < first)
-  rest = matrix.arrivals[start..]
-  rest[..rest.partition_point(arrival => arrival.delivery < first + block_size)]
-}
-
-// `products` is scratch space. Each row is written to a spare slot, since later rows still read the
-// old one.
-simd fn Block.multiply(edit self, matrix: Matrix, edit products: List<Holding>) {
-  products.clear()
-  for row in matrix.rows {
-    terms = matrix.terms[row.start..row.end]
-    var contacts: u64 = 0
-    for term in terms { contacts |= @holdings[term.source].contacts }
-    if contacts == 0 {
-      products.push(Holding {})
-      continue
+  var delivered = List.filled(ledger.deliveries.size, Fate {})
+  for matrix in reverse matrices {
+    for arrival in matrix.arrivals {
+      delivered[arrival.delivery].add(fates[arrival.place], arrival.kg)
     }
 
-    slot = @spare_slot()
-    @store_sum(terms, slot)
-    products.push(Holding { contacts, slot })
-  }
-
-  for at, row in matrix.rows {
-    stale = replace(edit @holdings[row.place], products[at])
-    if stale.slot != 0 { @free_slots.push(stale.slot) }
-  }
-}
-
-// The sums are made half a block at a time, which is as many as fit in AVX2's registers.
-inline fn Block.store_sum(edit self, terms: [Term], slot: Size) {
-  for half in 0..2 {
-    var sums = [[0.0; 8]; 4]
-    for term in terms {
-      source = @slots[@holdings[term.source].slot]
-      for vector in 0..4 {
-        for k in 0..8 {
-          sums[vector][k] += source[half * 32 + vector * 8 + k] * term.fraction
-        }
-      }
-    }
-
-    edit target = @slots[slot]
-    for vector in 0..4 {
-      for k in 0..8 {
-        kg = sums[vector][k]
-        target[half * 32 + vector * 8 + k] = if kg < negligible_kg { 0.0 } else { kg }
+    later.clear()
+    for row in matrix.rows { later.push(replace(edit fates[row.place], Fate {})) }
+    for at, row in matrix.rows {
+      for term in matrix.terms[row.start..row.end] {
+        fates[term.source].add(later[at], term.fraction)
       }
     }
   }
+
+  delivered
 }
 
-fn Block.receive(edit self, arrival: Arrival) {
-  if @holdings[arrival.place].slot == 0 {
-    slot = @spare_slot()
-    @slots[slot].fill(0.0)
-    @holdings[arrival.place].slot = slot
+spec fn Fate.is_within_contacts(self) -> Bool {
+  every lane in 0..lanes { (@contacts >> lane) & 1 == 1 or @amounts[lane] == 0.0 }
+}
+
+// Contacts alone take just a bit each, so a vector has room for many more shipments.
+const words = 8
+const shipments_each = 64 * words
+
+// A bit for each of the shipments that some grain could end up in.
+type Contacts = [u64; words]
+
+// Returns how many deliveries could be in each of the shipments.
+pub fn contact_counts(ledger: Ledger, matrices: [Matrix], shipments: [PlaceId]) -> List<Int> {
+  parallel
+    .map(shipments.chunks(shipments_each).list(), block => count_contacts(ledger, matrices, block))
+    .flatten()
+}
+
+simd fn count_contacts(ledger: Ledger, matrices: [Matrix], shipments: [PlaceId]) -> List<Int> {
+  var reached = List.filled(ledger.places.size, [u64(0); words]), later = List<Contacts>()
+  for bit, shipment in shipments { reached[shipment][bit / 64] |= u64(1) << (bit % 64) }
+
+  var tally = Tally { counts: List.filled(shipments.size, 0) }
+  for matrix in reverse matrices {
+    for arrivals in matrix.arrivals.chunks_by(arrival => arrival.delivery) {
+      var contacts = [u64(0); words]
+      for arrival in arrivals { unite(edit contacts, reached[arrival.place]) }
+      tally.add(contacts, 1)
+    }
+
+    later.clear()
+    for row in matrix.rows { later.push(replace(edit reached[row.place], [0; words])) }
+    for at, row in matrix.rows {
+      for term in matrix.terms[row.start..row.end] { unite(edit reached[term.source], later[at]) }
+    }
   }
 
-  edit holding = @holdings[arrival.place]
-  lane = arrival.delivery - @first
-  holding.contacts |= u64(1) << lane
-  @slots[holding.slot][lane] = arrival.kg
+  tally.settle()
+  tally.counts
 }
 
-// The slot may hold stale amounts.
-inline fn Block.spare_slot(edit self) -> Size {
-  if @free_slots.pop() is some(slot) { return slot }
-  @slots.push([0.0; block_size])
-  @slots.size - 1
+inline fn unite(edit contacts: Contacts, more: Contacts) {
+  for k in 0..words { contacts[k] |= more[k] }
+}
+
+// Counts deliveries for each shipment. Neighbors in the ledger often have the same contacts, so a
+// run of them is added to `counts` at once.
+type Tally { counts: List<Int>, run_contacts: Contacts = [0; words], run_size: Int = 0 }
+
+inline fn Tally.add(edit self, contacts: Contacts, deliveries: Int) {
+  if contacts == [0; words] { return }
+  if contacts != @run_contacts {
+    @settle()
+    @run_contacts = contacts
+  }
+
+  @run_size += deliveries
+}
+
+inline fn Tally.settle(edit self) {
+  for word in 0..words {
+    var rest = @run_contacts[word]
+    while rest != 0 {
+      @counts[64 * word + masks.first_set_bit(rest)] += @run_size
+      rest = masks.clear_first_set_bit(rest)
+    }
+  }
+
+  @run_size = 0
 }
