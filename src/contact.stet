@@ -1,24 +1,22 @@
 // The Boolean table of possible contact for one period. It never looks at a weight or a share.
-import bitset { BitSet }
-import ./weights { Event, PlaceId }
+import ./weights { Event }
 
-// Each place has a row, which is the set of sources that could have reached it. A source is a
-// delivery, or whatever was in a place as the period began. The two are numbered in one series.
-pub type Table { pub readonly rows: List<BitSet> }
+// A table has this many places and sources, so that a row is one word.
+pub const width = 64
+
+// Each place has a row, which has a bit for each source that could have reached it. A source is
+// grain that's delivered, or whatever was in a bin as the period began. Both enter as a delivery.
+pub type Table { pub readonly rows: [u64; width] }
 
 pub spec fn Table.has(self, place: Int, source: Int) -> Bool {
-  0 <= place < @rows.size and @rows[place].has(source)
+  0 <= place < width and 0 <= source < width and (@rows[place] >> source) & 1 == 1
 }
 
-// Returns the table of a period in which nothing has happened yet. The deliveries that it's given
-// should be numbered from `place_count`.
-pub fn Table.new(place_count: Size) -> Table {
-  claim result.rows.size == place_count
-  claim every place in 0..place_count {
-    every source: Int { result.has(place, source) == (source == place) }
-  }
+// Returns the table of a period in which nothing has happened yet.
+pub fn Table.new() -> Table {
+  tested claim every place in 0..width, source in 0..width { not result.has(place, source) }
 
-  Table { rows: List.filled_by(place_count, place => BitSet.of([place])) }
+  Table { rows: [0; width] }
 }
 
 // Whether the event could carry grain of `source` into `place`.
@@ -31,35 +29,29 @@ spec fn brings(event: Event, before: Table, place: Int, source: Int) -> Bool {
 
 spec fn cleans(event: Event, place: Int) -> Bool { event is :cleanout(bin, _, _) and bin == place }
 
-pub fn Table.apply(edit self, event: Event) {
-  require event.fits(@rows.size)
+pub inline fn Table.apply(edit self, event: Event) {
+  require event.fits(width)
+  require if event is :deliver(source, _, _) { source < width }
 
-  claim @rows.size == old @rows.size
-  claim every place: Int, source: Int {
+  tested claim every place in 0..width, source in 0..width {
     @has(place, source)
       == (not cleans(event, place)
         and ((old self).has(place, source) or brings(event, old self, place, source)))
   }
 
   // No contact is forgotten, unless this is the cleanout of that very bin.
-  claim every place: Int, source: Int {
+  tested claim every place in 0..width, source in 0..width {
     if (old self).has(place, source) and not @has(place, source) {
       event is :cleanout(bin, sweepings, _) and bin == place and @has(sweepings, source)
     }
   }
 
   match event {
-    :deliver(delivery, bin, _) => @rows[bin].add(delivery)
-    :transfer(from, to, _) => @spread(from, to)
+    :deliver(source, bin, _) => @rows[bin] |= u64(1) << source
+    :transfer(from, to, _) => @rows[to] |= @rows[from]
     :cleanout(bin, sweepings, _) => {
-      @spread(bin, sweepings)
-      @rows[bin].clear()
+      @rows[sweepings] |= @rows[bin]
+      @rows[bin] = 0
     }
-  }
-}
-
-fn Table.spread(edit self, from: PlaceId, to: PlaceId) {
-  if from != to {
-    @rows.edit_two(from, to, (source, target) => target.add_all(source))
   }
 }

@@ -1,7 +1,9 @@
-fn sources_after(events: [Event]) -> List<List<Size>> {
-  var table = Table.new(3)
+// Each of three places starts with a source of its own.
+fn sources_after(events: [Event]) -> List<List<Int>> {
+  var table = Table.new()
+  for place in 0..3 { table.apply(:deliver(place, place, 1)) }
   for event in events { table.apply(event) }
-  table.rows.map(row => row.list())
+  table.rows[..3].map(row => List.filled_by(width, n => n).filter(n => (row >> n) & 1 == 1))
 }
 
 test "contact follows the grain, in the order that it moved" {

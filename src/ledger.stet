@@ -2,32 +2,26 @@
 import csv
 import time
 import unicode
+import ./mixing { Mixer }
+import ./places { Places }
 import ./weights { DeliveryId, Event, Kg, Load, PlaceId, Refusal, Weights }
-
-pub type PlaceKind = shipment | bin | sweepings
-pub data Place { kind: PlaceKind, name: Text }
 
 // `protein` is a percentage.
 pub data Delivery { name: Text, farmer: Text, kg: Load, protein: F64 }
 
-// `source_kg` is what the bin that's drawn from held just before. It's 0 for a delivery.
-pub data Entry { event: Event, source_kg: Kg }
-pub data Period { date: time.Date, entries: List<Entry> }
-
-// Places and deliveries are numbered in the order that the ledger first names them.
+// Deliveries are numbered in the ledger's order.
 pub type Ledger {
-  pub readonly places: List<Place> = [],
+  pub readonly places: Places = Places.new(),
   pub readonly deliveries: List<Delivery> = [],
-  pub readonly periods: List<Period> = [],
+  pub readonly mixer: Mixer = Mixer.new(),
   pub readonly weights: Weights = Weights.new(),
-  bin_ids: Map<Text, PlaceId> = Map(),
-  shipment_ids: Map<Text, PlaceId> = Map(),
+  date: time.Date? = none,
   delivery_ids: Map<Text, DeliveryId> = Map(),
 }
 
 pub data Invalid { line: Size, message: Text }
 
-pub fn Ledger.find_shipment(self, name: Str) -> PlaceId? { try @shipment_ids.get(name) }
+pub fn Ledger.find_shipment(self, name: Str) -> PlaceId? { try @places.shipments.get(name) }
 pub fn Ledger.find_delivery(self, name: Str) -> DeliveryId? { try @delivery_ids.get(name) }
 
 pub fn parse(bytes: [u8]) -> Ledger fails Invalid {
@@ -46,6 +40,7 @@ pub fn parse(bytes: [u8]) -> Ledger fails Invalid {
       ledger.add_row(Row { line: reader.line, cells: reader.row, positions })
     }
 
+    ledger.mixer.end_period()
     ledger
   } catch csv.ParseError(e) {
     fail Invalid { line: e.line, message: "{e.kind.message()}" }
@@ -119,30 +114,33 @@ fn Row.protein(self) -> F64 {
 
 fn Ledger.add_row(edit self, row: Row) {
   date = row.date()
-  if @periods.last() is some(last) and date < last.date {
-    fail row.invalid("{date} is listed after {last.date}, but rows must be in time order")
+  if @date is some(last) and date < last {
+    fail row.invalid("{date} is listed after {last}, but rows must be in time order")
   }
 
+  if @date != date { @mixer.end_period() }
+  @date = date
   event = @read_event(row)
+  while @weights.held.size < @places.all.size { _ = @weights.add_place() }
   source_kg = match event {
     :deliver(_, _, _) => 0
     :transfer(bin, _, _) | :cleanout(bin, _, _) => @weights.held[bin]
   }
 
   @weights.apply(event) catch refusal { fail row.invalid(@describe(refusal)) }
-  if @periods.last()?.date != date { @periods.push(Period { date, entries: [] }) }
-  @periods[@periods.size - 1].entries.push(Entry { event, source_kg })
+  @mixer.add(event, source_kg, @places.all)
 }
 
 // Returns the row's event, and adds any delivery or place that's new in it.
 fn Ledger.read_event(edit self, row: Row) -> Event {
   match row.action() {
-    :deliver => :deliver(@add_delivery(row), @bin(row.required(:to)), row.load())
-    :move => :transfer(@bin(row.required(:from)), @bin(row.required(:to)), row.load())
-    :ship => :transfer(@bin(row.required(:from)), @shipment(row.required(:id)), row.load())
+    :deliver => :deliver(@add_delivery(row), @places.bin(row.required(:to)), row.load())
+    :move => :transfer(@places.bin(row.required(:from)), @places.bin(row.required(:to)), row.load())
+    :ship =>
+      :transfer(@places.bin(row.required(:from)), @places.shipment(row.required(:id)), row.load())
     :cleanout => {
-      name = row.required(:from)
-      :cleanout(@bin(name), @add_place(:sweepings, "{name} on {row.date()}"), row.kg())
+      bin = @places.bin(row.required(:from))
+      :cleanout(bin, @places.add_sweepings(bin, row.date()), row.kg())
     }
   }
 }
@@ -162,31 +160,12 @@ fn Ledger.add_delivery(edit self, row: Row) -> DeliveryId {
   id
 }
 
-fn Ledger.bin(edit self, name: Str) -> PlaceId {
-  if @bin_ids.get(name) is some(known) { return known }
-  id = @add_place(:bin, name)
-  @bin_ids[name] = id
-  id
-}
-
-fn Ledger.shipment(edit self, name: Str) -> PlaceId {
-  if @shipment_ids.get(name) is some(known) { return known }
-  id = @add_place(:shipment, name)
-  @shipment_ids[name] = id
-  id
-}
-
-fn Ledger.add_place(edit self, kind: PlaceKind, name: Str) -> PlaceId {
-  @places.push(Place { kind, name })
-  @weights.add_place()
-}
-
 fn Ledger.describe(self, refusal: Refusal) -> Text {
   match refusal {
     :overdrawn(bin, held, drawn) =>
-      "can't take {drawn} kg from bin {@places[bin].name}, which holds {held} kg"
+      "can't take {drawn} kg from bin {@places.all[bin].name}, which holds {held} kg"
     :not_emptied(bin, held, swept) =>
-      "bin {@places[bin].name} holds {held} kg, but its cleanout removes only {swept} kg"
+      "bin {@places.all[bin].name} holds {held} kg, but its cleanout removes only {swept} kg"
     :too_heavy => "the deliveries add up to more than can be counted"
   }
 }

@@ -22,12 +22,11 @@ test "rows become events, in a period for each day" {
   )
 
   // The shipment A isn't the bin A.
-  expect ledger.places.map(place => "{place.kind.name} {place.name}")
+  expect ledger.places.all.map(place => "{place.kind.name} {place.name}")
     == ["bin A", "bin B", "shipment A", "sweepings A on 2026-09-05"]
   expect ledger.weights.held == [0, 50, 48, 2]
   expect ledger.deliveries == [Delivery { name: "D1", farmer: "Ames", kg: 100, protein: 12.5 }]
-  expect ledger.periods.map(period => period.entries.map(entry => entry.source_kg))
-    == [[0, 100], [60, 40, 2]]
+  expect ledger.mixer.matrices.size == 2
   expect ledger.find_shipment("A") == 2 and ledger.find_shipment("B") is none
   expect ledger.find_delivery("D1") == 0 and ledger.find_delivery("d1") is none
 }
@@ -38,11 +37,11 @@ test "a spreadsheet's export is read" {
       + " 5 ,wet,11,\"Ames, Jo\",A\u{a0},,D1,deliver,2026-09-02\r\n"
   )
   expect ledger.deliveries == [Delivery { name: "D1", farmer: "Ames, Jo", kg: 5, protein: 11.0 }]
-  expect ledger.places == [Place { kind: :bin, name: "A" }]
+  expect ledger.places.all == [places.Place { kind: :bin, number: 0, name: "A" }]
 }
 
 test "the header needs each column once" {
-  expect parse(header).periods.is_empty()
+  expect parse(header).mixer.matrices.is_empty()
   expect parse("") fails Invalid { line: 1, message: "the header has no column date" }
   expect parse(header.replace("kg", "lb")) fails Invalid {
     line: 1,

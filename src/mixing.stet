@@ -1,156 +1,128 @@
 // Turns each period into a mixing matrix, which says where each bin's grain has gone by its end.
-import parallel
-import ./contact
-import ./ledger { Entry, Period }
-import ./weights { DeliveryId, Event, PlaceId }
+import masks
+import ./contact { Table, width }
+import ./places { Place }
+import ./weights { DeliveryId, Event, Kg, PlaceId }
 
-// A matrix is built densely, so a busier period than this gets several, one after another. That
-// bounds the memory for each, and doesn't change their product.
-pub const max_entries = 512
-
-// Only the cells that are true in the Boolean table of contact are stored, so one structure holds
-// both tables. A term or an arrival records a possible contact even if its amount is 0.
+// A matrix covers only what its period names, and other bins keep what they had. Bins have a row
+// and a column each, from the start. Rows for outlets, which are shipments and sweepings, and
+// columns for deliveries, are counted from the far end. `bins` has each bin's number, and `outlets`
+// each outlet's PlaceId.
 //
-// A place with no row keeps what it had. `arrivals` is in order of delivery, and `delivery_end` is
-// past the last delivery in it. Every block of deliveries reads all of `terms`, so it's one list,
-// in the order of the rows.
+// `cells` lists where the Boolean table of contact is true, even if the fraction there is 0. Each
+// of `fractions` says how much of that cell's column is in its row at the end of the period.
 pub data Matrix {
-  rows: List<Row> = [],
-  terms: List<Term> = [],
-  arrivals: List<Arrival> = [],
-  delivery_end: DeliveryId = 0,
+  bins: List<u32> = [],
+  outlets: List<u32> = [],
+  deliveries: List<u32> = [],
+  cells: List<Cell> = [],
+  fractions: List<F64> = [],
 }
 
-// At the end of the period, `place` holds the sum of `terms[start..end]`, and its arrivals.
-pub data Row { place: PlaceId, start: Size, end: Size }
+pub type Line = u8 where it < width
+pub data Cell { row: Line, column: Line }
 
-// A fraction of what `source` held as the period began.
-pub data Term { source: PlaceId, fraction: F64 }
+// Returns the row of `outlets[at]`, or the column of `deliveries[at]`.
+pub inline fn from_end(at: Size) -> Size { width - 1 - at }
 
-// How much of one of the period's own deliveries is in `place` at its end.
-pub data Arrival { delivery: DeliveryId, place: PlaceId, kg: F64 }
+// Builds the matrices, by playing each period's events on an identity matrix.
+pub type Mixer {
+  pub readonly matrices: List<Matrix> = [],
+  draft: Matrix = Matrix {},
+  rows: List<Line?> = [],      // The draft's row for each PlaceId.
+  placed: List<PlaceId> = [],  // The places that have one.
+  contacts: Table = Table.new(),
+  fractions: List<[F64; width]> = List.filled(width, [0.0; width]),  // It's 0 outside `contacts`.
+}
 
-pub fn matrices(periods: [Period], entries_each: Size = max_entries) -> List<Matrix> {
-  require entries_each > 0
+pub fn Mixer.new() -> Mixer { Mixer {} }
 
-  var spans = List<[Entry]>()
-  for period in periods {
-    for span in period.entries.chunks(entries_each) { spans.push(span) }
+// `source_kg` is what the bin that's drawn from held just before. A period that's too busy for one
+// matrix gets several, one after another, which doesn't change their product.
+pub fn Mixer.add(edit self, event: Event, source_kg: Kg, places: [Place]) {
+  if @draft.bins.size + max(@draft.outlets.size, @draft.deliveries.size) + 2 > width {
+    @end_period()
   }
 
-  parallel.map(spans, span => matrix_of(span))
-}
-
-// Plays the entries on an identity matrix, which has an extra column for each delivery.
-fn matrix_of(entries: [Entry]) -> Matrix {
-  numbering = Numbering.of(entries)
-  place_count = numbering.places.size
-  var amounts = Amounts.identity(place_count, place_count + numbering.deliveries.size)
-  var contacts = contact.Table.new(place_count)
-  for entry in entries {
-    event = numbering.renumber(entry.event)
-    amounts.apply(event, entry.source_kg)
-    contacts.apply(event)
-  }
-
-  stored(amounts, contacts, numbering)
-}
-
-fn stored(amounts: Amounts, contacts: contact.Table, numbering: Numbering) -> Matrix {
-  places = numbering.places.keys()
-  deliveries = numbering.deliveries.keys()
-  var matrix = Matrix {}, changed = List<(PlaceId, List<Term>)>()
-  for row, place in places {
-    var terms = List<Term>()
-    for column in contacts.rows[row].iter() {
-      amount = amounts.rows[row][column]
-      if column < places.size {
-        terms.push(Term { source: places[column], fraction: amount })
-      } else {
-        delivery = deliveries[column - places.size]
-        matrix.arrivals.push(Arrival { delivery, place, kg: amount })
-        matrix.delivery_end = max(matrix.delivery_end, delivery + 1)
-      }
-    }
-
-    if terms != [Term { source: place, fraction: 1.0 }] { changed.push((place, terms)) }
-  }
-
-  // With rows of equal length together, the processor can predict where each one ends.
-  changed.sort_by(((_, terms)) => terms.size)
-  for (place, terms) in changed {
-    start = matrix.terms.size
-    matrix.terms.extend(terms)
-    matrix.rows.push(Row { place, start, end: matrix.terms.size })
-  }
-
-  matrix.arrivals.sort_by_int(arrival => arrival.delivery)
-  matrix
-}
-
-// Numbers the places and deliveries that a period names from 0, to keep its tables small.
-type Numbering { places: Map<PlaceId, Size> = Map(), deliveries: Map<DeliveryId, Size> = Map() }
-
-fn Numbering.of(entries: [Entry]) -> Numbering {
-  var numbering = Numbering {}
-  for entry in entries {
-    match entry.event {
-      :deliver(delivery, bin, _) => {
-        give_number(edit numbering.deliveries, delivery)
-        give_number(edit numbering.places, bin)
-      }
-      :transfer(from, to, _) | :cleanout(from, to, _) => {
-        give_number(edit numbering.places, from)
-        give_number(edit numbering.places, to)
-      }
-    }
-  }
-
-  numbering
-}
-
-fn give_number(edit numbers: Map<Size, Size>, id: Size) {
-  if not numbers.has(id) { numbers[id] = numbers.size }
-}
-
-// Returns the event with a row in place of each place, and a column in place of its delivery.
-fn Numbering.renumber(self, event: Event) -> Event {
+  if @rows.size < places.size { @rows.grow_to(places.size, none) }
   match event {
-    :deliver(delivery, bin, kg) => :deliver(@places.size + @deliveries[delivery], @places[bin], kg)
-    :transfer(from, to, kg) => :transfer(@places[from], @places[to], kg)
-    :cleanout(bin, sweepings, kg) => :cleanout(@places[bin], @places[sweepings], kg)
-  }
-}
-
-// A place's column holds fractions, and a delivery's holds kilograms.
-type Amounts { rows: List<List<F64>> }
-
-fn Amounts.identity(row_count: Size, column_count: Size) -> Amounts {
-  var rows = List.filled(row_count, List.filled(column_count, 0.0))
-  for at, edit row in rows { row[at] = 1.0 }
-  Amounts { rows }
-}
-
-fn Amounts.apply(edit self, event: Event, source_kg: Int) {
-  match event {
-    :deliver(delivery, bin, kg) => @rows[bin][delivery] = F64(kg)
+    :deliver(delivery, bin, _) => {
+      row = @row_of(bin, places)
+      @put_source(row, from_end(@draft.deliveries.size))
+      @draft.deliveries.push(u32(delivery))
+    }
     :transfer(from, to, kg) => if from != to {
+      (source, target) = (@row_of(from, places), @row_of(to, places))
+
       // Both fractions come from whole kilograms. `1.0 - moved` would lose a small remainder.
-      moved = F64(kg) / F64(source_kg)
-      kept = F64(source_kg - kg) / F64(source_kg)
-      @rows.edit_two(from, to, (source, target) => pour(edit source, edit target, moved, kept))
+      @pour(source, target, F64(kg) / F64(source_kg), F64(source_kg - kg) / F64(source_kg))
+      @contacts.apply(:transfer(source, target, kg))
     }
-    :cleanout(bin, sweepings, _) => {
-      @rows.edit_two(bin, sweepings, (source, target) => pour(edit source, edit target, 1.0, 0.0))
+    :cleanout(bin, sweepings, kg) => {
+      (source, target) = (@row_of(bin, places), @row_of(sweepings, places))
+      @pour(source, target, 1.0, 0.0)
+      @contacts.apply(:cleanout(source, target, kg))
     }
   }
 }
 
-simd fn pour(edit source: [F64], edit target: [F64], moved: F64, kept: F64) {
-  require source.size == target.size
-
-  for column in 0..source.size {
-    target[column] += source[column] * moved
-    source[column] *= kept
+// Gives the place a row if it has none yet.
+inline fn Mixer.row_of(edit self, id: PlaceId, places: [Place]) -> Size {
+  if @rows[id] is some(known) { return known }
+  place = places[id]
+  row = if place.kind is :bin { @draft.bins.size } else { from_end(@draft.outlets.size) }
+  if place.kind is :bin {
+    @draft.bins.push(u32(place.number))
+    @put_source(row, row)
+  } else {
+    @draft.outlets.push(u32(id))
   }
+
+  @rows[id] = u8(row)
+  @placed.push(id)
+  row
+}
+
+// Puts all of a new column's grain in a row.
+inline fn Mixer.put_source(edit self, row: Size, column: Size) {
+  @fractions[row][column] = 1.0
+  @contacts.apply(:deliver(column, row, 1))
+}
+
+inline fn Mixer.pour(edit self, source: Size, target: Size, moved: F64, kept: F64) {
+  var columns = @contacts.rows[source]
+  while columns != 0 {
+    column = masks.first_set_bit(columns)
+    fraction = @fractions[source][column]
+    @fractions[target][column] += fraction * moved
+    @fractions[source][column] = fraction * kept
+    columns = masks.clear_first_set_bit(columns)
+  }
+}
+
+pub fn Mixer.end_period(edit self) {
+  if @placed.is_empty() { return }
+  for id in @placed {
+    row = @rows[id].take() else panic("each of `placed` has a row")
+    var columns = @contacts.rows[row]
+    while columns != 0 {
+      column = masks.first_set_bit(columns)
+      @draft.cells.push(Cell { row, column: u8(column) })
+      @draft.fractions.push(replace(edit @fractions[row][column], 0.0))
+      columns = masks.clear_first_set_bit(columns)
+    }
+  }
+
+  @matrices.push(copy @draft)
+  @draft.clear()
+  @placed.clear()
+  @contacts = Table.new()
+}
+
+fn Matrix.clear(edit self) {
+  @bins.clear()
+  @outlets.clear()
+  @deliveries.clear()
+  @cells.clear()
+  @fractions.clear()
 }

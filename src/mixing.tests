@@ -1,43 +1,50 @@
+import ./ledger
+
 // The first day puts 100 kg in each of the bins A and B, which are places 0 and 1.
-fn periods(second_day: [Str]) -> List<Period> {
+fn matrices(second_day: [Str]) -> List<Matrix> {
   ledger.parse(
     "date,event,id,from,to,kg,farmer,protein\n"
       + "2026-09-01,deliver,D0,,A,100,Ames,12\n2026-09-01,deliver,D1,,B,100,Bo,12\n"
       + second_day.map(row => "2026-09-02,{row}\n").join("")
-  ).periods
+  ).mixer.matrices
 }
 
-fn second_matrix(rows: [Str]) -> Matrix { matrices(periods(rows))[1] }
+fn second_matrix(rows: [Str]) -> Matrix { matrices(rows)[1] }
 
-// Returns each source and fraction in a place's row, or none if it has no row.
-fn Matrix.row(self, place: PlaceId) -> List<(Int, F64)>? {
-  row = try @rows.first_where(each_row => each_row.place == place)
-  @terms[row.start..row.end].map(term => (Int(term.source), term.fraction))
+// Returns each column and fraction in a row.
+fn Matrix.row(self, row: Int) -> List<(Int, F64)> {
+  var found = List<(Int, F64)>()
+  for at, cell in @cells {
+    if cell.row == row { found.push((cell.column, @fractions[at])) }
+  }
+
+  found
 }
 
 test "a period's moves are multiplied into one matrix" {
   matrix = second_matrix(["move,,A,B,100,,", "move,,B,A,50,,", "ship,T,A,,25,,"])
-  expect matrix.rows.size == 3
+  expect matrix.bins == [0, 1] and matrix.outlets == [2]
   expect matrix.row(0) == [(0, 0.125), (1, 0.125)]
   expect matrix.row(1) == [(0, 0.75), (1, 0.75)]
-  expect matrix.row(2) == [(0, 0.125), (1, 0.125), (2, 1.0)]
+  expect matrix.row(from_end(0)) == [(0, 0.125), (1, 0.125)]
 }
 
 test "a delivery only joins what leaves after it" {
   matrix = second_matrix(["ship,T,A,,50,,", "deliver,D2,,A,150,Cho,12", "move,,A,B,50,,"])
-  expect matrix.arrivals
-    == [Arrival { delivery: 2, place: 0, kg: 112.5 }, Arrival { delivery: 2, place: 1, kg: 37.5 }]
+  expect matrix.deliveries == [2]
+  expect matrix.row(0) == [(0, 0.375), (from_end(0), 0.75)]
+  expect matrix.row(1) == [(0, 0.125), (1, 1.0), (from_end(0), 0.25)]
+  expect matrix.row(from_end(0)) == [(0, 0.5)]
 }
 
-test "an emptied bin keeps its term, and a cleaned one doesn't" {
+test "an emptied bin keeps its cell, and a cleaned one doesn't" {
   expect second_matrix(["ship,T,A,,100,,"]).row(0) == [(0, 0.0)]
-  expect second_matrix(["ship,T,A,,100,,", "cleanout,,A,,0,,"]).row(0)?.size == 0
+  expect second_matrix(["ship,T,A,,100,,", "cleanout,,A,,0,,"]).row(0).is_empty()
 }
 
-test "a bin that keeps its grain needs no row" {
-  expect second_matrix(["deliver,D2,,A,5,Cho,12", "move,,B,B,30,,"]).rows.is_empty()
-}
+test "turning a bin needs no matrix" { expect matrices(["move,,B,B,30,,"]).size == 1 }
 
 test "a busy period is cut into several matrices" {
-  expect matrices(periods(["ship,T,A,,1,,"; 5]), entries_each: 2).size == 1 + 3
+  rows = List.filled_by(90, n => "move,,A,C{n},1,,")
+  expect matrices(rows.map(row => row[..]))[1..].map(matrix => matrix.bins.size) == [63, 29]
 }

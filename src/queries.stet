@@ -1,6 +1,5 @@
 // Answers each command's question from the product of the matrices.
 import ./ledger { Ledger }
-import ./mixing
 import ./trace { Content }
 import ./weights { DeliveryId, PlaceId }
 
@@ -9,15 +8,13 @@ pub data Summary { shipment: PlaceId, protein: F64 = 0.0, contacts: Int = 0 }
 
 // Summarizes every shipment, in the ledger's order.
 pub fn summaries(ledger: Ledger) -> List<Summary> {
-  matrices = mixing.matrices(ledger.periods)
-  var shipments = List<PlaceId>()
-  for id, place in ledger.places {
-    if place.kind is :shipment { shipments.push(id) }
-  }
+  shipments = ledger.places.shipments.values()
+  counts = trace.contact_counts(ledger)
+  proteins = trace.forward(ledger, id => {
+    delivery = ledger.deliveries[id]
+    Content { amount: F64(delivery.kg) * delivery.protein }
+  })
 
-  counts = trace.contact_counts(ledger, matrices, shipments)
-  proteins =
-    trace.forward(ledger, matrices, id => Content { amount: ledger.deliveries[id].protein })
   List.filled_by(shipments.size, at => {
     shipment = shipments[at]
     protein = proteins[shipment].amount / F64(ledger.weights.held[shipment])
@@ -45,9 +42,13 @@ pub fn Part.share(self, ledger: Ledger) -> F64 {
 // Lists every delivery that could be in a shipment, the largest part first.
 pub fn makeup(ledger: Ledger, shipment: PlaceId) -> List<Part> {
   var parts = List<Part>()
-  for delivery, fate in trace.backward(ledger, mixing.matrices(ledger.periods), [shipment]) {
+  for delivery, fate in trace.backward(ledger, [shipment]) {
     if fate.contacts != 0 {
-      parts.push(Part { delivery, place: shipment, kg: estimate(fate.amounts[0]) })
+      parts.push(Part {
+        delivery,
+        place: shipment,
+        kg: estimate(F64(ledger.deliveries[delivery].kg) * fate.fractions[0]),
+      })
     }
   }
 
@@ -58,8 +59,9 @@ pub fn makeup(ledger: Ledger, shipment: PlaceId) -> List<Part> {
 // Lists every place that a delivery could be in at the end of the ledger: shipments, then bins,
 // then sweepings, each in the ledger's order.
 pub fn reach(ledger: Ledger, delivery: DeliveryId) -> List<Part> {
-  contents = trace.forward(ledger, mixing.matrices(ledger.periods), id => {
-    if id == delivery { Content { amount: 1.0, is_contact: true } } else { Content {} }
+  contents = trace.forward(ledger, id => {
+    if id != delivery { return Content {} }
+    Content { amount: F64(ledger.deliveries[id].kg), is_contact: true }
   })
 
   var parts = List<Part>()
@@ -69,7 +71,7 @@ pub fn reach(ledger: Ledger, delivery: DeliveryId) -> List<Part> {
     }
   }
 
-  parts.sort_by_int(part => Int(ledger.places[part.place].kind))
+  parts.sort_by_int(part => Int(ledger.places.all[part.place].kind))
   parts
 }
 
@@ -82,13 +84,16 @@ pub data Suspect { delivery: DeliveryId, parts: List<Part> }
 pub fn suspects(ledger: Ledger, rejected: [PlaceId], at_least: Int) -> List<Suspect> {
   require at_least >= 1
 
-  matrices = mixing.matrices(ledger.periods)
   var suspects = List.filled_by(ledger.deliveries.size, delivery => Suspect { delivery, parts: [] })
   for block in rejected.chunks(trace.lanes) {
-    for delivery, fate in trace.backward(ledger, matrices, block) {
+    for delivery, fate in trace.backward(ledger, block) {
       for lane, place in block {
         if (fate.contacts >> lane) & 1 == 0 { continue }
-        suspects[delivery].parts.push(Part { delivery, place, kg: estimate(fate.amounts[lane]) })
+        suspects[delivery].parts.push(Part {
+          delivery,
+          place,
+          kg: estimate(F64(ledger.deliveries[delivery].kg) * fate.fractions[lane]),
+        })
       }
     }
   }

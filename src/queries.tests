@@ -5,8 +5,9 @@ const tolerance = 1e-9
 // Checks each query's answers against the plain replay's lots.
 fn expect_answers(plain: Replay) {
   parsed = ledger.parse(plain.csv)
-  lots = parsed.places.map(place => plain.lots["{place.kind.name} {place.name}"])
-  shipments = List.filled_by(lots.size, id => id).filter(id => parsed.places[id].kind is :shipment)
+  lots = parsed.places.all.map(place => plain.lots["{place.kind.name} {place.name}"])
+  shipments =
+    List.filled_by(lots.size, id => id).filter(id => parsed.places.all[id].kind is :shipment)
 
   found = summaries(parsed)
   expect found.map(summary => Int(summary.shipment)) == shipments

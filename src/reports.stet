@@ -1,13 +1,14 @@
 // The text that each command prints.
 import unicode
-import ./ledger { Ledger, PlaceKind }
+import ./ledger { Ledger }
+import ./places { PlaceKind }
 import ./queries
 import ./weights { DeliveryId, Kg, PlaceId }
 
 // Lists what each bin holds at the end of the ledger, and accounts for all that was delivered.
 pub fn bins(ledger: Ledger) -> Text {
   var rows: List<List<Text>> = [["bin", "kg"]]
-  for id, place in ledger.places {
+  for id, place in ledger.places.all {
     if place.kind is :bin { rows.push([place.name, "{ledger.weights.held[id]}"]) }
   }
 
@@ -18,7 +19,7 @@ pub fn bins(ledger: Ledger) -> Text {
 
 fn total_kg(ledger: Ledger, kind: PlaceKind) -> Kg {
   var total = 0
-  for id, place in ledger.places {
+  for id, place in ledger.places.all {
     if place.kind == kind { total += ledger.weights.held[id] }
   }
 
@@ -30,7 +31,7 @@ pub fn shipments(ledger: Ledger) -> Text {
   for summary in queries.summaries(ledger) {
     id = summary.shipment
     rows.push([
-      ledger.places[id].name,
+      ledger.places.all[id].name,
       "{ledger.weights.held[id]}",
       protein_text(summary.protein),
       "{summary.contacts}",
@@ -59,7 +60,7 @@ pub fn makeup(ledger: Ledger, shipment: PlaceId) -> Text {
 pub fn reach(ledger: Ledger, suspect: DeliveryId) -> Text {
   var rows: List<List<Text>> = [["kind", "name", "kg", "share"]]
   for part in queries.reach(ledger, suspect) {
-    place = ledger.places[part.place]
+    place = ledger.places.all[part.place]
     rows.push([place.kind.name, place.name, kg_text(part.kg), share_text(ledger, part)])
   }
 
@@ -74,7 +75,7 @@ pub fn explain(ledger: Ledger, rejected: [PlaceId], at_least: Int) -> Text {
   }
 
   var rows: List<List<Text>> = [["delivery", "farmer"]]
-  rows[0].append(rejected.map(id => ledger.places[id].name))
+  rows[0].append(rejected.map(id => ledger.places.all[id].name))
   for suspect in suspects {
     delivery = ledger.deliveries[suspect.delivery]
     var row: List<Text> = [delivery.name, delivery.farmer]

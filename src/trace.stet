@@ -5,8 +5,9 @@
 // and goes backward, and one pass meets all the deliveries.
 import masks
 import parallel
+import ./contact { width }
 import ./ledger { Ledger }
-import ./mixing { Matrix }
+import ./mixing { from_end }
 import ./weights { DeliveryId, PlaceId }
 
 // An amount below this becomes 0, because arithmetic on subnormal numbers is very slow on some
@@ -25,26 +26,24 @@ inline fn Content.add(edit self, source: Content, factor: F64) {
   @is_contact |= source.is_contact
 }
 
-// Returns each place's content at the end of the ledger, given that of one kilogram of each
-// delivery.
-pub fn forward(
-  ledger: Ledger,
-  matrices: [Matrix],
-  per_kg: fn(DeliveryId) -> Content,
-) -> List<Content> {
-  var contents = List.filled(ledger.places.size, Content {}), products = List<Content>()
-  for matrix in matrices {
-    products.clear()
-    for row in matrix.rows {
-      var sum = Content {}
-      for term in matrix.terms[row.start..row.end] { sum.add(contents[term.source], term.fraction) }
-      products.push(Content { ..sum, amount: flushed(sum.amount) })
+// Returns each place's content at the end of the ledger, given each delivery's.
+pub fn forward(ledger: Ledger, content_of: fn(DeliveryId) -> Content) -> List<Content> {
+  bin_ids = ledger.places.bins.values()
+  var contents = List.filled(ledger.places.all.size, Content {})
+  var columns = [Content {}; width], rows = [Content {}; width]
+  for matrix in ledger.mixer.matrices {
+    for at, bin in matrix.bins { columns[at] = contents[bin_ids[bin]] }
+    for at, delivery in matrix.deliveries { columns[from_end(at)] = content_of(delivery) }
+    rows.fill(Content {})
+    for at, cell in matrix.cells {
+      rows[cell.row].add(columns[cell.column], matrix.fractions[at])
     }
 
-    for at, row in matrix.rows { contents[row.place] = products[at] }
-    for arrival in matrix.arrivals {
-      contents[arrival.place].add(per_kg(arrival.delivery), arrival.kg)
+    for at, bin in matrix.bins {
+      contents[bin_ids[bin]] = Content { ..rows[at], amount: flushed(rows[at].amount) }
     }
+
+    for at, outlet in matrix.outlets { contents[outlet].add(rows[from_end(at)], 1.0) }
   }
 
   contents
@@ -53,48 +52,55 @@ pub fn forward(
 // A backward pass follows this many shipments, one in each lane of a vector.
 pub const lanes = 8
 
-// How much of some grain ends up in each lane's shipment. Bit k of `contacts` says that some of it
-// could be in lane k's.
-pub data Fate { amounts: [F64; lanes] = [0.0; lanes], contacts: u8 = 0 }
+// What fraction of some grain ends up in each lane's shipment. Bit k of `contacts` says that some
+// of it could be in lane k's.
+pub data Fate { fractions: [F64; lanes] = [0.0; lanes], contacts: u8 = 0 }
 
 inline fn Fate.add(edit self, later: Fate, factor: F64) {
-  for k in 0..lanes { @amounts[k] += flushed(later.amounts[k] * factor) }
+  for k in 0..lanes { @fractions[k] += flushed(later.fractions[k] * factor) }
   @contacts |= later.contacts
 }
 
-// Returns the fate of each delivery, in kilograms.
-pub simd fn backward(ledger: Ledger, matrices: [Matrix], shipments: [PlaceId]) -> List<Fate> {
-  require shipments.size <= lanes, shipments.all(shipment => shipment < ledger.places.size)
+// Grain that has left the bins stays where it is.
+inline fn Fate.of_outlet(outlet: PlaceId, shipments: [PlaceId]) -> Fate {
+  var fate = Fate {}
+  for lane, shipment in shipments {
+    if shipment != outlet { continue }
+    fate.fractions[lane] = 1.0
+    fate.contacts |= u8(1) << lane
+  }
+
+  fate
+}
+
+// Returns the fate of each delivery.
+pub simd fn backward(ledger: Ledger, shipments: [PlaceId]) -> List<Fate> {
+  require shipments.size <= lanes
 
   // No grain is estimated to be where it couldn't have got.
   tested claim every fate in result { fate.is_within_contacts() }
 
-  var fates = List.filled(ledger.places.size, Fate {}), later = List<Fate>()
-  for lane, shipment in shipments {
-    fates[shipment].amounts[lane] = 1.0
-    fates[shipment].contacts |= u8(1) << lane
-  }
-
-  var delivered = List.filled(ledger.deliveries.size, Fate {})
-  for matrix in reverse matrices {
-    for arrival in matrix.arrivals {
-      delivered[arrival.delivery].add(fates[arrival.place], arrival.kg)
+  var bins = List.filled(ledger.places.bins.size, Fate {})
+  var deliveries = List.filled(ledger.deliveries.size, Fate {})
+  var rows = [Fate {}; width], columns = [Fate {}; width]  // Each column is cleared as it's read.
+  for matrix in reverse ledger.mixer.matrices {
+    for at, bin in matrix.bins { rows[at] = bins[bin] }
+    for at, outlet in matrix.outlets { rows[from_end(at)] = Fate.of_outlet(outlet, shipments) }
+    for at, cell in matrix.cells {
+      columns[cell.column].add(rows[cell.row], matrix.fractions[at])
     }
 
-    later.clear()
-    for row in matrix.rows { later.push(replace(edit fates[row.place], Fate {})) }
-    for at, row in matrix.rows {
-      for term in matrix.terms[row.start..row.end] {
-        fates[term.source].add(later[at], term.fraction)
-      }
+    for at, bin in matrix.bins { bins[bin] = replace(edit columns[at], Fate {}) }
+    for at, delivery in matrix.deliveries {
+      deliveries[delivery] = replace(edit columns[from_end(at)], Fate {})
     }
   }
 
-  delivered
+  deliveries
 }
 
 spec fn Fate.is_within_contacts(self) -> Bool {
-  every lane in 0..lanes { (@contacts >> lane) & 1 == 1 or @amounts[lane] == 0.0 }
+  every lane in 0..lanes { (@contacts >> lane) & 1 == 1 or @fractions[lane] == 0.0 }
 }
 
 // Contacts alone take just a bit each, so a vector has room for many more shipments.
@@ -104,29 +110,38 @@ const shipments_each = 64 * words
 // A bit for each of the shipments that some grain could end up in.
 type Contacts = [u64; words]
 
-// Returns how many deliveries could be in each of the shipments.
-pub fn contact_counts(ledger: Ledger, matrices: [Matrix], shipments: [PlaceId]) -> List<Int> {
+const no_contacts: Contacts = [0; words]
+
+// Returns how many deliveries could be in each shipment, in the ledger's order.
+pub fn contact_counts(ledger: Ledger) -> List<Int> {
+  count = ledger.places.shipments.size
   parallel
-    .map(shipments.chunks(shipments_each).list(), block => count_contacts(ledger, matrices, block))
+    .filled_by(count.ceil_div(shipments_each), block => {
+      first = block * shipments_each
+      count_contacts(ledger, first, min(shipments_each, count - first))
+    })
     .flatten()
 }
 
-simd fn count_contacts(ledger: Ledger, matrices: [Matrix], shipments: [PlaceId]) -> List<Int> {
-  var reached = List.filled(ledger.places.size, [u64(0); words]), later = List<Contacts>()
-  for bit, shipment in shipments { reached[shipment][bit / 64] |= u64(1) << (bit % 64) }
-
-  var tally = Tally { counts: List.filled(shipments.size, 0) }
-  for matrix in reverse matrices {
-    for arrivals in matrix.arrivals.chunks_by(arrival => arrival.delivery) {
-      var contacts = [u64(0); words]
-      for arrival in arrivals { unite(edit contacts, reached[arrival.place]) }
-      tally.add(contacts, 1)
+// Counts for the `count` shipments that are numbered from `first`.
+simd fn count_contacts(ledger: Ledger, first: Size, count: Size) -> List<Int> {
+  var bins = List.filled(ledger.places.bins.size, no_contacts)
+  var rows = [no_contacts; width], columns = [no_contacts; width]
+  var tally = Tally { counts: List.filled(count, 0) }
+  for matrix in reverse ledger.mixer.matrices {
+    for at, bin in matrix.bins { rows[at] = bins[bin] }
+    for at, outlet in matrix.outlets {
+      place = ledger.places.all[outlet]
+      bit = place.number - first
+      edit row = rows[from_end(at)]
+      row = no_contacts
+      if place.kind is :shipment and 0 <= bit < count { row[bit / 64] = u64(1) << (bit % 64) }
     }
 
-    later.clear()
-    for row in matrix.rows { later.push(replace(edit reached[row.place], [0; words])) }
-    for at, row in matrix.rows {
-      for term in matrix.terms[row.start..row.end] { unite(edit reached[term.source], later[at]) }
+    for cell in matrix.cells { unite(edit columns[cell.column], rows[cell.row]) }
+    for at, bin in matrix.bins { bins[bin] = replace(edit columns[at], no_contacts) }
+    for at in 0..matrix.deliveries.size {
+      tally.add(replace(edit columns[from_end(at)], no_contacts), 1)
     }
   }
 
@@ -140,10 +155,10 @@ inline fn unite(edit contacts: Contacts, more: Contacts) {
 
 // Counts deliveries for each shipment. Neighbors in the ledger often have the same contacts, so a
 // run of them is added to `counts` at once.
-type Tally { counts: List<Int>, run_contacts: Contacts = [0; words], run_size: Int = 0 }
+type Tally { counts: List<Int>, run_contacts: Contacts = no_contacts, run_size: Int = 0 }
 
 inline fn Tally.add(edit self, contacts: Contacts, deliveries: Int) {
-  if contacts == [0; words] { return }
+  if contacts == no_contacts { return }
   if contacts != @run_contacts {
     @settle()
     @run_contacts = contacts
