@@ -1,0 +1,104 @@
+// Short texts that are packed together, and a table that numbers them. A ledger has millions of
+// cells but few distinct names, so these are made to be looked up without copying a cell.
+
+// Code that reads a cell a word at a time may look this far past its start or its end.
+pub const margin = 64
+
+// A cell, as a part of a text that goes on for at least `margin` bytes after it.
+pub data Span { start: Size, size: Size }
+
+pub inline fn Span.of(self, text: [u8]) -> [u8] { text[@start..@start + @size] }
+
+// Returns the bytes with a margin after them, for a Span that starts at 0.
+pub fn with_margin(bytes: [u8]) -> List<u8> { concat([bytes, [u8(0); margin]]) }
+
+pub type Packed { bytes: List<u8> = [], ends: List<Size> = [0] }
+
+pub fn Packed.new() -> Packed { Packed {} }
+pub inline fn Packed.count(self) -> Size { @ends.size - 1 }
+pub inline fn Packed.get(self, number: Size) -> [u8] { @bytes[@ends[number]..@ends[number + 1]] }
+
+pub fn Packed.text(self, number: Size) -> Str { @get(number).utf8() else panic("names are UTF-8") }
+
+pub inline fn Packed.push(edit self, name: [u8]) {
+  @bytes.extend(name)
+  @ends.push(@bytes.size)
+}
+
+// A name of up to this many bytes is its own key, with its size in the top byte. A longer one's key
+// is a hash with the top bit set. So no key is 0, which marks a free slot, but the empty name's.
+const short_size = 7
+
+data Slot { key: u64 = 0, number: Size = 0 }
+
+// Numbers names from 0, in the order that they're added. It's a hash table with linear probing.
+pub type Names {
+  pub readonly all: Packed = Packed {},
+  slots: List<Slot> = List.filled(1 << 8, Slot {}),
+  shift: Shift = 64 - 8,
+}
+
+type Shift = Int where 0 <= it < 64
+
+pub fn Names.new() -> Names { Names {} }
+
+const multiplier: u64 = 0x9e37_79b9_7f4a_7c15
+
+inline fn key_of(text: [u8], name: Span) -> u64 {
+  if name.size > short_size { return hash(name.of(text)) | (u64(1) << 63) }
+  mask = (u64(1) << (8 * name.size)) - 1
+  (text.load_le64(name.start) & mask) | (u64(name.size) << 56)
+}
+
+pub inline fn hash(name: [u8]) -> u64 {
+  if name.size < 8 { return mixed(name.load_le64_padded()) }
+  var state = u64(name.size)
+  for at in 0..name.size - 8 by 8 { state = mixed(state ^ name.load_le64(at)) }
+  mixed(state ^ name.load_le64(name.size - 8))
+}
+
+inline fn mixed(word: u64) -> u64 { (word *% multiplier) ^ word.mul_high(multiplier) }
+
+inline fn Names.first_slot(self, key: u64) -> Size { Size((key *% multiplier) >> @shift) }
+
+pub inline fn Names.find(self, text: [u8], name: Span) -> Size? {
+  key = key_of(text, name)
+  var at = @first_slot(key)
+  loop {
+    slot = @slots[at]
+    if slot.key == 0 { return none }
+    if slot.key == key and (name.size <= short_size or @all.get(slot.number) == name.of(text)) {
+      return slot.number
+    }
+
+    at = (at + 1) & (@slots.size - 1)
+  }
+}
+
+// Returns the name's number, and adds it if it's new.
+pub fn Names.add(edit self, text: [u8], name: Span) -> Size {
+  require name.size > 0
+
+  if @find(text, name) is some(known) { return known }
+
+  // Most slots stay free, since a second probe is a branch that can't be predicted.
+  if 4 * @all.count() >= @slots.size { @grow() }
+  number = @all.count()
+  @all.push(name.of(text))
+  @place(Slot { key: key_of(text, name), number })
+  number
+}
+
+fn Names.grow(edit self) {
+  old_slots = replace(edit @slots, List.filled(4 * @slots.size, Slot {}))
+  @shift -= 2
+  for slot in old_slots {
+    if slot.key != 0 { @place(slot) }
+  }
+}
+
+inline fn Names.place(edit self, slot: Slot) {
+  var at = @first_slot(slot.key)
+  while @slots[at].key != 0 { at = (at + 1) & (@slots.size - 1) }
+  @slots[at] = slot
+}
