@@ -1,0 +1,60 @@
+fn with_bins(count: Size) -> Segment {
+  var segment = Segment.new()
+  for _ in 0..count { segment.add_bin() }
+  segment
+}
+
+test "a parcel ends where its bin is drawn from" {
+  var segment = with_bins(2)
+  expect segment.deliver(0, 10, 12.0) == 0 and segment.deliver(1, 5, 9.0) == 1
+  segment.move(1, 0, 2)
+  expect segment.deliver(0, 30, 10.0) == 0 and segment.deliver(1, 7, 9.0) == 2
+  segment.clean_out(0, 42)
+  expect segment.deliver(0, 1, 8.0) == 3
+  segment.finish()
+
+  expect segment.parcels[0] == Parcel { kg: 40, protein_kg: 420.0, deliveries: 2 }
+  expect segment.parcels.map(parcel => Int(parcel.kg)) == [40, 5, 7, 1]
+  expect segment.entries == [
+    :deliver(1, 1),
+    :move(1, 0, 2),
+    :deliver(0, 0),
+    :cleanout(0, 42),
+    :deliver(3, 0),
+    :deliver(2, 1),
+  ]
+}
+
+test "a shipment's loads from each bin are one draw" {
+  var segment = with_bins(2)
+  for _ in 0..3 {
+    segment.ship(0, 0, 10)
+    segment.ship(1, 0, 1)
+  }
+
+  expect segment.entries == [:ship(0, 0, 30), :ship(1, 0, 3)]
+}
+
+test "loads stay apart if anything else touches the bin in between" {
+  var segment = with_bins(2)
+  segment.ship(0, 0, 10)
+  match each(0..5) {
+    0 => _ = segment.deliver(0, 1, 12.0)
+    1 => segment.move(0, 1, 1)
+    2 => segment.move(1, 0, 1)
+    3 => segment.ship(0, 1, 1)
+    else => segment.clean_out(0, 0)
+  }
+
+  segment.ship(0, 0, 20)
+  expect segment.entries.size == 3
+  expect segment.entries[0] == :ship(0, 0, 10) and segment.entries[2] == :ship(0, 0, 20)
+}
+
+test "a sum that can't be counted is refused" {
+  var segment = with_bins(2)
+  _ = segment.deliver(0, Int.max_value(), 12.0)
+  expect segment.deliver(0, 1, 12.0) fails Refused {}
+  segment.ship(1, 0, Int.max_value())
+  expect segment.ship(1, 0, 1) fails Refused {}
+}
