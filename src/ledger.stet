@@ -1,171 +1,163 @@
 // Reads the cooperative's ledger, a CSV file that README.md describes, and checks its weights.
-import csv
 import time
-import unicode
+import ./deliveries { Deliveries, DeliveryId }
+import ./faults { Invalid }
 import ./mixing { Mixer }
 import ./places { Places }
-import ./weights { DeliveryId, Event, Kg, Load, PlaceId, Refusal, Weights }
+import ./scanner { Detail, Scanner, Serial }
+import ./segment { Entry, Parcel, Refused, max_bytes }
+import ./stretch { Stretch }
+import ./weights { Event, Load, ParcelId, PlaceId, Weights }
 
-// `protein` is a percentage.
-pub data Delivery { name: Text, farmer: Text, kg: Load, protein: F64 }
-
-// Deliveries are numbered in the ledger's order.
+// `deliveries` has an item for each segment. What's kept depends on the Detail that was asked for.
 pub type Ledger {
   pub readonly places: Places = Places.new(),
-  pub readonly deliveries: List<Delivery> = [],
-  pub readonly mixer: Mixer = Mixer.new(),
   pub readonly weights: Weights = Weights.new(),
+  pub readonly mixer: Mixer = Mixer.new(),
+  pub readonly parcels: List<Parcel> = [],
+  pub readonly deliveries: List<Deliveries> = [],
+  detail: Detail,
+  end: Size,  // How much of the file has been read.
   date: time.Date? = none,
-  delivery_ids: Map<Text, DeliveryId> = Map(),
+  last_serial: Serial = (0, 0),
+  are_serials_rising: Bool = true,
 }
-
-pub data Invalid { line: Size, message: Text }
 
 pub fn Ledger.find_shipment(self, name: Str) -> PlaceId? { try @places.shipments.get(name) }
-pub fn Ledger.find_delivery(self, name: Str) -> DeliveryId? { try @delivery_ids.get(name) }
 
-pub fn parse(bytes: [u8]) -> Ledger fails Invalid {
-  text = bytes.utf8() else {
-    good_lines = bytes.split('\n').list().find_where(line => line.utf8() is none)
-      else panic("a line break never splits a character")
-    fail Invalid { line: good_lines + 1, message: "the text isn't UTF-8" }
-  }
-
-  {
-    var reader = csv.named_reader(text, ','), ledger = Ledger {}
-    positions = Column.all.map(column => position_of(column, reader.names))
-    while reader.next() {
-      // A spreadsheet saves a blank row as a line of commas.
-      if reader.row.all(cell => cell.is_blank()) { continue }
-      ledger.add_row(Row { line: reader.line, cells: reader.row, positions })
-    }
-
-    ledger.mixer.end_period()
-    ledger
-  } catch csv.ParseError(e) {
-    fail Invalid { line: e.line, message: "{e.kind.message()}" }
-  }
-}
-
-type Column = date | event | id | from | to | kg | farmer | protein
-
-// A cell that an event doesn't use has to be blank, since it suggests that another was meant.
-table Action | unused: List<Column> {
-  deliver    | [:from]
-  move       | [:id, :farmer, :protein]
-  ship       | [:to, :farmer, :protein]
-  cleanout   | [:id, :to, :farmer, :protein]
-}
-
-fn position_of(column: Column, header: [Text]) -> Size {
-  is_wanted = header.map(name => name.trim() == column.name)
-  if is_wanted.count(it => it) > 1 {
-    fail Invalid { line: 1, message: "the header has the column {column.name} twice" }
-  }
-
-  is_wanted.find(true)
-    else fail Invalid { line: 1, message: "the header has no column {column.name}" }
-}
-
-// `positions` says which cell each Column is in.
-type Row { line: Size, cells: [Text], positions: [Size] }
-
-fn Row.invalid(self, take message: Text) -> Invalid { Invalid { line: @line, message } }
-
-fn Row.cell(self, column: Column) -> Str { unicode.trim(@cells[@positions[Int(column)]]) }
-
-fn Row.required(self, column: Column) -> Str {
-  cell = @cell(column)
-  if cell.is_empty() { fail @invalid("{column.name} can't be blank") }
-  cell
-}
-
-fn Row.date(self) -> time.Date {
-  time.Date.read(@cell(:date)) else fail @invalid("date must be a day such as 2026-09-30")
-}
-
-fn Row.action(self) -> Action {
-  action = Action.from_name(@cell(:event))
-    else fail @invalid("event must be deliver, move, ship or cleanout")
-  for column in action.unused {
-    if not @cell(column).is_empty() {
-      fail @invalid("{column.name} must be blank in a {action.name} row")
+pub fn Ledger.find_delivery(self, name: Str) -> DeliveryId? {
+  for segment, kept in @deliveries {
+    for at in 0..kept.count() {
+      if kept.name(u16(at)) == name.bytes { return DeliveryId { segment, at: u16(at) } }
     }
   }
 
-  action
+  none
 }
 
-fn Row.kg(self) -> Kg {
-  digits = @required(:kg)
-  if not digits.bytes.all(byte => byte.is_digit()) {
-    fail @invalid("kg must be a whole number, written in digits alone")
+pub fn Ledger.kg_of(self, delivery: DeliveryId) -> Int {
+  @deliveries[delivery.segment].kg(delivery.at)
+}
+
+pub fn Ledger.name_of(self, delivery: DeliveryId) -> Str {
+  @deliveries[delivery.segment].name(delivery.at).utf8() else panic("names are UTF-8")
+}
+
+pub fn Ledger.parcel_of(self, delivery: DeliveryId) -> ParcelId {
+  @deliveries[delivery.segment].parcel(delivery.at)
+}
+
+pub fn Ledger.delivery_ids(self) -> List<DeliveryId> {
+  List
+    .filled_by(@deliveries.size, segment => {
+      List.filled_by(@deliveries[segment].count(), at => DeliveryId { segment, at: u16(at) })
+    })
+    .flatten()
+}
+
+// Only tests choose another `segment_bytes`.
+pub fn parse(bytes: [u8], detail: Detail = :deliveries, segment_bytes: Size = max_bytes) -> Ledger
+    fails Invalid {
+  read_valid(
+    bytes.size,
+    detail,
+    segment_bytes,
+    (at, edit into) => into.copy_from(bytes[at..at + into.size]),
+  ) catch Refused(_) {
+    _ = faults.check(bytes)
+    panic("a ledger is only refused for a fault")
+  }
+}
+
+// Reads a file of `size` bytes, of which `fill` copies the part that starts at an offset.
+fn read_valid<E>(
+  size: Size,
+  detail: Detail,
+  segment_bytes: Size,
+  fill: fn(Size, edit [u8]) fails E,
+) -> Ledger fails Refused | E {
+  require 0 < segment_bytes <= max_bytes
+
+  (layout, start) = stretch.header(size, fill)
+  var ledger = Ledger { detail, end: start }
+  while ledger.end < size {
+    ledger.add(
+      stretch.scan(size, fill, layout, detail, ledger.end, min(ledger.end + segment_bytes, size))
+    )
+    if not ledger.are_serials_rising and detail is not :deliveries {
+      return read_valid(size, :deliveries, segment_bytes, fill)
+    }
   }
 
-  digits.parse_digits(10) else fail @invalid("kg is too large to count")
+  ledger.mixer.end_period()
+  if not ledger.are_serials_rising and ledger.has_repeated_name() { fail Refused {} }
+  ledger
 }
 
-fn Row.load(self) -> Load { Load.of(@kg()) else fail @invalid("kg must be at least 1") }
-
-fn Row.protein(self) -> F64 {
-  if @required(:protein).to_float() is some(percent) and 0.0 <= percent <= 100.0 { return percent }
-  fail @invalid("protein must be a percentage from 0 to 100")
-}
-
-fn Ledger.add_row(edit self, row: Row) {
-  date = row.date()
-  if @date is some(last) and date < last {
-    fail row.invalid("{date} is listed after {last}, but rows must be in time order")
+fn Ledger.has_repeated_name(self) -> Bool {
+  var seen = Set<List<u8>>()
+  for kept in @deliveries {
+    for at in 0..kept.count() {
+      if not seen.add(copy kept.name(u16(at))) { return true }
+    }
   }
 
-  if @date != date { @mixer.end_period() }
-  @date = date
-  event = @read_event(row)
+  false
+}
+
+fn Ledger.add(edit self, take next: Stretch) fails Refused {
+  Stretch { end, scanner: scanned } = take next
+  @end = end
+  if scanned.first_serial is some(first) {
+    @are_serials_rising &= scanned.are_serials_rising and first > @last_serial
+    @last_serial = scanned.last_serial
+  }
+
+  bins = List.filled_by(scanned.bins.all.count(), n => @places.bin(scanned.bins.all.text(n)))
+  shipments = List.filled_by(
+    scanned.shipments.all.count(),
+    n => @places.shipment(scanned.shipments.all.text(n)),
+  )
+  for entry in scanned.segment.entries {
+    @add_entry(entry, bins, shipments, scanned.segment.parcels)
+  }
+
+  if @detail is :weights { return }
+
+  var kept = take scanned.deliveries
+  kept.first_parcel = @parcels.size
+  @parcels.extend(scanned.segment.parcels)
+  kept.parcel_end = @parcels.size
+  @deliveries.push(kept)
+}
+
+// The three lists are indexed by the segment's own numbers.
+inline fn Ledger.add_entry(
+  edit self,
+  entry: Entry,
+  bins: [PlaceId],
+  shipments: [PlaceId],
+  parcels: [Parcel],
+) fails Refused {
+  event: Event = match entry {
+    :day(date) => {
+      if @date is some(last) and date < last { fail Refused {} }
+      if @date != date { @mixer.end_period() }
+      @date = date
+      return
+    }
+    :deliver(parcel, bin) =>
+      :deliver(@parcels.size + Int(parcel), bins[bin], Load(parcels[parcel].kg))
+    :move(from, to, kg) => :transfer(bins[from], bins[to], kg)
+    :ship(from, shipment, kg) => :transfer(bins[from], shipments[shipment], kg)
+    :cleanout(bin, kg) => {
+      date = @date else panic("a segment starts with its day")
+      :cleanout(bins[bin], @places.add_sweepings(bins[bin], date), kg)
+    }
+  }
+
   while @weights.held.size < @places.all.size { _ = @weights.add_place() }
-  source_kg = match event {
-    :deliver(_, _, _) => 0
-    :transfer(bin, _, _) | :cleanout(bin, _, _) => @weights.held[bin]
-  }
-
-  @weights.apply(event) catch refusal { fail row.invalid(@describe(refusal)) }
-  @mixer.add(event, source_kg, @places.all)
-}
-
-// Returns the row's event, and adds any delivery or place that's new in it.
-fn Ledger.read_event(edit self, row: Row) -> Event {
-  match row.action() {
-    :deliver => :deliver(@add_delivery(row), @places.bin(row.required(:to)), row.load())
-    :move => :transfer(@places.bin(row.required(:from)), @places.bin(row.required(:to)), row.load())
-    :ship =>
-      :transfer(@places.bin(row.required(:from)), @places.shipment(row.required(:id)), row.load())
-    :cleanout => {
-      bin = @places.bin(row.required(:from))
-      :cleanout(bin, @places.add_sweepings(bin, row.date()), row.kg())
-    }
-  }
-}
-
-fn Ledger.add_delivery(edit self, row: Row) -> DeliveryId {
-  name = row.required(:id)
-  if @delivery_ids.has(name) { fail row.invalid("there's already a delivery {name}") }
-  id = @deliveries.size
-  @deliveries.push(Delivery {
-    name,
-    farmer: row.required(:farmer),
-    kg: row.load(),
-    protein: row.protein(),
-  })
-
-  @delivery_ids[name] = id
-  id
-}
-
-fn Ledger.describe(self, refusal: Refusal) -> Text {
-  match refusal {
-    :overdrawn(bin, held, drawn) =>
-      "can't take {drawn} kg from bin {@places.all[bin].name}, which holds {held} kg"
-    :not_emptied(bin, held, swept) =>
-      "bin {@places.all[bin].name} holds {held} kg, but its cleanout removes only {swept} kg"
-    :too_heavy => "the deliveries add up to more than can be counted"
-  }
+  source_kg = if event is :transfer(from, _, _) { @weights.held[from] } else { 0 }
+  @weights.apply(event) catch _ { fail Refused {} }
+  if @detail is not :weights { @mixer.add(event, source_kg, @places.all) }
 }

@@ -1,3 +1,7 @@
+import csv
+import sim
+import unicode
+
 const header = "date,event,id,from,to,kg,farmer,protein\n"
 const first_row = "2026-09-02,deliver,D1,,A,100,Ames,12.5\n"
 
@@ -9,6 +13,17 @@ fn complaint(row: Str) -> Text {
   }
 
   "accepted"
+}
+
+// Returns each delivery's name, farmer, kilograms and protein.
+fn Ledger.listed(self) -> List<(Text, Text, Int, F64)> {
+  var listed = List<(Text, Text, Int, F64)>()
+  for id in @delivery_ids() {
+    kept = @deliveries[id.segment]
+    listed.push((@name_of(id), kept.farmer(id.at), kept.kg(id.at), kept.protein(id.at)))
+  }
+
+  listed
 }
 
 test "rows become events, in a period for each day" {
@@ -25,10 +40,11 @@ test "rows become events, in a period for each day" {
   expect ledger.places.all.map(place => "{place.kind.name} {place.name}")
     == ["bin A", "bin B", "shipment A", "sweepings A on 2026-09-05"]
   expect ledger.weights.held == [0, 50, 48, 2]
-  expect ledger.deliveries == [Delivery { name: "D1", farmer: "Ames", kg: 100, protein: 12.5 }]
+  expect ledger.listed() == [("D1", "Ames", 100, 12.5)]
   expect ledger.mixer.matrices.size == 2
   expect ledger.find_shipment("A") == 2 and ledger.find_shipment("B") is none
-  expect ledger.find_delivery("D1") == 0 and ledger.find_delivery("d1") is none
+  expect ledger.find_delivery("D1") == DeliveryId { segment: 0, at: 0 }
+    and ledger.find_delivery("d1") is none
 }
 
 test "a spreadsheet's export is read" {
@@ -36,7 +52,7 @@ test "a spreadsheet's export is read" {
     "\u{feff}kg, note,protein,farmer,to,from,id,event, date\r\n,,,,,,,,\r\n"
       + " 5 ,wet,11,\"Ames, Jo\",A\u{a0},,D1,deliver,2026-09-02\r\n"
   )
-  expect ledger.deliveries == [Delivery { name: "D1", farmer: "Ames, Jo", kg: 5, protein: 11.0 }]
+  expect ledger.listed() == [("D1", "Ames, Jo", 5, 11.0)]
   expect ledger.places.all == [places.Place { kind: :bin, number: 0, name: "A" }]
 }
 
@@ -98,4 +114,141 @@ test "text in another encoding is refused" {
     line: 3,
     message: "the text isn't UTF-8",
   }
+}
+
+test "a repeated name is refused however far apart it is, and whatever is kept" {
+  detail: Detail = each(:weights, :matrices, :delivery("D1"), :deliveries)
+  segment_bytes = each(1, 90, max_bytes)
+  prefix = each("D", "Ticket ", "Scale ticket number ")
+  numbers: List<Int> = each([8, 9, 10, 11], [3, 1, 20, 2])
+  lines = numbers.map(n => "2026-09-02,deliver,{prefix}{n},,A,1,Bo,9\n")
+  text = header + lines.join("")
+  expect parse(text, detail, segment_bytes).weights.delivered == 4
+  expect parse(text + lines[each(0..4)], detail, segment_bytes) fails Invalid { line: 6, .. }
+}
+
+// Compares the quick reader with the plain check, and its deliveries with the csv library's cells.
+fn expect_same_as_plain(bytes: [u8], segment_bytes: Size) {
+  plain = faults.check(bytes) catch fault {
+    detail: Detail = each(:weights, :deliveries)
+    _ = parse(bytes, detail, segment_bytes) catch same {
+      expect same == fault
+      return
+    }
+
+    panic("it was accepted despite: {fault}")
+  }
+
+  ledger = parse(bytes, :deliveries, segment_bytes)
+  expect weighed(ledger.places, ledger.weights) == weighed(plain.places, plain.weights)
+  expect parse(bytes, :weights, segment_bytes).weights.held == ledger.weights.held
+
+  var reader = csv.named_reader(bytes.utf8() else panic("it was checked"), ',')
+  reader.rename_columns(name => name.trim())
+  var listed = List<(Text, Text, Int, F64)>()
+  while reader.next() {
+    cells =
+      ["event", "id", "farmer", "kg", "protein"].map(name => unicode.trim(reader.get(name) else ""))
+    if cells[0] != "deliver" { continue }
+    listed.push((cells[1], cells[2], cells[3].to_int() else -1, cells[4].to_float() else -1.0))
+    expect parse(bytes, :delivery(cells[1]), segment_bytes).listed().has(listed[listed.size - 1])
+  }
+
+  expect ledger.listed() == listed
+}
+
+fn weighed(named: Places, held: Weights) -> List<(places.Place, Int)> {
+  List
+    .filled_by(named.all.size, id => (named.all[id], Int(held.held[id])))
+    .sorted_by(it => Int(it.0.kind))
+}
+
+// Returns a valid ledger, written in one of the many ways that a spreadsheet or a person might.
+fn any_ledger(row_count: Int) -> Text {
+  var order: List<Int> = [0, 1, 2, 3, 4, 5, 6, 7]
+  for _ in 0..Sim.below(3) * Sim.below(2) { order.insert(Sim.below(order.size + 1), 8) }
+  for _ in 0..Sim.below(4) * Sim.below(2) {
+    order.swap(Sim.below(order.size), Sim.below(order.size))
+  }
+
+  (ending, mess) = (sim.one_of(["\n", "\r\n"]), sim.one_of([1000, 30, 6]))
+  var text = "{sim.one_of(["", "", "\u{feff}", "\r\n\n"])}"
+  headings: List<Text> = ["date", "event", "id", "from", "to", "kg", "farmer", "protein", ""]
+  text.add(order.map(column => headings[column]).join(","))
+  for n in 0..row_count {
+    var cells = any_row(n)
+    cells.push(sim.one_of(["", "wet", "\"a,\n\"\"b\n\"", "\"\n2026-09-01,move,,A,A,1,,\n\""]))
+    text.add(
+      ending
+        + order
+          .map(column => if column == 8 { cells[8] } else { dressed(cells[column], mess) })
+          .join(",")
+    )
+    if Sim.below(mess) == 0 {
+      text.add(ending + sim.one_of(["", " ,".repeat(order.size - 1)]))
+    }
+  }
+
+  if Sim.below(3) > 0 { text.add(ending) }
+  text
+}
+
+// The first row stocks the bin A, which every draw is from.
+fn any_row(n: Int) -> List<Text> {
+  date = "2026-09-{(1 + n / 3).zero_pad(2)}"
+  bin = sim.one_of(["A", "B", "Bin 1234", "The old concrete silo by the north road", "Größe"])
+  kg = sim.one_of(["1", "007", "25000", "99999999", "123456789", "4000000000"])
+  name = "{sim.one_of(["D", "D", "Ticket ", "Ørsted scale ticket "])}{n}"
+  match if n == 0 { -1 } else { Sim.below(6) } {
+    -1 => [date, "deliver", name, "", "A", "1000000000000", "Ames", "12"]
+    0 => [date, "move", "", "A", bin, kg, "", ""]
+    1 | 2 => [date, "ship", sim.one_of(["T1", "Train 2026/2"]), "A", "", kg, "", ""]
+    3 => [date, "cleanout", "", "C{n % 2}", "", "0", "", ""]
+    else => {
+      farmer = sim.one_of(["Bo", "Müller", "Johnson Family Farms"])
+      [date, "deliver", name, "", bin, kg, farmer, sim.one_of(["12.5", "0", "+9.125", "1e2"])]
+    }
+  }
+}
+
+// One cell in `mess` is quoted or padded in each way.
+fn dressed(cell: Str, mess: Int) -> Text {
+  match Sim.below(mess) {
+    0 => "\"{cell}\""
+    1 => " {cell}\t"
+    2 => "\u{a0}{cell}"
+    else => cell
+  }
+}
+
+test "ledgers in every style are read as the plain check reads them" (size: u8, cut: u8) {
+  text = any_ledger(Int(size % 12))
+  trace(text)
+  _ = faults.check(text)
+  expect_same_as_plain(text, each(1 + Int(cut), max_bytes))
+}
+
+test "damaged ledgers are refused exactly when the plain check refuses them" (size: u8, cut: u8) {
+  var bytes = copy any_ledger(1 + Int(size % 6)).bytes
+  at = bytes.size - 1 - Sim.below(bytes.size)
+  likely = ",\"\r\n 09:/.AD\u{0}é".bytes
+  byte = likely[Sim.below(likely.size)]
+  match Sim.below(7) {
+    0 | 1 => bytes[at] = byte
+    2 | 3 => bytes.insert(at + 1, byte)
+    4 | 5 => bytes.remove(at)
+    else => bytes.truncate(at)
+  }
+
+  trace(bytes.utf8_lossy())
+  expect_same_as_plain(bytes, each(1 + Int(cut), max_bytes))
+}
+
+test "a row may be longer than the window" {
+  long = "x".repeat(each(1500, 70_000))
+  note = each(long, "\"\n{long}\n\"")
+  expect_same_as_plain(
+    "{long},{header}{note},{first_row},2026-09-02,move,,A,B,1,,",
+    each(700, max_bytes),
+  )
 }

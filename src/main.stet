@@ -2,9 +2,12 @@
 import cli
 import io
 import system
+import ./deliveries { DeliveryId }
+import ./faults
 import ./ledger { Ledger }
 import ./reports
-import ./weights { DeliveryId, PlaceId }
+import ./scanner { Detail }
+import ./weights { PlaceId }
 
 // Traces farmers' deliveries through a grain elevator. LEDGER is a CSV file with the columns date,
 // event, id, from, to, kg, farmer and protein, or - for standard input.
@@ -28,8 +31,8 @@ type Count = Int where it >= 1
 Command is cli.Cli
 Explain is cli.Cli { at_least as "--at-least N" }
 
-fn read_ledger(file: cli.FileOrDash) -> Ledger {
-  ledger.parse(io.reader_or_stdin(file.path()).read_all())
+fn read_ledger(file: cli.FileOrDash, detail: Detail) -> Ledger {
+  ledger.parse(io.reader_or_stdin(file.path()).read_all(), detail)
 }
 
 // An unknown name is an error, so that a typo can't pass for a clean result.
@@ -45,14 +48,14 @@ fn delivery_named(records: Ledger, name: Str) -> DeliveryId {
 
 fn report(command: Command) -> Text {
   match command {
-    :bins(file) => reports.bins(read_ledger(file))
-    :shipments(file) => reports.shipments(read_ledger(file))
+    :bins(file) => reports.bins(read_ledger(file, :weights))
+    :shipments(file) => reports.shipments(read_ledger(file, :matrices))
     :makeup(file, name) => {
-      records = read_ledger(file)
+      records = read_ledger(file, :deliveries)
       reports.makeup(records, shipment_named(records, name))
     }
     :reach(file, name) => {
-      records = read_ledger(file)
+      records = read_ledger(file, :delivery(name))
       reports.reach(records, delivery_named(records, name))
     }
     :explain(file, names, options) => {
@@ -62,7 +65,7 @@ fn report(command: Command) -> Text {
         fail cli.invalid("graintrace", "--at-least is more than the number of shipments")
       }
 
-      records = read_ledger(file)
+      records = read_ledger(file, :deliveries)
       reports.explain(records, distinct_names.map(name => shipment_named(records, name)), at_least)
     }
   }
@@ -76,7 +79,7 @@ fn main() -> u8 {
   command = cli.read<Command>("graintrace") catch e { return cli.report(e) }
   text = report(command) catch e {
     return match e {
-      ledger.Invalid(invalid) => complain(1, "line {invalid.line}: {invalid.message}")
+      faults.Invalid(invalid) => complain(1, "line {invalid.line}: {invalid.message}")
       Unknown(unknown) => complain(2, "the ledger has no {unknown.kind} {unknown.name}")
       cli.Error(misuse) => cli.report(misuse)
       io.Error(reason) => complain(2, "{reason}")

@@ -161,7 +161,7 @@ test "a damaged ledger is refused or balances" (position: u16, new_byte: u8?) {
   index = Int(position) % input.size
   if new_byte is some(byte) { input[index] = byte } else { input.truncate(index) }
   parsed = ledger.parse(input) catch _ { return }
-  expect parsed.weights.held.sum() == parsed.deliveries.sum(delivery => delivery.kg)
+  expect parsed.weights.held.sum() == parsed.delivery_ids().sum(id => parsed.kg_of(id))
 }
 
 test "a reader that goes away ends the tool with 141" with scenarios {

@@ -2,11 +2,11 @@
 import masks
 import ./contact { Table, width }
 import ./places { Place }
-import ./weights { DeliveryId, Event, Kg, PlaceId }
+import ./weights { ParcelId, Event, Kg, PlaceId }
 
 // A matrix covers only what its period names, and other bins keep what they had. Bins have a row
 // and a column each, from the start. Rows for outlets, which are shipments and sweepings, and
-// columns for deliveries, are counted from the far end. `bins` has each bin's number, and `outlets`
+// columns for parcels, are counted from the far end. `bins` has each bin's number, and `outlets`
 // each outlet's PlaceId.
 //
 // `cells` lists where the Boolean table of contact is true, even if the fraction there is 0. Each
@@ -14,7 +14,7 @@ import ./weights { DeliveryId, Event, Kg, PlaceId }
 pub data Matrix {
   bins: List<u32> = [],
   outlets: List<u32> = [],
-  deliveries: List<u32> = [],
+  parcels: List<u32> = [],
   cells: List<Cell> = [],
   fractions: List<F64> = [],
 }
@@ -22,7 +22,7 @@ pub data Matrix {
 pub type Line = u8 where it < width
 pub data Cell { row: Line, column: Line }
 
-// Returns the row of `outlets[at]`, or the column of `deliveries[at]`.
+// Returns the row of `outlets[at]`, or the column of `parcels[at]`.
 pub inline fn from_end(at: Size) -> Size { width - 1 - at }
 
 // Builds the matrices, by playing each period's events on an identity matrix.
@@ -40,16 +40,14 @@ pub fn Mixer.new() -> Mixer { Mixer {} }
 // `source_kg` is what the bin that's drawn from held just before. A period that's too busy for one
 // matrix gets several, one after another, which doesn't change their product.
 pub fn Mixer.add(edit self, event: Event, source_kg: Kg, places: [Place]) {
-  if @draft.bins.size + max(@draft.outlets.size, @draft.deliveries.size) + 2 > width {
-    @end_period()
-  }
+  if @draft.bins.size + max(@draft.outlets.size, @draft.parcels.size) + 2 > width { @end_period() }
 
   if @rows.size < places.size { @rows.grow_to(places.size, none) }
   match event {
-    :deliver(delivery, bin, _) => {
+    :deliver(parcel, bin, _) => {
       row = @row_of(bin, places)
-      @put_source(row, from_end(@draft.deliveries.size))
-      @draft.deliveries.push(u32(delivery))
+      @put_source(row, from_end(@draft.parcels.size))
+      @draft.parcels.push(u32(parcel))
     }
     :transfer(from, to, kg) => if from != to {
       (source, target) = (@row_of(from, places), @row_of(to, places))
@@ -122,7 +120,7 @@ pub fn Mixer.end_period(edit self) {
 fn Matrix.clear(edit self) {
   @bins.clear()
   @outlets.clear()
-  @deliveries.clear()
+  @parcels.clear()
   @cells.clear()
   @fractions.clear()
 }

@@ -1,10 +1,12 @@
 import ./ledger
 
-// The first day puts 100 kg in each of the bins A and B, which are places 0 and 1.
+// The first day puts 100 kg in each of the bins A and B, which are places 0 and 1. It turns
+// both bins, which ends their parcels.
 fn matrices(second_day: [Str]) -> List<Matrix> {
   ledger.parse(
     "date,event,id,from,to,kg,farmer,protein\n"
       + "2026-09-01,deliver,D0,,A,100,Ames,12\n2026-09-01,deliver,D1,,B,100,Bo,12\n"
+      + "2026-09-01,move,,A,A,1,,\n2026-09-01,move,,B,B,1,,\n"
       + second_day.map(row => "2026-09-02,{row}\n").join("")
   ).mixer.matrices
 }
@@ -31,7 +33,7 @@ test "a period's moves are multiplied into one matrix" {
 
 test "a delivery only joins what leaves after it" {
   matrix = second_matrix(["ship,T,A,,50,,", "deliver,D2,,A,150,Cho,12", "move,,A,B,50,,"])
-  expect matrix.deliveries == [2]
+  expect matrix.parcels == [2]
   expect matrix.row(0) == [(0, 0.375), (from_end(0), 0.75)]
   expect matrix.row(1) == [(0, 0.125), (1, 1.0), (from_end(0), 0.25)]
   expect matrix.row(from_end(0)) == [(0, 0.5)]

@@ -1,7 +1,8 @@
 // Answers each command's question from the product of the matrices.
+import ./deliveries { DeliveryId }
 import ./ledger { Ledger }
 import ./trace { Content }
-import ./weights { DeliveryId, PlaceId }
+import ./weights { PlaceId }
 
 // `protein` is an estimated percentage. `contacts` is how many deliveries could be in the shipment.
 pub data Summary { shipment: PlaceId, protein: F64 = 0.0, contacts: Int = 0 }
@@ -10,10 +11,7 @@ pub data Summary { shipment: PlaceId, protein: F64 = 0.0, contacts: Int = 0 }
 pub fn summaries(ledger: Ledger) -> List<Summary> {
   shipments = ledger.places.shipments.values()
   counts = trace.contact_counts(ledger)
-  proteins = trace.forward(ledger, id => {
-    delivery = ledger.deliveries[id]
-    Content { amount: F64(delivery.kg) * delivery.protein }
-  })
+  proteins = trace.forward(ledger, id => Content { amount: ledger.parcels[id].protein_kg })
 
   List.filled_by(shipments.size, at => {
     shipment = shipments[at]
@@ -42,12 +40,14 @@ pub fn Part.share(self, ledger: Ledger) -> F64 {
 // Lists every delivery that could be in a shipment, the largest part first.
 pub fn makeup(ledger: Ledger, shipment: PlaceId) -> List<Part> {
   var parts = List<Part>()
-  for delivery, fate in trace.backward(ledger, [shipment]) {
+  fates = trace.backward(ledger, [shipment])
+  for delivery in ledger.delivery_ids() {
+    fate = fates[ledger.parcel_of(delivery)]
     if fate.contacts != 0 {
       parts.push(Part {
         delivery,
         place: shipment,
-        kg: estimate(F64(ledger.deliveries[delivery].kg) * fate.fractions[0]),
+        kg: estimate(F64(ledger.kg_of(delivery)) * fate.fractions[0]),
       })
     }
   }
@@ -59,9 +59,10 @@ pub fn makeup(ledger: Ledger, shipment: PlaceId) -> List<Part> {
 // Lists every place that a delivery could be in at the end of the ledger: shipments, then bins,
 // then sweepings, each in the ledger's order.
 pub fn reach(ledger: Ledger, delivery: DeliveryId) -> List<Part> {
+  parcel = ledger.parcel_of(delivery)
   contents = trace.forward(ledger, id => {
-    if id != delivery { return Content {} }
-    Content { amount: F64(ledger.deliveries[id].kg), is_contact: true }
+    if id != parcel { return Content {} }
+    Content { amount: F64(ledger.kg_of(delivery)), is_contact: true }
   })
 
   var parts = List<Part>()
@@ -84,15 +85,18 @@ pub data Suspect { delivery: DeliveryId, parts: List<Part> }
 pub fn suspects(ledger: Ledger, rejected: [PlaceId], at_least: Int) -> List<Suspect> {
   require at_least >= 1
 
-  var suspects = List.filled_by(ledger.deliveries.size, delivery => Suspect { delivery, parts: [] })
+  var suspects = ledger.delivery_ids().map(delivery => Suspect { delivery, parts: [] })
   for block in rejected.chunks(trace.lanes) {
-    for delivery, fate in trace.backward(ledger, block) {
+    fates = trace.backward(ledger, block)
+    for edit suspect in suspects {
+      delivery = suspect.delivery
+      fate = fates[ledger.parcel_of(delivery)]
       for lane, place in block {
         if (fate.contacts >> lane) & 1 == 0 { continue }
-        suspects[delivery].parts.push(Part {
+        suspect.parts.push(Part {
           delivery,
           place,
-          kg: estimate(F64(ledger.deliveries[delivery].kg) * fate.fractions[lane]),
+          kg: estimate(F64(ledger.kg_of(delivery)) * fate.fractions[lane]),
         })
       }
     }

@@ -1,10 +1,11 @@
 import ./replay { Lot, Replay, Step }
+import ./segment
 
 const tolerance = 1e-9
 
 // Checks each query's answers against the plain replay's lots.
-fn expect_answers(plain: Replay) {
-  parsed = ledger.parse(plain.csv)
+fn expect_answers(plain: Replay, segment_bytes: Size = segment.max_bytes) {
+  parsed = ledger.parse(plain.csv, :deliveries, segment_bytes)
   lots = parsed.places.all.map(place => plain.lots["{place.kind.name} {place.name}"])
   shipments =
     List.filled_by(lots.size, id => id).filter(id => parsed.places.all[id].kind is :shipment)
@@ -21,16 +22,16 @@ fn expect_answers(plain: Replay) {
   rejected = shipments.last_items(3).map(id => PlaceId(id))
   for at_least in 1..=rejected.size { expect_suspects(parsed, rejected, at_least, lots) }
 
-  // Each reach builds the matrices again, so a long ledger has only some of its deliveries tried.
-  for delivery in 0..parsed.deliveries.size by 1 + parsed.deliveries.size / 10 {
-    expect_reach(parsed, delivery, lots)
-  }
+  // Each reach goes through all the matrices, so a long ledger has only some of its deliveries
+  // tried.
+  ids = parsed.delivery_ids()
+  for at in 0..ids.size by 1 + ids.size / 10 { expect_reach(parsed, ids[at], lots) }
 }
 
 fn expect_makeup(parsed: Ledger, shipment: PlaceId, lot: Lot) {
   parts = makeup(parsed, shipment)
-  expect parts.map(part => parsed.deliveries[part.delivery].name).sorted()
-    == lot.shares.keys().sorted()
+  expect parts.map(part => parsed.name_of(part.delivery)).sorted()
+    == lot.shares.map((name, _) => name[..]).sorted()
   for at, part in parts {
     expect part.place == shipment and is_close(parsed, part, lot)
     expect at == 0 or parts[at - 1].kg >= part.kg
@@ -39,25 +40,25 @@ fn expect_makeup(parsed: Ledger, shipment: PlaceId, lot: Lot) {
 
 fn expect_reach(parsed: Ledger, delivery: DeliveryId, lots: [Lot]) {
   parts = reach(parsed, delivery)
-  name = parsed.deliveries[delivery].name
+  name = parsed.name_of(delivery)
   expect parts.map(part => Int(part.place)).sorted()
     == List.filled_by(lots.size, id => id).filter(id => lots[id].shares.has(name))
   expect parts.all(part => part.delivery == delivery and is_close(parsed, part, lots[part.place]))
 
   // All of the delivery is somewhere.
-  delivered = F64(parsed.deliveries[delivery].kg)
+  delivered = F64(parsed.kg_of(delivery))
   expect (parts.sum(part => part.kg) - delivered).abs() <= tolerance * delivered
 }
 
 fn expect_suspects(parsed: Ledger, rejected: [PlaceId], at_least: Int, lots: [Lot]) {
   found = suspects(parsed, rejected, at_least)
-  names = parsed.deliveries.map(delivery => delivery.name)
-  expect found.map(suspect => names[suspect.delivery]).sorted()
+  names = parsed.delivery_ids().map(delivery => parsed.name_of(delivery))
+  expect found.map(suspect => parsed.name_of(suspect.delivery)).sorted()
     == names.filter(name => rejected.count(id => lots[id].shares.has(name)) >= at_least).sorted()
 
   var previous = (rejected.size, 1.0)
   for suspect in found {
-    name = names[suspect.delivery]
+    name = parsed.name_of(suspect.delivery)
     expect suspect.parts.map(part => part.place) == rejected.filter(id => lots[id].shares.has(name))
     expect suspect.parts.all(part => is_close(parsed, part, lots[part.place]))
 
@@ -69,17 +70,20 @@ fn expect_suspects(parsed: Ledger, rejected: [PlaceId], at_least: Int, lots: [Lo
 }
 
 fn is_close(parsed: Ledger, part: Part, lot: Lot) -> Bool {
-  expected = lot.shares[parsed.deliveries[part.delivery].name] * F64(lot.kg)
+  expected = lot.shares[parsed.name_of(part.delivery)] * F64(lot.kg)
   (part.kg - expected).abs() <= tolerance * F64(lot.kg)
 }
 
 test "the answers match plain replay" (steps: List<Step>) {
   stock: List<Step> = [:deliver(0, 1000), :deliver(1, 77), :ship(0, 0, :third), :ship(1, 1, :third)]
-  expect_answers(replay.of_steps(stock + steps))
+  expect_answers(replay.of_steps(stock + steps), each(100, segment.max_bytes))
 }
 
-test "the answers match plain replay over several blocks" {
-  expect_answers(replay.of_season(3, rows: 400, bins: 8, rows_a_day: 20))
+test "the answers match plain replay over a season" {
+  expect_answers(
+    replay.of_season(3, rows: 400, bins: 8, rows_a_day: 20),
+    each(2000, segment.max_bytes),
+  )
 }
 
 test "a ledger with no rows has no shipments" { expect_answers(replay.of_steps([])) }

@@ -1,9 +1,10 @@
 // The text that each command prints.
 import unicode
+import ./deliveries { DeliveryId }
 import ./ledger { Ledger }
 import ./places { PlaceKind }
 import ./queries
-import ./weights { DeliveryId, Kg, PlaceId }
+import ./weights { Kg, PlaceId }
 
 // Lists what each bin holds at the end of the ledger, and accounts for all that was delivered.
 pub fn bins(ledger: Ledger) -> Text {
@@ -44,11 +45,11 @@ pub fn shipments(ledger: Ledger) -> Text {
 pub fn makeup(ledger: Ledger, shipment: PlaceId) -> Text {
   var rows: List<List<Text>> = [["delivery", "farmer", "protein", "kg", "share"]]
   for part in queries.makeup(ledger, shipment) {
-    delivery = ledger.deliveries[part.delivery]
+    (kept, at) = (ledger.deliveries[part.delivery.segment], part.delivery.at)
     rows.push([
-      delivery.name,
-      delivery.farmer,
-      protein_text(delivery.protein),
+      kept.name(at).utf8_lossy(),
+      kept.farmer(at),
+      protein_text(kept.protein(at)),
       kg_text(part.kg),
       share_text(ledger, part),
     ])
@@ -77,8 +78,8 @@ pub fn explain(ledger: Ledger, rejected: [PlaceId], at_least: Int) -> Text {
   var rows: List<List<Text>> = [["delivery", "farmer"]]
   rows[0].append(rejected.map(id => ledger.places.all[id].name))
   for suspect in suspects {
-    delivery = ledger.deliveries[suspect.delivery]
-    var row: List<Text> = [delivery.name, delivery.farmer]
+    (kept, at) = (ledger.deliveries[suspect.delivery.segment], suspect.delivery.at)
+    var row: List<Text> = [kept.name(at).utf8_lossy(), kept.farmer(at)]
     for id in rejected {
       part = suspect.parts.first_where(part => part.place == id)
       row.push(if part is some(found) { share_text(ledger, found) } else { "-" })

@@ -8,7 +8,7 @@ import parallel
 import ./contact { width }
 import ./ledger { Ledger }
 import ./mixing { from_end }
-import ./weights { DeliveryId, PlaceId }
+import ./weights { ParcelId, PlaceId }
 
 // An amount below this becomes 0, because arithmetic on subnormal numbers is very slow on some
 // processors. Its contact stays.
@@ -26,14 +26,14 @@ inline fn Content.add(edit self, source: Content, factor: F64) {
   @is_contact |= source.is_contact
 }
 
-// Returns each place's content at the end of the ledger, given each delivery's.
-pub fn forward(ledger: Ledger, content_of: fn(DeliveryId) -> Content) -> List<Content> {
+// Returns each place's content at the end of the ledger, given each parcel's.
+pub fn forward(ledger: Ledger, content_of: fn(ParcelId) -> Content) -> List<Content> {
   bin_ids = ledger.places.bins.values()
   var contents = List.filled(ledger.places.all.size, Content {})
   var columns = [Content {}; width], rows = [Content {}; width]
   for matrix in ledger.mixer.matrices {
     for at, bin in matrix.bins { columns[at] = contents[bin_ids[bin]] }
-    for at, delivery in matrix.deliveries { columns[from_end(at)] = content_of(delivery) }
+    for at, parcel in matrix.parcels { columns[from_end(at)] = content_of(parcel) }
     rows.fill(Content {})
     for at, cell in matrix.cells {
       rows[cell.row].add(columns[cell.column], matrix.fractions[at])
@@ -73,7 +73,7 @@ inline fn Fate.of_outlet(outlet: PlaceId, shipments: [PlaceId]) -> Fate {
   fate
 }
 
-// Returns the fate of each delivery.
+// Returns the fate of each parcel.
 pub simd fn backward(ledger: Ledger, shipments: [PlaceId]) -> List<Fate> {
   require shipments.size <= lanes
 
@@ -81,7 +81,7 @@ pub simd fn backward(ledger: Ledger, shipments: [PlaceId]) -> List<Fate> {
   tested claim every fate in result { fate.is_within_contacts() }
 
   var bins = List.filled(ledger.places.bins.size, Fate {})
-  var deliveries = List.filled(ledger.deliveries.size, Fate {})
+  var parcels = List.filled(ledger.parcels.size, Fate {})
   var rows = [Fate {}; width], columns = [Fate {}; width]  // Each column is cleared as it's read.
   for matrix in reverse ledger.mixer.matrices {
     for at, bin in matrix.bins { rows[at] = bins[bin] }
@@ -91,12 +91,12 @@ pub simd fn backward(ledger: Ledger, shipments: [PlaceId]) -> List<Fate> {
     }
 
     for at, bin in matrix.bins { bins[bin] = replace(edit columns[at], Fate {}) }
-    for at, delivery in matrix.deliveries {
-      deliveries[delivery] = replace(edit columns[from_end(at)], Fate {})
+    for at, parcel in matrix.parcels {
+      parcels[parcel] = replace(edit columns[from_end(at)], Fate {})
     }
   }
 
-  deliveries
+  parcels
 }
 
 spec fn Fate.is_within_contacts(self) -> Bool {
@@ -140,8 +140,8 @@ simd fn count_contacts(ledger: Ledger, first: Size, count: Size) -> List<Int> {
 
     for cell in matrix.cells { unite(edit columns[cell.column], rows[cell.row]) }
     for at, bin in matrix.bins { bins[bin] = replace(edit columns[at], no_contacts) }
-    for at in 0..matrix.deliveries.size {
-      tally.add(replace(edit columns[from_end(at)], no_contacts), 1)
+    for at, parcel in matrix.parcels {
+      tally.add(replace(edit columns[from_end(at)], no_contacts), ledger.parcels[parcel].deliveries)
     }
   }
 

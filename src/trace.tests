@@ -1,32 +1,30 @@
+import ./deliveries { DeliveryId }
 import ./replay { Replay, Step }
+import ./segment
 
 const tolerance = 1e-9
 
 // Returns each place's kilograms of a delivery, or none where there's no contact.
 fn spread(parsed: Ledger, delivery: DeliveryId) -> List<F64?> {
-  contents = forward(parsed, id => {
-    Content {
-      amount: if id == delivery { F64(parsed.deliveries[id].kg) } else { 0.0 },
-      is_contact: id == delivery,
-    }
-  })
-
+  own = Content { amount: F64(parsed.kg_of(delivery)), is_contact: true }
+  contents = forward(parsed, id => if id == parsed.parcel_of(delivery) { own } else { Content {} })
   contents.map(content => if content.is_contact { content.amount } else { none })
 }
 
-// Returns each delivery's kilograms in one lane's shipment, or none if it has no contact.
-fn lane_of(parsed: Ledger, fates: [Fate], lane: Size) -> List<F64?> {
-  List.filled_by(fates.size, id => {
-    if (fates[id].contacts >> lane) & 1 == 0 { return none }
-    F64(parsed.deliveries[id].kg) * fates[id].fractions[lane]
-  })
+// Returns a delivery's kilograms in one lane's shipment, or none if it has no contact.
+fn in_lane(parsed: Ledger, fates: [Fate], lane: Size, delivery: DeliveryId) -> F64? {
+  fate = fates[parsed.parcel_of(delivery)]
+  if (fate.contacts >> lane) & 1 == 0 { return none }
+  F64(parsed.kg_of(delivery)) * fate.fractions[lane]
 }
 
-// Returns a delivery's kilograms in a shipment, which have to be the same in both directions.
-fn kg_in(parsed: Ledger, shipment: Str, delivery: DeliveryId) -> F64? {
+// Returns the first delivery's kilograms in a shipment, which have to be the same in both
+// directions.
+fn first_kg_in(parsed: Ledger, shipment: Str) -> F64? {
   place = parsed.find_shipment(shipment) else panic("it was shipped")
+  delivery = parsed.delivery_ids()[0]
   kg = spread(parsed, delivery)[place]
-  expect lane_of(parsed, backward(parsed, [place]), 0)[delivery] == kg
+  expect in_lane(parsed, backward(parsed, [place]), 0, delivery) == kg
   kg
 }
 
@@ -39,13 +37,13 @@ fn expect_close(estimate: F64?, lot: replay.Lot, delivery: Str) {
 }
 
 // Compares every place's weight, contacts and shares with the plain replay's.
-fn expect_same(plain: Replay) {
-  parsed = ledger.parse(plain.csv)
+fn expect_same(plain: Replay, segment_bytes: Size) {
+  parsed = ledger.parse(plain.csv, :deliveries, segment_bytes)
   lots = parsed.places.all.map(place => plain.lots["{place.kind.name} {place.name}"])
   expect lots.size == plain.lots.size and lots.map(lot => lot.kg) == parsed.weights.held
 
-  for id, delivery in parsed.deliveries {
-    for place, kg in spread(parsed, id) { expect_close(kg, lots[place], delivery.name) }
+  for id in parsed.delivery_ids() {
+    for place, kg in spread(parsed, id) { expect_close(kg, lots[place], parsed.name_of(id)) }
   }
 
   shipments = parsed.places.shipments.values()
@@ -53,8 +51,8 @@ fn expect_same(plain: Replay) {
   for block in shipments.chunks(lanes) {
     fates = backward(parsed, block)
     for lane, shipment in block {
-      for id, kg in lane_of(parsed, fates, lane) {
-        expect_close(kg, lots[shipment], parsed.deliveries[id].name)
+      for id in parsed.delivery_ids() {
+        expect_close(in_lane(parsed, fates, lane, id), lots[shipment], parsed.name_of(id))
       }
     }
   }
@@ -63,14 +61,14 @@ fn expect_same(plain: Replay) {
 test "matches plain replay" (steps: List<Step>) {
   // Starting with grain in two bins lets more of the steps do something.
   stock: List<Step> = [:deliver(0, 1000), :deliver(1, 77)]
-  expect_same(replay.of_steps(stock + steps))
+  expect_same(replay.of_steps(stock + steps), each(1, 100, segment.max_bytes))
 }
 
 test "matches plain replay over a season, with short and long periods" {
   plain =
     replay.of_season(each(1, 2), rows: 600, bins: each(3, 20, 90), rows_a_day: each(1, 25, 5000))
   expect plain.proteins.size > 192
-  expect_same(plain)
+  expect_same(plain, segment.max_bytes)
 }
 
 test "a contact outlives a share that's too small for a float" {
@@ -83,7 +81,7 @@ test "a contact outlives a share that's too small for a float" {
   }
 
   steps.push(:ship(0, 1, :everything))
-  expect kg_in(ledger.parse(replay.of_steps(steps).csv), "T1", 0) == 0.0
+  expect first_kg_in(ledger.parse(replay.of_steps(steps).csv), "T1") == 0.0
 }
 
 test "running a bin empty doesn't clear it, and a cleanout does" {
@@ -96,7 +94,7 @@ test "running a bin empty doesn't clear it, and a cleanout does" {
   steps.extend([:deliver(0, 50), :ship(0, 1, :everything)])
 
   parsed = ledger.parse(replay.of_steps(steps).csv)
-  expect kg_in(parsed, "T1", 0) == if is_cleaned { none } else { 0.0 }
+  expect first_kg_in(parsed, "T1") == if is_cleaned { none } else { 0.0 }
 }
 
 test "each delivery and shipment is counted once, at the edges of a word and of a block" {

@@ -1,16 +1,16 @@
 // What happens to grain at the elevator, and the exact weights that result.
 
-// A place holds grain. It's a bin, a shipment or the sweepings of one cleanout. Places and
-// deliveries are each numbered from 0.
+// A place holds grain. It's a bin, a shipment or the sweepings of one cleanout. A parcel is one or
+// more deliveries that go into a bin together. Places and parcels are each numbered from 0.
 pub type PlaceId = Size
-pub type DeliveryId = Size
+pub type ParcelId = Size
 
 pub type Kg = Int where it >= 0
 pub type Load = Int where it >= 1
 
 // A transfer is a move to a bin, or the loading of a shipment.
 pub type Event =
-  | deliver(delivery: DeliveryId, bin: PlaceId, kg: Load)
+  | deliver(parcel: ParcelId, bin: PlaceId, kg: Load)
   | transfer(from: PlaceId, to: PlaceId, kg: Load)
   | cleanout(bin: PlaceId, sweepings: PlaceId, kg: Kg)
 

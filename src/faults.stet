@@ -1,0 +1,156 @@
+// The ledger's rules, checked plainly, a row at a time. This runs when the quick reader has refused
+// a ledger, to say where and why. The tests hold that reader to it.
+import csv
+import time
+import unicode
+import ./places { Places }
+import ./weights { ParcelId, Event, Kg, Load, PlaceId, Refusal, Weights }
+
+// What the rows so far add up to.
+pub type Checked {
+  pub readonly places: Places = Places.new(),
+  pub readonly weights: Weights = Weights.new(),
+  date: time.Date? = none,
+  delivery_names: Set<Text> = Set(),
+}
+
+pub data Invalid { line: Size, message: Text }
+
+pub fn check(bytes: [u8]) -> Checked fails Invalid {
+  text = bytes.utf8() else {
+    good_lines = bytes.split('\n').list().find_where(line => line.utf8() is none)
+      else panic("a line break never splits a character")
+    fail Invalid { line: good_lines + 1, message: "the text isn't UTF-8" }
+  }
+
+  {
+    var reader = csv.named_reader(text, ','), checked = Checked {}
+    positions = positions_in(reader.names)
+    while reader.next() {
+      // A spreadsheet saves a blank row as a line of commas.
+      if reader.row.all(cell => cell.is_blank()) { continue }
+      checked.add_row(Row { line: reader.line, cells: reader.row, positions })
+    }
+
+    checked
+  } catch csv.ParseError(e) {
+    fail Invalid { line: e.line, message: "{e.kind.message()}" }
+  }
+}
+
+pub type Column = date | event | id | from | to | kg | farmer | protein
+
+// A cell that an event doesn't use has to be blank, since it suggests that another was meant.
+pub table Action | unused: List<Column> {
+  deliver        | [:from]
+  move           | [:id, :farmer, :protein]
+  ship           | [:to, :farmer, :protein]
+  cleanout       | [:id, :to, :farmer, :protein]
+}
+
+// Returns which cell of a row each Column is in.
+pub fn positions_in(header: [Text]) -> List<Size> fails Invalid {
+  Column.all.map(column => position_of(column, header))
+}
+
+fn position_of(column: Column, header: [Text]) -> Size {
+  is_wanted = header.map(name => name.trim() == column.name)
+  if is_wanted.count(it => it) > 1 {
+    fail Invalid { line: 1, message: "the header has the column {column.name} twice" }
+  }
+
+  is_wanted.find(true)
+    else fail Invalid { line: 1, message: "the header has no column {column.name}" }
+}
+
+// `positions` says which cell each Column is in.
+type Row { line: Size, cells: [Text], positions: [Size] }
+
+fn Row.invalid(self, take message: Text) -> Invalid { Invalid { line: @line, message } }
+
+fn Row.cell(self, column: Column) -> Str { unicode.trim(@cells[@positions[Int(column)]]) }
+
+fn Row.required(self, column: Column) -> Str {
+  cell = @cell(column)
+  if cell.is_empty() { fail @invalid("{column.name} can't be blank") }
+  cell
+}
+
+fn Row.date(self) -> time.Date {
+  time.Date.read(@cell(:date)) else fail @invalid("date must be a day such as 2026-09-30")
+}
+
+fn Row.action(self) -> Action {
+  action = Action.from_name(@cell(:event))
+    else fail @invalid("event must be deliver, move, ship or cleanout")
+  for column in action.unused {
+    if not @cell(column).is_empty() {
+      fail @invalid("{column.name} must be blank in a {action.name} row")
+    }
+  }
+
+  action
+}
+
+fn Row.kg(self) -> Kg {
+  digits = @required(:kg)
+  if not digits.bytes.all(byte => byte.is_digit()) {
+    fail @invalid("kg must be a whole number, written in digits alone")
+  }
+
+  digits.parse_digits(10) else fail @invalid("kg is too large to count")
+}
+
+fn Row.load(self) -> Load { Load.of(@kg()) else fail @invalid("kg must be at least 1") }
+
+pub fn percentage(text: Str) -> F64? {
+  percent = try text.to_float()
+  if 0.0 <= percent <= 100.0 { percent } else { none }
+}
+
+fn Checked.add_row(edit self, row: Row) {
+  date = row.date()
+  if @date is some(last) and date < last {
+    fail row.invalid("{date} is listed after {last}, but rows must be in time order")
+  }
+
+  @date = date
+  event = @read_event(row)
+  while @weights.held.size < @places.all.size { _ = @weights.add_place() }
+  @weights.apply(event) catch refusal { fail row.invalid(@describe(refusal)) }
+}
+
+// Returns the row's event, and adds any delivery or place that's new in it.
+fn Checked.read_event(edit self, row: Row) -> Event {
+  match row.action() {
+    :deliver => :deliver(@add_delivery(row), @places.bin(row.required(:to)), row.load())
+    :move => :transfer(@places.bin(row.required(:from)), @places.bin(row.required(:to)), row.load())
+    :ship =>
+      :transfer(@places.bin(row.required(:from)), @places.shipment(row.required(:id)), row.load())
+    :cleanout => {
+      bin = @places.bin(row.required(:from))
+      :cleanout(bin, @places.add_sweepings(bin, row.date()), row.kg())
+    }
+  }
+}
+
+fn Checked.add_delivery(edit self, row: Row) -> ParcelId {
+  name = row.required(:id)
+  if not @delivery_names.add(name) { fail row.invalid("there's already a delivery {name}") }
+  _ = (row.required(:farmer), row.load())
+  if percentage(row.required(:protein)) is none {
+    fail row.invalid("protein must be a percentage from 0 to 100")
+  }
+
+  @delivery_names.size - 1
+}
+
+fn Checked.describe(self, refusal: Refusal) -> Text {
+  match refusal {
+    :overdrawn(bin, held, drawn) =>
+      "can't take {drawn} kg from bin {@places.all[bin].name}, which holds {held} kg"
+    :not_emptied(bin, held, swept) =>
+      "bin {@places.all[bin].name} holds {held} kg, but its cleanout removes only {swept} kg"
+    :too_heavy => "the deliveries add up to more than can be counted"
+  }
+}

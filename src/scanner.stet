@@ -1,0 +1,238 @@
+// Turns the cells of each row into a segment. It accepts exactly the rows that faults.stet does,
+// but doesn't say what's wrong with the others.
+//
+// Each kind of cell has a quick way for how it's nearly always written, and a general way that
+// first trims it.
+import hint
+import time
+import unicode
+import ./deliveries { Deliveries }
+import ./faults { Action }
+import ./names { Names, Span }
+import ./rows { Cells }
+import ./segment { Refused, Segment }
+import ./weights { Kg, Load }
+
+// How much of the ledger a command needs. Each includes the ones before it. `delivery` keeps the
+// one of that name, and perhaps a few others.
+pub type Detail = weights | matrices | delivery(Text) | deliveries
+
+// The last 16 bytes of a delivery's name, as a number. Tickets are usually numbered in order, and
+// while these keep rising, no name can have been used twice.
+pub type Serial = (u64, u64)
+
+pub type Scanner {
+  pub segment: Segment = Segment.new(),
+  pub deliveries: Deliveries = Deliveries.new(),
+  pub readonly bins: Names = Names.new(),
+  pub readonly shipments: Names = Names.new(),
+  pub readonly first_serial: Serial? = none,
+  pub readonly last_serial: Serial = (0, 0),
+  pub readonly are_serials_rising: Bool = true,
+  farmers: Names = Names.new(),
+  readings: Names = Names.new(),                  // How each of `deliveries.proteins` is written.
+  date_bytes: (u64, u16) = (u64.max_value(), 0),  // No UTF-8 matches this first value.
+  keeps_all: Bool,
+  wanted: Serial?,
+}
+
+pub fn Scanner.new(detail: Detail) -> Scanner {
+  wanted: Serial? = if detail is :delivery(name) and not name.is_empty() {
+    serial_of(names.with_margin(name), Span { start: 0, size: name.size })
+  } else {
+    none
+  }
+
+  Scanner { keeps_all: detail is :deliveries, wanted }
+}
+
+pub fn Scanner.finish(edit self) {
+  @segment.finish()
+  @deliveries.farmers = replace(edit @farmers, Names.new()).all
+}
+
+// Returns false, and adds nothing, if the row has no date.
+pub inline fn Scanner.add_row(edit self, text: [u8], cells: Cells) -> Bool fails Refused {
+  [date, event, id, from, to, kg, farmer, protein] = cells
+  is_same_day = date.size == 10 and date_bytes(text, date) == @date_bytes
+  if not is_same_day and not @read_date(text, date) { return false }
+
+  match action(text, event) {
+    :deliver => {
+      require_blank(text, from)
+      @deliver(text, required(text, id), @bin(text, to), load(text, kg), farmer, protein)
+      return true
+    }
+    :ship => {
+      require_blank(text, to)
+      @segment.ship(@bin(text, from), number_in(edit @shipments, text, id), load(text, kg))
+    }
+    :move => {
+      require_blank(text, id)
+      @segment.move(@bin(text, from), @bin(text, to), load(text, kg))
+    }
+    :cleanout => {
+      require_blank(text, id)
+      require_blank(text, to)
+      @segment.clean_out(@bin(text, from), weight(text, kg))
+    }
+  }
+
+  require_blank(text, farmer)
+  require_blank(text, protein)
+  true
+}
+
+inline fn Scanner.deliver(
+  edit self,
+  text: [u8],
+  name: Span,
+  bin: Size,
+  kg: Load,
+  farmer: Span,
+  protein: Span,
+) fails Refused {
+  serial = serial_of(text, name)
+  if @first_serial is none { @first_serial = serial }
+  if serial <= @last_serial { @are_serials_rising = false }
+  @last_serial = serial
+
+  reading = @readings.find(text, protein) else @add_reading(text, protein)
+  parcel = @segment.deliver(bin, kg, @deliveries.proteins[reading])
+  if @keeps_all or @wanted == serial {
+    @deliveries.push(
+      text,
+      name,
+      kg,
+      parcel,
+      u16(number_in(edit @farmers, text, farmer)),
+      u16(reading),
+    )
+  } else {
+    _ = required(text, farmer)
+  }
+}
+
+inline fn serial_of(text: [u8], name: Span) -> Serial {
+  require name.size > 0
+
+  head = text.load_be64(name.start)
+  if name.size <= 8 { return (0, head >> (64 - 8 * name.size)) }
+  end = name.start + name.size
+  high = if name.size < 16 { head >> (128 - 8 * name.size) } else { text.load_be64(end - 16) }
+  (high, text.load_be64(end - 8))
+}
+
+inline fn date_bytes(text: [u8], date: Span) -> (u64, u16) {
+  (text.load_le64(date.start), text.load_le16(date.start + 8))
+}
+
+// Returns false if the cell is blank.
+fn Scanner.read_date(edit self, text: [u8], cell: Span) -> Bool fails Refused {
+  hint.no_inline()
+  date = trimmed(text, cell)
+  if date.size == 0 { return false }
+  day = time.Date.parse(date.of(text)) else fail Refused {}
+  if date_bytes(text, date) != @date_bytes { @segment.start_day(day) }
+  @date_bytes = date_bytes(text, date)
+  true
+}
+
+const deliver_word = "deliver".bytes.load_le64_padded()
+const ship_word = "ship".bytes.load_le64_padded()
+const move_word = "move".bytes.load_le64_padded()
+
+inline fn action(text: [u8], cell: Span) -> Action fails Refused {
+  word = text.load_le64(cell.start)
+  if cell.size == 7 and word & 0xff_ffff_ffff_ffff == deliver_word { return :deliver }
+  if cell.size == 4 and word & 0xffff_ffff == ship_word { return :ship }
+  if cell.size == 4 and word & 0xffff_ffff == move_word { return :move }
+  Action.from_name(text_of(text, trimmed(text, cell))) else fail Refused {}
+}
+
+inline fn Scanner.bin(edit self, text: [u8], cell: Span) -> Size fails Refused {
+  @bins.find(text, cell) else @add_bin(text, cell)
+}
+
+fn Scanner.add_bin(edit self, text: [u8], cell: Span) -> Size fails Refused {
+  hint.no_inline()
+  known = @bins.all.count()
+  bin = add_name(edit @bins, text, cell)
+  if bin == known { @segment.add_bin() }
+  bin
+}
+
+fn Scanner.add_reading(edit self, text: [u8], cell: Span) -> Size fails Refused {
+  hint.no_inline()
+  reading = add_name(edit @readings, text, cell)
+  if reading == @deliveries.proteins.size {
+    @deliveries.proteins.push(faults.percentage(@readings.all.text(reading)) else fail Refused {})
+  }
+
+  reading
+}
+
+// Only trimmed names are added, so a cell that's found needs no trimming.
+inline fn number_in(edit known: Names, text: [u8], cell: Span) -> Size fails Refused {
+  known.find(text, cell) else add_name(edit known, text, cell)
+}
+
+fn add_name(edit known: Names, text: [u8], cell: Span) -> Size fails Refused {
+  hint.no_inline()
+  known.add(text, required(text, cell))
+}
+
+inline fn load(text: [u8], cell: Span) -> Load fails Refused {
+  Load.of(weight(text, cell)) else fail Refused {}
+}
+
+inline fn weight(text: [u8], cell: Span) -> Kg fails Refused {
+  if 1 <= cell.size <= 8 and short_number(text.load_le64(cell.start), cell.size) is some(kg) {
+    return kg
+  }
+
+  any_weight(text, cell)
+}
+
+fn any_weight(text: [u8], cell: Span) -> Kg fails Refused {
+  hint.no_inline()
+  trimmed(text, cell).of(text).parse_digits(10) else fail Refused {}
+}
+
+// Reads the number in a word's first `size` bytes, or returns none if they aren't all digits.
+inline fn short_number(word: u64, size: Int) -> Kg? {
+  require 1 <= size <= 8
+
+  digits = (word ^ 0x3030_3030_3030_3030) <<% (64 - 8 * size)
+  if ((digits +% 0x7676_7676_7676_7676) | digits) & 0x8080_8080_8080_8080 != 0 { return none }
+
+  // Each product adds up neighbors, and its top is meant to be lost.
+  pairs = ((digits *% (10 * 0x100 + 1)) >> 8) & 0x00ff_00ff_00ff_00ff
+  fours = ((pairs *% (100 * 0x1_0000 + 1)) >> 16) & 0x0000_ffff_0000_ffff
+  Int((fours *% (10_000 * 0x1_0000_0000 + 1)) >> 32)
+}
+
+inline fn require_blank(text: [u8], cell: Span) fails Refused {
+  if cell.size != 0 and trimmed(text, cell).size != 0 { fail Refused {} }
+}
+
+// Returns the cell trimmed, which mustn't leave it empty.
+inline fn required(text: [u8], cell: Span) -> Span fails Refused {
+  if cell.size > 0
+      and text[cell.start] is '!'..='~'
+      and text[cell.start + cell.size - 1] is '!'..='~' {
+    return cell
+  }
+
+  name = trimmed(text, cell)
+  if name.size == 0 { fail Refused {} }
+  name
+}
+
+fn trimmed(text: [u8], cell: Span) -> Span {
+  hint.no_inline()
+  (spaces, rest) = unicode.split_prefix_where(text_of(text, cell), c => c.is_space())
+  Span { start: cell.start + spaces.size, size: unicode.trim(rest).size }
+}
+
+fn text_of(text: [u8], cell: Span) -> Str { cell.of(text).utf8() else panic("the rows are UTF-8") }
