@@ -252,3 +252,9 @@ test "a row may be longer than the window" {
     each(700, max_bytes),
   )
 }
+
+test "a row may end anywhere in a block" {
+  (farmer, ending) = ("F".repeat(each(25..38)), each("\n", "\r\n", "\r", ",\n", ""))
+  row = "2026-09-02,deliver,D2,,B,1,{farmer},9{ending}"
+  expect_same_as_plain(header + first_row + row + each("", "2026-09-02,move,,A,B,1,,"), max_bytes)
+}
