@@ -1,4 +1,5 @@
 // Reads the cooperative's ledger, a CSV file that README.md describes, and checks its weights.
+import cores
 import time
 import ./deliveries { Deliveries, DeliveryId }
 import ./faults { Invalid }
@@ -58,7 +59,7 @@ pub fn Ledger.delivery_ids(self) -> List<DeliveryId> {
 // Only tests choose another `segment_bytes`.
 pub fn parse(bytes: [u8], detail: Detail = :deliveries, segment_bytes: Size = max_bytes) -> Ledger
     fails Invalid {
-  read_valid(
+  read(
     bytes.size,
     detail,
     segment_bytes,
@@ -69,25 +70,56 @@ pub fn parse(bytes: [u8], detail: Detail = :deliveries, segment_bytes: Size = ma
   }
 }
 
+// A name may have been repeated, and the names aren't being kept.
+data NamesNeeded {}
+
 // Reads a file of `size` bytes, of which `fill` copies the part that starts at an offset.
-fn read_valid<E>(
+pub fn read<E: Copy>(
   size: Size,
   detail: Detail,
   segment_bytes: Size,
-  fill: fn(Size, edit [u8]) fails E,
+  fill: concurrent fn(Size, edit [u8]) fails E,
 ) -> Ledger fails Refused | E {
+  read_once(size, detail, segment_bytes, fill) catch NamesNeeded(_) {
+    read_once(size, :deliveries, segment_bytes, fill) catch NamesNeeded(_) { panic("they're kept") }
+  }
+}
+
+// The cores scan a segment each, and the segments are added in order. A core has to guess that its
+// first line starts a row. If that line turns out to be inside a quoted cell, it's scanned again.
+fn read_once<E: Copy>(
+  size: Size,
+  detail: Detail,
+  segment_bytes: Size,
+  fill: concurrent fn(Size, edit [u8]) fails E,
+) -> Ledger fails Refused | NamesNeeded | E {
   require 0 < segment_bytes <= max_bytes
 
-  (layout, start) = stretch.header(size, fill)
-  var ledger = Ledger { detail, end: start }
-  while ledger.end < size {
-    ledger.add(
-      stretch.scan(size, fill, layout, detail, ledger.end, min(ledger.end + segment_bytes, size))
-    )
-    if not ledger.are_serials_rising and detail is not :deliveries {
-      return read_valid(size, :deliveries, segment_bytes, fill)
-    }
-  }
+  (layout, first) = stretch.header(size, fill)
+  var ledger = cores.fold(
+    List.filled_by((size - first).ceil_div(segment_bytes), n => first + n * segment_bytes),
+    :in_order,
+    Ledger { detail, end: first },
+    from => {
+      stop = min(from + segment_bytes, size)
+      start = stretch.line_start(fill, from, stop)
+      guess: Stretch? = stretch.scan(size, fill, layout, detail, start, stop) catch Refused(_) {
+        none
+      }
+
+      (start, stop, guess)
+    },
+    (edit so_far, take scanned) => {
+      (start, stop, guess) = take scanned
+      if start == so_far.end {
+        so_far.add(guess else fail Refused {})
+      } else {
+        so_far.add(stretch.scan(size, fill, layout, detail, so_far.end, stop))
+      }
+
+      if not so_far.are_serials_rising and detail is not :deliveries { fail NamesNeeded {} }
+    },
+  )
 
   ledger.mixer.end_period()
   if not ledger.are_serials_rising and ledger.has_repeated_name() { fail Refused {} }

@@ -7,6 +7,7 @@ import ./faults
 import ./ledger { Ledger }
 import ./reports
 import ./scanner { Detail }
+import ./segment
 import ./weights { PlaceId }
 
 // Traces farmers' deliveries through a grain elevator. LEDGER is a CSV file with the columns date,
@@ -31,8 +32,24 @@ type Count = Int where it >= 1
 Command is cli.Cli
 Explain is cli.Cli { at_least as "--at-least N" }
 
-fn read_ledger(file: cli.FileOrDash, detail: Detail) -> Ledger {
-  ledger.parse(io.reader_or_stdin(file.path()).read_all(), detail)
+// A regular file is read a piece at a time, on all cores. Anything else has to be read whole.
+fn read_ledger(name: cli.FileOrDash, detail: Detail) -> Ledger {
+  if name.path() is some(path) {
+    reader = io.reader(path)
+    if reader.size() is none { return ledger.parse(reader.read_all(), detail) }
+    return read_file(io.open(path), detail)
+  }
+
+  file = io.open_stdin() else return ledger.parse(io.read_stdin(), detail)
+  read_file(file, detail)
+}
+
+fn read_file(file: io.File, detail: Detail) -> Ledger {
+  ledger.read(file.size(), detail, segment.max_bytes, (at, edit into) => {
+    if file.read_at(at, edit into) < into.size { fail file.error(:busy) }  // It has been cut short.
+  }) catch segment.Refused(_) {
+    ledger.parse(file.reader().read_all(), detail)
+  }
 }
 
 // An unknown name is an error, so that a typo can't pass for a clean result.

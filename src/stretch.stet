@@ -48,6 +48,20 @@ pub fn header<E>(size: Size, fill: fn(Size, edit [u8]) fails E) -> (Layout, Size
   }
 }
 
+// Returns where the first line starts from `from` on, or `stop` if none does before that.
+pub fn line_start<E>(fill: fn(Size, edit [u8]) fails E, from: Size, stop: Size) -> Size fails E {
+  require from > 0
+
+  var window = [u8(0); row_bytes]
+  for at in from - 1..stop by row_bytes {
+    edit piece = window[..min(row_bytes, stop - at)]
+    fill(at, edit piece)
+    if piece.find('\n') is some(found) { return at + found + 1 }
+  }
+
+  stop
+}
+
 // Reads the rows that start from `start`, where one has to, and before `stop`.
 pub fn scan<E>(
   size: Size,

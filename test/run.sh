@@ -26,6 +26,13 @@ END
 expect_exit 0 "$PROGRAM" bins ledger.csv
 expect_text out '100 kg delivered = 60 shipped + 0 swept out + 40 in bins'
 
+# A pipe can't be read at an offset, as a file is.
+cp out from_file
+cat ledger.csv | expect_exit 0 "$PROGRAM" bins -
+cmp out from_file
+cat ledger.csv | expect_exit 0 "$PROGRAM" bins /dev/stdin
+cmp out from_file
+
 echo '2026-09-02,ship,T2,A,,41,,' >> ledger.csv
 expect_exit 1 "$PROGRAM" bins - < ledger.csv
 expect_text err "line 4: can't take 41 kg from bin A, which holds 40 kg"
