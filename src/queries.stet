@@ -1,4 +1,4 @@
-// Answers each command's question from the product of the matrices.
+// Answers shipments and reach from the product of the matrices.
 import ./deliveries { DeliveryId }
 import ./ledger { Ledger }
 import ./trace { Content }
@@ -24,7 +24,7 @@ pub fn summaries(ledger: Ledger) -> List<Summary> {
 // order.
 const negligible_kg = 1e-100
 
-inline fn estimate(kg: F64) -> F64 {
+pub inline fn estimate(kg: F64) -> F64 {
   if kg < negligible_kg { 0.0 } else { kg }
 }
 
@@ -35,25 +35,6 @@ pub data Part { delivery: DeliveryId, place: PlaceId, kg: F64 }
 pub fn Part.share(self, ledger: Ledger) -> F64 {
   held = ledger.weights.held[@place]
   if held == 0 { 0.0 } else { @kg / F64(held) }
-}
-
-// Lists every delivery that could be in a shipment, the largest part first.
-pub fn makeup(ledger: Ledger, shipment: PlaceId) -> List<Part> {
-  var parts = List<Part>()
-  fates = trace.backward(ledger, [shipment])
-  for delivery in ledger.delivery_ids() {
-    fate = fates[ledger.parcel_of(delivery)]
-    if fate.contacts != 0 {
-      parts.push(Part {
-        delivery,
-        place: shipment,
-        kg: estimate(F64(ledger.kg_of(delivery)) * fate.fractions[0]),
-      })
-    }
-  }
-
-  parts.sort_by(part => -part.kg)
-  parts
 }
 
 // Lists every place that a delivery could be in at the end of the ledger: shipments, then bins,
@@ -74,41 +55,4 @@ pub fn reach(ledger: Ledger, delivery: DeliveryId) -> List<Part> {
 
   parts.sort_by_int(part => Int(ledger.places.all[part.place].kind))
   parts
-}
-
-// `parts` has one for each rejected shipment that the delivery could be in, in the order asked for.
-pub data Suspect { delivery: DeliveryId, parts: List<Part> }
-
-// Lists the deliveries that could be in at least `at_least` of the rejected shipments. Those in the
-// most come first. Among them, a delivery ranks by its smallest share of one, since a culprit has
-// to be present enough in each.
-pub fn suspects(ledger: Ledger, rejected: [PlaceId], at_least: Int) -> List<Suspect> {
-  require at_least >= 1
-
-  var suspects = ledger.delivery_ids().map(delivery => Suspect { delivery, parts: [] })
-  for block in rejected.chunks(trace.lanes) {
-    fates = trace.backward(ledger, block)
-    for edit suspect in suspects {
-      delivery = suspect.delivery
-      fate = fates[ledger.parcel_of(delivery)]
-      for lane, place in block {
-        if (fate.contacts >> lane) & 1 == 0 { continue }
-        suspect.parts.push(Part {
-          delivery,
-          place,
-          kg: estimate(F64(ledger.kg_of(delivery)) * fate.fractions[lane]),
-        })
-      }
-    }
-  }
-
-  suspects.retain(suspect => suspect.parts.size >= at_least)
-  suspects.sort_by(suspect => (-suspect.parts.size, -suspect.smallest_share(ledger)))
-  suspects
-}
-
-fn Suspect.smallest_share(self, ledger: Ledger) -> F64 {
-  var smallest = F64.infinity()
-  for part in @parts { smallest = min(smallest, part.share(ledger)) }
-  smallest
 }

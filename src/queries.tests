@@ -1,4 +1,6 @@
 import ./replay { Lot, Replay, Step }
+import ./reports
+import ./suspects { Measure }
 import ./segment
 
 const tolerance = 1e-9
@@ -22,14 +24,31 @@ fn expect_answers(plain: Replay, segment_bytes: Size = segment.max_bytes) {
   rejected = shipments.last_items(3).map(id => PlaceId(id))
   for at_least in 1..=rejected.size { expect_suspects(parsed, rejected, at_least, lots) }
 
+  // A season has more shipments than one pass follows.
+  for at_least in [1, 9] {
+    expect_suspects(parsed, shipments.map(id => PlaceId(id)), at_least, lots)
+  }
+
   // Each reach goes through all the matrices, so a long ledger has only some of its deliveries
   // tried.
   ids = parsed.delivery_ids()
   for at in 0..ids.size by 1 + ids.size / 10 { expect_reach(parsed, ids[at], lots) }
 }
 
+// `parts` has one for each of the shipments that the delivery could be in.
+data Suspect { delivery: DeliveryId, parts: List<Part> }
+
+fn listed(parsed: Ledger, shipments: [PlaceId], at_least: Int, measure: Measure) -> List<Suspect> {
+  found = suspects.find(parsed, shipments, at_least, measure)
+  reports.ranked(found, parsed).map(delivery => {
+    parts =
+      List.filled_by(shipments.size, column => reports.part_of(found, parsed, delivery, column))
+    Suspect { delivery, parts: parts.filter_map(part => part) }
+  })
+}
+
 fn expect_makeup(parsed: Ledger, shipment: PlaceId, lot: Lot) {
-  parts = makeup(parsed, shipment)
+  parts = listed(parsed, [shipment], 1, :kg).flat_map(suspect => suspect.parts)
   expect parts.map(part => parsed.name_of(part.delivery)).sorted()
     == lot.shares.map((name, _) => name[..]).sorted()
   for at, part in parts {
@@ -51,7 +70,7 @@ fn expect_reach(parsed: Ledger, delivery: DeliveryId, lots: [Lot]) {
 }
 
 fn expect_suspects(parsed: Ledger, rejected: [PlaceId], at_least: Int, lots: [Lot]) {
-  found = suspects(parsed, rejected, at_least)
+  found = listed(parsed, rejected, at_least, :share)
   names = parsed.delivery_ids().map(delivery => parsed.name_of(delivery))
   expect found.map(suspect => parsed.name_of(suspect.delivery)).sorted()
     == names.filter(name => rejected.count(id => lots[id].shares.has(name)) >= at_least).sorted()
@@ -80,10 +99,9 @@ test "the answers match plain replay" (steps: List<Step>) {
 }
 
 test "the answers match plain replay over a season" {
-  expect_answers(
-    replay.of_season(3, rows: 400, bins: 8, rows_a_day: 20),
-    each(2000, segment.max_bytes),
-  )
+  plain = replay.of_season(3, rows: 400, bins: 8, rows_a_day: 20)
+  expect plain.lots.count((key, _) => key.starts_with("shipment")) > trace.lanes
+  expect_answers(plain, each(2000, segment.max_bytes))
 }
 
 test "a ledger with no rows has no shipments" { expect_answers(replay.of_steps([])) }

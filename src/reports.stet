@@ -1,9 +1,11 @@
 // The text that each command prints.
+import parallel
 import unicode
 import ./deliveries { DeliveryId }
 import ./ledger { Ledger }
 import ./places { PlaceKind }
 import ./queries
+import ./suspects { Suspects }
 import ./weights { Kg, PlaceId }
 
 // Lists what each bin holds at the end of the ledger, and accounts for all that was delivered.
@@ -44,7 +46,9 @@ pub fn shipments(ledger: Ledger) -> Text {
 
 pub fn makeup(ledger: Ledger, shipment: PlaceId) -> Text {
   var rows: List<List<Text>> = [["delivery", "farmer", "protein", "kg", "share"]]
-  for part in queries.makeup(ledger, shipment) {
+  found = suspects.find(ledger, [shipment], 1, :kg)
+  for delivery in ranked(found, ledger) {
+    part = part_of(found, ledger, delivery, 0) else panic("it's listed")
     (kept, at) = (ledger.deliveries[part.delivery.segment], part.delivery.at)
     rows.push([
       kept.name(at).utf8_lossy(),
@@ -70,19 +74,20 @@ pub fn reach(ledger: Ledger, suspect: DeliveryId) -> Text {
 
 // Each rejected shipment gets a column, with the delivery's share of it, or - for no contact.
 pub fn explain(ledger: Ledger, rejected: [PlaceId], at_least: Int) -> Text {
-  suspects = queries.suspects(ledger, rejected, at_least)
-  if suspects.is_empty() {
+  found = suspects.find(ledger, rejected, at_least, :share)
+  listed = ranked(found, ledger)
+  if listed.is_empty() {
     return "No one delivery could be in {at_least} of these shipments. Try a lower --at-least.\n"
   }
 
   var rows: List<List<Text>> = [["delivery", "farmer"]]
   rows[0].append(rejected.map(id => ledger.places.all[id].name))
-  for suspect in suspects {
-    (kept, at) = (ledger.deliveries[suspect.delivery.segment], suspect.delivery.at)
+  for delivery in listed {
+    (kept, at) = (ledger.deliveries[delivery.segment], delivery.at)
     var row: List<Text> = [kept.name(at).utf8_lossy(), kept.farmer(at)]
-    for id in rejected {
-      part = suspect.parts.first_where(part => part.place == id)
-      row.push(if part is some(found) { share_text(ledger, found) } else { "-" })
+    for column in 0..rejected.size {
+      part = part_of(found, ledger, delivery, column)
+      row.push(if part is some(it) { share_text(ledger, it) } else { "-" })
     }
 
     rows.push(row)
@@ -91,6 +96,22 @@ pub fn explain(ledger: Ledger, rejected: [PlaceId], at_least: Int) -> Text {
   var alignments: List<unicode.Align> = [:left, :left]
   alignments.grow_by(rejected.size, :right)
   unicode.format_table(rows, alignments)
+}
+
+pub fn ranked(found: Suspects, ledger: Ledger) -> List<DeliveryId> {
+  listing = found.rank(ledger)
+  parallel.map(listing.bands, band => listing.band(band, found, ledger)).flatten()
+}
+
+pub fn part_of(
+  found: Suspects,
+  ledger: Ledger,
+  delivery: DeliveryId,
+  column: Size,
+) -> queries.Part? {
+  fraction = try found.fraction(ledger.parcel_of(delivery), column)
+  kg = queries.estimate(F64(ledger.kg_of(delivery)) * fraction)
+  queries.Part { delivery, place: found.shipments[column], kg }
 }
 
 fn protein_text(percent: F64) -> Text { "{percent.to_fixed(2)}%" }

@@ -54,7 +54,7 @@ pub const lanes = 8
 
 // What fraction of some grain ends up in each lane's shipment. Bit k of `contacts` says that some
 // of it could be in lane k's.
-pub data Fate { fractions: [F64; lanes] = [0.0; lanes], contacts: u8 = 0 }
+data Fate { fractions: [F64; lanes] = [0.0; lanes], contacts: u8 = 0 }
 
 inline fn Fate.add(edit self, later: Fate, factor: F64) {
   for k in 0..lanes { @fractions[k] += flushed(later.fractions[k] * factor) }
@@ -73,15 +73,35 @@ inline fn Fate.of_outlet(outlet: PlaceId, shipments: [PlaceId]) -> Fate {
   fate
 }
 
-// Returns the fate of each parcel.
-pub simd fn backward(ledger: Ledger, shipments: [PlaceId]) -> List<Fate> {
+// The fates of many parcels, without the lanes that have no shipment.
+pub type Fates { pub readonly contacts: List<u8>, fractions: List<F64>, lane_count: Size }
+
+// Returns the fraction of a parcel that's in a lane's shipment, or none if it can't have got there.
+pub inline fn Fates.fraction(self, parcel: Size, lane: Size) -> F64? {
+  if (@contacts[parcel] >> lane) & 1 == 0 { return none }
+  @fractions[parcel * @lane_count + lane]
+}
+
+// Returns the fates of just these parcels, numbered by their place in the list.
+pub fn Fates.only(self, parcels: [ParcelId]) -> Fates {
+  var fractions = List<F64>()
+  for parcel in parcels { fractions.extend(@fractions.chunk(parcel, @lane_count)) }
+  Fates { contacts: parcels.map(parcel => @contacts[parcel]), fractions, lane_count: @lane_count }
+}
+
+pub simd fn backward(ledger: Ledger, shipments: [PlaceId]) -> Fates {
   require shipments.size <= lanes
 
   // No grain is estimated to be where it couldn't have got.
-  tested claim every fate in result { fate.is_within_contacts() }
+  tested claim result.is_within_contacts()
 
   var bins = List.filled(ledger.places.bins.size, Fate {})
-  var parcels = List.filled(ledger.parcels.size, Fate {})
+  var fates = Fates {
+    contacts: List.filled(ledger.parcels.size, 0),
+    fractions: List.filled(ledger.parcels.size * shipments.size, 0.0),
+    lane_count: shipments.size,
+  }
+
   var rows = [Fate {}; width], columns = [Fate {}; width]  // Each column is cleared as it's read.
   for matrix in reverse ledger.mixer.matrices {
     for at, bin in matrix.bins { rows[at] = bins[bin] }
@@ -92,15 +112,23 @@ pub simd fn backward(ledger: Ledger, shipments: [PlaceId]) -> List<Fate> {
 
     for at, bin in matrix.bins { bins[bin] = replace(edit columns[at], Fate {}) }
     for at, parcel in matrix.parcels {
-      parcels[parcel] = replace(edit columns[from_end(at)], Fate {})
+      edit fate = columns[from_end(at)]
+      fates.contacts[parcel] = fate.contacts
+      for lane, edit fraction in fates.fractions.chunk(parcel, shipments.size) {
+        fraction = fate.fractions[lane]
+      }
+
+      fate = Fate {}
     }
   }
 
-  parcels
+  fates
 }
 
-spec fn Fate.is_within_contacts(self) -> Bool {
-  every lane in 0..lanes { (@contacts >> lane) & 1 == 1 or @fractions[lane] == 0.0 }
+spec fn Fates.is_within_contacts(self) -> Bool {
+  every parcel in 0..@contacts.size, lane in 0..@lane_count {
+    (@contacts[parcel] >> lane) & 1 == 1 or @fractions[parcel * @lane_count + lane] == 0.0
+  }
 }
 
 // Contacts alone take just a bit each, so a vector has room for many more shipments.

@@ -12,10 +12,8 @@ fn spread(parsed: Ledger, delivery: DeliveryId) -> List<F64?> {
 }
 
 // Returns a delivery's kilograms in one lane's shipment, or none if it has no contact.
-fn in_lane(parsed: Ledger, fates: [Fate], lane: Size, delivery: DeliveryId) -> F64? {
-  fate = fates[parsed.parcel_of(delivery)]
-  if (fate.contacts >> lane) & 1 == 0 { return none }
-  F64(parsed.kg_of(delivery)) * fate.fractions[lane]
+fn in_lane(parsed: Ledger, fates: Fates, lane: Size, delivery: DeliveryId) -> F64? {
+  F64(parsed.kg_of(delivery)) * try fates.fraction(parsed.parcel_of(delivery), lane)
 }
 
 // Returns the first delivery's kilograms in a shipment, which have to be the same in both
