@@ -5,6 +5,7 @@ import system
 import ./deliveries { DeliveryId }
 import ./faults
 import ./ledger { Ledger }
+import ./listings
 import ./reports
 import ./scanner { Detail }
 import ./segment
@@ -63,17 +64,23 @@ fn delivery_named(records: Ledger, name: Str) -> DeliveryId {
   records.find_delivery(name) else fail Unknown { kind: "delivery", name }
 }
 
-fn report(command: Command) -> Text {
+data OutputLost { cause: io.Error }
+
+fn print(text: [u8]) {
+  io.write_stdout(text) catch cause { fail OutputLost { cause } }
+}
+
+fn report(command: Command) {
   match command {
-    :bins(file) => reports.bins(read_ledger(file, :weights))
-    :shipments(file) => reports.shipments(read_ledger(file, :matrices))
+    :bins(file) => print(reports.bins(read_ledger(file, :weights)))
+    :shipments(file) => print(reports.shipments(read_ledger(file, :matrices)))
     :makeup(file, name) => {
       records = read_ledger(file, :deliveries)
-      reports.makeup(records, shipment_named(records, name))
+      listings.makeup(records, shipment_named(records, name), text => print(text))
     }
     :reach(file, name) => {
       records = read_ledger(file, :delivery(name))
-      reports.reach(records, delivery_named(records, name))
+      print(reports.reach(records, delivery_named(records, name)))
     }
     :explain(file, names, options) => {
       distinct_names = Set.of(names).keys()
@@ -83,7 +90,8 @@ fn report(command: Command) -> Text {
       }
 
       records = read_ledger(file, :deliveries)
-      reports.explain(records, distinct_names.map(name => shipment_named(records, name)), at_least)
+      rejected = distinct_names.map(name => shipment_named(records, name))
+      listings.explain(records, rejected, at_least, text => print(text))
     }
   }
 }
@@ -94,15 +102,17 @@ fn complain(exit_code: u8, message: Str) -> u8 {
 
 fn main() -> u8 {
   command = cli.read<Command>("graintrace") catch e { return cli.report(e) }
-  text = report(command) catch e {
+  report(command) catch e {
     return match e {
       faults.Invalid(invalid) => complain(1, "line {invalid.line}: {invalid.message}")
       Unknown(unknown) => complain(2, "the ledger has no {unknown.kind} {unknown.name}")
       cli.Error(misuse) => cli.report(misuse)
       io.Error(reason) => complain(2, "{reason}")
+      // As with any command in a pipeline, a reader that goes away ends it quietly.
+      OutputLost(lost) if lost.cause.reason is :closed => 141
+      OutputLost(lost) => complain(3, "the output is incomplete: {lost.cause}")
     }
   }
 
-  io.with_stdout(add => add(text)) catch e { return complain(3, "the output is incomplete: {e}") }
   0
 }

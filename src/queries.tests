@@ -1,6 +1,5 @@
+import ./plain_reports { listed }
 import ./replay { Lot, Replay, Step }
-import ./reports
-import ./suspects { Measure }
 import ./segment
 
 const tolerance = 1e-9
@@ -33,18 +32,6 @@ fn expect_answers(plain: Replay, segment_bytes: Size = segment.max_bytes) {
   // tried.
   ids = parsed.delivery_ids()
   for at in 0..ids.size by 1 + ids.size / 10 { expect_reach(parsed, ids[at], lots) }
-}
-
-// `parts` has one for each of the shipments that the delivery could be in.
-data Suspect { delivery: DeliveryId, parts: List<Part> }
-
-fn listed(parsed: Ledger, shipments: [PlaceId], at_least: Int, measure: Measure) -> List<Suspect> {
-  found = suspects.find(parsed, shipments, at_least, measure)
-  reports.ranked(found, parsed).map(delivery => {
-    parts =
-      List.filled_by(shipments.size, column => reports.part_of(found, parsed, delivery, column))
-    Suspect { delivery, parts: parts.filter_map(part => part) }
-  })
 }
 
 fn expect_makeup(parsed: Ledger, shipment: PlaceId, lot: Lot) {

@@ -1,0 +1,229 @@
+// The text of makeup and explain, which may have a line for nearly every delivery. The cores sort
+// and format a band each, and the bands are passed to `print` in order.
+import cores
+import parallel
+import ./deliveries { Deliveries, DeliveryId }
+import ./ledger { Ledger }
+import ./reports { least_kg, least_percent, too_small }
+import ./suspects { Suspects }
+import ./table { Column, Form, Page }
+import ./weights { PlaceId }
+
+pub fn makeup<E: Copy>(ledger: Ledger, shipment: PlaceId, print: concurrent fn([u8]) fails E)
+    fails E {
+  found = suspects.find(ledger, [shipment], 1, :kg)
+  surveys = parallel.map(ledger.deliveries, kept => Survey.of(kept, found))
+  held = F64(ledger.weights.held[shipment])
+  most_kg = largest(surveys, 0) else panic("a shipment has grain")
+  form = Form.of(
+    name_columns(surveys) + [
+      Column { heading: "protein", align: :right, width: "100.00%".size },
+      Column {
+        heading: "kg",
+        align: :right,
+        width: reports.kg_text(most_kg).size,
+        usual: too_small,
+      },
+      Column {
+        heading: "share",
+        align: :right,
+        width: reports.share_text(most_kg / held).size,
+        usual: too_small,
+      },
+    ]
+  )
+
+  print_bands(ledger, found, form, print, ids => {
+    var page = Page(form, ids.size)
+    (protein_at, kg_end, share_end) = (form.ends[2] - 8, form.ends[3], form.ends[4])
+    for number, id in ids {
+      (kept, survey, line) =
+        (ledger.deliveries[id.segment], surveys[id.segment], number * form.line.size)
+      page.put_word(line + protein_at, survey.protein_words[kept.weighings[id.at].protein])
+      put_names(edit page, line, form.starts[1], kept, survey, id.at)
+      kg = F64(kept.kg(id.at)) * (found.fraction(kept.parcel(id.at), 0) else panic("it's listed"))
+      if kg >= least_kg { page.put_fixed(line + kg_end, kg, 3) }
+      put_share(edit page, line + share_end, kg, held)
+    }
+
+    page.finish()
+  })
+}
+
+// Each rejected shipment gets a column, with the delivery's share of it, or - for no contact.
+pub fn explain<E: Copy>(
+  ledger: Ledger,
+  rejected: [PlaceId],
+  at_least: Int,
+  print: concurrent fn([u8]) fails E,
+) fails E {
+  found = suspects.find(ledger, rejected, at_least, :share)
+  surveys = parallel.map(ledger.deliveries, kept => Survey.of(kept, found))
+  if surveys.all(survey => survey.largest_kg.all(kg => kg is none)) {
+    return print(
+      "No one delivery could be in {at_least} of these shipments. Try a lower --at-least.\n"
+    )
+  }
+
+  held = rejected.map(id => F64(ledger.weights.held[id]))
+  var columns = name_columns(surveys)
+  for column, id in rejected {
+    heading = ledger.places.all[id].name
+    columns.push(
+      if largest(surveys, column) is some(kg) {
+        Column {
+          heading,
+          align: :right,
+          width: reports.share_text(kg / held[column]).size,
+          usual: too_small,
+        }
+      } else {
+        Column { heading, align: :right, width: 1, usual: "-" }
+      }
+    )
+  }
+
+  form = Form.of(columns)
+  print_bands(ledger, found, form, print, ids => {
+    var page = Page(form, ids.size)
+    for number, id in ids {
+      (kept, line) = (ledger.deliveries[id.segment], number * form.line.size)
+      put_names(edit page, line, form.starts[1], kept, surveys[id.segment], id.at)
+      (kg, parcel) = (F64(kept.kg(id.at)), kept.parcel(id.at))
+      for column, end in form.ends[2..] {
+        if found.fraction(parcel, column) is some(fraction) {
+          put_share(edit page, line + end, kg * fraction, held[column])
+        } else if columns[2 + column].width > 1 {
+          page.put_right(line + end, "    -")
+        }
+      }
+    }
+
+    page.finish()
+  })
+}
+
+inline fn print_bands<E: Copy>(
+  ledger: Ledger,
+  found: Suspects,
+  form: Form,
+  print: concurrent fn([u8]) fails E,
+  page_of: concurrent fn([DeliveryId]) -> List<u8>,
+) fails E {
+  listing = found.rank(ledger)
+  print(form.heading)
+  _ = cores.fold(
+    listing.bands,
+    :in_order,
+    0,
+    band => page_of(listing.band(band, found, ledger)),
+    (edit _, take page) => print(page),
+  )
+}
+
+// A word that's written here is padded with spaces. It fits, since "delivery" is as wide as a word,
+// and so is "farmer" with the gap after it.
+inline fn put_names(
+  edit page: Page,
+  line: Size,
+  farmer_at: Size,
+  kept: Deliveries,
+  survey: Survey,
+  at: u16,
+) {
+  label = kept.labels[at]
+  name_word = label.name.load_le64(0)
+  if table.is_plain_word(name_word) {
+    page.put_word(line, name_word)
+  } else {
+    page.put_name(line, kept.name(at))
+  }
+
+  if survey.farmer_words[label.farmer] is some(word) {
+    page.put_word(line + farmer_at, word)
+  } else {
+    page.put_name(line + farmer_at, kept.farmers.get(label.farmer))
+  }
+}
+
+// Leaves a trace as it is.
+inline fn put_share(edit page: Page, end: Size, kg: F64, held: F64) {
+  percent = 100.0 * (kg / held)
+  if percent < least_percent { return }
+  page.put_fixed(end - 1, percent, 4)
+  page.put_right(end, "%")
+}
+
+// What has to be known about a segment's listed deliveries before any line is written. `largest_kg`
+// has the largest part of each shipment. The words are indexed by the segment's own numbers.
+data Survey {
+  name_width: Size,
+  farmer_width: Size,
+  largest_kg: List<F64?>,
+  farmer_words: List<u64?>,
+  protein_words: List<u64>,
+}
+
+fn Survey.of(kept: Deliveries, found: Suspects) -> Survey {
+  is_listed =
+    List.filled_by(kept.parcel_end - kept.first_parcel, n => found.is_listed(kept.first_parcel + n))
+  var heaviest = List.filled(is_listed.size, 0)
+  var has_farmer = List.filled(kept.farmers.count(), false)
+  var name_width: Size = 0
+  for at, weighing in kept.weighings {
+    if not is_listed[weighing.parcel] { continue }
+    label = kept.labels[at]
+    heaviest[weighing.parcel] = max(heaviest[weighing.parcel], kept.kg(u16(at)))
+    has_farmer[label.farmer] = true
+
+    // A name that fits in a word is no wider than its heading.
+    if not table.is_plain_word(label.name.load_le64(0)) {
+      name_width = max(name_width, table.width_of(kept.name(u16(at))))
+    }
+  }
+
+  var largest_kg = List<F64?>.filled(found.shipments.size, none), farmer_width: Size = 0
+  for n, kg in heaviest {
+    if not is_listed[n] { continue }
+    for column, edit most in largest_kg {
+      fraction = found.fraction(kept.first_parcel + n, column) else continue
+      most = max(most else 0.0, F64(kg) * fraction)
+    }
+  }
+
+  for farmer, is_shown in has_farmer {
+    if is_shown {
+      farmer_width = max(farmer_width, table.width_of(kept.farmers.get(farmer)))
+    }
+  }
+
+  Survey {
+    name_width,
+    farmer_width,
+    largest_kg,
+    farmer_words: List.filled_by(has_farmer.size, n => table.word_of(kept.farmers.get(n), :left)),
+    protein_words: kept.proteins.map(percent => {
+      table.word_of(reports.protein_text(percent), :right) else panic("it's at most 100")
+    }),
+  }
+}
+
+fn name_columns(surveys: [Survey]) -> List<Column> {
+  [
+    Column {
+      heading: "delivery",
+      align: :left,
+      width: surveys.map(it => it.name_width).max() else 0,
+    },
+    Column {
+      heading: "farmer",
+      align: :left,
+      width: surveys.map(it => it.farmer_width).max() else 0,
+    },
+  ]
+}
+
+// Returns none if no listed delivery could be in that column's shipment.
+fn largest(surveys: [Survey], column: Size) -> F64? {
+  try surveys.filter_map(survey => survey.largest_kg[column]).max_by(kg => kg)
+}

@@ -1,0 +1,58 @@
+import ./plain_reports
+import ./replay { Step }
+import ./segment
+
+locked type Printout { bytes: List<u8> = [] }
+
+fn Printout.add(edit self, page: [u8]) { @bytes.extend(page) }
+fn Printout.tear_off(edit self) -> Text { @bytes.take().utf8_lossy() }
+
+locked port Printer = Printout { add, tear_off }
+
+with Printer = Printout {}
+
+fn expect_as_plain(text: Str, segment_bytes: Size) {
+  parsed = ledger.parse(text, :deliveries, segment_bytes)
+  shipments = parsed.places.shipments.values()
+  for shipment in shipments.last_items(4) {
+    makeup(parsed, shipment, page => Printer.add(page))
+    expect Printer.tear_off() == plain_reports.makeup(parsed, shipment)
+  }
+
+  for at_least in [1, 2, 9] {
+    explain(parsed, shipments, at_least, page => Printer.add(page))
+    expect Printer.tear_off() == plain_reports.explain(parsed, shipments, at_least)
+  }
+}
+
+test "the listings are as the plain versions print them" (steps: List<Step>) {
+  stock: List<Step> = [:deliver(0, 1000), :deliver(1, 77), :ship(0, 0, :third), :ship(1, 1, :third)]
+  expect_as_plain(replay.of_steps(stock + steps).csv, each(100, segment.max_bytes))
+}
+
+test "so are a season's, with names of every size and kind" {
+  season = replay.of_season(3, rows: 300, bins: 8, rows_a_day: 20).csv
+  (long, odd) = each(("D1", "D2"), ("Ticket 1", "Dö2"), ("小麦\t", "A2345"))
+  text = season
+    .replace(",D1", ",{long}")
+    .replace(",D2", ",{odd}")
+    .replace(",F1,", ",{long},")
+    .replace(",F2,", ",{odd},")
+    .replace(",T1,", ",{long},")
+  expect_as_plain(text, 2000)
+}
+
+test "a delivery that isn't listed doesn't widen a column" {
+  expect_as_plain(
+    """
+      date,event,id,from,to,kg,farmer,protein
+      2026-09-01,deliver,D1,,A,5,Bo,100
+      2026-09-01,deliver,D2,,B,5,Bo,0
+      2026-09-01,deliver,A very long name,,C,9000000000000,Another long name,9
+      2026-09-01,ship,T,A,,1,,
+      2026-09-01,ship,U,A,,1,,
+      2026-09-01,ship,V,B,,1,,
+      """,
+    segment.max_bytes,
+  )
+}

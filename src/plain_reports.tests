@@ -1,0 +1,74 @@
+// The plain versions of makeup and explain. They build every cell, and leave the layout to the
+// library.
+import unicode
+import ./deliveries { DeliveryId }
+import ./ledger { Ledger }
+import ./queries { Part }
+import ./reports
+import ./suspects { Measure }
+import ./weights { PlaceId }
+
+// `parts` has one for each of the shipments that the delivery could be in.
+pub data Suspect { delivery: DeliveryId, parts: List<Part> }
+
+pub fn listed(
+  ledger: Ledger,
+  shipments: [PlaceId],
+  at_least: Int,
+  measure: Measure,
+) -> List<Suspect> {
+  found = suspects.find(ledger, shipments, at_least, measure)
+  listing = found.rank(ledger)
+  listing.bands.flat_map(band => listing.band(band, found, ledger)).map(delivery => {
+    var parts = List<Part>()
+    for column, place in shipments {
+      fraction = found.fraction(ledger.parcel_of(delivery), column) else continue
+      parts.push(Part {
+        delivery,
+        place,
+        kg: queries.estimate(F64(ledger.kg_of(delivery)) * fraction),
+      })
+    }
+
+    Suspect { delivery, parts }
+  })
+}
+
+pub fn makeup(ledger: Ledger, shipment: PlaceId) -> Text {
+  var rows: List<List<Text>> = [["delivery", "farmer", "protein", "kg", "share"]]
+  for suspect in listed(ledger, [shipment], 1, :kg) {
+    (kept, at) = (ledger.deliveries[suspect.delivery.segment], suspect.delivery.at)
+    rows.push([
+      ledger.name_of(suspect.delivery),
+      kept.farmer(at),
+      reports.protein_text(kept.protein(at)),
+      reports.kg_text(suspect.parts[0].kg),
+      reports.share_text(suspect.parts[0].share(ledger)),
+    ])
+  }
+
+  unicode.format_table(rows, [:left, :left, :right, :right, :right])
+}
+
+pub fn explain(ledger: Ledger, rejected: [PlaceId], at_least: Int) -> Text {
+  var rows: List<List<Text>> = [["delivery", "farmer"]]
+  rows[0].append(rejected.map(id => ledger.places.all[id].name))
+  for suspect in listed(ledger, rejected, at_least, :share) {
+    (kept, at) = (ledger.deliveries[suspect.delivery.segment], suspect.delivery.at)
+    var row: List<Text> = [ledger.name_of(suspect.delivery), kept.farmer(at)]
+    for id in rejected {
+      part = suspect.parts.first_where(part => part.place == id)
+      row.push(if part is some(found) { reports.share_text(found.share(ledger)) } else { "-" })
+    }
+
+    rows.push(row)
+  }
+
+  if rows.size == 1 {
+    return "No one delivery could be in {at_least} of these shipments. Try a lower --at-least.\n"
+  }
+
+  var alignments: List<unicode.Align> = [:left, :left]
+  alignments.grow_by(rejected.size, :right)
+  unicode.format_table(rows, alignments)
+}
