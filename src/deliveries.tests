@@ -8,7 +8,7 @@ test "names and weights of every size come back as they went in" {
     "é\u{0}",
     "TKT-2026-000000017",
   ]
-  weights: List<Load> = [1, 30_000, 2_147_483_647, 2_147_483_648, Int.max_value()]
+  weights: List<Load> = [1, 65_535, 65_536, 30_000, 2_147_483_648, Int.max_value()]
   var deliveries = Deliveries.new(), added = List<(Text, Int)>()
   for name in all_names {
     for kg in weights {

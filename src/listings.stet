@@ -12,8 +12,9 @@ import ./weights { PlaceId }
 pub fn makeup<E: Copy>(ledger: Ledger, shipment: PlaceId, print: concurrent fn([u8]) fails E)
     fails E {
   found = suspects.find(ledger, [shipment], 1, :kg)
-  surveys = parallel.map(ledger.deliveries, kept => Survey.of(kept, found))
   held = F64(ledger.weights.held[shipment])
+  traces_below = [min(least_kg, trace_share_below(held))]
+  surveys = parallel.map(ledger.deliveries, kept => Survey.of(kept, found, traces_below))
   most_kg = largest(surveys, 0) else panic("a shipment has grain")
   form = Form.of(
     name_columns(surveys) + [
@@ -39,8 +40,10 @@ pub fn makeup<E: Copy>(ledger: Ledger, shipment: PlaceId, print: concurrent fn([
     for number, id in ids {
       (kept, survey, line) =
         (ledger.deliveries[id.segment], surveys[id.segment], number * form.line.size)
-      page.put_word(line + protein_at, survey.protein_words[kept.weighings[id.at].protein])
+      delivery = kept.all[id.at]
+      page.put_word(line + protein_at, survey.protein_words[delivery.protein])
       put_names(edit page, line, form.starts[1], kept, survey, id.at)
+      if survey.is_all_traces[delivery.parcel] { continue }
       kg = F64(kept.kg(id.at)) * (found.fraction(kept.parcel(id.at), 0) else panic("it's listed"))
       if kg >= least_kg { page.put_fixed(line + kg_end, kg, 3) }
       put_share(edit page, line + share_end, kg, held)
@@ -58,14 +61,15 @@ pub fn explain<E: Copy>(
   print: concurrent fn([u8]) fails E,
 ) fails E {
   found = suspects.find(ledger, rejected, at_least, :share)
-  surveys = parallel.map(ledger.deliveries, kept => Survey.of(kept, found))
+  held = rejected.map(id => F64(ledger.weights.held[id]))
+  traces_below = held.map(kg => trace_share_below(kg))
+  surveys = parallel.map(ledger.deliveries, kept => Survey.of(kept, found, traces_below))
   if surveys.all(survey => survey.largest_kg.all(kg => kg is none)) {
     return print(
       "No one delivery could be in {at_least} of these shipments. Try a lower --at-least.\n"
     )
   }
 
-  held = rejected.map(id => F64(ledger.weights.held[id]))
   var columns = name_columns(surveys)
   for column, id in rejected {
     heading = ledger.places.all[id].name
@@ -87,8 +91,10 @@ pub fn explain<E: Copy>(
   print_bands(ledger, found, form, print, ids => {
     var page = Page(form, ids.size)
     for number, id in ids {
-      (kept, line) = (ledger.deliveries[id.segment], number * form.line.size)
-      put_names(edit page, line, form.starts[1], kept, surveys[id.segment], id.at)
+      (kept, survey, line) =
+        (ledger.deliveries[id.segment], surveys[id.segment], number * form.line.size)
+      put_names(edit page, line, form.starts[1], kept, survey, id.at)
+      if survey.is_all_traces[kept.all[id.at].parcel] { continue }
       (kg, parcel) = (F64(kept.kg(id.at)), kept.parcel(id.at))
       for column, end in form.ends[2..] {
         if found.fraction(parcel, column) is some(fraction) {
@@ -131,20 +137,24 @@ inline fn put_names(
   survey: Survey,
   at: u16,
 ) {
-  label = kept.labels[at]
-  name_word = label.name.load_le64(0)
+  delivery = kept.all[at]
+  name_word = delivery.name.load_le64(0)
   if table.is_plain_word(name_word) {
     page.put_word(line, name_word)
   } else {
     page.put_name(line, kept.name(at))
   }
 
-  if survey.farmer_words[label.farmer] is some(word) {
-    page.put_word(line + farmer_at, word)
+  farmer_word = survey.farmer_words[delivery.farmer]
+  if farmer_word != 0 {
+    page.put_word(line + farmer_at, farmer_word)
   } else {
-    page.put_name(line + farmer_at, kept.farmers.get(label.farmer))
+    page.put_name(line + farmer_at, kept.farmers.get(delivery.farmer))
   }
 }
+
+// Returns a weight whose share of `held` is a trace, with room to spare for rounding.
+fn trace_share_below(held: F64) -> F64 { 0.99 * held * least_percent / 100.0 }
 
 // Leaves a trace as it is.
 inline fn put_share(edit page: Page, end: Size, kg: F64, held: F64) {
@@ -155,39 +165,48 @@ inline fn put_share(edit page: Page, end: Size, kg: F64, held: F64) {
 }
 
 // What has to be known about a segment's listed deliveries before any line is written. `largest_kg`
-// has the largest part of each shipment. The words are indexed by the segment's own numbers.
+// has the largest part of each shipment. The other lists are indexed by the segment's own numbers.
+// A parcel is all traces if its lines need no other cells, and a farmer's word is 0 if there's
+// none.
 data Survey {
   name_width: Size,
   farmer_width: Size,
   largest_kg: List<F64?>,
-  farmer_words: List<u64?>,
+  is_all_traces: List<Bool>,
+  farmer_words: List<u64>,
   protein_words: List<u64>,
 }
 
-fn Survey.of(kept: Deliveries, found: Suspects) -> Survey {
+// A part of each shipment is surely a trace if it has less than `traces_below` kilograms.
+fn Survey.of(kept: Deliveries, found: Suspects, traces_below: [F64]) -> Survey {
   is_listed =
     List.filled_by(kept.parcel_end - kept.first_parcel, n => found.is_listed(kept.first_parcel + n))
   var heaviest = List.filled(is_listed.size, 0)
   var has_farmer = List.filled(kept.farmers.count(), false)
   var name_width: Size = 0
-  for at, weighing in kept.weighings {
-    if not is_listed[weighing.parcel] { continue }
-    label = kept.labels[at]
-    heaviest[weighing.parcel] = max(heaviest[weighing.parcel], kept.kg(u16(at)))
-    has_farmer[label.farmer] = true
+  for at, delivery in kept.all {
+    if not is_listed[delivery.parcel] { continue }
+    heaviest[delivery.parcel] = max(heaviest[delivery.parcel], kept.kg(u16(at)))
+    has_farmer[delivery.farmer] = true
 
     // A name that fits in a word is no wider than its heading.
-    if not table.is_plain_word(label.name.load_le64(0)) {
+    if not table.is_plain_word(delivery.name.load_le64(0)) {
       name_width = max(name_width, table.width_of(kept.name(u16(at))))
     }
   }
 
   var largest_kg = List<F64?>.filled(found.shipments.size, none), farmer_width: Size = 0
-  for n, kg in heaviest {
+  var is_all_traces = copy is_listed
+  for n, heaviest_kg in heaviest {
     if not is_listed[n] { continue }
     for column, edit most in largest_kg {
-      fraction = found.fraction(kept.first_parcel + n, column) else continue
-      most = max(most else 0.0, F64(kg) * fraction)
+      if found.fraction(kept.first_parcel + n, column) is some(fraction) {
+        kg = F64(heaviest_kg) * fraction
+        most = max(most else 0.0, kg)
+        is_all_traces[n] &= kg < traces_below[column]
+      } else {
+        is_all_traces[n] = false
+      }
     }
   }
 
@@ -201,7 +220,11 @@ fn Survey.of(kept: Deliveries, found: Suspects) -> Survey {
     name_width,
     farmer_width,
     largest_kg,
-    farmer_words: List.filled_by(has_farmer.size, n => table.word_of(kept.farmers.get(n), :left)),
+    is_all_traces,
+    farmer_words: List.filled_by(
+      has_farmer.size,
+      n => table.word_of(kept.farmers.get(n), :left) else 0,
+    ),
     protein_words: kept.proteins.map(percent => {
       table.word_of(reports.protein_text(percent), :right) else panic("it's at most 100")
     }),

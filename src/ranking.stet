@@ -69,17 +69,27 @@ fn bands_of(keys: [Key], segment: Size, cuts: [Cut]) -> List<u32> {
   var limits = cuts.map(cut => cut.key - Int(cut.segment <= segment))
   limits.grow_to(1 << depth, Int.max_value())
 
-  // The searches go a step at a time, side by side, so that none waits for its own last step.
+  // Eight searches go side by side, so that none waits for its own last step.
   var bands = List.filled(keys.size, u32(0))
-  for level in reverse 0..depth {
-    step = 1 << level
-    for at, edit band in bands {
-      band += u32(step * Int(keys[at] > limits[Int(band) + step - 1]))
+  for start in 0..keys.size by side_by_side {
+    var own = [Key(0); side_by_side], found = [0; side_by_side]
+    count = min(side_by_side, keys.size - start)
+    own[..count].copy_from(keys[start..start + count])
+    for level in reverse 0..depth {
+      step = 1 << level
+      for k in 0..side_by_side {
+        next = found[k] + step
+        found[k] = if own[k] > limits[next - 1] { next } else { found[k] }
+      }
     }
+
+    for k in 0..count { bands[start + k] = u32(found[k]) }
   }
 
   bands
 }
+
+const side_by_side = 8
 
 // A counting sort, which keeps the order within each band.
 fn Dealt.deal(edit self, bands: [u32], band_count: Size) {

@@ -36,18 +36,25 @@ pub type Scanner {
   wanted: Serial?,
 }
 
-pub fn Scanner.new(detail: Detail) -> Scanner {
+// `bytes` is the size of the segment.
+pub fn Scanner.new(detail: Detail, bytes: Size) -> Scanner {
   wanted: Serial? = if detail is :delivery(name) and not name.is_empty() {
     serial_of(names.with_margin(name), Span { start: 0, size: name.size })
   } else {
     none
   }
 
-  Scanner { keeps_all: detail is :deliveries, wanted }
+  var scanner = Scanner { keeps_all: detail is :deliveries, wanted }
+  if scanner.keeps_all {
+    scanner.deliveries.reserve(bytes.ceil_div(segment.least_delivery_bytes))
+  }
+
+  scanner
 }
 
 pub fn Scanner.finish(edit self) {
   @segment.finish()
+  @deliveries.shrink_to_fit()
   @deliveries.farmers = replace(edit @farmers, Names.new()).all
 }
 

@@ -9,9 +9,10 @@ import ./weights { Kg, Load }
 // The ledger breaks some rule. faults.stet finds which one, and where.
 pub data Refused {}
 
-// A segment has the rows that start in at most this many bytes. A delivery's row takes 30 or more,
-// so a u16 can number the deliveries, and their parcels, farmers and readings.
+// A segment has the rows that start in at most this many bytes. Even if they're the shortest
+// of deliveries, a u16 can number them, and their parcels, farmers and readings.
 pub const max_bytes = 1 << 20
+pub const least_delivery_bytes = 30
 
 // Each segment numbers its own bins, shipments and parcels.
 pub type Entry =

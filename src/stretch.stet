@@ -71,7 +71,10 @@ pub fn scan<E>(
   start: Size,
   stop: Size,
 ) -> Stretch fails Refused | E {
-  var scanner = Scanner.new(detail), window = List<u8>(), at = start, least = row_bytes
+  var scanner = Scanner.new(detail, max(stop - start, 0))
+  var window = List<u8>()
+  var at = start
+  var least = row_bytes
   while at < stop {
     wanted = max(min(window_bytes, stop - at), least)
     end = read_lines(size, fill, at, wanted, edit window)

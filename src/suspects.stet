@@ -131,9 +131,9 @@ fn Suspects.members(self, kept: Deliveries, count: u32) -> List<u16> {
   standings = @standings[kept.first_parcel..kept.parcel_end]
   if not standings.any(standing => standing.count == count) { return [] }
   var members = List.filled(kept.count(), u16(0)), found = 0
-  for at, weighing in kept.weighings {
+  for at, delivery in kept.all {
     members[found] = u16(at)
-    found += Int(standings[weighing.parcel].count == count)
+    found += Int(standings[delivery.parcel].count == count)
   }
 
   copy members[..found]
@@ -152,7 +152,7 @@ simd fn Suspects.keys(self, kept: Deliveries, members: [u16], edit keys: [Key]) 
   for start in 0..members.size by batch {
     size = min(batch, members.size - start)
     for k, at in members[start..start + size] {
-      standing = standings[kept.weighings[at].parcel]
+      standing = standings[kept.all[at].parcel]
       (kgs[k], fractions[k], divisors[k]) =
         (F64(kept.kg(at)), standing.fraction, @divisors[standing.column])
     }
