@@ -3,11 +3,11 @@
 // Carrying every delivery forward would take a pass through the matrices for each block of them.
 // But a product can be grouped either way. So a question about a shipment starts from that shipment
 // and goes backward, and one pass meets all the deliveries.
-import masks
 import parallel
 import ./contact { width }
 import ./ledger { Ledger }
 import ./mixing { from_end }
+import ./places { Place }
 import ./weights { ParcelId, PlaceId }
 
 // An amount below this becomes 0, because arithmetic on subnormal numbers is very slow on some
@@ -143,27 +143,32 @@ const no_contacts: Contacts = [0; words]
 // Returns how many deliveries could be in each shipment, in the ledger's order.
 pub fn contact_counts(ledger: Ledger) -> List<Int> {
   count = ledger.places.shipments.size
-  parallel
-    .filled_by(count.ceil_div(shipments_each), block => {
-      first = block * shipments_each
-      count_contacts(ledger, first, min(shipments_each, count - first))
-    })
-    .flatten()
+  firsts = List.filled_by(count.ceil_div(shipments_each), block => block * shipments_each)
+
+  // A later block has more of the ledger behind it, so it starts sooner.
+  blocks = parallel.map(firsts.reversed(), first => count_contacts(ledger, first))
+  var counts = blocks.reversed().flatten()
+  counts.truncate(count)
+  counts
 }
 
-// Counts for the `count` shipments that are numbered from `first`.
-simd fn count_contacts(ledger: Ledger, first: Size, count: Size) -> List<Int> {
-  var bins = List.filled(ledger.places.bins.size, no_contacts)
+// Counts for the block of shipments that are numbered from `first`.
+simd fn count_contacts(ledger: Ledger, first: Size) -> List<Int> {
+  matrices = ledger.mixer.matrices
+  last = matrices.find_last_where(matrix => {
+    matrix.outlets.any(outlet => bit_of(ledger.places.all[outlet], first) is not none)
+  }) else panic("each shipment has been loaded")
+
+  var bins = List.filled(ledger.places.bins.size, no_contacts), tally = Tally {}
   var rows = [no_contacts; width], columns = [no_contacts; width]
-  var tally = Tally { counts: List.filled(count, 0) }
-  for matrix in reverse ledger.mixer.matrices {
+  for matrix in reverse matrices[..last + 1] {
     for at, bin in matrix.bins { rows[at] = bins[bin] }
     for at, outlet in matrix.outlets {
-      place = ledger.places.all[outlet]
-      bit = place.number - first
       edit row = rows[from_end(at)]
       row = no_contacts
-      if place.kind is :shipment and 0 <= bit < count { row[bit / 64] = u64(1) << (bit % 64) }
+      if bit_of(ledger.places.all[outlet], first) is some(bit) {
+        row[bit / 64] = u64(1) << (bit % 64)
+      }
     }
 
     for cell in matrix.cells { unite(edit columns[cell.column], rows[cell.row]) }
@@ -174,7 +179,15 @@ simd fn count_contacts(ledger: Ledger, first: Size, count: Size) -> List<Int> {
   }
 
   tally.settle()
-  tally.counts
+  tally.counts.flat_map(word => word.list())
+}
+
+inline fn bit_of(place: Place, first: Size) -> Size? {
+  if place.kind is :shipment and first <= place.number < first + shipments_each {
+    place.number - first
+  } else {
+    none
+  }
 }
 
 inline fn unite(edit contacts: Contacts, more: Contacts) {
@@ -183,7 +196,11 @@ inline fn unite(edit contacts: Contacts, more: Contacts) {
 
 // Counts deliveries for each shipment. Neighbors in the ledger often have the same contacts, so a
 // run of them is added to `counts` at once.
-type Tally { counts: List<Int>, run_contacts: Contacts = no_contacts, run_size: Int = 0 }
+type Tally {
+  counts: [[Int; 64]; words] = [[0; 64]; words],
+  run_contacts: Contacts = no_contacts,
+  run_size: Int = 0,
+}
 
 inline fn Tally.add(edit self, contacts: Contacts, deliveries: Int) {
   if contacts == no_contacts { return }
@@ -197,10 +214,11 @@ inline fn Tally.add(edit self, contacts: Contacts, deliveries: Int) {
 
 inline fn Tally.settle(edit self) {
   for word in 0..words {
-    var rest = @run_contacts[word]
-    while rest != 0 {
-      @counts[64 * word + masks.first_set_bit(rest)] += @run_size
-      rest = masks.clear_first_set_bit(rest)
+    (bits, size) = (@run_contacts[word], @run_size)
+    if bits == 0 { continue }
+    edit counts = @counts[word]
+    for k in 0..64 {
+      counts[k] += if (bits >> k) & 1 == 1 { size } else { 0 }
     }
   }
 
