@@ -15,7 +15,8 @@ pub type Ledger {
   pub readonly places: Places = Places.new(),
   pub readonly weights: Weights = Weights.new(),
   pub readonly mixer: Mixer = Mixer.new(),
-  pub readonly parcels: List<Parcel> = [],
+  pub readonly parcel_count: Size = 0,
+  pub readonly totals: List<Parcel> = [],
   pub readonly deliveries: List<Deliveries> = [],
   detail: Detail,
   end: Size,  // How much of the file has been read.
@@ -57,8 +58,11 @@ pub fn Ledger.delivery_ids(self) -> List<DeliveryId> {
 }
 
 // Only tests choose another `segment_bytes`.
-pub fn parse(bytes: [u8], detail: Detail = :deliveries, segment_bytes: Size = max_bytes) -> Ledger
-    fails Invalid {
+pub fn parse(
+  bytes: [u8],
+  detail: Detail = scanner.everything,
+  segment_bytes: Size = max_bytes,
+) -> Ledger fails Invalid {
   read(
     bytes.size,
     detail,
@@ -81,7 +85,14 @@ pub fn read<E: Copy>(
   fill: concurrent fn(Size, edit [u8]) fails E,
 ) -> Ledger fails Refused | E {
   read_once(size, detail, segment_bytes, fill) catch NamesNeeded(_) {
-    read_once(size, :deliveries, segment_bytes, fill) catch NamesNeeded(_) { panic("they're kept") }
+    read_once(
+      size,
+      Detail { ..detail, deliveries: :everyone },
+      segment_bytes,
+      fill,
+    ) catch NamesNeeded(_) {
+      panic("they're kept")
+    }
   }
 }
 
@@ -117,7 +128,9 @@ fn read_once<E: Copy>(
         so_far.add(stretch.scan(size, fill, layout, detail, so_far.end, stop))
       }
 
-      if not so_far.are_serials_rising and detail is not :deliveries { fail NamesNeeded {} }
+      if not so_far.are_serials_rising and detail.deliveries is not :everyone {
+        fail NamesNeeded {}
+      }
     },
   )
 
@@ -154,12 +167,11 @@ fn Ledger.add(edit self, take next: Stretch) fails Refused {
     @add_entry(entry, bins, shipments, scanned.segment.parcels)
   }
 
-  if @detail is :weights { return }
-
   var kept = take scanned.deliveries
-  kept.first_parcel = @parcels.size
-  @parcels.extend(scanned.segment.parcels)
-  kept.parcel_end = @parcels.size
+  kept.first_parcel = @parcel_count
+  @parcel_count += scanned.segment.parcels.size
+  kept.parcel_end = @parcel_count
+  if @detail.totals { @totals.extend(scanned.segment.parcels) }
   @deliveries.push(kept)
 }
 
@@ -179,7 +191,7 @@ inline fn Ledger.add_entry(
       return
     }
     :deliver(parcel, bin) =>
-      :deliver(@parcels.size + Int(parcel), bins[bin], Load(parcels[parcel].kg))
+      :deliver(@parcel_count + Int(parcel), bins[bin], Load(parcels[parcel].kg))
     :move(from, to, kg) => :transfer(bins[from], bins[to], kg)
     :ship(from, shipment, kg) => :transfer(bins[from], shipments[shipment], kg)
     :cleanout(bin, kg) => {
@@ -191,5 +203,5 @@ inline fn Ledger.add_entry(
   while @weights.held.size < @places.all.size { _ = @weights.add_place() }
   source_kg = if event is :transfer(from, _, _) { @weights.held[from] } else { 0 }
   @weights.apply(event) catch _ { fail Refused {} }
-  if @detail is not :weights { @mixer.add(event, source_kg, @places.all) }
+  if @detail.matrices { @mixer.add(event, source_kg, @places.all) }
 }

@@ -117,20 +117,30 @@ test "text in another encoding is refused" {
 }
 
 test "a repeated name is refused however far apart it is, and whatever is kept" {
-  detail: Detail = each(:weights, :matrices, :delivery("D1"), :deliveries)
+  detail: Detail = each(
+    scanner.weights_only,
+    Detail { totals: true },
+    Detail { deliveries: :named("D1") },
+    scanner.everything,
+  )
   segment_bytes = each(1, 90, max_bytes)
   prefix = each("D", "Ticket ", "Scale ticket number ")
   numbers: List<Int> = each([8, 9, 10, 11], [3, 1, 20, 2])
   lines = numbers.map(n => "2026-09-02,deliver,{prefix}{n},,A,1,Bo,9\n")
   text = header + lines.join("")
-  expect parse(text, detail, segment_bytes).weights.delivered == 4
+  ledger = parse(text, detail, segment_bytes)
+  expect ledger.weights.delivered == 4
+  if detail.totals {
+    expect ledger.totals.sum(parcel => Int(parcel.deliveries)) == 4
+  }
+
   expect parse(text + lines[each(0..4)], detail, segment_bytes) fails Invalid { line: 6, .. }
 }
 
 // Compares the quick reader with the plain check, and its deliveries with the csv library's cells.
 fn expect_same_as_plain(bytes: [u8], segment_bytes: Size) {
   plain = faults.check(bytes) catch fault {
-    detail: Detail = each(:weights, :deliveries)
+    detail: Detail = each(scanner.weights_only, scanner.everything)
     _ = parse(bytes, detail, segment_bytes) catch same {
       expect same == fault
       return
@@ -139,9 +149,9 @@ fn expect_same_as_plain(bytes: [u8], segment_bytes: Size) {
     panic("it was accepted despite: {fault}")
   }
 
-  ledger = parse(bytes, :deliveries, segment_bytes)
+  ledger = parse(bytes, scanner.everything, segment_bytes)
   expect weighed(ledger.places, ledger.weights) == weighed(plain.places, plain.weights)
-  expect parse(bytes, :weights, segment_bytes).weights.held == ledger.weights.held
+  expect parse(bytes, scanner.weights_only, segment_bytes).weights.held == ledger.weights.held
 
   var reader = csv.named_reader(bytes.utf8() else panic("it was checked"), ',')
   reader.rename_columns(name => name.trim())
@@ -151,7 +161,9 @@ fn expect_same_as_plain(bytes: [u8], segment_bytes: Size) {
       ["event", "id", "farmer", "kg", "protein"].map(name => unicode.trim(reader.get(name) else ""))
     if cells[0] != "deliver" { continue }
     listed.push((cells[1], cells[2], cells[3].to_int() else -1, cells[4].to_float() else -1.0))
-    expect parse(bytes, :delivery(cells[1]), segment_bytes).listed().has(listed[listed.size - 1])
+    expect parse(bytes, Detail { deliveries: :named(cells[1]) }, segment_bytes)
+      .listed()
+      .has(listed[listed.size - 1])
   }
 
   expect ledger.listed() == listed
@@ -257,4 +269,29 @@ test "a row may end anywhere in a block" {
   (farmer, ending) = ("F".repeat(each(25..38)), each("\n", "\r\n", "\r", ",\n", ""))
   row = "2026-09-02,deliver,D2,,B,1,{farmer},9{ending}"
   expect_same_as_plain(header + first_row + row + each("", "2026-09-02,move,,A,B,1,,"), max_bytes)
+}
+
+test "a usual row is held to the same rules as any other, wherever it's damaged" {
+  row = each(
+    "2026-09-02,deliver,D2,,A,15,Bo,12.5\n",
+    "2026-09-02,ship,T,A,,15,,\r\n",
+    "2026-09-02,move,,A,A,15,,\n",
+  )
+  for at in 0..row.size {
+    for damage in ["", ",", " ", "x", "\u{a0}"] {
+      for end in [at, at + 1] {
+        text = header + first_row + row[..at] + damage + row[end..]
+        plain: Text? = "{faults.check(text).weights.held}" catch _ { none }
+        quick: Text? = "{parse(text, scanner.weights_only).weights.held}" catch _ { none }
+        expect quick == plain
+      }
+    }
+  }
+}
+
+test "a usual row's id and farmer are trimmed" {
+  space = each(" ", "\u{a0}", "\u{3000}")
+  (id, farmer) =
+    each(("{space}D2", "Bo"), ("D1{space}", "Bo"), ("D2", "{space}"), ("D2", "Bo{space}"))
+  expect_same_as_plain("{header}{first_row}2026-09-02,deliver,{id},,A,1,{farmer},12.5\n", max_bytes)
 }

@@ -1,6 +1,7 @@
 import ./plain_reports
 import ./replay { Step }
 import ./segment
+import ./scanner
 
 locked type Printout { bytes: List<u8> = [] }
 
@@ -12,7 +13,7 @@ locked port Printer = Printout { add, tear_off }
 with Printer = Printout {}
 
 fn expect_as_plain(text: Str, segment_bytes: Size) {
-  parsed = ledger.parse(text, :deliveries, segment_bytes)
+  parsed = ledger.parse(text, scanner.everything, segment_bytes)
   shipments = parsed.places.shipments.values()
   for shipment in shipments.last_items(4) {
     makeup(parsed, shipment, page => Printer.add(page))

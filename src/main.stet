@@ -72,14 +72,14 @@ fn print(text: [u8]) {
 
 fn report(command: Command) {
   match command {
-    :bins(file) => print(reports.bins(read_ledger(file, :weights)))
-    :shipments(file) => print(reports.shipments(read_ledger(file, :matrices)))
+    :bins(file) => print(reports.bins(read_ledger(file, scanner.weights_only)))
+    :shipments(file) => print(reports.shipments(read_ledger(file, Detail { totals: true })))
     :makeup(file, name) => {
-      records = read_ledger(file, :deliveries)
+      records = read_ledger(file, Detail { deliveries: :everyone })
       listings.makeup(records, shipment_named(records, name), text => print(text))
     }
     :reach(file, name) => {
-      records = read_ledger(file, :delivery(name))
+      records = read_ledger(file, Detail { deliveries: :named(name) })
       print(reports.reach(records, delivery_named(records, name)))
     }
     :explain(file, names, options) => {
@@ -89,7 +89,7 @@ fn report(command: Command) {
         fail cli.invalid("graintrace", "--at-least is more than the number of shipments")
       }
 
-      records = read_ledger(file, :deliveries)
+      records = read_ledger(file, Detail { deliveries: :everyone })
       rejected = distinct_names.map(name => shipment_named(records, name))
       listings.explain(records, rejected, at_least, text => print(text))
     }

@@ -1,11 +1,13 @@
 // Short texts that are packed together, and a table that numbers them. A ledger has millions of
 // cells but few distinct names, so these are made to be looked up without copying a cell.
 
+import hint
+
 // Code that reads a cell a word at a time may look this far past its start or its end.
-pub const margin = 64
+pub const margin = 128
 
 // A cell, as a part of a text that goes on for at least `margin` bytes after it.
-pub data Span { start: Size, size: Size }
+pub data Span { start: Int, size: Int }
 
 pub inline fn Span.of(self, text: [u8]) -> [u8] { text[@start..@start + @size] }
 
@@ -26,7 +28,7 @@ pub inline fn Packed.push(edit self, name: [u8]) {
 }
 
 // A name of up to this many bytes is its own key, with its size in the top byte. A longer one's key
-// is a hash with the top bit set. So no key is 0, which marks a free slot, but the empty name's.
+// is a hash with the top bit set. So no key is 0, which marks a free slot.
 const short_size = 7
 
 data Slot { key: u64 = 0, number: Size = 0 }
@@ -38,14 +40,16 @@ pub type Names {
   shift: Shift = 64 - 8,
 }
 
-type Shift = Int where 0 <= it < 64
+type Shift = Int where 8 <= it < 64
 
 pub fn Names.new() -> Names { Names {} }
 
 const multiplier: u64 = 0x9e37_79b9_7f4a_7c15
 
+inline fn is_short(name: Span) -> Bool { 1 <= name.size <= short_size }
+
 inline fn key_of(text: [u8], name: Span) -> u64 {
-  if name.size > short_size { return hash(name.of(text)) | (u64(1) << 63) }
+  if not is_short(name) { return hash(name.of(text)) | (u64(1) << 63) }
   mask = (u64(1) << (8 * name.size)) - 1
   (text.load_le64(name.start) & mask) | (u64(name.size) << 56)
 }
@@ -62,12 +66,24 @@ inline fn mixed(word: u64) -> u64 { (word *% multiplier) ^ word.mul_high(multipl
 inline fn Names.first_slot(self, key: u64) -> Size { Size((key *% multiplier) >> @shift) }
 
 pub inline fn Names.find(self, text: [u8], name: Span) -> Size? {
+  if is_short(name) {
+    key = key_of(text, name)
+    slot = @slots[@first_slot(key)]
+    if slot.key == key { return slot.number }
+  }
+
+  hint.cold_path()
+  @search(text, name)
+}
+
+fn Names.search(self, text: [u8], name: Span) -> Size? {
+  hint.no_inline()
   key = key_of(text, name)
   var at = @first_slot(key)
   loop {
     slot = @slots[at]
     if slot.key == 0 { return none }
-    if slot.key == key and (name.size <= short_size or @all.get(slot.number) == name.of(text)) {
+    if slot.key == key and (is_short(name) or @all.get(slot.number) == name.of(text)) {
       return slot.number
     }
 

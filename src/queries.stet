@@ -11,7 +11,7 @@ pub data Summary { shipment: PlaceId, protein: F64 = 0.0, contacts: Int = 0 }
 pub fn summaries(ledger: Ledger) -> List<Summary> {
   shipments = ledger.places.shipments.values()
   counts = trace.contact_counts(ledger)
-  proteins = trace.forward(ledger, id => Content { amount: ledger.parcels[id].protein_kg })
+  proteins = trace.forward(ledger, id => Content { amount: ledger.totals[id].protein_kg })
 
   List.filled_by(shipments.size, at => {
     shipment = shipments[at]

@@ -1,12 +1,13 @@
 import ./plain_reports { listed }
 import ./replay { Lot, Replay, Step }
 import ./segment
+import ./scanner
 
 const tolerance = 1e-9
 
 // Checks each query's answers against the plain replay's lots.
 fn expect_answers(plain: Replay, segment_bytes: Size = segment.max_bytes) {
-  parsed = ledger.parse(plain.csv, :deliveries, segment_bytes)
+  parsed = ledger.parse(plain.csv, scanner.everything, segment_bytes)
   lots = parsed.places.all.map(place => plain.lots["{place.kind.name} {place.name}"])
   shipments =
     List.filled_by(lots.size, id => id).filter(id => parsed.places.all[id].kind is :shipment)

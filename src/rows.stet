@@ -1,6 +1,5 @@
 // Cuts a stretch of the CSV file into rows, and each row into cells.
 import csv
-import hint
 import masks
 import ./faults
 import ./names { Span, margin }
@@ -11,6 +10,8 @@ pub type Cells = [Span; 8]
 
 // `positions` says which of a row's `cell_count` cells each Column is in.
 pub data Layout { positions: List<Size>, cell_count: Size }
+
+pub fn Layout.is_usual(self) -> Bool { @cell_count == 8 and @positions.is_sorted() }
 
 // Returns where the row that starts at `start` ends, just past a line break outside quotes.
 pub fn row_end(text: [u8], start: Size) -> Size? {
@@ -38,70 +39,38 @@ pub fn header(text: [u8]) -> (Layout, Size)? fails Refused {
 
 const line_breaks = ascii_set("\r\n")
 
-// Passes on each row that starts before `stop`, and returns where the next one starts. It stops
-// early at a row that goes past `end`, which follows a line break. `add` returns false if the row
-// has no date, and then the row has to be blank.
-pub inline fn each_row(
-  text: [u8],
-  stop: Size,
-  end: Size,
-  layout: Layout,
-  add: fn([u8], Cells) -> Bool fails Refused,
-) -> Size fails Refused {
-  require stop <= end, end + margin <= text.size
-
-  is_usual = layout.cell_count == 8 and layout.positions.is_sorted()
-  var at: Size = 0, scratch = Scratch {}
-  while at < stop {
-    // Most rows have the usual columns and fit in one block, so their cells stay in registers.
-    var block = Block.at(text, at)
-    if is_usual and block.commas.count_ones() == 7 and block.line_break(text, at) is some(next) {
-      var cells = no_cells, start = at
-      for column in 0..8 {
-        cell_end = at
-          + if column < 7 { masks.first_set_bit(block.commas) } else { block.plain_size }
-        cells[column] = Span { start, size: cell_end - start }
-        block.commas = masks.clear_first_set_bit(block.commas)
-        start = cell_end + 1
-      }
-
-      if add(text, cells) {
-        at = next
-        continue
-      }
-    }
-
-    at = add_any_row(text, at, end, layout, edit scratch, add) else break
-  }
-
-  at
-}
-
 const no_cells: Cells = [Span { start: 0, size: 0 }; 8]
 
-// Describes up to 64 bytes, as far as the first quote or line ending.
-data Block { plain_size: Size, commas: u64 }
+// Describes the first 64 bytes of a line, as far as a quote or a control character.
+pub data Block { plain_size: Int, commas: u64 }
 
-inline fn Block.at(text: [u8], at: Size) -> Block {
-  bytes = text[at..at + 64]
-  stops = masks.bitmask_x64(k => (bytes[k] == '\n') | (bytes[k] == '\r') | (bytes[k] == '"'))
-  commas = masks.bitmask_x64(k => bytes[k] == ',')
+pub inline fn Block.of(line: [u8]) -> Block {
+  // The flipped bit swaps a quote with a space, so that one comparison finds them all.
+  stops = masks.bitmask_x64(k => line[k] ^ 2 <= ' ')
+  commas = masks.bitmask_x64(k => line[k] == ',')
   Block { plain_size: masks.first_set_bit(stops), commas: commas & (stops -% 1) & ~stops }
 }
 
+// Whether every byte beside a comma is printable ASCII other than a space.
+pub inline fn Block.are_cells_trimmed(self, line: [u8]) -> Bool {
+  doubtful = masks.bitmask_x64(k => line[k] == ' ') | masks.bitmask_x64(k => line[k] >= 0x80)
+  doubtful & ((@commas <<% 1) | (@commas >> 1)) == 0
+}
+
 // Returns where the next line starts, if this block stops at the end of one.
-inline fn Block.line_break(self, text: [u8], at: Size) -> Size? {
-  last = at + @plain_size
-  if text[last] == '\n' { return last + 1 }
-  if text[last] == '\r' and text[last + 1] == '\n' { return last + 2 }
+pub inline fn Block.line_break(self, line: [u8]) -> Int? {
+  if line[@plain_size] == '\n' { return @plain_size + 1 }
+  if line[@plain_size] == '\r' and line[@plain_size + 1] == '\n' { return @plain_size + 2 }
   none
 }
 
 // `starts` has where each cell of a row starts, and then where another would.
-type Scratch { starts: List<Size> = [], unquoted: List<u8> = [] }
+pub data Scratch { starts: List<Size> = [], unquoted: List<u8> = [] }
 
-// Returns where the next row starts, or none if this one goes past `end`.
-simd fn add_any_row(
+// Passes on the row at `at`, and returns where the next one starts, or none if it goes past `end`,
+// which follows a line break. `add` returns false if the row has no date, and then it has to be
+// blank.
+pub inline fn cut_row(
   text: [u8],
   at: Size,
   end: Size,
@@ -109,7 +78,6 @@ simd fn add_any_row(
   edit scratch: Scratch,
   add: fn([u8], Cells) -> Bool fails Refused,
 ) -> Size? fails Refused {
-  hint.no_inline()
   if cut_plain_row(text, at, edit scratch.starts) is some(next)
       and scratch.starts.size == layout.cell_count + 1 {
     var cells = no_cells
@@ -130,13 +98,14 @@ simd fn add_any_row(
   next
 }
 
-// Returns where the next row starts, or none if this one has a quote or a stray CR.
+// Returns where the next row starts, or none if this one has a quote or a control character.
 inline fn cut_plain_row(text: [u8], start: Size, edit starts: List<Size>) -> Size? {
   starts.clear()
   starts.push(start)
   var at = start
   loop {
-    var block = Block.at(text, at)
+    line = text[at..at + margin]
+    var block = Block.of(line)
     while block.commas != 0 {
       starts.push(at + masks.first_set_bit(block.commas) + 1)
       block.commas = masks.clear_first_set_bit(block.commas)
@@ -144,7 +113,7 @@ inline fn cut_plain_row(text: [u8], start: Size, edit starts: List<Size>) -> Siz
 
     if block.plain_size < 64 {
       starts.push(at + block.plain_size + 1)
-      return block.line_break(text, at)
+      return at + try block.line_break(line)
     }
 
     at += 64

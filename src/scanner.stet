@@ -3,19 +3,27 @@
 //
 // Each kind of cell has a quick way for how it's nearly always written, and a general way that
 // first trims it.
+part usual_rows
+
 import hint
+import masks
 import time
 import unicode
 import ./deliveries { Deliveries }
 import ./faults { Action }
-import ./names { Names, Span }
-import ./rows { Cells }
+import ./names { Names, Span, margin }
+import ./rows { Block, Cells }
 import ./segment { Refused, Segment }
 import ./weights { Kg, Load }
 
-// How much of the ledger a command needs. Each includes the ones before it. `delivery` keeps the
-// one of that name, and perhaps a few others.
-pub type Detail = weights | matrices | delivery(Text) | deliveries
+// What a command needs besides the weights. `totals` are each parcel's protein and deliveries.
+pub data Detail { matrices: Bool = true, totals: Bool = false, deliveries: Wanted = :nobody }
+
+// `named` keeps the delivery of that name, and perhaps a few others.
+pub type Wanted = nobody | named(Text) | everyone
+
+pub const weights_only = Detail { matrices: false }
+pub const everything = Detail { totals: true, deliveries: :everyone }
 
 // The last 16 bytes of a delivery's name, as a number. Tickets are usually numbered in order, and
 // while these keep rising, no name can have been used twice.
@@ -32,20 +40,21 @@ pub type Scanner {
   farmers: Names = Names.new(),
   readings: Names = Names.new(),                  // How each of `deliveries.proteins` is written.
   date_bytes: (u64, u16) = (u64.max_value(), 0),  // No UTF-8 matches this first value.
-  keeps_all: Bool,
-  wanted: Serial?,
+  keeps_totals: Bool,
+  // A delivery is kept if the low word of its serial has these bits under the mask.
+  wanted_bits: u64 = 0,
+  wanted_mask: u64 = u64.max_value(),
 }
 
 // `bytes` is the size of the segment.
 pub fn Scanner.new(detail: Detail, bytes: Size) -> Scanner {
-  wanted: Serial? = if detail is :delivery(name) and not name.is_empty() {
-    serial_of(names.with_margin(name), Span { start: 0, size: name.size })
-  } else {
-    none
+  var scanner = Scanner { keeps_totals: detail.totals }
+  if detail.deliveries is :named(name) and not name.is_empty() {
+    scanner.wanted_bits = serial_of(names.with_margin(name), Span { start: 0, size: name.size }).1
   }
 
-  var scanner = Scanner { keeps_all: detail is :deliveries, wanted }
-  if scanner.keeps_all {
+  if detail.deliveries is :everyone {
+    scanner.wanted_mask = 0
     scanner.deliveries.reserve(bytes.ceil_div(segment.least_delivery_bytes))
   }
 
@@ -61,13 +70,18 @@ pub fn Scanner.finish(edit self) {
 // Returns false, and adds nothing, if the row has no date.
 pub inline fn Scanner.add_row(edit self, text: [u8], cells: Cells) -> Bool fails Refused {
   [date, event, id, from, to, kg, farmer, protein] = cells
-  is_same_day = date.size == 10 and date_bytes(text, date) == @date_bytes
-  if not is_same_day and not @read_date(text, date) { return false }
+  is_same_day = date.size == 10 and date_bytes(text, date.start) == @date_bytes
+  if not is_same_day {
+    hint.cold_path()
+    if not @read_date(text, date) { return false }
+  }
 
   match action(text, event) {
     :deliver => {
       require_blank(text, from)
-      @deliver(text, required(text, id), @bin(text, to), load(text, kg), farmer, protein)
+      (name, owner) = (trimmed(text, id), trimmed(text, farmer))
+      if name.size <= 0 or owner.size <= 0 { fail Refused {} }
+      @deliver(text, name, @bin(text, to), load(text, kg), owner, protein)
       return true
     }
     :ship => {
@@ -105,8 +119,12 @@ inline fn Scanner.deliver(
   @last_serial = serial
 
   reading = @readings.find(text, protein) else @add_reading(text, protein)
-  parcel = @segment.deliver(bin, kg, @deliveries.proteins[reading])
-  if @keeps_all or @wanted == serial {
+  parcel = @segment.deliver(bin, kg)
+  if @keeps_totals {
+    @segment.add_to_totals(bin, kg, @deliveries.proteins[reading])
+  }
+
+  if serial.1 & @wanted_mask == @wanted_bits {
     @deliveries.push(
       text,
       name,
@@ -115,8 +133,6 @@ inline fn Scanner.deliver(
       u16(number_in(edit @farmers, text, farmer)),
       u16(reading),
     )
-  } else {
-    _ = required(text, farmer)
   }
 }
 
@@ -130,8 +146,8 @@ inline fn serial_of(text: [u8], name: Span) -> Serial {
   (high, text.load_be64(end - 8))
 }
 
-inline fn date_bytes(text: [u8], date: Span) -> (u64, u16) {
-  (text.load_le64(date.start), text.load_le16(date.start + 8))
+inline fn date_bytes(text: [u8], start: Int) -> (u64, u16) {
+  (text.load_le64(start), text.load_le16(start + 8))
 }
 
 // Returns false if the cell is blank.
@@ -140,20 +156,15 @@ fn Scanner.read_date(edit self, text: [u8], cell: Span) -> Bool fails Refused {
   date = trimmed(text, cell)
   if date.size == 0 { return false }
   day = time.Date.parse(date.of(text)) else fail Refused {}
-  if date_bytes(text, date) != @date_bytes { @segment.start_day(day) }
-  @date_bytes = date_bytes(text, date)
+  if date_bytes(text, date.start) != @date_bytes { @segment.start_day(day) }
+  @date_bytes = date_bytes(text, date.start)
   true
 }
 
-const deliver_word = "deliver".bytes.load_le64_padded()
-const ship_word = "ship".bytes.load_le64_padded()
-const move_word = "move".bytes.load_le64_padded()
-
 inline fn action(text: [u8], cell: Span) -> Action fails Refused {
-  word = text.load_le64(cell.start)
-  if cell.size == 7 and word & 0xff_ffff_ffff_ffff == deliver_word { return :deliver }
-  if cell.size == 4 and word & 0xffff_ffff == ship_word { return :ship }
-  if cell.size == 4 and word & 0xffff_ffff == move_word { return :move }
+  name = trimmed(text, cell).of(text)
+  if name == "deliver".bytes { return :deliver }
+  if name == "ship".bytes { return :ship }
   Action.from_name(text_of(text, trimmed(text, cell))) else fail Refused {}
 }
 
@@ -186,7 +197,9 @@ inline fn number_in(edit known: Names, text: [u8], cell: Span) -> Size fails Ref
 
 fn add_name(edit known: Names, text: [u8], cell: Span) -> Size fails Refused {
   hint.no_inline()
-  known.add(text, required(text, cell))
+  name = trimmed(text, cell)
+  if name.size == 0 { fail Refused {} }
+  known.add(text, name)
 }
 
 inline fn load(text: [u8], cell: Span) -> Load fails Refused {
@@ -198,6 +211,7 @@ inline fn weight(text: [u8], cell: Span) -> Kg fails Refused {
     return kg
   }
 
+  hint.cold_path()
   any_weight(text, cell)
 }
 
@@ -220,23 +234,19 @@ inline fn short_number(word: u64, size: Int) -> Kg? {
 }
 
 inline fn require_blank(text: [u8], cell: Span) fails Refused {
-  if cell.size != 0 and trimmed(text, cell).size != 0 { fail Refused {} }
+  if cell.size == 0 { return }
+  hint.cold_path()
+  if trimmed(text, cell).size != 0 { fail Refused {} }
 }
 
-// Returns the cell trimmed, which mustn't leave it empty.
-inline fn required(text: [u8], cell: Span) -> Span fails Refused {
-  if cell.size > 0
-      and text[cell.start] is '!'..='~'
-      and text[cell.start + cell.size - 1] is '!'..='~' {
-    return cell
-  }
-
-  name = trimmed(text, cell)
-  if name.size == 0 { fail Refused {} }
-  name
+inline fn trimmed(text: [u8], cell: Span) -> Span {
+  bytes = cell.of(text)
+  if bytes.size > 0 and bytes[0] is '!'..='~' and bytes[bytes.size - 1] is '!'..='~' { return cell }
+  hint.cold_path()
+  trimmed_slowly(text, cell)
 }
 
-fn trimmed(text: [u8], cell: Span) -> Span {
+fn trimmed_slowly(text: [u8], cell: Span) -> Span {
   hint.no_inline()
   (spaces, rest) = unicode.split_prefix_where(text_of(text, cell), c => c.is_space())
   Span { start: cell.start + spaces.size, size: unicode.trim(rest).size }

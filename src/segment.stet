@@ -3,6 +3,7 @@
 // Deliveries that go into a bin with nothing drawn in between all go the same way from there, so
 // they're gathered into a parcel, which needs just one column of a matrix. A shipment's loads from
 // a bin that nothing else touches in between are one draw.
+import hint
 import time
 import ./weights { Kg, Load }
 
@@ -42,17 +43,23 @@ pub fn Segment.add_bin(edit self) { @bins.push(Bin {}) }
 pub fn Segment.start_day(edit self, date: time.Date) { @entries.push(:day(date)) }
 
 // Returns the number of the delivery's parcel.
-pub inline fn Segment.deliver(edit self, to: Size, kg: Load, protein: F64) -> u16 fails Refused {
+pub inline fn Segment.deliver(edit self, to: Size, kg: Load) -> u16 fails Refused {
   edit bin = @bins[to]
-  if bin.parcel.deliveries == 0 {
+  if bin.parcel.kg == 0 {
+    hint.cold_path()
     bin.parcel_number = u16(@parcels.size)
     @parcels.push(Parcel {})
   }
 
   bin.parcel.kg = bin.parcel.kg.checked_add(kg) else fail Refused {}
-  bin.parcel.protein_kg += F64(kg) * protein
-  bin.parcel.deliveries += 1
   bin.parcel_number
+}
+
+// Adds the bin's latest delivery to the totals that only some commands need.
+pub inline fn Segment.add_to_totals(edit self, bin: Size, kg: Load, protein: F64) {
+  edit parcel = @bins[bin].parcel
+  parcel.protein_kg += F64(kg) * protein
+  parcel.deliveries += 1
 }
 
 pub fn Segment.move(edit self, from: Size, to: Size, kg: Load) {
@@ -86,7 +93,10 @@ pub fn Segment.finish(edit self) {
 }
 
 inline fn Segment.close_parcel(edit self, bin: Size) {
-  if @bins[bin].parcel.deliveries == 0 { return }
+  if @bins[bin].parcel.kg != 0 { @enter_parcel(bin) }
+}
+
+fn Segment.enter_parcel(edit self, bin: Size) {
   closed = replace(edit @bins[bin], Bin {})
   @parcels[closed.parcel_number] = closed.parcel
   @entries.push(:deliver(closed.parcel_number, u32(bin)))

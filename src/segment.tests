@@ -4,13 +4,19 @@ fn with_bins(count: Size) -> Segment {
   segment
 }
 
+fn Segment.deliver_with(edit self, bin: Size, kg: Load, protein: F64) -> u16 {
+  parcel = @deliver(bin, kg)
+  @add_to_totals(bin, kg, protein)
+  parcel
+}
+
 test "a parcel ends where its bin is drawn from" {
   var segment = with_bins(2)
-  expect segment.deliver(0, 10, 12.0) == 0 and segment.deliver(1, 5, 9.0) == 1
+  expect segment.deliver_with(0, 10, 12.0) == 0 and segment.deliver_with(1, 5, 9.0) == 1
   segment.move(1, 0, 2)
-  expect segment.deliver(0, 30, 10.0) == 0 and segment.deliver(1, 7, 9.0) == 2
+  expect segment.deliver_with(0, 30, 10.0) == 0 and segment.deliver_with(1, 7, 9.0) == 2
   segment.clean_out(0, 42)
-  expect segment.deliver(0, 1, 8.0) == 3
+  expect segment.deliver_with(0, 1, 8.0) == 3
   segment.finish()
 
   expect segment.parcels[0] == Parcel { kg: 40, protein_kg: 420.0, deliveries: 2 }
@@ -39,7 +45,7 @@ test "loads stay apart if anything else touches the bin in between" {
   var segment = with_bins(2)
   segment.ship(0, 0, 10)
   match each(0..5) {
-    0 => _ = segment.deliver(0, 1, 12.0)
+    0 => _ = segment.deliver_with(0, 1, 12.0)
     1 => segment.move(0, 1, 1)
     2 => segment.move(1, 0, 1)
     3 => segment.ship(0, 1, 1)
@@ -53,8 +59,8 @@ test "loads stay apart if anything else touches the bin in between" {
 
 test "a sum that can't be counted is refused" {
   var segment = with_bins(2)
-  _ = segment.deliver(0, Int.max_value(), 12.0)
-  expect segment.deliver(0, 1, 12.0) fails Refused {}
+  _ = segment.deliver_with(0, Int.max_value(), 12.0)
+  expect segment.deliver_with(0, 1, 12.0) fails Refused {}
   segment.ship(1, 0, Int.max_value())
   expect segment.ship(1, 0, 1) fails Refused {}
 }

@@ -88,7 +88,22 @@ pub fn scan<E>(
   Stretch { end: min(at, size), scanner }
 }
 
+// Adds each row that starts before `stop`, and returns where the next one starts. It stops early at
+// a row that goes past `end`.
 simd fn add_rows(edit scanner: Scanner, text: [u8], stop: Size, end: Size, layout: Layout) -> Size
     fails Refused {
-  rows.each_row(text, stop, end, layout, (row, cells) => scanner.add_row(row, cells))
+  is_usual = layout.is_usual()
+  var at: Size = 0, scratch = rows.Scratch {}
+  loop {
+    if is_usual { at = scanner.add_usual_rows(text, at, stop) }
+    if at >= stop { return at }
+    at = rows.cut_row(
+      text,
+      at,
+      end,
+      layout,
+      edit scratch,
+      (row, cells) => scanner.add_row(row, cells),
+    ) else return at
+  }
 }

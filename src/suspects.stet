@@ -31,13 +31,13 @@ pub fn find(ledger: Ledger, shipments: [PlaceId], at_least: Int, measure: Measur
     shipments,
     at_least,
     blocks: [],
-    standings: List.filled(ledger.parcels.size, Standing {}),
+    standings: List.filled(ledger.parcel_count, Standing {}),
     divisors: shipments.map(id => if measure is :kg { 1.0 } else { F64(ledger.weights.held[id]) }),
   }
 
   if shipments.size <= lanes {
     suspects.blocks.push(trace.backward(ledger, shipments))
-    for parcel in 0..ledger.parcels.size { suspects.place(parcel, parcel) }
+    for parcel in 0..ledger.parcel_count { suspects.place(parcel, parcel) }
     return suspects
   }
 
@@ -54,7 +54,7 @@ fn parcels_in(ledger: Ledger, blocks: [[PlaceId]], at_least: Int) -> List<Parcel
   counts = parallel.fold(
     blocks.size,
     8,
-    List.filled(ledger.parcels.size, 0),
+    List.filled(ledger.parcel_count, 0),
     (edit sums, block) => {
       for parcel, contacts in trace.backward(ledger, blocks[block]).contacts {
         sums[parcel] += contacts.count_ones()

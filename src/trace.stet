@@ -97,8 +97,8 @@ pub simd fn backward(ledger: Ledger, shipments: [PlaceId]) -> Fates {
 
   var bins = List.filled(ledger.places.bins.size, Fate {})
   var fates = Fates {
-    contacts: List.filled(ledger.parcels.size, 0),
-    fractions: List.filled(ledger.parcels.size * shipments.size, 0.0),
+    contacts: List.filled(ledger.parcel_count, 0),
+    fractions: List.filled(ledger.parcel_count * shipments.size, 0.0),
     lane_count: shipments.size,
   }
 
@@ -174,7 +174,7 @@ simd fn count_contacts(ledger: Ledger, first: Size) -> List<Int> {
     for cell in matrix.cells { unite(edit columns[cell.column], rows[cell.row]) }
     for at, bin in matrix.bins { bins[bin] = replace(edit columns[at], no_contacts) }
     for at, parcel in matrix.parcels {
-      tally.add(replace(edit columns[from_end(at)], no_contacts), ledger.parcels[parcel].deliveries)
+      tally.add(replace(edit columns[from_end(at)], no_contacts), ledger.totals[parcel].deliveries)
     }
   }
 

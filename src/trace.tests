@@ -1,6 +1,7 @@
 import ./deliveries { DeliveryId }
 import ./replay { Replay, Step }
 import ./segment
+import ./scanner
 
 const tolerance = 1e-9
 
@@ -36,7 +37,7 @@ fn expect_close(estimate: F64?, lot: replay.Lot, delivery: Str) {
 
 // Compares every place's weight, contacts and shares with the plain replay's.
 fn expect_same(plain: Replay, segment_bytes: Size) {
-  parsed = ledger.parse(plain.csv, :deliveries, segment_bytes)
+  parsed = ledger.parse(plain.csv, scanner.everything, segment_bytes)
   lots = parsed.places.all.map(place => plain.lots["{place.kind.name} {place.name}"])
   expect lots.size == plain.lots.size and lots.map(lot => lot.kg) == parsed.weights.held
 
