@@ -41,7 +41,7 @@ test "rows become events, in a period for each day" {
     == ["bin A", "bin B", "shipment A", "sweepings A on 2026-09-05"]
   expect ledger.weights.held == [0, 50, 48, 2]
   expect ledger.listed() == [("D1", "Ames", 100, 12.5)]
-  expect ledger.mixer.matrices.size == 2
+  expect ledger.mixer.matrices.count() == 2
   expect ledger.find_shipment("A") == 2 and ledger.find_shipment("B") is none
   expect ledger.find_delivery("D1") == DeliveryId { segment: 0, at: 0 }
     and ledger.find_delivery("d1") is none
@@ -57,7 +57,7 @@ test "a spreadsheet's export is read" {
 }
 
 test "the header needs each column once" {
-  expect parse(header).mixer.matrices.is_empty()
+  expect parse(header).mixer.matrices.count() == 0
   expect parse("") fails Invalid { line: 1, message: "the header has no column date" }
   expect parse(header.replace("kg", "lb")) fails Invalid {
     line: 1,

@@ -1,17 +1,12 @@
 // Turns each period into a mixing matrix, which says where each bin's grain has gone by its end.
 import masks
 import ./contact { Table, width }
+import ./matrices { Cell, Line, Matrices, Matrix, from_end }
 import ./places { Place }
-import ./weights { ParcelId, Event, Kg, PlaceId }
+import ./weights { Event, Kg, PlaceId }
 
-// A matrix covers only what its period names, and other bins keep what they had. Bins have a row
-// and a column each, from the start. Rows for outlets, which are shipments and sweepings, and
-// columns for parcels, are counted from the far end. `bins` has each bin's number, and `outlets`
-// each outlet's PlaceId.
-//
-// `cells` lists where the Boolean table of contact is true, even if the fraction there is 0. Each
-// of `fractions` says how much of that cell's column is in its row at the end of the period.
-pub data Matrix {
+// The Matrix that's being built.
+data Draft {
   bins: List<u32> = [],
   outlets: List<u32> = [],
   parcels: List<u32> = [],
@@ -19,16 +14,10 @@ pub data Matrix {
   fractions: List<F64> = [],
 }
 
-pub type Line = u8 where it < width
-pub data Cell { row: Line, column: Line }
-
-// Returns the row of `outlets[at]`, or the column of `parcels[at]`.
-pub inline fn from_end(at: Size) -> Size { width - 1 - at }
-
 // Builds the matrices, by playing each period's events on an identity matrix.
 pub type Mixer {
-  pub readonly matrices: List<Matrix> = [],
-  draft: Matrix = Matrix {},
+  pub readonly matrices: Matrices = Matrices.new(),
+  draft: Draft = Draft {},
   rows: List<Line?> = [],      // The draft's row for each PlaceId.
   placed: List<PlaceId> = [],  // The places that have one.
   contacts: Table = Table.new(),
@@ -111,13 +100,20 @@ pub fn Mixer.end_period(edit self) {
     }
   }
 
-  @matrices.push(copy @draft)
+  @matrices.push(Matrix {
+    bins: @draft.bins,
+    outlets: @draft.outlets,
+    parcels: @draft.parcels,
+    cells: @draft.cells,
+    fractions: @draft.fractions,
+  })
+
   @draft.clear()
   @placed.clear()
   @contacts = Table.new()
 }
 
-fn Matrix.clear(edit self) {
+fn Draft.clear(edit self) {
   @bins.clear()
   @outlets.clear()
   @parcels.clear()

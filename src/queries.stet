@@ -1,4 +1,5 @@
 // Answers shipments and reach from the product of the matrices.
+import parallel
 import ./deliveries { DeliveryId }
 import ./ledger { Ledger }
 import ./trace { Content }
@@ -10,8 +11,10 @@ pub data Summary { shipment: PlaceId, protein: F64 = 0.0, contacts: Int = 0 }
 // Summarizes every shipment, in the ledger's order.
 pub fn summaries(ledger: Ledger) -> List<Summary> {
   shipments = ledger.places.shipments.values()
-  counts = trace.contact_counts(ledger)
-  proteins = trace.forward(ledger, id => Content { amount: ledger.totals[id].protein_kg })
+  (counts, proteins) = parallel.both_complete(
+    () => trace.contact_counts(ledger),
+    () => trace.forward(ledger, id => Content { amount: ledger.totals[id].protein_kg }),
+  )
 
   List.filled_by(shipments.size, at => {
     shipment = shipments[at]

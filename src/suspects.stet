@@ -31,13 +31,14 @@ pub fn find(ledger: Ledger, shipments: [PlaceId], at_least: Int, measure: Measur
     shipments,
     at_least,
     blocks: [],
-    standings: List.filled(ledger.parcel_count, Standing {}),
+    standings: [],
     divisors: shipments.map(id => if measure is :kg { 1.0 } else { F64(ledger.weights.held[id]) }),
   }
 
   if shipments.size <= lanes {
     suspects.blocks.push(trace.backward(ledger, shipments))
-    for parcel in 0..ledger.parcel_count { suspects.place(parcel, parcel) }
+    suspects.standings =
+      parallel.filled_by(ledger.parcel_count, parcel => suspects.standing(parcel))
     return suspects
   }
 
@@ -46,7 +47,8 @@ pub fn find(ledger: Ledger, shipments: [PlaceId], at_least: Int, measure: Measur
   blocks = shipments.chunks(lanes).list()
   listed = parcels_in(ledger, blocks, at_least)
   suspects.blocks = parallel.map(blocks, block => trace.backward(ledger, block).only(listed))
-  for row, parcel in listed { suspects.place(parcel, row) }
+  suspects.standings = List.filled(ledger.parcel_count, Standing {})
+  for row, parcel in listed { suspects.standings[parcel] = suspects.standing(row) }
   suspects
 }
 
@@ -70,7 +72,7 @@ fn parcels_in(ledger: Ledger, blocks: [[PlaceId]], at_least: Int) -> List<Parcel
     .filter(parcel => counts[parcel] >= at_least)
 }
 
-inline fn Suspects.place(edit self, parcel: ParcelId, row: Size) {
+inline fn Suspects.standing(self, row: Size) -> Standing {
   var standing = Standing { row: u32(row) }, least = F64.infinity()
   for column, divisor in @divisors {
     fraction = @blocks[column / lanes].fraction(row, column % lanes) else continue
@@ -80,7 +82,7 @@ inline fn Suspects.place(edit self, parcel: ParcelId, row: Size) {
     }
   }
 
-  @standings[parcel] = standing
+  standing
 }
 
 pub inline fn Suspects.is_listed(self, parcel: ParcelId) -> Bool {

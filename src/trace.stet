@@ -6,7 +6,7 @@
 import parallel
 import ./contact { width }
 import ./ledger { Ledger }
-import ./mixing { from_end }
+import ./matrices { from_end }
 import ./places { Place }
 import ./weights { ParcelId, PlaceId }
 
@@ -30,20 +30,23 @@ inline fn Content.add(edit self, source: Content, factor: F64) {
 pub fn forward(ledger: Ledger, content_of: fn(ParcelId) -> Content) -> List<Content> {
   bin_ids = ledger.places.bins.values()
   var contents = List.filled(ledger.places.all.size, Content {})
-  var columns = [Content {}; width], rows = [Content {}; width]
-  for matrix in ledger.mixer.matrices {
+  var columns = [Content {}; width], rows = [Content {}; width]  // A row is cleared as it's read.
+  for number in 0..ledger.mixer.matrices.count() {
+    matrix = ledger.mixer.matrices.get(number)
     for at, bin in matrix.bins { columns[at] = contents[bin_ids[bin]] }
     for at, parcel in matrix.parcels { columns[from_end(at)] = content_of(parcel) }
-    rows.fill(Content {})
     for at, cell in matrix.cells {
       rows[cell.row].add(columns[cell.column], matrix.fractions[at])
     }
 
     for at, bin in matrix.bins {
-      contents[bin_ids[bin]] = Content { ..rows[at], amount: flushed(rows[at].amount) }
+      row = replace(edit rows[at], Content {})
+      contents[bin_ids[bin]] = Content { ..row, amount: flushed(row.amount) }
     }
 
-    for at, outlet in matrix.outlets { contents[outlet].add(rows[from_end(at)], 1.0) }
+    for at, outlet in matrix.outlets {
+      contents[outlet].add(replace(edit rows[from_end(at)], Content {}), 1.0)
+    }
   }
 
   contents
@@ -52,28 +55,13 @@ pub fn forward(ledger: Ledger, content_of: fn(ParcelId) -> Content) -> List<Cont
 // A backward pass follows this many shipments, one in each lane of a vector.
 pub const lanes = 8
 
-// What fraction of some grain ends up in each lane's shipment. Bit k of `contacts` says that some
-// of it could be in lane k's.
-data Fate { fractions: [F64; lanes] = [0.0; lanes], contacts: u8 = 0 }
+// What fraction of some grain ends up in each lane's shipment.
+type Fractions = [F64; lanes]
 
-inline fn Fate.add(edit self, later: Fate, factor: F64) {
-  for k in 0..lanes { @fractions[k] += flushed(later.fractions[k] * factor) }
-  @contacts |= later.contacts
-}
+const no_fractions: Fractions = [0.0; lanes]
 
-// Grain that has left the bins stays where it is.
-inline fn Fate.of_outlet(outlet: PlaceId, shipments: [PlaceId]) -> Fate {
-  var fate = Fate {}
-  for lane, shipment in shipments {
-    if shipment != outlet { continue }
-    fate.fractions[lane] = 1.0
-    fate.contacts |= u8(1) << lane
-  }
-
-  fate
-}
-
-// The fates of many parcels, without the lanes that have no shipment.
+// Where parcels end up. Bit k of a parcel's `contacts` says that some of it could be in lane k's
+// shipment. `fractions` leaves out the lanes that have none.
 pub type Fates { pub readonly contacts: List<u8>, fractions: List<F64>, lane_count: Size }
 
 // Returns the fraction of a parcel that's in a lane's shipment, or none if it can't have got there.
@@ -95,30 +83,55 @@ pub simd fn backward(ledger: Ledger, shipments: [PlaceId]) -> Fates {
   // No grain is estimated to be where it couldn't have got.
   tested claim result.is_within_contacts()
 
-  var bins = List.filled(ledger.places.bins.size, Fate {})
   var fates = Fates {
     contacts: List.filled(ledger.parcel_count, 0),
     fractions: List.filled(ledger.parcel_count * shipments.size, 0.0),
     lane_count: shipments.size,
   }
 
-  var rows = [Fate {}; width], columns = [Fate {}; width]  // Each column is cleared as it's read.
-  for matrix in reverse ledger.mixer.matrices {
-    for at, bin in matrix.bins { rows[at] = bins[bin] }
-    for at, outlet in matrix.outlets { rows[from_end(at)] = Fate.of_outlet(outlet, shipments) }
-    for at, cell in matrix.cells {
-      columns[cell.column].add(rows[cell.row], matrix.fractions[at])
+  // Each of these says where some grain goes from here on. A column is cleared as it's read.
+  bin_count = ledger.places.bins.size
+  var bins = List.filled(bin_count, no_fractions), bin_contacts = List.filled(bin_count, u8(0))
+  var rows = [no_fractions; width], row_contacts = [u8(0); width]
+  var columns = [no_fractions; width], column_contacts = [u8(0); width]
+  for number in reverse 0..ledger.mixer.matrices.count() {
+    matrix = ledger.mixer.matrices.get(number)
+    for at, bin in matrix.bins {
+      (rows[at], row_contacts[at]) = (bins[bin], bin_contacts[bin])
     }
 
-    for at, bin in matrix.bins { bins[bin] = replace(edit columns[at], Fate {}) }
-    for at, parcel in matrix.parcels {
-      edit fate = columns[from_end(at)]
-      fates.contacts[parcel] = fate.contacts
-      for lane, edit fraction in fates.fractions.chunk(parcel, shipments.size) {
-        fraction = fate.fractions[lane]
+    for at, outlet in matrix.outlets {
+      row = from_end(at)
+      (rows[row], row_contacts[row]) = (no_fractions, 0)
+      for lane, shipment in shipments {
+        if shipment != outlet { continue }
+        rows[row][lane] = 1.0
+        row_contacts[row] |= u8(1) << lane
+      }
+    }
+
+    for at, cell in matrix.cells {
+      fraction = matrix.fractions[at]
+      for k in 0..lanes {
+        columns[cell.column][k] += flushed(rows[cell.row][k] * fraction)
       }
 
-      fate = Fate {}
+      column_contacts[cell.column] |= row_contacts[cell.row]
+    }
+
+    for at, bin in matrix.bins {
+      (bins[bin], bin_contacts[bin]) = (columns[at], column_contacts[at])
+      (columns[at], column_contacts[at]) = (no_fractions, 0)
+    }
+
+    for at, parcel in matrix.parcels {
+      column = from_end(at)
+      fates.contacts[parcel] = column_contacts[column]
+      for lane, edit fraction in fates.fractions.chunk(parcel, shipments.size) {
+        fraction = columns[column][lane]
+      }
+
+      (columns[column], column_contacts[column]) = (no_fractions, 0)
     }
   }
 
@@ -155,13 +168,15 @@ pub fn contact_counts(ledger: Ledger) -> List<Int> {
 // Counts for the block of shipments that are numbered from `first`.
 simd fn count_contacts(ledger: Ledger, first: Size) -> List<Int> {
   matrices = ledger.mixer.matrices
-  last = matrices.find_last_where(matrix => {
-    matrix.outlets.any(outlet => bit_of(ledger.places.all[outlet], first) is not none)
-  }) else panic("each shipment has been loaded")
+  var end = matrices.count()
+  while matrices.get(end - 1).outlets.all(id => bit_of(ledger.places.all[id], first) is none) {
+    end -= 1
+  }
 
   var bins = List.filled(ledger.places.bins.size, no_contacts), tally = Tally {}
   var rows = [no_contacts; width], columns = [no_contacts; width]
-  for matrix in reverse matrices[..last + 1] {
+  for number in reverse 0..end {
+    matrix = matrices.get(number)
     for at, bin in matrix.bins { rows[at] = bins[bin] }
     for at, outlet in matrix.outlets {
       edit row = rows[from_end(at)]
