@@ -1,5 +1,6 @@
 // The command line. This is the only module that reads or prints anything.
 import cli
+import cores
 import io
 import system
 import ./deliveries { DeliveryId }
@@ -45,7 +46,12 @@ fn read_ledger(name: cli.FileOrDash, detail: Detail) -> Ledger {
   read_file(file, detail)
 }
 
+// Sorting reads the deliveries at random, which is quicker in huge pages. They'd only slow down a
+// small ledger.
+const huge_pages_from = 16 << 20
+
 fn read_file(file: io.File, detail: Detail) -> Ledger {
+  if detail.deliveries is :everyone and file.size() >= huge_pages_from { cores.use_huge_pages() }
   ledger.read(file.size(), detail, segment.max_bytes, (at, edit into) => {
     if file.read_at(at, edit into) < into.size { fail file.error(:busy) }  // It has been cut short.
   }) catch segment.Refused(_) {

@@ -2,6 +2,7 @@
 //
 // They're first dealt into bands of neighboring keys, which takes two bytes for each. A band is
 // small enough to stay in a core's cache, and is only sorted when it's asked for.
+import masks
 import parallel
 import sorted/numbers
 import ./deliveries { DeliveryId }
@@ -61,35 +62,36 @@ fn choose_cuts(
   List.filled_by(max(sample.size.ceil_div(apart) - 1, 0), n => sample[(n + 1) * apart])
 }
 
-// Returns how many of the cuts come before each key.
-fn bands_of(keys: [Key], segment: Size, cuts: [Cut]) -> List<u32> {
-  // A key is past a cut if it's above that cut's limit. Padding lets every search take the same
-  // steps.
-  depth = u64(cuts.size).bit_width()
-  var limits = cuts.map(cut => cut.key - Int(cut.segment <= segment))
-  limits.grow_to(1 << depth, Int.max_value())
+const fan_out = 16
 
-  // Eight searches go side by side, so that none waits for its own last step.
-  var bands = List.filled(keys.size, u32(0))
-  for start in 0..keys.size by side_by_side {
-    var own = [Key(0); side_by_side], found = [0; side_by_side]
-    count = min(side_by_side, keys.size - start)
-    own[..count].copy_from(keys[start..start + count])
-    for level in reverse 0..depth {
-      step = 1 << level
-      for k in 0..side_by_side {
-        next = found[k] + step
-        found[k] = if own[k] > limits[next - 1] { next } else { found[k] }
+// Returns how many of the cuts come before each key, by going down a tree whose nodes are vectors.
+simd fn bands_of(keys: [Key], segment: Size, cuts: [Cut]) -> List<u32> {
+  // A key is past a cut if it's above that cut's limit.
+  limits = cuts.map(cut => cut.key - Int(cut.segment <= segment))
+  var bands = List.filled(keys.size, u32(0)), span = 1
+  while span <= limits.size { span *= fan_out }
+  while span > 1 {
+    // Each node divides `span` bands among its children, and has the limit at the end of each.
+    child_span = span / fan_out
+    nodes = List.filled_by(limits.size / span + 1, node => {
+      var ends = [Int.max_value(); fan_out]
+      for k in 0..fan_out {
+        if limits.get(node * span + (k + 1) * child_span - 1) is some(limit) { ends[k] = limit }
       }
+
+      ends
+    })
+
+    for at, edit band in bands {
+      (ends, key) = (nodes[band], keys[at])
+      band = fan_out * band + u32(masks.bitmask_x16(k => key > ends[k]).count_ones())
     }
 
-    for k in 0..count { bands[start + k] = u32(found[k]) }
+    span = child_span
   }
 
   bands
 }
-
-const side_by_side = 8
 
 // A counting sort, which keeps the order within each band.
 fn Dealt.deal(edit self, bands: [u32], band_count: Size) {

@@ -153,6 +153,7 @@ simd fn Suspects.keys(self, kept: Deliveries, members: [u16], edit keys: [Key]) 
   var kgs = [0.0; batch], fractions = [0.0; batch], divisors = [1.0; batch]
   for start in 0..members.size by batch {
     size = min(batch, members.size - start)
+    for at in members[start + size..min(start + 2 * batch, members.size)] { kept.all.prefetch(at) }
     for k, at in members[start..start + size] {
       standing = standings[kept.all[at].parcel]
       (kgs[k], fractions[k], divisors[k]) =

@@ -89,6 +89,8 @@ pub simd fn backward(ledger: Ledger, shipments: [PlaceId]) -> Fates {
     lane_count: shipments.size,
   }
 
+  // Each list is read from its end too, so that the processor sees one stream to fetch ahead.
+  //
   // Each of these says where some grain goes from here on. A column is cleared as it's read.
   bin_count = ledger.places.bins.size
   var bins = List.filled(bin_count, no_fractions), bin_contacts = List.filled(bin_count, u8(0))
@@ -96,11 +98,11 @@ pub simd fn backward(ledger: Ledger, shipments: [PlaceId]) -> Fates {
   var columns = [no_fractions; width], column_contacts = [u8(0); width]
   for number in reverse 0..ledger.mixer.matrices.count() {
     matrix = ledger.mixer.matrices.get(number)
-    for at, bin in matrix.bins {
+    for at, bin in reverse matrix.bins {
       (rows[at], row_contacts[at]) = (bins[bin], bin_contacts[bin])
     }
 
-    for at, outlet in matrix.outlets {
+    for at, outlet in reverse matrix.outlets {
       row = from_end(at)
       (rows[row], row_contacts[row]) = (no_fractions, 0)
       for lane, shipment in shipments {
@@ -110,7 +112,7 @@ pub simd fn backward(ledger: Ledger, shipments: [PlaceId]) -> Fates {
       }
     }
 
-    for at, cell in matrix.cells {
+    for at, cell in reverse matrix.cells {
       fraction = matrix.fractions[at]
       for k in 0..lanes {
         columns[cell.column][k] += flushed(rows[cell.row][k] * fraction)
@@ -119,12 +121,12 @@ pub simd fn backward(ledger: Ledger, shipments: [PlaceId]) -> Fates {
       column_contacts[cell.column] |= row_contacts[cell.row]
     }
 
-    for at, bin in matrix.bins {
+    for at, bin in reverse matrix.bins {
       (bins[bin], bin_contacts[bin]) = (columns[at], column_contacts[at])
       (columns[at], column_contacts[at]) = (no_fractions, 0)
     }
 
-    for at, parcel in matrix.parcels {
+    for at, parcel in reverse matrix.parcels {
       column = from_end(at)
       fates.contacts[parcel] = column_contacts[column]
       for lane, edit fraction in fates.fractions.chunk(parcel, shipments.size) {
@@ -177,8 +179,8 @@ simd fn count_contacts(ledger: Ledger, first: Size) -> List<Int> {
   var rows = [no_contacts; width], columns = [no_contacts; width]
   for number in reverse 0..end {
     matrix = matrices.get(number)
-    for at, bin in matrix.bins { rows[at] = bins[bin] }
-    for at, outlet in matrix.outlets {
+    for at, bin in reverse matrix.bins { rows[at] = bins[bin] }
+    for at, outlet in reverse matrix.outlets {
       edit row = rows[from_end(at)]
       row = no_contacts
       if bit_of(ledger.places.all[outlet], first) is some(bit) {
@@ -186,9 +188,9 @@ simd fn count_contacts(ledger: Ledger, first: Size) -> List<Int> {
       }
     }
 
-    for cell in matrix.cells { unite(edit columns[cell.column], rows[cell.row]) }
-    for at, bin in matrix.bins { bins[bin] = replace(edit columns[at], no_contacts) }
-    for at, parcel in matrix.parcels {
+    for cell in reverse matrix.cells { unite(edit columns[cell.column], rows[cell.row]) }
+    for at, bin in reverse matrix.bins { bins[bin] = replace(edit columns[at], no_contacts) }
+    for at, parcel in reverse matrix.parcels {
       tally.add(replace(edit columns[from_end(at)], no_contacts), ledger.totals[parcel].deliveries)
     }
   }
