@@ -5,6 +5,7 @@ import ./deliveries { Deliveries, DeliveryId }
 import ./faults { Invalid }
 import ./mixing { Mixer }
 import ./places { Places }
+import ./repeats
 import ./scanner { Detail, Scanner, Serial }
 import ./segment { Entry, Parcel, Refused, max_bytes }
 import ./stretch { Stretch }
@@ -135,19 +136,11 @@ fn read_once<E: Copy>(
   )
 
   ledger.mixer.end_period()
-  if not ledger.are_serials_rising and ledger.has_repeated_name() { fail Refused {} }
-  ledger
-}
-
-fn Ledger.has_repeated_name(self) -> Bool {
-  var seen = Set<List<u8>>()
-  for kept in @deliveries {
-    for at in 0..kept.count() {
-      if not seen.add(copy kept.name(u16(at))) { return true }
-    }
+  if not ledger.are_serials_rising and repeats.has_repeated_name(ledger.deliveries) {
+    fail Refused {}
   }
 
-  false
+  ledger
 }
 
 fn Ledger.add(edit self, take next: Stretch) fails Refused {

@@ -1,0 +1,23 @@
+fn segments_of(all: [List<Text>]) -> List<Deliveries> {
+  all.map(own => {
+    var kept = Deliveries.new()
+    for name in own {
+      kept.push(names.with_margin(name), names.Span { start: 0, size: name.size }, 1, 0, 0, 0)
+    }
+
+    kept
+  })
+}
+
+test "a repeat is found exactly when a set finds one" (numbers: List<List<u8>>) {
+  prefix = each("D", "A long ticket number ")
+  all = numbers.map(own => own.map(n => "{prefix}{n}"))
+  expect has_repeated_name(segments_of(all)) == (Set.of(all.flatten()).size < all.flatten().size)
+}
+
+test "names that only share a hash aren't repeats" {
+  (first, second) = ("D1", "D1\u{0}")
+  expect names.hash(first) == names.hash(second)
+  expect not has_repeated_name(segments_of([[first], [second]]))
+  expect has_repeated_name(segments_of([[first], [second, first]]))
+}
