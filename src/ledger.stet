@@ -26,6 +26,9 @@ pub type Ledger {
   are_serials_rising: Bool = true,
 }
 
+// Frees the matrices' memory, once they've been multiplied.
+pub fn Ledger.drop_matrices(edit self) { @mixer = Mixer.new() }
+
 pub fn Ledger.find_shipment(self, name: Str) -> PlaceId? { try @places.shipments.get(name) }
 
 pub fn Ledger.find_delivery(self, name: Str) -> DeliveryId? {

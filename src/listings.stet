@@ -9,9 +9,10 @@ import ./suspects { Suspects }
 import ./table { Column, Form, Page }
 import ./weights { PlaceId }
 
-pub fn makeup<E: Copy>(ledger: Ledger, shipment: PlaceId, print: concurrent fn([u8]) fails E)
+pub fn makeup<E: Copy>(take ledger: Ledger, shipment: PlaceId, print: concurrent fn([u8]) fails E)
     fails E {
   found = suspects.find(ledger, [shipment], 1, :kg)
+  ledger.drop_matrices()
   held = F64(ledger.weights.held[shipment])
   traces_below = [min(least_kg, trace_share_below(held))]
   surveys = parallel.map(ledger.deliveries, kept => Survey.of(kept, found, traces_below))
@@ -55,12 +56,13 @@ pub fn makeup<E: Copy>(ledger: Ledger, shipment: PlaceId, print: concurrent fn([
 
 // Each rejected shipment gets a column, with the delivery's share of it, or - for no contact.
 pub fn explain<E: Copy>(
-  ledger: Ledger,
+  take ledger: Ledger,
   rejected: [PlaceId],
   at_least: Int,
   print: concurrent fn([u8]) fails E,
 ) fails E {
   found = suspects.find(ledger, rejected, at_least, :share)
+  ledger.drop_matrices()
   held = rejected.map(id => F64(ledger.weights.held[id]))
   traces_below = held.map(kg => trace_share_below(kg))
   surveys = parallel.map(ledger.deliveries, kept => Survey.of(kept, found, traces_below))

@@ -82,7 +82,8 @@ fn report(command: Command) {
     :shipments(file) => print(reports.shipments(read_ledger(file, Detail { totals: true })))
     :makeup(file, name) => {
       records = read_ledger(file, Detail { deliveries: :everyone })
-      listings.makeup(records, shipment_named(records, name), text => print(text))
+      shipment = shipment_named(records, name)
+      listings.makeup(records, shipment, text => print(text))
     }
     :reach(file, name) => {
       records = read_ledger(file, Detail { deliveries: :named(name) })

@@ -7,7 +7,6 @@ import parallel
 import ./contact { width }
 import ./ledger { Ledger }
 import ./matrices { from_end }
-import ./places { Place }
 import ./weights { ParcelId, PlaceId }
 
 // An amount below this becomes 0, because arithmetic on subnormal numbers is very slow on some
@@ -157,24 +156,30 @@ const no_contacts: Contacts = [0; words]
 
 // Returns how many deliveries could be in each shipment, in the ledger's order.
 pub fn contact_counts(ledger: Ledger) -> List<Int> {
-  count = ledger.places.shipments.size
-  firsts = List.filled_by(count.ceil_div(shipments_each), block => block * shipments_each)
-
-  // A later block has more of the ledger behind it, so it starts sooner.
-  blocks = parallel.map(firsts.reversed(), first => count_contacts(ledger, first))
-  var counts = blocks.reversed().flatten()
-  counts.truncate(count)
-  counts
-}
-
-// Counts for the block of shipments that are numbered from `first`.
-simd fn count_contacts(ledger: Ledger, first: Size) -> List<Int> {
+  shipments = ledger.places.shipments.values()
   matrices = ledger.mixer.matrices
-  var end = matrices.count()
-  while matrices.get(end - 1).outlets.all(id => bit_of(ledger.places.all[id], first) is none) {
-    end -= 1
+
+  // Only the matrices up to a block's last load matter to it.
+  var ends = List.filled(shipments.size.ceil_div(shipments_each), Size(0))
+  for number in 0..matrices.count() {
+    for outlet in matrices.get(number).outlets {
+      place = ledger.places.all[outlet]
+      if place.kind is :shipment { ends[place.number / shipments_each] = number + 1 }
+    }
   }
 
+  // A later block takes longer, so it starts sooner.
+  blocks = parallel.filled_by(ends.size, turn => {
+    block = ends.size - 1 - turn
+    count_contacts(ledger, shipments.chunk_up_to(block, shipments_each), ends[block])
+  })
+
+  blocks.reversed().flatten()
+}
+
+// Counts for a block of shipments, which are in order, from the matrices before `end`.
+simd fn count_contacts(ledger: Ledger, shipments: [PlaceId], end: Size) -> List<Int> {
+  (matrices, first, last) = (ledger.mixer.matrices, shipments[0], shipments[shipments.size - 1])
   var bins = List.filled(ledger.places.bins.size, no_contacts), tally = Tally {}
   var rows = [no_contacts; width], columns = [no_contacts; width]
   for number in reverse 0..end {
@@ -183,7 +188,8 @@ simd fn count_contacts(ledger: Ledger, first: Size) -> List<Int> {
     for at, outlet in reverse matrix.outlets {
       edit row = rows[from_end(at)]
       row = no_contacts
-      if bit_of(ledger.places.all[outlet], first) is some(bit) {
+      if first <= outlet <= last and ledger.places.all[outlet].kind is :shipment {
+        bit = ledger.places.all[outlet].number % shipments_each
         row[bit / 64] = u64(1) << (bit % 64)
       }
     }
@@ -196,15 +202,7 @@ simd fn count_contacts(ledger: Ledger, first: Size) -> List<Int> {
   }
 
   tally.settle()
-  tally.counts.flat_map(word => word.list())
-}
-
-inline fn bit_of(place: Place, first: Size) -> Size? {
-  if place.kind is :shipment and first <= place.number < first + shipments_each {
-    place.number - first
-  } else {
-    none
-  }
+  List.filled_by(shipments.size, bit => tally.counts[bit / 64][bit % 64])
 }
 
 inline fn unite(edit contacts: Contacts, more: Contacts) {
