@@ -14,7 +14,7 @@ pub spec fn Table.has(self, place: Int, source: Int) -> Bool {
 
 // Returns the table of a period in which nothing has happened yet.
 pub fn Table.new() -> Table {
-  tested claim every place in 0..width, source in 0..width { not result.has(place, source) }
+  claim every place: Int, source: Int { not result.has(place, source) }
 
   Table { rows: [0; width] }
 }
@@ -33,14 +33,14 @@ pub inline fn Table.apply(edit self, event: Event) {
   require event.fits(width)
   require if event is :deliver(source, _, _) { source < width }
 
-  tested claim every place in 0..width, source in 0..width {
+  claim every place: Int, source: Int {
     @has(place, source)
       == (not cleans(event, place)
         and ((old self).has(place, source) or brings(event, old self, place, source)))
   }
 
   // No contact is forgotten, unless this is the cleanout of that very bin.
-  tested claim every place in 0..width, source in 0..width {
+  claim every place: Int, source: Int {
     if (old self).has(place, source) and not @has(place, source) {
       event is :cleanout(bin, sweepings, _) and bin == place and @has(sweepings, source)
     }
