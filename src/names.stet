@@ -1,8 +1,6 @@
 // Short texts that are packed together, and a table that numbers them. A ledger has millions of
 // cells but few distinct names, so these are made to be looked up without copying a cell.
 
-import hint
-
 // Code that reads a cell a word at a time may look this far past its start or its end.
 pub const margin = 128
 
@@ -72,12 +70,10 @@ pub inline fn Names.find(self, text: [u8], name: Span) -> Size? {
     if slot.key == key { return slot.number }
   }
 
-  hint.cold_path()
   @search(text, name)
 }
 
 fn Names.search(self, text: [u8], name: Span) -> Size? {
-  hint.no_inline()
   key = key_of(text, name)
   var at = @first_slot(key)
   loop {

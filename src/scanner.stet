@@ -5,7 +5,6 @@
 // first trims it.
 part usual_rows
 
-import hint
 import masks
 import time
 import unicode
@@ -72,7 +71,6 @@ pub inline fn Scanner.add_row(edit self, text: [u8], cells: Cells) -> Bool fails
   [date, event, id, from, to, kg, farmer, protein] = cells
   is_same_day = date.size == 10 and date_bytes(text, date.start) == @date_bytes
   if not is_same_day {
-    hint.cold_path()
     if not @read_date(text, date) { return false }
   }
 
@@ -152,7 +150,6 @@ inline fn date_bytes(text: [u8], start: Int) -> (u64, u16) {
 
 // Returns false if the cell is blank.
 fn Scanner.read_date(edit self, text: [u8], cell: Span) -> Bool fails Refused {
-  hint.no_inline()
   date = trimmed(text, cell)
   if date.size == 0 { return false }
   day = time.Date.parse(date.of(text)) else fail Refused {}
@@ -173,7 +170,6 @@ inline fn Scanner.bin(edit self, text: [u8], cell: Span) -> Size fails Refused {
 }
 
 fn Scanner.add_bin(edit self, text: [u8], cell: Span) -> Size fails Refused {
-  hint.no_inline()
   known = @bins.all.count()
   bin = add_name(edit @bins, text, cell)
   if bin == known { @segment.add_bin() }
@@ -181,7 +177,6 @@ fn Scanner.add_bin(edit self, text: [u8], cell: Span) -> Size fails Refused {
 }
 
 fn Scanner.add_reading(edit self, text: [u8], cell: Span) -> Size fails Refused {
-  hint.no_inline()
   reading = add_name(edit @readings, text, cell)
   if reading == @deliveries.proteins.size {
     @deliveries.proteins.push(faults.percentage(@readings.all.text(reading)) else fail Refused {})
@@ -196,7 +191,6 @@ inline fn number_in(edit known: Names, text: [u8], cell: Span) -> Size fails Ref
 }
 
 fn add_name(edit known: Names, text: [u8], cell: Span) -> Size fails Refused {
-  hint.no_inline()
   name = trimmed(text, cell)
   if name.size == 0 { fail Refused {} }
   known.add(text, name)
@@ -211,12 +205,10 @@ inline fn weight(text: [u8], cell: Span) -> Kg fails Refused {
     return kg
   }
 
-  hint.cold_path()
   any_weight(text, cell)
 }
 
 fn any_weight(text: [u8], cell: Span) -> Kg fails Refused {
-  hint.no_inline()
   trimmed(text, cell).of(text).parse_digits(10) else fail Refused {}
 }
 
@@ -235,19 +227,16 @@ inline fn short_number(word: u64, size: Int) -> Kg? {
 
 inline fn require_blank(text: [u8], cell: Span) fails Refused {
   if cell.size == 0 { return }
-  hint.cold_path()
   if trimmed(text, cell).size != 0 { fail Refused {} }
 }
 
 inline fn trimmed(text: [u8], cell: Span) -> Span {
   bytes = cell.of(text)
   if bytes.size > 0 and bytes[0] is '!'..='~' and bytes[bytes.size - 1] is '!'..='~' { return cell }
-  hint.cold_path()
   trimmed_slowly(text, cell)
 }
 
 fn trimmed_slowly(text: [u8], cell: Span) -> Span {
-  hint.no_inline()
   (spaces, rest) = unicode.split_prefix_where(text_of(text, cell), c => c.is_space())
   Span { start: cell.start + spaces.size, size: unicode.trim(rest).size }
 }

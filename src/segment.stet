@@ -3,7 +3,6 @@
 // Deliveries that go into a bin with nothing drawn in between all go the same way from there, so
 // they're gathered into a parcel, which needs just one column of a matrix. A shipment's loads from
 // a bin that nothing else touches in between are one draw.
-import hint
 import time
 import ./weights { Kg, Load }
 
@@ -46,7 +45,6 @@ pub fn Segment.start_day(edit self, date: time.Date) { @entries.push(:day(date))
 pub inline fn Segment.deliver(edit self, to: Size, kg: Load) -> u16 fails Refused {
   edit bin = @bins[to]
   if bin.parcel.kg == 0 {
-    hint.cold_path()
     bin.parcel_number = u16(@parcels.size)
     @parcels.push(Parcel {})
   }
