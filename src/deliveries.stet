@@ -74,7 +74,3 @@ pub inline fn Deliveries.name(self, at: u16) -> [u8] {
   if u8.wrap(word) == long_mark { return @long_names.get(Size(word >> 8)) }
   @all[at].name[..8 - (word ^ spaces).leading_zeros() / 8]
 }
-
-pub fn Deliveries.farmer(self, at: u16) -> Str { @farmers.text(@all[at].farmer) }
-
-pub fn Deliveries.protein(self, at: u16) -> F64 { @proteins[@all[at].protein] }

@@ -4,7 +4,7 @@ import csv
 import time
 import unicode
 import ./places { Places }
-import ./weights { ParcelId, Event, Kg, Load, PlaceId, Refusal, Weights }
+import ./weights { Event, Kg, Load, ParcelId, Refusal, Weights }
 
 // What the rows so far add up to.
 pub type Checked {

@@ -6,7 +6,7 @@ import ./faults { Invalid }
 import ./mixing { Mixer }
 import ./places { Places }
 import ./repeats
-import ./scanner { Detail, Scanner, Serial }
+import ./scanner { Detail, Serial }
 import ./segment { Entry, Parcel, Refused, max_bytes }
 import ./stretch { Stretch }
 import ./weights { Event, Load, ParcelId, PlaceId, Weights }
@@ -45,20 +45,8 @@ pub fn Ledger.kg_of(self, delivery: DeliveryId) -> Int {
   @deliveries[delivery.segment].kg(delivery.at)
 }
 
-pub fn Ledger.name_of(self, delivery: DeliveryId) -> Str {
-  @deliveries[delivery.segment].name(delivery.at).utf8() else panic("names are UTF-8")
-}
-
 pub fn Ledger.parcel_of(self, delivery: DeliveryId) -> ParcelId {
   @deliveries[delivery.segment].parcel(delivery.at)
-}
-
-pub fn Ledger.delivery_ids(self) -> List<DeliveryId> {
-  List
-    .filled_by(@deliveries.size, segment => {
-      List.filled_by(@deliveries[segment].count(), at => DeliveryId { segment, at: u16(at) })
-    })
-    .flatten()
 }
 
 // Only tests choose another `segment_bytes`.

@@ -1,6 +1,7 @@
 import csv
 import sim
 import unicode
+import ./kept
 
 const header = "date,event,id,from,to,kg,farmer,protein\n"
 const first_row = "2026-09-02,deliver,D1,,A,100,Ames,12.5\n"
@@ -17,13 +18,8 @@ fn complaint(row: Str) -> Text {
 
 // Returns each delivery's name, farmer, kilograms and protein.
 fn Ledger.listed(self) -> List<(Text, Text, Int, F64)> {
-  var listed = List<(Text, Text, Int, F64)>()
-  for id in @delivery_ids() {
-    kept = @deliveries[id.segment]
-    listed.push((@name_of(id), kept.farmer(id.at), kept.kg(id.at), kept.protein(id.at)))
-  }
-
-  listed
+  kept.ids(self)
+    .map(id => (kept.name(self, id), kept.farmer(self, id), @kg_of(id), kept.protein(self, id)))
 }
 
 test "rows become events, in a period for each day" {

@@ -1,5 +1,6 @@
 // These tests run the real main on a simulated machine. The example's answers were worked by hand.
 import server/scenarios { CommandResult, run_command, start_command }
+import ./kept
 
 const harvest: [u8] = embed "../examples/harvest.csv"
 const header = "date,event,id,from,to,kg,farmer,protein\n"
@@ -147,6 +148,24 @@ test "a ledger that overdraws a bin gets no report" with scenarios {
   })
 }
 
+test "a fault in a file is reported with its line, even after names that are out of order"
+    with scenarios {
+  with_tool(() => {
+    scenarios.write_file("repeat.csv", concat([harvest, "2026-09-05,deliver,D2,,North,1,Bo,9\n"]))
+    for command in [
+      "bins repeat.csv",
+      "shipments repeat.csv",
+      "reach repeat.csv D1",
+      "makeup repeat.csv T1",
+    ] {
+      expect run_command(command) == CommandResult {
+        exit_code: 1,
+        stderr: "graintrace: line 14: there's already a delivery D2\n",
+      }
+    }
+  })
+}
+
 test "a missing file or a wrong command exits with 2" with scenarios {
   with_tool(() => {
     expect run_command("bins x")
@@ -161,12 +180,12 @@ test "a damaged ledger is refused or balances" (position: u16, new_byte: u8?) {
   index = Int(position) % input.size
   if new_byte is some(byte) { input[index] = byte } else { input.truncate(index) }
   parsed = ledger.parse(input) catch _ { return }
-  expect parsed.weights.held.sum() == parsed.delivery_ids().sum(id => parsed.kg_of(id))
+  expect parsed.weights.held.sum() == kept.ids(parsed).sum(id => parsed.kg_of(id))
 }
 
 test "a reader that goes away ends the tool with 141" with scenarios {
   with_tool(() => {
-    process = start_command("bins harvest.csv")
+    process = start_command(each("bins harvest.csv", "makeup harvest.csv T2"))
     process.close_output()
     expect process.wait_for_exit(1m) == 141
   })

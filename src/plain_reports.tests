@@ -7,6 +7,7 @@ import ./queries { Part }
 import ./reports
 import ./suspects { Measure }
 import ./weights { PlaceId }
+import ./kept
 
 // `parts` has one for each of the shipments that the delivery could be in.
 pub data Suspect { delivery: DeliveryId, parts: List<Part> }
@@ -37,11 +38,10 @@ pub fn listed(
 pub fn makeup(ledger: Ledger, shipment: PlaceId) -> Text {
   var rows: List<List<Text>> = [["delivery", "farmer", "protein", "kg", "share"]]
   for suspect in listed(ledger, [shipment], 1, :kg) {
-    (kept, at) = (ledger.deliveries[suspect.delivery.segment], suspect.delivery.at)
     rows.push([
-      ledger.name_of(suspect.delivery),
-      kept.farmer(at),
-      reports.protein_text(kept.protein(at)),
+      kept.name(ledger, suspect.delivery),
+      kept.farmer(ledger, suspect.delivery),
+      reports.protein_text(kept.protein(ledger, suspect.delivery)),
       reports.kg_text(suspect.parts[0].kg),
       reports.share_text(suspect.parts[0].share(ledger)),
     ])
@@ -54,8 +54,10 @@ pub fn explain(ledger: Ledger, rejected: [PlaceId], at_least: Int) -> Text {
   var rows: List<List<Text>> = [["delivery", "farmer"]]
   rows[0].append(rejected.map(id => ledger.places.all[id].name))
   for suspect in listed(ledger, rejected, at_least, :share) {
-    (kept, at) = (ledger.deliveries[suspect.delivery.segment], suspect.delivery.at)
-    var row: List<Text> = [ledger.name_of(suspect.delivery), kept.farmer(at)]
+    var row: List<Text> = [
+      kept.name(ledger, suspect.delivery),
+      kept.farmer(ledger, suspect.delivery),
+    ]
     for id in rejected {
       part = suspect.parts.first_where(part => part.place == id)
       row.push(if part is some(found) { reports.share_text(found.share(ledger)) } else { "-" })

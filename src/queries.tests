@@ -2,6 +2,7 @@ import ./plain_reports { listed }
 import ./replay { Lot, Replay, Step }
 import ./segment
 import ./scanner
+import ./kept
 
 const tolerance = 1e-9
 
@@ -31,13 +32,13 @@ fn expect_answers(plain: Replay, segment_bytes: Size = segment.max_bytes) {
 
   // Each reach goes through all the matrices, so a long ledger has only some of its deliveries
   // tried.
-  ids = parsed.delivery_ids()
+  ids = kept.ids(parsed)
   for at in 0..ids.size by 1 + ids.size / 10 { expect_reach(parsed, ids[at], lots) }
 }
 
 fn expect_makeup(parsed: Ledger, shipment: PlaceId, lot: Lot) {
   parts = listed(parsed, [shipment], 1, :kg).flat_map(suspect => suspect.parts)
-  expect parts.map(part => parsed.name_of(part.delivery)).sorted()
+  expect parts.map(part => kept.name(parsed, part.delivery)).sorted()
     == lot.shares.map((name, _) => name[..]).sorted()
   for at, part in parts {
     expect part.place == shipment and is_close(parsed, part, lot)
@@ -47,7 +48,7 @@ fn expect_makeup(parsed: Ledger, shipment: PlaceId, lot: Lot) {
 
 fn expect_reach(parsed: Ledger, delivery: DeliveryId, lots: [Lot]) {
   parts = reach(parsed, delivery)
-  name = parsed.name_of(delivery)
+  name = kept.name(parsed, delivery)
   expect parts.map(part => Int(part.place)).sorted()
     == List.filled_by(lots.size, id => id).filter(id => lots[id].shares.has(name))
   expect parts.all(part => part.delivery == delivery and is_close(parsed, part, lots[part.place]))
@@ -59,13 +60,13 @@ fn expect_reach(parsed: Ledger, delivery: DeliveryId, lots: [Lot]) {
 
 fn expect_suspects(parsed: Ledger, rejected: [PlaceId], at_least: Int, lots: [Lot]) {
   found = listed(parsed, rejected, at_least, :share)
-  names = parsed.delivery_ids().map(delivery => parsed.name_of(delivery))
-  expect found.map(suspect => parsed.name_of(suspect.delivery)).sorted()
+  names = kept.ids(parsed).map(delivery => kept.name(parsed, delivery))
+  expect found.map(suspect => kept.name(parsed, suspect.delivery)).sorted()
     == names.filter(name => rejected.count(id => lots[id].shares.has(name)) >= at_least).sorted()
 
   var previous = (rejected.size, 1.0)
   for suspect in found {
-    name = parsed.name_of(suspect.delivery)
+    name = kept.name(parsed, suspect.delivery)
     expect suspect.parts.map(part => part.place) == rejected.filter(id => lots[id].shares.has(name))
     expect suspect.parts.all(part => is_close(parsed, part, lots[part.place]))
 
@@ -77,7 +78,7 @@ fn expect_suspects(parsed: Ledger, rejected: [PlaceId], at_least: Int, lots: [Lo
 }
 
 fn is_close(parsed: Ledger, part: Part, lot: Lot) -> Bool {
-  expected = lot.shares[parsed.name_of(part.delivery)] * F64(lot.kg)
+  expected = lot.shares[kept.name(parsed, part.delivery)] * F64(lot.kg)
   (part.kg - expected).abs() <= tolerance * F64(lot.kg)
 }
 

@@ -2,6 +2,7 @@ import ./deliveries { DeliveryId }
 import ./replay { Replay, Step }
 import ./segment
 import ./scanner
+import ./kept
 
 const tolerance = 1e-9
 
@@ -21,7 +22,7 @@ fn in_lane(parsed: Ledger, fates: Fates, lane: Size, delivery: DeliveryId) -> F6
 // directions.
 fn first_kg_in(parsed: Ledger, shipment: Str) -> F64? {
   place = parsed.find_shipment(shipment) else panic("it was shipped")
-  delivery = parsed.delivery_ids()[0]
+  delivery = kept.ids(parsed)[0]
   kg = spread(parsed, delivery)[place]
   expect in_lane(parsed, backward(parsed, [place]), 0, delivery) == kg
   kg
@@ -41,8 +42,8 @@ fn expect_same(plain: Replay, segment_bytes: Size) {
   lots = parsed.places.all.map(place => plain.lots["{place.kind.name} {place.name}"])
   expect lots.size == plain.lots.size and lots.map(lot => lot.kg) == parsed.weights.held
 
-  for id in parsed.delivery_ids() {
-    for place, kg in spread(parsed, id) { expect_close(kg, lots[place], parsed.name_of(id)) }
+  for id in kept.ids(parsed) {
+    for place, kg in spread(parsed, id) { expect_close(kg, lots[place], kept.name(parsed, id)) }
   }
 
   shipments = parsed.places.shipments.values()
@@ -50,8 +51,8 @@ fn expect_same(plain: Replay, segment_bytes: Size) {
   for block in shipments.chunks(lanes) {
     fates = backward(parsed, block)
     for lane, shipment in block {
-      for id in parsed.delivery_ids() {
-        expect_close(in_lane(parsed, fates, lane, id), lots[shipment], parsed.name_of(id))
+      for id in kept.ids(parsed) {
+        expect_close(in_lane(parsed, fates, lane, id), lots[shipment], kept.name(parsed, id))
       }
     }
   }
