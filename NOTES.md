@@ -23,3 +23,6 @@
 ## Other rules
 - Bins start empty and clean. Opening stock is entered as a delivery.
 - A move from a bin to itself (turning it) is allowed, and changes nothing.
+- `makeup` and `explain` list equal estimates in the ledger's order, and one below 1e-100 kg counts as 0.
+  Estimates are floats, so two that are equal only on paper may come in either order, and one that's
+  exactly halfway between two printed values may round either way.

@@ -55,13 +55,35 @@ Weights are whole kilograms. A shipment may be loaded in many rows, from several
 days. A bin exists once it's named. Names have to match exactly, apart from spaces around them.
 
 ## How it works
-Each day's rows become a sparse mixing matrix (src/mixing.stet), with a cell wherever the Boolean table
-of contact (src/contact.stet) is true, even if its fraction is 0. A day of more than 512 rows becomes
-several. src/trace.stet multiplies the matrices against 64 deliveries at a time, with SIMD for the
-amounts and one 64-bit word for the contacts, on all cores.
+1. The cores read a megabyte of the file each (src/scanner.stet). Deliveries that enter a bin with
+   nothing drawn in between all go the same way, so they're gathered into a *parcel*. A shipment's
+   loads from a bin that nothing else touches in between become one draw (src/segment.stet).
+2. Those events are weighed in order (src/weights.stet), and each day's become a sparse mixing matrix
+   (src/mixing.stet). It has a cell wherever the Boolean table of contact (src/contact.stet) is true,
+   even if its fraction is 0. A day that names more than about 64 places and parcels becomes several.
+3. src/trace.stet multiplies the matrices together from the end that the question is at. For `makeup`
+   and `explain` it goes backward, with a shipment in each SIMD lane, and the result is multiplied
+   against all deliveries with SIMD (src/suspects.stet). `shipments` counts contacts backward, 512
+   shipments to a vector. Protein and `reach` take one forward pass.
+4. The long listings are sorted and printed a band at a time, on all cores (src/listings.stet).
 
-On four cores, 200,000 deliveries through 200 bins over 1,000 days take about a second and 100 MB.
-The time grows with the number of deliveries times the length of the ledger.
+If the quick reader refuses a ledger, a plain one (src/faults.stet) reads it again to say why.
+
+These times are for ten years of a large terminal (test/terminal.py) on four cores, with the output
+discarded. That's a million deliveries, 300 bins and 2,500 trains, in a file of 58 MB.
+
+| Command | Time | Memory |
+|-|-|-|
+| `bins` | 8 ms | 7 MB |
+| `shipments` | 12 ms | 12 MB |
+| `reach` | 11 ms | 11 MB |
+| `makeup`, with 900,000 lines | 21 ms | 40 MB |
+| `explain` of five trains, with 890,000 lines | 21 ms | 45 MB |
+
+The time grows with the length of the ledger, and for `shipments` also with the number of shipments.
+Quoted or padded cells, long or accented names, and deliveries whose names aren't in rising order can
+each make it up to six times as long, and the last also takes about 50 MB more. A ledger that's
+refused, or that comes through a pipe, is held in memory whole.
 
 ## What's proved, and what's tested
 Proved:
@@ -73,11 +95,17 @@ Proved:
   the weight. It loses them only at its own cleanout, which clears them all and passes them to the
   sweepings.
 
+The events here are parcels and draws, as above. Making them from the rows is only tested.
+
 Only tested:
-- Reading the CSV into events, and printing the reports.
+- Reading the CSV. On generated ledgers in many styles, whole and damaged, the quick reader refuses
+  exactly what the plain one does, and otherwise gives the same weights.
 - Turning a period's table into a matrix, and carrying contacts and shares from one period to the
   next. On generated ledgers, the contacts equal those of a plain replay (src/replay.tests), and the
   shares are within a billionth of its shares. So are the answers behind each report.
-- Every command on 200,000 deliveries, against a second replay (test/large.py).
+- Sorting and printing the reports. The long ones are compared with plain versions
+  (src/plain_reports.tests).
+- Every command on 200,000 deliveries and on a million, against a second replay (test/large.py and
+  test/terminal.py).
 
 Indexes and other arithmetic are checked at run time, where the compiler hasn't shown them to be safe.
