@@ -147,9 +147,9 @@ fn Ledger.add(edit self, take next: Stretch) fails Refused {
     scanned.shipments.all.count(),
     n => @places.shipment(scanned.shipments.all.text(n)),
   )
-  for entry in scanned.segment.entries {
-    @add_entry(entry, bins, shipments, scanned.segment.parcels)
-  }
+  sweepings = scanned.segment.sweepings.map(own => @places.add_sweepings(bins[own.bin], own.date))
+  while @weights.held.size < @places.all.size { _ = @weights.add_place() }
+  for entry in scanned.segment.entries { @add_entry(entry, bins, shipments, sweepings) }
 
   var kept = take scanned.deliveries
   kept.first_parcel = @parcel_count
@@ -165,7 +165,7 @@ inline fn Ledger.add_entry(
   entry: Entry,
   bins: [PlaceId],
   shipments: [PlaceId],
-  parcels: [Parcel],
+  sweepings: [PlaceId],
 ) fails Refused {
   event: Event = match entry {
     :day(date) => {
@@ -174,17 +174,12 @@ inline fn Ledger.add_entry(
       @date = date
       return
     }
-    :deliver(parcel, bin) =>
-      :deliver(@parcel_count + Int(parcel), bins[bin], Load(parcels[parcel].kg))
+    :deliver(parcel, bin, kg) => :deliver(@parcel_count + Int(parcel), bins[bin], kg)
     :move(from, to, kg) => :transfer(bins[from], bins[to], kg)
     :ship(from, shipment, kg) => :transfer(bins[from], shipments[shipment], kg)
-    :cleanout(bin, kg) => {
-      date = @date else panic("a segment starts with its day")
-      :cleanout(bins[bin], @places.add_sweepings(bins[bin], date), kg)
-    }
+    :cleanout(bin, own, kg) => :cleanout(bins[bin], sweepings[own], kg)
   }
 
-  while @weights.held.size < @places.all.size { _ = @weights.add_place() }
   source_kg = if event is :transfer(from, _, _) { @weights.held[from] } else { 0 }
   @weights.apply(event) catch _ { fail Refused {} }
   if @detail.matrices { @mixer.add(event, source_kg, @places.all) }

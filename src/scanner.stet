@@ -118,9 +118,7 @@ inline fn Scanner.deliver(
 
   reading = @readings.find(text, protein) else @add_reading(text, protein)
   parcel = @segment.deliver(bin, kg)
-  if @keeps_totals {
-    @segment.add_to_totals(bin, kg, @deliveries.proteins[reading])
-  }
+  if @keeps_totals { @segment.add_protein(bin, kg, @deliveries.proteins[reading]) }
 
   if serial.1 & @wanted_mask == @wanted_bits {
     @deliveries.push(

@@ -1,12 +1,15 @@
+const day = time.Date.parse("2026-09-01") else panic("it's a date")
+
 fn with_bins(count: Size) -> Segment {
   var segment = Segment.new()
   for _ in 0..count { segment.add_bin() }
+  segment.start_day(day)
   segment
 }
 
 fn Segment.deliver_with(edit self, bin: Size, kg: Load, protein: F64) -> u16 {
   parcel = @deliver(bin, kg)
-  @add_to_totals(bin, kg, protein)
+  @add_protein(bin, kg, protein)
   parcel
 }
 
@@ -22,13 +25,15 @@ test "a parcel ends where its bin is drawn from" {
   expect segment.parcels[0] == Parcel { kg: 40, protein_kg: 420.0, deliveries: 2 }
   expect segment.parcels.map(parcel => Int(parcel.kg)) == [40, 5, 7, 1]
   expect segment.entries == [
-    :deliver(1, 1),
+    :day(day),
+    :deliver(1, 1, 5),
     :move(1, 0, 2),
-    :deliver(0, 0),
-    :cleanout(0, 42),
-    :deliver(3, 0),
-    :deliver(2, 1),
+    :deliver(0, 0, 40),
+    :cleanout(0, 0, 42),
+    :deliver(3, 0, 1),
+    :deliver(2, 1, 7),
   ]
+  expect segment.sweepings == [Sweepings { bin: 0, date: day }]
 }
 
 test "a shipment's loads from each bin are one draw" {
@@ -38,7 +43,7 @@ test "a shipment's loads from each bin are one draw" {
     segment.ship(1, 0, 1)
   }
 
-  expect segment.entries == [:ship(0, 0, 30), :ship(1, 0, 3)]
+  expect segment.entries == [:day(day), :ship(0, 0, 30), :ship(1, 0, 3)]
 }
 
 test "loads stay apart if anything else touches the bin in between" {
@@ -53,8 +58,8 @@ test "loads stay apart if anything else touches the bin in between" {
   }
 
   segment.ship(0, 0, 20)
-  expect segment.entries.size == 3
-  expect segment.entries[0] == :ship(0, 0, 10) and segment.entries[2] == :ship(0, 0, 20)
+  expect segment.entries.size == 4
+  expect segment.entries[1] == :ship(0, 0, 10) and segment.entries[3] == :ship(0, 0, 20)
 }
 
 test "a sum that can't be counted is refused" {
