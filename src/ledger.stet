@@ -1,15 +1,19 @@
 // Reads the cooperative's ledger, a CSV file that README.md describes, and checks its weights.
+part proofs/ledger
+
 import cores
 import time
 import ./deliveries { Deliveries, DeliveryId }
 import ./faults { Invalid }
+import ./history { Spot, Step, balances, delivered, held }
+import ./merging { Merged }
 import ./mixing { Mixer }
 import ./places { Places }
 import ./repeats
-import ./scanner { Detail, Serial }
-import ./segment { Entry, Parcel, Refused, max_bytes }
+import ./scanner { Detail, Scanner, Serial }
+import ./segment { Entry, Parcel, Refused, Segment, Setting, max_bytes }
 import ./stretch { Stretch }
-import ./weights { Event, Load, ParcelId, PlaceId, Weights }
+import ./weights { Event, Kg, ParcelId, PlaceId, Refusal, Weights }
 
 // `deliveries` has an item for each segment. What's kept depends on the Detail that was asked for.
 pub type Ledger {
@@ -19,15 +23,38 @@ pub type Ledger {
   pub readonly parcel_count: Size = 0,
   pub readonly totals: List<Parcel> = [],
   pub readonly deliveries: List<Deliveries> = [],
-  detail: Detail,
+  pub readonly history: ProofOnly<Merged> = proof_only(Merged {}),
+  pub readonly detail: Detail,
   end: Size,  // How much of the file has been read.
   date: time.Date? = none,
   last_serial: Serial = (0, 0),
   are_serials_rising: Bool = true,
 }
+  // Each place weighs what the rows say, one by one, and no row overdraws a bin.
+  claim are_weighed(@history.rows, @places, @weights)
+  // The events that were weighed mean what the rows do, and the mixer has been given just those.
+  claim @history.is_faithful(), @history.is_settled(), @parcel_count == @history.parcels.size
+  claim if @detail.matrices { @mixer.steps == @history.events }
+  claim if @detail.totals {
+    @totals.size == @parcel_count
+      and every parcel, total in @totals { total.deliveries == @history.parcels[parcel].deliveries }
+  }
+
+pub spec fn are_weighed(steps: [Step], known: Places, weights: Weights) -> Bool {
+  balances(steps)
+    and weights.delivered == delivered(steps)
+    and weights.held.size == known.all.size
+    and (every id, kg in weights.held { kg == held(steps, known.spot(id)) })
+    and every spot: Spot { known.has(spot) or held(steps, spot) == 0 }
+}
 
 // Frees the matrices' memory, once they've been multiplied.
-pub fn Ledger.drop_matrices(edit self) { @mixer = Mixer.new() }
+pub fn Ledger.drop_matrices(edit self) {
+  claim @history == old @history
+
+  @mixer = Mixer.new()
+  @detail.matrices = false
+}
 
 pub fn Ledger.find_shipment(self, name: Str) -> PlaceId? { try @places.shipments.get(name) }
 
@@ -142,45 +169,160 @@ fn Ledger.add(edit self, take next: Stretch) fails Refused {
     @last_serial = scanned.last_serial
   }
 
-  bins = List.filled_by(scanned.bins.all.count(), n => @places.bin(scanned.bins.all.text(n)))
-  shipments = List.filled_by(
-    scanned.shipments.all.count(),
-    n => @places.shipment(scanned.shipments.all.text(n)),
-  )
-  sweepings = scanned.segment.sweepings.map(own => @places.add_sweepings(bins[own.bin], own.date))
-  while @weights.held.size < @places.all.size { _ = @weights.add_place() }
-  for entry in scanned.segment.entries { @add_entry(entry, bins, shipments, sweepings) }
-
+  ids = @add_places(scanned)
   var kept = take scanned.deliveries
   kept.first_parcel = @parcel_count
-  @parcel_count += scanned.segment.parcels.size
+  @add_segment(take scanned.segment, ids) catch _ { fail Refused {} }
   kept.parcel_end = @parcel_count
-  if @detail.totals { @totals.extend(scanned.segment.parcels) }
   @deliveries.push(kept)
 }
 
-// The three lists are indexed by the segment's own numbers.
-inline fn Ledger.add_entry(
-  edit self,
-  entry: Entry,
-  bins: [PlaceId],
-  shipments: [PlaceId],
-  sweepings: [PlaceId],
-) fails Refused {
-  event: Event = match entry {
-    :day(date) => {
-      if @date is some(last) and date < last { fail Refused {} }
-      if @date != date { @mixer.end_period() }
-      @date = date
-      return
-    }
-    :deliver(parcel, bin, kg) => :deliver(@parcel_count + Int(parcel), bins[bin], kg)
-    :move(from, to, kg) => :transfer(bins[from], bins[to], kg)
-    :ship(from, shipment, kg) => :transfer(bins[from], shipments[shipment], kg)
-    :cleanout(bin, own, kg) => :cleanout(bins[bin], sweepings[own], kg)
+// The PlaceId for each of a segment's own numbers.
+data Ids { bins: List<PlaceId> = [], shipments: List<PlaceId> = [], sweepings: List<PlaceId> = [] }
+
+fn Ledger.add_places(edit self, scanned: Scanner) -> Ids {
+  claim @history == old @history, result.are_in(@places)
+
+  spec earlier = @places
+  var ids = Ids {}
+  for n in 0..scanned.bins.all.count() {
+    invariant @places.extends(earlier), ids.are_in(@places)
+
+    ids.bins.push(@places.bin(scanned.bins.all.text(n)))
   }
 
-  source_kg = if event is :transfer(from, _, _) { @weights.held[from] } else { 0 }
-  @weights.apply(event) catch _ { fail Refused {} }
-  if @detail.matrices { @mixer.add(event, source_kg, @places.all) }
+  for n in 0..scanned.shipments.all.count() {
+    invariant @places.extends(earlier), ids.are_in(@places)
+
+    ids.shipments.push(@places.shipment(scanned.shipments.all.text(n)))
+  }
+
+  for own in scanned.segment.sweepings {
+    invariant @places.extends(earlier), ids.are_in(@places)
+
+    ids.sweepings.push(@places.add_sweepings(ids.bins[own.bin], own.date))
+  }
+
+  while @weights.held.size < @places.all.size {
+    invariant @weights.held.size <= @places.all.size, @weights.delivered == old @weights.delivered
+    invariant (old @weights.held).is_prefix_of(@weights.held)
+    invariant every id in earlier.all.size..@weights.held.size { @weights.held[id] == 0 }
+
+    _ = @weights.add_place()
+  }
+
+  ids
+}
+
+data Backdated {}
+
+// A ledger that's refused is left empty, and not with half of a segment.
+fn Ledger.add_segment(edit self, take scanned: Segment, ids: Ids) fails Refusal | Backdated {
+  require scanned.bin_count() <= ids.bins.size
+  proved require ids.are_in(@places)
+
+  // Each of the segment's rows is added, and the weights only refuse rows that break a rule.
+  spec setting = ids.setting(old @history, old @places)
+  spec rows = old @history.rows + (old scanned).rows.map(row => setting.renumbered(row))
+  claim if succeeds { @history.rows == rows }
+  claim if fails Refusal(_) { not balances(rows) or delivered(rows) > Int.max_value() }
+
+  // Rows are merged on the understanding that different numbers are different bins.
+  if has_repeat(ids.bins, @places) { panic("a segment numbers each name once") }
+
+  var own = scanned
+  own.finish()
+  spec merged = setting.after(own.rows, own.entries, own.gathered)
+  prove setting.suits(own.bin_count())
+  prove merged.is_faithful()
+  proof merging.settled(@history)
+  proof merging.settled(merged)
+  prove are_weighed(@history.events, @places, @weights)
+  prove setting.before.events + setting.events(own.entries[..0]) == @history.events
+
+  for at, entry in own.entries {
+    spec events = setting.before.events + setting.events(own.entries[..at])
+
+    invariant are_weighed(events, @places, @weights)
+    invariant if @detail.matrices { @mixer.steps == events }
+
+    if entry is :day(date) {
+      if @date is some(last) and date < last {
+        self = Ledger { detail: @detail, end: @end }
+        fail Backdated {}
+      }
+
+      if @date != date { @mixer.end_period() }
+      @date = date
+      prove setting.events(own.entries[..at + 1]) == setting.events(own.entries[..at])
+      continue
+    }
+
+    event = ids.event(entry, @parcel_count)
+    spec step = @places.step(event)
+    prove setting.event(entry) == [step]
+    prove setting.events(own.entries[..at + 1]) == setting.events(own.entries[..at]) + [step]
+    source_kg = weigh(edit @weights, event, @places, proof_only(events)) catch refusal {
+      proof refusal_stands(setting, own.entries, at)
+      self = Ledger { detail: @detail, end: @end }
+      fail refusal
+    }
+
+    if @detail.matrices { @mixer.add(event, source_kg, @places) }
+  }
+
+  @parcel_count += own.parcels.size
+  if @detail.totals { @totals.extend(own.parcels) }
+  @history = proof_only(merged)
+}
+
+fn has_repeat(bins: [PlaceId], known: Places) -> Bool {
+  claim if not result {
+    every j in 0..bins.size {
+      every i in 0..j { known.number(bins[i]) != known.number(bins[j]) }
+    }
+  }
+
+  var is_seen = List.filled(known.bins.size, false)
+  for at, id in bins {
+    invariant every i in 0..at { is_seen.get(known.number(bins[i])) == true }
+    invariant every j in 0..at {
+      every i in 0..j { known.number(bins[i]) != known.number(bins[j]) }
+    }
+
+    if replace(edit is_seen[known.all[id].number], true) { return true }
+  }
+
+  false
+}
+
+inline fn Ids.event(self, entry: Entry, first_parcel: Size) -> Event {
+  match entry {
+    :day(_) => panic("a day isn't an event")
+    :deliver(parcel, bin, kg) => :deliver(first_parcel + Int(parcel), @bins[bin], kg)
+    :move(from, to, kg) => :transfer(@bins[from], @bins[to], kg)
+    :ship(from, shipment, kg) => :transfer(@bins[from], @shipments[shipment], kg)
+    :cleanout(bin, sweepings, kg) => :cleanout(@bins[bin], @sweepings[sweepings], kg)
+  }
+}
+
+// Returns what a transfer's bin held just before it.
+inline fn weigh(
+  edit weights: Weights,
+  event: Event,
+  known: Places,
+  before: ProofOnly<List<Step>>,
+) -> Kg fails Refusal {
+  proved require known.allows(event), are_weighed(before, known, weights)
+
+  spec after = before + [known.step(event)]
+  claim fails == (not balances(after) or delivered(after) > Int.max_value())
+  claim if succeeds { are_weighed(after, known, weights) }
+  claim if succeeds and event is :transfer(from, _, kg) {
+    result == held(before, known.spot(from)) and kg <= result
+  }
+
+  source_kg = if event is :transfer(from, _, _) { weights.held[from] } else { 0 }
+  weights.apply(event)
+  source_kg
 }

@@ -291,3 +291,10 @@ test "a usual row's id and farmer are trimmed" {
     each(("{space}D2", "Bo"), ("D1{space}", "Bo"), ("D2", "{space}"), ("D2", "Bo{space}"))
   expect_same_as_plain("{header}{first_row}2026-09-02,deliver,{id},,A,1,{farmer},12.5\n", max_bytes)
 }
+
+test "two of a segment's numbers for one bin would be noticed" {
+  var known = Places.new()
+  (train, north, south) = (known.shipment("T"), known.bin("North"), known.bin("South"))
+  expect train == 0 and not has_repeat([south, north], known)
+  expect has_repeat([north, south, north], known)
+}

@@ -15,6 +15,10 @@ pub spec fn Merged.is_faithful(self) -> Bool {
   @keeps_weights() and @keeps_deliveries() and @keeps_contacts()
 }
 
+pub spec fn Merged.is_settled(self) -> Bool {
+  every parcel in @parcels { parcel.waiting_kg == 0 }
+}
+
 // Every kilogram is kept, and the events overdraw a bin exactly when some single row does.
 pub spec fn Merged.keeps_weights(self) -> Bool {
   (every spot: Spot {
@@ -81,6 +85,14 @@ pub proof fn only_arrivals_are_held(steps: [Step], parcel: Int, spot: Spot) {
   require could_hold(steps, :parcel(parcel), spot)
 
   claim arrivals(steps, parcel) > 0
+}
+
+// Once nothing is waiting, the events weigh just what the rows do.
+pub proof fn settled(merged: Merged) {
+  require merged.is_faithful(), merged.is_settled()
+
+  claim every spot: Spot { held(merged.rows, spot) == held(merged.events, spot) }
+  claim delivered(merged.rows) == delivered(merged.events)
 }
 
 // A new parcel starts out empty.

@@ -1,8 +1,9 @@
 // Turns each period into a mixing matrix, which says where each bin's grain has gone by its end.
 import masks
 import ./contact { Table, width }
+import ./history { Step, held }
 import ./matrices { Cell, Line, Matrices, Matrix, from_end }
-import ./places { Place }
+import ./places { Place, Places }
 import ./weights { Event, Kg, PlaceId }
 
 // The Matrix that's being built.
@@ -17,6 +18,7 @@ data Draft {
 // Builds the matrices, by playing each period's events on an identity matrix.
 pub type Mixer {
   pub readonly matrices: Matrices = Matrices.new(),
+  pub readonly steps: ProofOnly<List<Step>> = proof_only([]),  // All that it has been given.
   draft: Draft = Draft {},
   rows: List<Line?> = [],      // The draft's row for each PlaceId.
   placed: List<PlaceId> = [],  // The places that have one.
@@ -24,11 +26,26 @@ pub type Mixer {
   fractions: List<[F64; width]> = List.filled(width, [0.0; width]),  // It's 0 outside `contacts`.
 }
 
-pub fn Mixer.new() -> Mixer { Mixer {} }
+pub fn Mixer.new() -> Mixer {
+  claim result.steps.is_empty()
 
-// `source_kg` is what the bin that's drawn from held just before. A period that's too busy for one
-// matrix gets several, one after another, which doesn't change their product.
-pub fn Mixer.add(edit self, event: Event, source_kg: Kg, places: [Place]) {
+  Mixer {}
+}
+
+// A period that's too busy for one matrix gets several, one after another, which doesn't change
+// their product.
+pub fn Mixer.add(edit self, event: Event, source_kg: Kg, known: Places) {
+  proved require known.allows(event)
+
+  // `source_kg` is what the bin that's drawn from held just before, and that's enough.
+  proved require if event is :transfer(from, _, kg) {
+    source_kg == held(@steps, known.spot(from)) and kg <= source_kg
+  }
+
+  claim @steps == old @steps + [known.step(event)]
+
+  places = known.all[..]
+  @steps = proof_only(@steps + [known.step(event)])
   if @draft.bins.size + max(@draft.outlets.size, @draft.parcels.size) + 2 > width { @end_period() }
 
   if @rows.size < places.size { @rows.grow_to(places.size, none) }
@@ -88,6 +105,8 @@ inline fn Mixer.pour(edit self, source: Size, target: Size, moved: F64, kept: F6
 }
 
 pub fn Mixer.end_period(edit self) {
+  claim @steps == old @steps
+
   if @placed.is_empty() { return }
   for id in @placed {
     row = @rows[id].take() else panic("each of `placed` has a row")

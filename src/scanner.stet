@@ -61,7 +61,6 @@ pub fn Scanner.new(detail: Detail, bytes: Size) -> Scanner {
 }
 
 pub fn Scanner.finish(edit self) {
-  @segment.finish()
   @deliveries.shrink_to_fit()
   @deliveries.farmers = replace(edit @farmers, Names.new()).all
 }

@@ -61,7 +61,7 @@ pub spec data Setting {
 
 pub spec fn Setting.suits(self, bin_count: Int) -> Bool {
   @before.is_faithful()
-    and (every parcel in @before.parcels { parcel.waiting_kg == 0 })
+    and @before.is_settled()
     and bin_count <= @bins.size
     and every j in 0..@bins.size {
       every i in 0..j { @bins[i] != @bins[j] }
@@ -210,6 +210,7 @@ pub fn Segment.clean_out(edit self, bin: Size, kg: Kg) {
 // Enters the parcels that nothing has been drawn from yet.
 pub fn Segment.finish(edit self) {
   claim @rows == old @rows, @bin_count() == (old self).bin_count()
+  claim @gathered.size == @parcels.size
   claim every number, parcel in @gathered {
     parcel.waiting_kg == 0 and parcel.deliveries == @parcels[number].deliveries
   }
