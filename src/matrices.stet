@@ -1,5 +1,7 @@
 // The periods' mixing matrices, packed one after another.
-import ./contact { width }
+import ./contact { Table, width }
+import ./history { Step }
+import ./periods { Period }
 
 // A matrix covers only what its period names, and other bins keep what they had. Bins have a row
 // and a column each, from the start. Rows for outlets, which are shipments and sweepings, and
@@ -8,11 +10,38 @@ import ./contact { width }
 //
 // `cells` lists where the Boolean table of contact is true, even if the fraction there is 0. Each
 // of `fractions` says how much of that cell's column is in its row at the end of the period.
-pub data Matrix { bins: [u32], outlets: [u32], parcels: [u32], cells: [Cell], fractions: [F64] }
-  where fractions.size == cells.size
+pub data Matrix {
+  bins: [u32],
+  outlets: [u32],
+  parcels: [u32],
+  cells: [Cell],
+  fractions: [Fraction],
+} where fractions.size == cells.size
+
+// Rounding may take a fraction a little past 1. What matters is that it's a finite number, which
+// can't turn 0 kg into anything else.
+pub type Fraction = F64 where 0.0 <= it <= 2.0
 
 pub type Line = u8 where it < width
 pub data Cell { row: Line, column: Line }
+
+// Whether the matrix has the period's rows and columns, and a cell for just each of its contacts.
+pub spec fn Matrix.stores(self, period: Period) -> Bool {
+  @bins == period.bins
+    and @outlets == period.outlets
+    and @parcels == period.parcels
+    and are_cells_of(@cells, period.contacts)
+}
+
+pub spec fn are_cells_of(cells: [Cell], contacts: Table) -> Bool {
+  every row in 0..width, column in 0..width {
+    contacts.has(row, column) == has_cell(cells, row, column)
+  }
+}
+
+pub spec fn has_cell(cells: [Cell], row: Int, column: Int) -> Bool {
+  any cell in cells { cell.row == row and cell.column == column }
+}
 
 // Returns the row of `outlets[at]`, or the column of `parcels[at]`.
 pub inline fn from_end(at: Size) -> Size { width - 1 - at }
@@ -22,7 +51,7 @@ pub inline fn from_end(at: Size) -> Size { width - 1 - at }
 const batch_size = 8 * width * width
 
 // `numbers` has each matrix's bins, outlets and parcels.
-data Batch { numbers: List<u32> = [], cells: List<Cell> = [], fractions: List<F64> = [] }
+data Batch { numbers: List<u32> = [], cells: List<Cell> = [], fractions: List<Fraction> = [] }
 
 // Where a matrix is.
 data Extent {
@@ -35,13 +64,54 @@ data Extent {
   cells: u16,
 }
 
-pub type Matrices { batches: List<Batch> = [], extents: List<Extent> = [] }
+pub type Matrices {
+  batches: List<Batch> = [],
+  extents: List<Extent> = [],
+  pub readonly periods: ProofOnly<List<Period>> = proof_only([]),
+}
+  // Each period starts where the last one ended, and its table is exact.
+  claim every number, period in @periods {
+    period.before == steps_before(@periods, number) and period.is_exact()
+  }
 
-pub fn Matrices.new() -> Matrices { Matrices {} }
+  claim @extents.size == @periods.size
+  claim every number, extent in @extents { extent.stores(@batches, @periods[number]) }
 
-pub inline fn Matrices.count(self) -> Size { @extents.size }
+pub spec fn steps_before(periods: [Period], number: Int) -> [Step] {
+  if periods.get(number - 1) is some(period) { period.after } else { [] }
+}
+
+// All the steps that the matrices cover.
+pub spec fn Matrices.steps(self) -> [Step] { steps_before(@periods, @periods.size) }
+
+spec fn Extent.stores(self, batches: [Batch], period: Period) -> Bool {
+  opaque
+  batch = batches.get(@batch) else return false
+  outlets_at = @numbers_at + @bins
+  parcels_at = outlets_at + @outlets
+  parcels_at + @parcels <= batch.numbers.size
+    and @cells_at + @cells <= batch.cells.size
+    and batch.numbers[@numbers_at..outlets_at] == period.bins
+    and batch.numbers[outlets_at..parcels_at] == period.outlets
+    and batch.numbers[parcels_at..parcels_at + @parcels] == period.parcels
+    and are_cells_of(batch.cells[@cells_at..@cells_at + @cells], period.contacts)
+}
+
+pub fn Matrices.new() -> Matrices {
+  claim result.periods.is_empty()
+
+  Matrices {}
+}
+
+pub inline fn Matrices.count(self) -> Size {
+  claim result == @periods.size
+
+  @extents.size
+}
 
 pub inline fn Matrices.get(self, number: Size) -> Matrix {
+  claim number < @periods.size and result.stores(@periods[number])
+
   extent = @extents[number]
   batch = @batches[extent.batch]
   outlets_at = Int(extent.numbers_at) + Int(extent.bins)
@@ -56,7 +126,11 @@ pub inline fn Matrices.get(self, number: Size) -> Matrix {
   }
 }
 
-pub fn Matrices.push(edit self, matrix: Matrix) {
+pub fn Matrices.push(edit self, matrix: Matrix, period: ProofOnly<Period>) {
+  proved require matrix.stores(period), period.is_exact(), period.before == @steps()
+
+  claim @periods == old @periods + [period]
+
   needed = max(matrix.cells.size, 2 * width)
   if not (@batches.last() is some(last)
       and max(last.cells.size, last.numbers.size) + needed <= batch_size) {
@@ -84,4 +158,24 @@ pub fn Matrices.push(edit self, matrix: Matrix) {
   batch.numbers.extend(matrix.parcels)
   batch.cells.extend(matrix.cells)
   batch.fractions.extend(matrix.fractions)
+  @periods = proof_only(@periods + [period])
+  prove @extents[@extents.size - 1].stores(@batches, period)
+  prove every earlier, extent in old @extents { extent.stores(@batches, @periods[earlier]) } by {
+    stays_stored(extent, old @batches, @batches, @periods[earlier])
+  }
+}
+
+// A batch only grows at its end.
+proof fn stays_stored(extent: Extent, was: [Batch], now: [Batch], period: Period) {
+  require extent.stores(was, period), was.size <= now.size
+  require every at, batch in was {
+    batch.numbers.is_prefix_of(now[at].numbers) and batch.cells.is_prefix_of(now[at].cells)
+  }
+
+  claim extent.stores(now, period)
+
+  unfold extent.stores(was, period)
+  end = extent.cells_at + extent.cells
+  prove now[extent.batch].cells[extent.cells_at..end]
+    == was[extent.batch].cells[extent.cells_at..end]
 }

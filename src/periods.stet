@@ -94,6 +94,21 @@ pub spec fn Period.column_holds(self, column: Int, parcel: ParcelId) -> Bool {
     or (width - @parcels.size <= column < width and @parcels[width - 1 - column] == parcel)
 }
 
+// Whether this is the `earlier` period with at most one more row.
+pub spec fn Period.follows(self, earlier: Period) -> Bool {
+  earlier.bins.is_prefix_of(@bins)
+    and earlier.outlets.is_prefix_of(@outlets)
+    and @parcels == earlier.parcels
+    and @lines_used() <= earlier.lines_used() + 1
+}
+
+// Whether two histories deliver the same parcels, and leave them with the same contacts.
+pub spec fn are_alike(steps: [Step], others: [Step]) -> Bool {
+  parcels_in(steps) == parcels_in(others) and every parcel: ParcelId, spot: Spot {
+    could_hold(steps, :parcel(parcel), spot) == could_hold(others, :parcel(parcel), spot)
+  }
+}
+
 // Each of these lemmas is one thing that a Mixer does to its period.
 
 // A bin starts in contact with its own grain, and no other.
