@@ -48,6 +48,26 @@ pub spec fn are_weighed(steps: [Step], known: Places, weights: Weights) -> Bool 
     and every spot: Spot { known.has(spot) or held(steps, spot) == 0 }
 }
 
+// Without all of its matrices, a ledger would seem to have fewer contacts than it does.
+pub fn Ledger.has_matrices(self) -> Bool { @detail.matrices and @mixer.is_finished() }
+
+// Whether the parcel could be in the spot at the end of the ledger.
+pub spec fn Ledger.could_hold(self, parcel: ParcelId, spot: Spot) -> Bool {
+  history.could_hold(@history.events, :parcel(parcel), spot)
+}
+
+// The same for the delivery in one row, worked out from the rows alone.
+pub spec fn Ledger.could_hold_row(self, row: Int, spot: Spot) -> Bool {
+  history.could_hold(@history.rows, :row(row), spot)
+}
+
+// So whatever is proved about a parcel's contacts is true of each delivery in it.
+pub proof fn rows_go_with_parcels(ledger: Ledger, row: Int, parcel: ParcelId, spot: Spot) {
+  require ledger.history.rows.get(row) is some(step) and step.delivers(parcel)
+
+  claim ledger.could_hold_row(row, spot) == ledger.could_hold(parcel, spot)
+}
+
 // Frees the matrices' memory, once they've been multiplied.
 pub fn Ledger.drop_matrices(edit self) {
   claim @history == old @history

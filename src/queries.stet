@@ -2,7 +2,7 @@
 import parallel
 import ./deliveries { DeliveryId }
 import ./ledger { Ledger }
-import ./trace { Content }
+import ./trace
 import ./weights { PlaceId }
 
 // `protein` is an estimated percentage. `contacts` is how many deliveries could be in the shipment.
@@ -13,7 +13,7 @@ pub fn summaries(ledger: Ledger) -> List<Summary> {
   shipments = ledger.places.shipments.values()
   (counts, proteins) = parallel.both_complete(
     () => trace.contact_counts(ledger),
-    () => trace.forward(ledger, id => Content { amount: ledger.totals[id].protein_kg }),
+    () => trace.forward(ledger, none, id => ledger.totals[id].protein_kg),
   )
 
   List.filled_by(shipments.size, at => {
@@ -43,14 +43,25 @@ pub fn Part.share(self, ledger: Ledger) -> F64 {
 // Lists every place that a delivery could be in at the end of the ledger: shipments, then bins,
 // then sweepings, each in the ledger's order.
 pub fn reach(ledger: Ledger, delivery: DeliveryId) -> List<Part> {
-  parcel = ledger.parcel_of(delivery)
-  contents = trace.forward(ledger, id => {
-    if id != parcel { return Content {} }
-    Content { amount: F64(ledger.kg_of(delivery)), is_contact: true }
-  })
+  // It lists just the places that the delivery in this row could be in, by the rows alone.
+  claim every row, step in ledger.history.rows {
+    if step.delivers(ledger.parcel_of(delivery)) {
+      every id in 0..ledger.places.all.size {
+        ledger.could_hold_row(row, ledger.places.spot(id))
+          == any part in result { part.place == id }
+      }
+    }
+  }
+
+  (parcel, kg) = (ledger.parcel_of(delivery), F64(ledger.kg_of(delivery)))
+  contents = trace.forward(ledger, parcel, id => if id == parcel { kg } else { 0.0 })
 
   var parts = List<Part>()
   for place, content in contents {
+    invariant every id in 0..contents.size {
+      (id < place and contents[id].is_contact) == any part in parts { part.place == id }
+    }
+
     if content.is_contact {
       parts.push(Part { delivery, place, kg: estimate(content.amount) })
     }

@@ -3,10 +3,14 @@
 // Carrying every delivery forward would take a pass through the matrices for each block of them.
 // But a product can be grouped either way. So a question about a shipment starts from that shipment
 // and goes backward, and one pass meets all the deliveries.
+part proofs/forward
+
 import parallel
 import ./contact { width }
+import ./history { could_hold }
 import ./ledger { Ledger }
-import ./matrices { from_end }
+import ./matrices { Fraction, Matrix, from_end, has_cell, steps_before }
+import ./periods { Period, are_distinct }
 import ./weights { ParcelId, PlaceId }
 
 // An amount below this becomes 0, because arithmetic on subnormal numbers is very slow on some
@@ -20,35 +24,158 @@ inline fn flushed(amount: F64) -> F64 {
 // How much of something is in a place, and whether any of it could be.
 pub data Content { amount: F64 = 0.0, is_contact: Bool = false }
 
-inline fn Content.add(edit self, source: Content, factor: F64) {
+pub spec fn Content.is_within_contact(self) -> Bool { @is_contact or @amount == 0.0 }
+
+inline fn Content.add(edit self, source: Content, factor: Fraction) {
+  claim @is_contact == (old @is_contact or source.is_contact)
+  claim if (old self).is_within_contact() and source.is_within_contact() { @is_within_contact() }
+
   @amount += source.amount * factor
   @is_contact |= source.is_contact
 }
 
-// Returns each place's content at the end of the ledger, given each parcel's.
-pub fn forward(ledger: Ledger, content_of: fn(ParcelId) -> Content) -> List<Content> {
-  bin_ids = ledger.places.bins.values()
-  var contents = List.filled(ledger.places.all.size, Content {})
-  var columns = [Content {}; width], rows = [Content {}; width]  // A row is cleared as it's read.
-  for number in 0..ledger.mixer.matrices.count() {
-    matrix = ledger.mixer.matrices.get(number)
-    for at, bin in matrix.bins { columns[at] = contents[bin_ids[bin]] }
-    for at, parcel in matrix.parcels { columns[from_end(at)] = content_of(parcel) }
-    for at, cell in matrix.cells {
-      rows[cell.row].add(columns[cell.column], matrix.fractions[at])
-    }
+// Returns each place's content at the end of the ledger, given each parcel's amount. The contacts
+// are those of the `traced` parcel, and if there is one, no other may have an amount.
+pub fn forward(ledger: Ledger, traced: ParcelId?, amount_of: fn(ParcelId) -> F64) -> List<Content> {
+  require ledger.has_matrices()
+  proved require if traced is some(own) {
+    every parcel: ParcelId { parcel == own or amount_of(parcel) == 0.0 }
+  }
 
-    for at, bin in matrix.bins {
-      row = replace(edit rows[at], Content {})
-      contents[bin_ids[bin]] = Content { ..row, amount: flushed(row.amount) }
-    }
-
-    for at, outlet in matrix.outlets {
-      contents[outlet].add(replace(edit rows[from_end(at)], Content {}), 1.0)
+  claim result.size == ledger.places.all.size
+  claim if traced is some(parcel) {
+    every id, content in result {
+      content.is_contact == ledger.could_hold(parcel, ledger.places.spot(id))
     }
   }
 
-  contents
+  // No grain is estimated to be where it couldn't have got.
+  claim if traced is not none { are_within_contact(result) }
+
+  matrices = ledger.mixer.matrices
+  var bins = List.filled(ledger.places.bins.size, Content {})
+  var contents = List.filled(ledger.places.all.size, Content {})
+  var columns = [Content {}; width], rows = [Content {}; width]  // A row is cleared as it's read.
+  for number in 0..matrices.count() {
+    invariant every row in rows { row == Content {} }
+    invariant if traced is some(parcel) {
+      are_after(steps_before(matrices.periods, number), parcel, bins, contents)
+    }
+
+    invariant if traced is not none {
+      are_within_contact(bins) and are_within_contact(contents) and are_within_contact(columns)
+    }
+
+    matrix = matrices.get(number)
+    spec period = matrices.periods[number]
+    for at, bin in matrix.bins {
+      invariant every i in 0..at {
+        matrix.bins[i] < bins.size and columns[i].is_contact == bins[matrix.bins[i]].is_contact
+      }
+
+      invariant if traced is not none { are_within_contact(columns) }
+
+      columns[at] = bins[bin]
+    }
+
+    for at, parcel in matrix.parcels {
+      invariant if traced is some(own) {
+        every column in 0..width {
+          if column < matrix.bins.size or column >= width - at {
+            columns[column].is_contact == period.column_holds(column, own)
+          }
+        }
+      }
+
+      invariant if traced is not none { are_within_contact(columns) }
+
+      columns[from_end(at)] = Content { amount: amount_of(parcel), is_contact: traced == parcel }
+    }
+
+    multiply(matrix, columns, edit rows)
+    prove if traced is some(parcel) {
+      every row in 0..width { rows[row].is_contact == period.row_holds(row, parcel) }
+    }
+
+    store_rows(matrix, edit rows, edit bins, edit contents)
+    proof if traced is some(parcel) {
+      prove period.carries(parcel)
+      prove are_after(period.after, parcel, bins, contents)
+    }
+  }
+
+  List.filled_by(contents.size, id => {
+    place = ledger.places.all[id]
+    if place.kind is :bin { bins[place.number] } else { contents[id] }
+  })
+}
+
+inline fn multiply(matrix: Matrix, columns: [Content; width], edit rows: [Content; width]) {
+  proved require every row in rows { row == Content {} }
+
+  claim every row in 0..width {
+    rows[row].is_contact == any column in 0..width {
+      has_cell(matrix.cells, row, column) and columns[column].is_contact
+    }
+  }
+
+  claim every row in 0..width {
+    rows[row] == Content {} or any column in 0..width { has_cell(matrix.cells, row, column) }
+  }
+
+  claim if are_within_contact(columns) { are_within_contact(rows) }
+
+  for at, cell in matrix.cells {
+    invariant every row in 0..width {
+      rows[row].is_contact == any i in 0..at {
+        matrix.cells[i].row == row and columns[matrix.cells[i].column].is_contact
+      }
+    }
+
+    invariant every row in 0..width {
+      rows[row] == Content {} or any i in 0..at { matrix.cells[i].row == row }
+    }
+
+    invariant if are_within_contact(columns) { are_within_contact(rows) }
+
+    rows[cell.row].add(columns[cell.column], matrix.fractions[at])
+  }
+}
+
+// A bin's row replaces its content, and an outlet's adds to it.
+inline fn store_rows(
+  matrix: Matrix,
+  edit rows: [Content; width],
+  edit bins: [Content],
+  edit outlets: [Content],
+) {
+  proved require matrix.bins.size + matrix.outlets.size <= width
+  proved require are_distinct(matrix.bins), are_distinct(matrix.outlets)
+
+  spec is_within = are_within_contact(old rows)
+    and are_within_contact(old bins)
+    and are_within_contact(old outlets)
+  claim are_cleared(old rows, rows, matrix.bins.size, matrix.outlets.size)
+  claim are_replaced(matrix.bins, old rows, old bins, bins)
+  claim are_added(matrix.outlets, old rows, old outlets, outlets)
+  claim if is_within { are_within_contact(bins) and are_within_contact(outlets) }
+
+  for at, bin in matrix.bins {
+    invariant are_cleared(old rows, rows, at, 0),
+      are_replaced(matrix.bins[..at], old rows, old bins, bins)
+    invariant if is_within { are_within_contact(bins) }
+
+    row = replace(edit rows[at], Content {})
+    bins[bin] = Content { ..row, amount: flushed(row.amount) }
+  }
+
+  for at, outlet in matrix.outlets {
+    invariant are_cleared(old rows, rows, matrix.bins.size, at)
+    invariant are_added(matrix.outlets[..at], old rows, old outlets, outlets)
+    invariant if is_within { are_within_contact(outlets) }
+
+    outlets[outlet].add(replace(edit rows[from_end(at)], Content {}), 1.0)
+  }
 }
 
 // A backward pass follows this many shipments, one in each lane of a vector.

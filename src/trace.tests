@@ -8,8 +8,8 @@ const tolerance = 1e-9
 
 // Returns each place's kilograms of a delivery, or none where there's no contact.
 fn spread(parsed: Ledger, delivery: DeliveryId) -> List<F64?> {
-  own = Content { amount: F64(parsed.kg_of(delivery)), is_contact: true }
-  contents = forward(parsed, id => if id == parsed.parcel_of(delivery) { own } else { Content {} })
+  (parcel, kg) = (parsed.parcel_of(delivery), F64(parsed.kg_of(delivery)))
+  contents = forward(parsed, parcel, id => if id == parcel { kg } else { 0.0 })
   contents.map(content => if content.is_contact { content.amount } else { none })
 }
 
