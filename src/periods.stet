@@ -64,6 +64,10 @@ pub spec fn Period.names(self, spot: Spot) -> Bool {
   }
 }
 
+pub spec fn Period.delivers(self, parcel: Int) -> Bool {
+  any own in @parcels { own == parcel }
+}
+
 // A bin's row replaces what it had, an outlet's adds to it, and any other spot stays as it was.
 pub spec fn Period.carries(self, parcel: ParcelId) -> Bool {
   (every row, bin in @bins { @ends_with(parcel, :bin(bin)) == @row_holds(row, parcel) })

@@ -3,14 +3,15 @@
 // Carrying every delivery forward would take a pass through the matrices for each block of them.
 // But a product can be grouped either way. So a question about a shipment starts from that shipment
 // and goes backward, and one pass meets all the deliveries.
-part proofs/forward
+part proofs/forward, proofs/backward
 
 import parallel
 import ./contact { width }
 import ./history { could_hold }
 import ./ledger { Ledger }
-import ./matrices { Fraction, Matrix, from_end, has_cell, steps_before }
-import ./periods { Period, are_distinct }
+import ./matrices { Fraction, Matrices, Matrix, from_end, has_cell, steps_before }
+import ./merging
+import ./periods { Period, are_distinct, parcels_in }
 import ./weights { ParcelId, PlaceId }
 
 // An amount below this becomes 0, because arithmetic on subnormal numbers is very slow on some
@@ -204,10 +205,13 @@ pub fn Fates.only(self, parcels: [ParcelId]) -> Fates {
 }
 
 pub simd fn backward(ledger: Ledger, shipments: [PlaceId]) -> Fates {
-  require shipments.size <= lanes
+  require ledger.has_matrices(), shipments.size <= lanes
+
+  claim result.contacts.size == ledger.parcel_count
+  claim every parcel, contacts in result.contacts { is_fate(contacts, ledger, parcel, shipments) }
 
   // No grain is estimated to be where it couldn't have got.
-  tested claim result.is_within_contacts()
+  claim result.is_within_contacts()
 
   var fates = Fates {
     contacts: List.filled(ledger.parcel_count, 0),
@@ -218,47 +222,110 @@ pub simd fn backward(ledger: Ledger, shipments: [PlaceId]) -> Fates {
   // Each list is read from its end too, so that the processor sees one stream to fetch ahead.
   //
   // Each of these says where some grain goes from here on. A column is cleared as it's read.
-  bin_count = ledger.places.bins.size
+  (matrices, bin_count) = (ledger.mixer.matrices, ledger.places.bins.size)
   var bins = List.filled(bin_count, no_fractions), bin_contacts = List.filled(bin_count, u8(0))
   var rows = [no_fractions; width], row_contacts = [u8(0); width]
   var columns = [no_fractions; width], column_contacts = [u8(0); width]
-  for number in reverse 0..ledger.mixer.matrices.count() {
-    matrix = ledger.mixer.matrices.get(number)
+  spec all = matrices.periods
+  proof strangers_have_no_contact(ledger)
+  for number in reverse 0..matrices.count() {
+    invariant every column in 0..width { column_contacts[column] == 0 }
+    invariant every bin, contacts in bin_contacts {
+      is_bin_fate(contacts, all, number, bin, shipments)
+    }
+
+    invariant fates.contacts.size == ledger.parcel_count
+    invariant every parcel, contacts in fates.contacts {
+      parcels_in(steps_before(all, number)).has(parcel)
+        or is_fate(contacts, ledger, parcel, shipments)
+    }
+
+    invariant are_within(bins, bin_contacts), are_within(rows, row_contacts)
+    invariant are_within(columns, column_contacts), fates.is_within_contacts()
+
+    matrix = matrices.get(number)
     for at, bin in reverse matrix.bins {
+      invariant every row in at..matrix.bins.size {
+        is_row_fate(row_contacts[row], all, number, row, shipments)
+      }
+
+      invariant are_within(rows, row_contacts)
+
       (rows[at], row_contacts[at]) = (bins[bin], bin_contacts[bin])
     }
 
     for at, outlet in reverse matrix.outlets {
+      invariant every row in 0..width {
+        if row < matrix.bins.size or width - matrix.outlets.size <= row < width - at {
+          is_row_fate(row_contacts[row], all, number, row, shipments)
+        }
+      }
+
+      invariant are_within(rows, row_contacts)
+
       row = from_end(at)
-      (rows[row], row_contacts[row]) = (no_fractions, 0)
-      for lane, shipment in shipments {
-        if shipment != outlet { continue }
-        rows[row][lane] = 1.0
-        row_contacts[row] |= u8(1) << lane
-      }
+      row_contacts[row] = start_lanes(edit rows[row], outlet, shipments)
     }
 
-    for at, cell in reverse matrix.cells {
-      fraction = matrix.fractions[at]
-      for k in 0..lanes {
-        columns[cell.column][k] += flushed(rows[cell.row][k] * fraction)
-      }
-
-      column_contacts[cell.column] |= row_contacts[cell.row]
+    multiply_back(matrix, rows, row_contacts, edit columns, edit column_contacts)
+    spec product = column_contacts
+    prove every column in 0..width {
+      is_column_fate(product[column], all, number, column, shipments)
     }
 
+    prove every column in 0..width { all[number].has_column(column) or product[column] == 0 }
+    spec later = bin_contacts
     for at, bin in reverse matrix.bins {
+      invariant every column in 0..width {
+        column_contacts[column] == if at <= column < matrix.bins.size { 0 } else { product[column] }
+      }
+
+      invariant every column in at..matrix.bins.size {
+        bin_contacts.get(matrix.bins[column]) == product[column]
+      }
+
+      invariant every own, contacts in bin_contacts {
+        all[number].names(:bin(own)) or contacts == later[own]
+      }
+
+      invariant are_within(bins, bin_contacts), are_within(columns, column_contacts)
+
       (bins[bin], bin_contacts[bin]) = (columns[at], column_contacts[at])
       (columns[at], column_contacts[at]) = (no_fractions, 0)
     }
 
+    prove every bin, contacts in bin_contacts {
+      is_bin_fate(contacts, all, number, bin, shipments)
+    } by {
+      prove every lane in 0..shipments.size {
+        has_bit(contacts, lane) == leads(all, number, bin, shipments[lane])
+      } by {
+        bin_leads(matrices, number, shipments[lane])
+      }
+    }
+
     for at, parcel in reverse matrix.parcels {
-      column = from_end(at)
-      fates.contacts[parcel] = column_contacts[column]
-      for lane, edit fraction in fates.fractions.chunk(parcel, shipments.size) {
-        fraction = columns[column][lane]
+      invariant every column in 0..width {
+        column_contacts[column] == if column >= width - at { product[column] } else { 0 }
       }
 
+      invariant fates.contacts.size == ledger.parcel_count
+      invariant every own, contacts in fates.contacts {
+        parcels_in(steps_before(all, number)).has(own)
+          or (any left in 0..at { matrix.parcels[left] == own })
+          or is_fate(contacts, ledger, own, shipments)
+      }
+
+      invariant are_within(columns, column_contacts), fates.is_within_contacts()
+
+      column = from_end(at)
+      prove every lane in 0..shipments.size {
+        has_bit(product[column], lane) == ledger.could_hold(parcel, :outlet(shipments[lane]))
+      } by {
+        column_decides(ledger, number, at, shipments[lane])
+      }
+
+      fates.put(parcel, columns[column], column_contacts[column])
       (columns[column], column_contacts[column]) = (no_fractions, 0)
     }
   }
@@ -266,10 +333,95 @@ pub simd fn backward(ledger: Ledger, shipments: [PlaceId]) -> Fates {
   fates
 }
 
-spec fn Fates.is_within_contacts(self) -> Bool {
-  every parcel in 0..@contacts.size, lane in 0..@lane_count {
-    (@contacts[parcel] >> lane) & 1 == 1 or @fractions[parcel * @lane_count + lane] == 0.0
+// Whether bit k says that the parcel could be in `shipments[k]`, and no other is set.
+pub spec fn is_fate(contacts: u8, ledger: Ledger, parcel: ParcelId, shipments: [PlaceId]) -> Bool {
+  every lane in 0..lanes {
+    has_bit(contacts, lane)
+      == (lane < shipments.size and ledger.could_hold(parcel, :outlet(shipments[lane])))
   }
+}
+
+pub spec fn Fates.is_within_contacts(self) -> Bool {
+  0 <= @lane_count <= lanes
+    and @fractions.size == @contacts.size * @lane_count
+    and every parcel in 0..@contacts.size, lane in 0..@lane_count {
+      has_bit(@contacts[parcel], lane) or @fractions.get(parcel * @lane_count + lane) == 0.0
+    }
+}
+
+// All that's in an outlet stays there. Returns the lanes that follow it.
+inline fn start_lanes(edit fractions: Fractions, outlet: u32, shipments: [PlaceId]) -> u8 {
+  claim every lane in 0..lanes {
+    has_bit(result, lane) == (lane < shipments.size and shipments[lane] == outlet)
+  }
+
+  claim is_within(fractions, result)
+
+  var contacts: u8 = 0
+  fractions = no_fractions
+  for lane, shipment in shipments {
+    invariant every k in 0..lanes {
+      has_bit(contacts, k) == (k < lane and shipments[k] == outlet)
+    }
+
+    invariant is_within(fractions, contacts)
+
+    if shipment != outlet { continue }
+    fractions[lane] = 1.0
+    contacts |= u8(1) << lane
+  }
+
+  contacts
+}
+
+inline fn multiply_back(
+  matrix: Matrix,
+  rows: [Fractions; width],
+  row_contacts: [u8; width],
+  edit columns: [Fractions; width],
+  edit column_contacts: [u8; width],
+) {
+  proved require every column in 0..width { column_contacts[column] == 0 }
+  proved require are_within(rows, row_contacts), are_within(columns, column_contacts)
+
+  claim every column in 0..width, lane in 0..lanes {
+    has_bit(column_contacts[column], lane) == any row in 0..width {
+      has_cell(matrix.cells, row, column) and has_bit(row_contacts[row], lane)
+    }
+  }
+
+  claim are_within(columns, column_contacts)
+
+  for at, cell in reverse matrix.cells {
+    invariant every column in 0..width, lane in 0..lanes {
+      has_bit(column_contacts[column], lane) == any i in at..matrix.cells.size {
+        matrix.cells[i].column == column and has_bit(row_contacts[matrix.cells[i].row], lane)
+      }
+    }
+
+    invariant are_within(columns, column_contacts)
+
+    add_lanes(edit columns[cell.column], rows[cell.row], matrix.fractions[at])
+    column_contacts[cell.column] |= row_contacts[cell.row]
+  }
+}
+
+inline fn add_lanes(edit sums: Fractions, more: Fractions, factor: Fraction) {
+  claim every k in 0..lanes {
+    if (old sums)[k] == 0.0 and more[k] == 0.0 { sums[k] == 0.0 }
+  }
+
+  for k in 0..lanes { sums[k] += flushed(more[k] * factor) }
+}
+
+inline fn Fates.put(edit self, parcel: Size, fractions: Fractions, contacts: u8) {
+  proved require @is_within_contacts(), is_within(fractions, contacts)
+
+  claim parcel < @contacts.size, @contacts == (old @contacts).with_item_at(parcel, contacts)
+  claim @is_within_contacts()
+
+  @contacts[parcel] = contacts
+  for lane, edit fraction in @fractions.chunk(parcel, @lane_count) { fraction = fractions[lane] }
 }
 
 // Contacts alone take just a bit each, so a vector has room for many more shipments.
