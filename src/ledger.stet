@@ -61,6 +61,11 @@ pub spec fn Ledger.could_hold_row(self, row: Int, spot: Spot) -> Bool {
   history.could_hold(@history.rows, :row(row), spot)
 }
 
+// How many of the rows are deliveries that could be in the shipment.
+pub spec fn Ledger.deliveries_in(self, shipment: Int) -> Int {
+  range_list(0, @history.rows.size).count(row => @could_hold_row(row, :outlet(shipment)))
+}
+
 // So whatever is proved about a parcel's contacts is true of each delivery in it.
 pub proof fn rows_go_with_parcels(ledger: Ledger, row: Int, parcel: ParcelId, spot: Spot) {
   require ledger.history.rows.get(row) is some(step) and step.delivers(parcel)

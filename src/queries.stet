@@ -10,6 +10,9 @@ pub data Summary { shipment: PlaceId, protein: F64 = 0.0, contacts: Int = 0 }
 
 // Summarizes every shipment, in the ledger's order.
 pub fn summaries(ledger: Ledger) -> List<Summary> {
+  claim result.map(summary => summary.shipment) == ledger.places.shipments.values()
+  claim every summary in result { summary.contacts == ledger.deliveries_in(summary.shipment) }
+
   shipments = ledger.places.shipments.values()
   (counts, proteins) = parallel.both_complete(
     () => trace.contact_counts(ledger),

@@ -3,15 +3,16 @@
 // Carrying every delivery forward would take a pass through the matrices for each block of them.
 // But a product can be grouped either way. So a question about a shipment starts from that shipment
 // and goes backward, and one pass meets all the deliveries.
-part proofs/forward, proofs/backward
+part proofs/forward, proofs/backward, proofs/counts
 
 import parallel
 import ./contact { width }
 import ./history { could_hold }
 import ./ledger { Ledger }
-import ./matrices { Fraction, Matrices, Matrix, from_end, has_cell, steps_before }
+import ./matrices { Cell, Fraction, Matrices, Matrix, from_end, has_cell, steps_before }
 import ./merging
 import ./periods { Period, are_distinct, parcels_in }
+import ./places { Places }
 import ./weights { ParcelId, PlaceId }
 
 // An amount below this becomes 0, because arithmetic on subnormal numbers is very slow on some
@@ -435,17 +436,15 @@ const no_contacts: Contacts = [0; words]
 
 // Returns how many deliveries could be in each shipment, in the ledger's order.
 pub fn contact_counts(ledger: Ledger) -> List<Int> {
-  shipments = ledger.places.shipments.values()
-  matrices = ledger.mixer.matrices
+  require ledger.has_matrices(), ledger.detail.totals
 
-  // Only the matrices up to a block's last load matter to it.
-  var ends = List.filled(shipments.size.ceil_div(shipments_each), Size(0))
-  for number in 0..matrices.count() {
-    for outlet in matrices.get(number).outlets {
-      place = ledger.places.all[outlet]
-      if place.kind is :shipment { ends[place.number / shipments_each] = number + 1 }
-    }
+  claim result.size == ledger.places.shipments.size
+  claim every number, entry in ledger.places.shipments.entry_list() {
+    result[number] == ledger.deliveries_in(entry.value)
   }
+
+  shipments = ledger.places.shipments.values()
+  ends = last_loads(ledger)
 
   // A later block takes longer, so it starts sooner.
   blocks = parallel.filled_by(ends.size, turn => {
@@ -453,29 +452,130 @@ pub fn contact_counts(ledger: Ledger) -> List<Int> {
     count_contacts(ledger, shipments.chunk_up_to(block, shipments_each), ends[block])
   })
 
-  blocks.reversed().flatten()
+  List.filled_by(
+    shipments.size,
+    at => blocks[ends.size - 1 - at / shipments_each][at % shipments_each],
+  )
+}
+
+// Only the matrices up to a block's last load matter to it. Returns how many that is for each.
+fn last_loads(ledger: Ledger) -> List<Size> {
+  spec all = ledger.mixer.matrices.periods
+  claim result.size == ledger.places.shipments.size.ceil_div(shipments_each)
+  claim every end in result { end <= all.size }
+  claim every number, entry in ledger.places.shipments.entry_list() {
+    is_loaded_before(all, result[number / shipments_each], entry.value)
+  }
+
+  matrices = ledger.mixer.matrices
+  var ends = List.filled(ledger.places.shipments.size.ceil_div(shipments_each), Size(0))
+  for number in 0..matrices.count() {
+    invariant every end in ends { end <= number }
+    invariant every earlier in 0..number {
+      are_covered(all[earlier].outlets, earlier, ledger.places, ends)
+    }
+
+    for at, outlet in matrices.get(number).outlets {
+      invariant every end in ends { end <= number + 1 }
+      invariant every earlier in 0..number {
+        are_covered(all[earlier].outlets, earlier, ledger.places, ends)
+      }
+
+      invariant are_covered(all[number].outlets[..at], number, ledger.places, ends)
+
+      place = ledger.places.all[outlet]
+      if place.kind is :shipment { ends[place.number / shipments_each] = number + 1 }
+    }
+  }
+
+  ends
 }
 
 // Counts for a block of shipments, which are in order, from the matrices before `end`.
 simd fn count_contacts(ledger: Ledger, shipments: [PlaceId], end: Size) -> List<Int> {
-  (matrices, first, last) = (ledger.mixer.matrices, shipments[0], shipments[shipments.size - 1])
+  spec all = ledger.mixer.matrices.periods
+  proved require ledger.has_matrices(), ledger.detail.totals, end <= all.size
+  proved require is_block(ledger.places, shipments)
+  proved require every shipment in shipments { is_loaded_before(all, end, shipment) }
+
+  claim result.size == shipments.size
+  claim every lane, shipment in shipments { result[lane] == ledger.deliveries_in(shipment) }
+
+  matrices = ledger.mixer.matrices
   var bins = List.filled(ledger.places.bins.size, no_contacts), tally = Tally {}
   var rows = [no_contacts; width], columns = [no_contacts; width]
+  prove every shipment in shipments {
+    uncounted(ledger, end, 0, shipment) == ledger.deliveries_in(shipment)
+      and every bin: Size { not leads(all, end, bin, shipment) }
+  } by {
+    nothing_comes_later(ledger, end, shipment)
+  }
+
   for number in reverse 0..end {
+    invariant every column in 0..width { columns[column] == no_contacts }
+    invariant every bin, contacts in bins { are_bin_lanes(contacts, all, number, bin, shipments) }
+    invariant is_counted(tally, ledger, number, 0, shipments)
+
     matrix = matrices.get(number)
-    for at, bin in reverse matrix.bins { rows[at] = bins[bin] }
-    for at, outlet in reverse matrix.outlets {
-      edit row = rows[from_end(at)]
-      row = no_contacts
-      if first <= outlet <= last and ledger.places.all[outlet].kind is :shipment {
-        bit = ledger.places.all[outlet].number % shipments_each
-        row[bit / 64] = u64(1) << (bit % 64)
+    for at, bin in reverse matrix.bins {
+      invariant every row in at..matrix.bins.size {
+        are_row_lanes(rows[row], all, number, row, shipments)
       }
+
+      rows[at] = bins[bin]
     }
 
-    for cell in reverse matrix.cells { unite(edit columns[cell.column], rows[cell.row]) }
-    for at, bin in reverse matrix.bins { bins[bin] = replace(edit columns[at], no_contacts) }
+    for at, outlet in reverse matrix.outlets {
+      invariant every row in 0..width {
+        if row < matrix.bins.size or width - matrix.outlets.size <= row < width - at {
+          are_row_lanes(rows[row], all, number, row, shipments)
+        }
+      }
+
+      start_lane(edit rows[from_end(at)], outlet, ledger.places, shipments)
+    }
+
+    unite_cells(matrix.cells, rows, edit columns)
+    spec (product, later) = (columns, bins)
+    proof lanes_of_columns(matrices, number, matrix.cells, rows, product, shipments)
+    for at, bin in reverse matrix.bins {
+      invariant every column in 0..width {
+        columns[column]
+          == if at <= column < matrix.bins.size { no_contacts } else { product[column] }
+      }
+
+      invariant every column in at..matrix.bins.size {
+        bins.get(matrix.bins[column]) == product[column]
+      }
+
+      invariant every own, contacts in bins {
+        all[number].names(:bin(own)) or contacts == later[own]
+      }
+
+      bins[bin] = replace(edit columns[at], no_contacts)
+    }
+
+    proof lanes_of_bins(matrices, number, product, later, bins, shipments)
+    prove every shipment in shipments {
+      uncounted(ledger, number + 1, 0, shipment)
+        == uncounted(ledger, number, matrix.parcels.size, shipment)
+    } by {
+      uncounted_at_end(ledger, number, shipment)
+    }
+
     for at, parcel in reverse matrix.parcels {
+      invariant every column in 0..width {
+        columns[column] == if column >= width - at { product[column] } else { no_contacts }
+      }
+
+      invariant is_counted(tally, ledger, number, at, shipments)
+
+      prove every lane, shipment in shipments {
+        has_lane(product[width - 1 - at], lane) == ledger.could_hold(parcel, :outlet(shipment))
+      } by {
+        column_decides(ledger, number, at, shipment)
+      }
+
       tally.add(replace(edit columns[from_end(at)], no_contacts), ledger.totals[parcel].deliveries)
     }
   }
@@ -484,7 +584,45 @@ simd fn count_contacts(ledger: Ledger, shipments: [PlaceId], end: Size) -> List<
   List.filled_by(shipments.size, bit => tally.counts[bit / 64][bit % 64])
 }
 
+// Gives an outlet's row its own lane, if it's one of the block's shipments, and no other.
+inline fn start_lane(edit row: Contacts, outlet: u32, known: Places, shipments: [PlaceId]) {
+  proved require is_block(known, shipments)
+
+  claim every lane, shipment in shipments { has_lane(row, lane) == (shipment == outlet) }
+
+  row = no_contacts
+  if shipments[0] <= outlet <= shipments[shipments.size - 1]
+      and known.all[outlet].kind is :shipment {
+    bit = known.all[outlet].number % shipments_each
+    row[bit / 64] = u64(1) << (bit % 64)
+  }
+}
+
+inline fn unite_cells(cells: [Cell], rows: [Contacts; width], edit columns: [Contacts; width]) {
+  proved require every column in 0..width { columns[column] == no_contacts }
+
+  claim is_product(cells, rows, columns)
+
+  for at, cell in reverse cells {
+    invariant every column in 0..width, lane in 0..shipments_each {
+      has_lane(columns[column], lane) == any i in at..cells.size {
+        cells[i].column == column and has_lane(rows[cells[i].row], lane)
+      }
+    }
+
+    invariant every column in 0..width {
+      columns[column] == no_contacts or any i in at..cells.size { cells[i].column == column }
+    }
+
+    unite(edit columns[cell.column], rows[cell.row])
+  }
+}
+
 inline fn unite(edit contacts: Contacts, more: Contacts) {
+  claim every lane in 0..shipments_each {
+    has_lane(contacts, lane) == (has_lane(old contacts, lane) or has_lane(more, lane))
+  }
+
   for k in 0..words { contacts[k] |= more[k] }
 }
 
@@ -497,6 +635,10 @@ type Tally {
 }
 
 inline fn Tally.add(edit self, contacts: Contacts, deliveries: Int) {
+  claim every lane in 0..shipments_each {
+    @total(lane) == (old self).total(lane) + if has_lane(contacts, lane) { deliveries } else { 0 }
+  }
+
   if contacts == no_contacts { return }
   if contacts != @run_contacts {
     @settle()
@@ -507,14 +649,28 @@ inline fn Tally.add(edit self, contacts: Contacts, deliveries: Int) {
 }
 
 inline fn Tally.settle(edit self) {
+  claim @run_size == 0, every lane in 0..shipments_each { @total(lane) == (old self).total(lane) }
+
   for word in 0..words {
-    (bits, size) = (@run_contacts[word], @run_size)
-    if bits == 0 { continue }
-    edit counts = @counts[word]
-    for k in 0..64 {
-      counts[k] += if (bits >> k) & 1 == 1 { size } else { 0 }
+    invariant every w in 0..words, k in 0..64 {
+      @counts[w][k]
+        == (old @counts)[w][k]
+          + if w < word and has_bit(@run_contacts[w], k) { @run_size } else { 0 }
     }
+
+    bits = @run_contacts[word]
+    if bits != 0 { add_where(edit @counts[word], bits, @run_size) }
   }
 
   @run_size = 0
+}
+
+inline fn add_where(edit counts: [Int; 64], bits: u64, size: Int) {
+  claim every k in 0..64 {
+    counts[k] == (old counts)[k] + if has_bit(bits, k) { size } else { 0 }
+  }
+
+  for k in 0..64 {
+    counts[k] += if (bits >> k) & 1 == 1 { size } else { 0 }
+  }
 }
