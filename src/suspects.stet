@@ -1,4 +1,6 @@
 // Finds and ranks the deliveries that could be in some shipments, for makeup and explain.
+part proofs/suspects
+
 import parallel
 import ./deliveries { Deliveries, DeliveryId }
 import ./ledger { Ledger }
@@ -23,66 +25,151 @@ pub type Suspects {
   divisors: List<F64>,        // What turns kilograms in each shipment into the Measure.
 }
 
+// How many of the shipments the parcel could be in.
+pub spec fn hits(ledger: Ledger, parcel: ParcelId, shipments: [PlaceId]) -> Int {
+  shipments.count(id => ledger.could_hold(parcel, :outlet(id)))
+}
+
+// Whether the parcel's line shows a contact in `shipments[column]`.
+pub spec fn Suspects.shows(self, parcel: Int, column: Int) -> Bool {
+  @standings.get(parcel) is some(standing) and row_has(@blocks, standing.row, column)
+}
+
 // Finds the deliveries that could be in at least `at_least` of the shipments.
 pub fn find(ledger: Ledger, shipments: [PlaceId], at_least: Int, measure: Measure) -> Suspects {
   require at_least >= 1
 
-  var suspects = Suspects {
-    shipments,
-    at_least,
-    blocks: [],
-    standings: [],
-    divisors: shipments.map(id => if measure is :kg { 1.0 } else { F64(ledger.weights.held[id]) }),
+  claim result.standings.size == ledger.parcel_count
+  claim every parcel in 0..ledger.parcel_count {
+    result.is_listed(parcel) == (hits(ledger, parcel, shipments) >= at_least)
   }
 
+  claim every parcel in 0..ledger.parcel_count, column in 0..shipments.size {
+    if result.is_listed(parcel) {
+      result.shows(parcel, column) == ledger.could_hold(parcel, :outlet(shipments[column]))
+    }
+  }
+
+  divisors = shipments.map(id => if measure is :kg { 1.0 } else { F64(ledger.weights.held[id]) })
   if shipments.size <= lanes {
-    suspects.blocks.push(trace.backward(ledger, shipments))
-    suspects.standings =
-      parallel.filled_by(ledger.parcel_count, parcel => suspects.standing(parcel))
-    return suspects
+    blocks: List<Fates> = [trace.backward(ledger, shipments)]
+    standings =
+      parallel.filled_by(ledger.parcel_count, parcel => standing(blocks, divisors, parcel))
+    prove every parcel in 0..ledger.parcel_count {
+      is_right(standings[parcel], blocks, ledger, parcel, shipments)
+    } by {
+      row_is_right(standings[parcel], blocks, ledger, parcel, shipments)
+    }
+
+    return Suspects { shipments, at_least, blocks, standings, divisors }
   }
 
   // Every parcel's fractions of very many shipments mightn't fit in memory, so a first pass finds
   // which are needed.
-  blocks = shipments.chunks(lanes).list()
-  listed = parcels_in(ledger, blocks, at_least)
-  suspects.blocks = parallel.map(blocks, block => trace.backward(ledger, block).only(listed))
-  suspects.standings = List.filled(ledger.parcel_count, Standing {})
-  for row, parcel in listed { suspects.standings[parcel] = suspects.standing(row) }
-  suspects
+  listed = parcels_in(ledger, shipments, at_least)
+  blocks = parallel.filled_by(
+    shipments.size.ceil_div(lanes),
+    block => trace.backward(ledger, shipments.chunk_up_to(block, lanes)).only(listed),
+  )
+  var standings = List.filled(ledger.parcel_count, Standing {})
+  for row, parcel in listed {
+    invariant standings.size == ledger.parcel_count
+    invariant every own in 0..standings.size {
+      if listed[..row].has(own) {
+        is_right(standings[own], blocks, ledger, own, shipments)
+      } else {
+        standings[own].count == 0
+      }
+    }
+
+    standings[parcel] = standing(blocks, divisors, row)
+    proof row_is_right(standings[parcel], blocks, ledger, parcel, shipments)
+  }
+
+  Suspects { shipments, at_least, blocks, standings, divisors }
 }
 
-fn parcels_in(ledger: Ledger, blocks: [[PlaceId]], at_least: Int) -> List<ParcelId> {
-  counts = parallel.fold(
-    blocks.size,
-    8,
-    List.filled(ledger.parcel_count, 0),
-    (edit sums, block) => {
-      for parcel, contacts in trace.backward(ledger, blocks[block]).contacts {
-        sums[parcel] += contacts.count_ones()
-      }
-    },
-    (edit sums, take later) => {
-      for parcel, count in later { sums[parcel] += count }
-    },
+// The shipments are counted in at most this many groups, which the cores share.
+const max_groups = 8
+
+fn parcels_in(ledger: Ledger, shipments: [PlaceId], at_least: Int) -> List<ParcelId> {
+  require not shipments.is_empty()
+
+  claim every parcel in 0..ledger.parcel_count {
+    result.has(parcel) == (hits(ledger, parcel, shipments) >= at_least)
+  }
+
+  size = lanes * shipments.size.ceil_div(lanes * max_groups)
+  groups = parallel.filled_by(
+    shipments.size.ceil_div(size),
+    group => count_hits(ledger, shipments.chunk_up_to(group, size)),
   )
 
-  List
-    .filled_by(counts.size, parcel => ParcelId(parcel))
-    .filter(parcel => counts[parcel] >= at_least)
+  var listed = List<ParcelId>()
+  for parcel in 0..ledger.parcel_count {
+    invariant every own in 0..ledger.parcel_count {
+      listed.has(own) == (own < parcel and hits(ledger, own, shipments) >= at_least)
+    }
+
+    var count = 0
+    for group, counts in groups {
+      invariant count == hits(ledger, parcel, shipments[..min(group * size, shipments.size)])
+
+      count += counts[parcel]
+    }
+
+    if count >= at_least { listed.push(parcel) }
+  }
+
+  listed
 }
 
-inline fn Suspects.standing(self, row: Size) -> Standing {
-  var standing = Standing { row: u32(row) }, least = F64.infinity()
-  for column, divisor in @divisors {
-    fraction = @blocks[column / lanes].fraction(row, column % lanes) else continue
-    standing.count += 1
-    if fraction / divisor < least {
-      (least, standing.fraction, standing.column) = (fraction / divisor, fraction, u32(column))
+fn count_hits(ledger: Ledger, shipments: [PlaceId]) -> List<u32> {
+  claim result.size == ledger.parcel_count
+  claim every parcel, count in result { count == hits(ledger, parcel, shipments) }
+
+  var counts = List.filled(ledger.parcel_count, u32(0))
+  for block in 0..shipments.size.ceil_div(lanes) {
+    spec done = shipments[..min(block * lanes, shipments.size)]
+
+    invariant counts.size == ledger.parcel_count
+    invariant every parcel, count in counts { count == hits(ledger, parcel, done) }
+
+    own = shipments.chunk_up_to(block, lanes)
+    fates = trace.backward(ledger, own)
+    prove shipments[..min((block + 1) * lanes, shipments.size)] == done + own
+    for parcel, contacts in fates.contacts {
+      invariant counts.size == ledger.parcel_count
+      invariant every other, count in counts {
+        count
+          == hits(ledger, other, done) + if other < parcel { hits(ledger, other, own) } else { 0 }
+      }
+
+      proof bits_are_hits(contacts, ledger, parcel, own)
+      counts[parcel] += u32(contacts.count_ones())
     }
   }
 
-  standing
+  counts
+}
+
+inline fn standing(blocks: [Fates], divisors: [F64], row: Size) -> Standing {
+  claim result.row == row
+  claim result.count == range_list(0, divisors.size).count(column => row_has(blocks, row, column))
+
+  var found = Standing { row: u32(row) }, least = F64.infinity()
+  for column, divisor in divisors {
+    invariant found.row == row
+    invariant found.count == range_list(0, column).count(earlier => row_has(blocks, row, earlier))
+
+    fraction = blocks[column / lanes].fraction(row, column % lanes) else continue
+    found.count += 1
+    if fraction / divisor < least {
+      (least, found.fraction, found.column) = (fraction / divisor, fraction, u32(column))
+    }
+  }
+
+  found
 }
 
 pub inline fn Suspects.is_listed(self, parcel: ParcelId) -> Bool {
@@ -92,6 +179,8 @@ pub inline fn Suspects.is_listed(self, parcel: ParcelId) -> Bool {
 // Returns the fraction of a listed parcel that's in `shipments[column]`, or none if it can't have
 // got there.
 pub inline fn Suspects.fraction(self, parcel: ParcelId, column: Size) -> F64? {
+  claim (result is not none) == @shows(parcel, column)
+
   @blocks[column / lanes].fraction(@standings[parcel].row, column % lanes)
 }
 

@@ -192,14 +192,23 @@ const no_fractions: Fractions = [0.0; lanes]
 // shipment. `fractions` leaves out the lanes that have none.
 pub type Fates { pub readonly contacts: List<u8>, fractions: List<F64>, lane_count: Size }
 
+pub spec fn Fates.has(self, parcel: Int, lane: Int) -> Bool {
+  0 <= parcel < @contacts.size and 0 <= lane < lanes and has_bit(@contacts[parcel], lane)
+}
+
 // Returns the fraction of a parcel that's in a lane's shipment, or none if it can't have got there.
 pub inline fn Fates.fraction(self, parcel: Size, lane: Size) -> F64? {
+  claim (result is not none) == @has(parcel, lane)
+
   if (@contacts[parcel] >> lane) & 1 == 0 { return none }
   @fractions[parcel * @lane_count + lane]
 }
 
 // Returns the fates of just these parcels, numbered by their place in the list.
 pub fn Fates.only(self, parcels: [ParcelId]) -> Fates {
+  claim result.contacts.size == parcels.size
+  claim every at, parcel in parcels { @contacts.get(parcel) == result.contacts[at] }
+
   var fractions = List<F64>()
   for parcel in parcels { fractions.extend(@fractions.chunk(parcel, @lane_count)) }
   Fates { contacts: parcels.map(parcel => @contacts[parcel]), fractions, lane_count: @lane_count }
