@@ -187,6 +187,13 @@ fn read_once<E: Copy>(
 }
 
 fn Ledger.add(edit self, take next: Stretch) fails Refused {
+  // No row is left out, and the segment's deliveries go by the parcel numbers that its rows do.
+  claim if succeeds {
+    @history.rows.size == old @history.rows.size + (old next).scanner.segment.rows.size
+      and @deliveries.size == old @deliveries.size + 1
+      and @deliveries[@deliveries.size - 1].first_parcel == old @parcel_count
+  }
+
   Stretch { end, scanner: scanned } = take next
   @end = end
   if scanned.first_serial is some(first) {
@@ -249,7 +256,10 @@ fn Ledger.add_segment(edit self, take scanned: Segment, ids: Ids) fails Refusal 
   // Each of the segment's rows is added, and the weights only refuse rows that break a rule.
   spec setting = ids.setting(old @history, old @places)
   spec rows = old @history.rows + (old scanned).rows.map(row => setting.renumbered(row))
-  claim if succeeds { @history.rows == rows }
+  claim if succeeds {
+    @history.rows == rows and @deliveries.size == old @deliveries.size
+  }
+
   claim if fails Refusal(_) { not balances(rows) or delivered(rows) > Int.max_value() }
 
   // Rows are merged on the understanding that different numbers are different bins.

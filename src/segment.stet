@@ -125,6 +125,7 @@ pub fn Segment.start_day(edit self, date: time.Date) {
 // Returns the number of the delivery's parcel.
 pub inline fn Segment.deliver(edit self, to: Size, kg: Load) -> u16 fails Refused {
   claim if succeeds { @rows == old @rows + [:deliver(result, to, kg)] }
+  claim fails == ((old @bins)[to].parcel.kg + kg > Int.max_value())
 
   spec was = self
   edit bin = @bins[to]
@@ -169,6 +170,13 @@ pub fn Segment.move(edit self, from: Size, to: Size, kg: Load) {
 
 pub inline fn Segment.ship(edit self, from: Size, shipment: Size, kg: Load) fails Refused {
   claim if succeeds { @rows == old @rows + [:ship(from, shipment, kg)] }
+
+  // It only refuses a load that makes one draw heavier than any bin can be.
+  claim if fails {
+    (old @bins)[from].loading is some(at)
+      and (old @entries)[at] is :ship(_, _, loaded)
+      and loaded + kg > Int.max_value()
+  }
 
   @close_parcel(from)
   spec was = self
