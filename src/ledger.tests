@@ -2,6 +2,7 @@ import csv
 import sim
 import unicode
 import ./kept
+import ./replay
 
 const header = "date,event,id,from,to,kg,farmer,protein\n"
 const first_row = "2026-09-02,deliver,D1,,A,100,Ames,12.5\n"
@@ -297,4 +298,58 @@ test "two of a segment's numbers for one bin would be noticed" {
   (train, north, south) = (known.shipment("T"), known.bin("North"), known.bin("South"))
   expect train == 0 and not has_repeat([south, north], known)
   expect has_repeat([north, south, north], known)
+}
+
+test "a date can't go backward, even from one segment to the next" {
+  text = "{header}{first_row}2026-09-01,move,,A,B,1,,\n"
+  expect parse(text, scanner.everything, each(1, first_row.size, max_bytes)) fails Invalid {
+    line: 3,
+    message: "2026-09-01 is listed after 2026-09-02, but rows must be in time order",
+  }
+}
+
+// The lines of a history, with the columns in README.md's order or, for the general reader, not.
+fn lines_of(plain: replay.Replay, is_usual: Bool) -> List<Text> {
+  plain.csv.lines().map(line => if is_usual { "{line}\n" } else { "{line},\n" })
+}
+
+test "any one row that overdraws is refused, whatever comes later" (
+  steps: List<replay.Step>,
+  bin: replay.Few,
+  other: replay.Few,
+) {
+  // The loads just before and after the extra row can be merged with it.
+  around: List<replay.Step> = [:deliver(bin, 3), :ship(bin, other, :one_kg)]
+  before = replay.of_steps(steps + around)
+  is_usual = each(true, false)
+  lines = lines_of(before, is_usual)
+  date = lines[lines.size - 1].first_bytes(10)
+  held = before.lots["bin B{bin}"].kg
+  (draw, kg) = each(
+    ("ship,T{other},B{bin},", held + 1),
+    ("move,,B{bin},B{other}", held + 1),
+    ("cleanout,,B{bin},", held + 1),
+    ("cleanout,,B{bin},", held - 1),
+  )
+  end = if is_usual { "\n" } else { ",\n" }
+  refill = "{date},deliver,Refill,,B{bin},10,Bo,9{end}{date},ship,T{other},B{bin},,1,,{end}"
+  segment_bytes = each(100, max_bytes)
+  line = lines.size + 1
+  text = lines.join("")
+  _ = parse("{text}{date},{draw},{held},,{end}{refill}", scanner.everything, segment_bytes)
+  _ = parse(
+    "{text}{date},{draw},{kg},,{end}{refill}",
+    scanner.everything,
+    segment_bytes,
+  ) catch fault {
+    expect fault.line == line
+    return
+  }
+
+  panic("{kg} kg was accepted from a bin with {held}")
+}
+
+test "an empty bin can't be turned, in a usual row or any other" {
+  expect complaint("2026-09-02,move,,B,B,{each("1", "\"1\"")},,")
+    == "can't take 1 kg from bin B, which holds 0 kg"
 }

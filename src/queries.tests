@@ -94,3 +94,17 @@ test "the answers match plain replay over a season" {
 }
 
 test "a ledger with no rows has no shipments" { expect_answers(replay.of_steps([])) }
+
+test "traces are ranked by their estimates, until those fall below 1e-100 kg" {
+  // Each round dilutes the first two deliveries a trillionfold, and the second is the larger.
+  (rounds, expected) = each((8, ["D1", "D0"]), (9, ["D0", "D1"]))
+  var steps: List<Step> = [:deliver(0, 1), :deliver(0, 2)]
+  for _ in 0..rounds {
+    steps.extend([:deliver(0, 1_000_000_000_000), :move(0, 1, :all_but_one_kg)])
+  }
+
+  steps.push(:ship(0, 0, :everything))
+  parsed = ledger.parse(replay.of_steps(steps).csv)
+  found = listed(parsed, parsed.places.shipments.values(), 1, :kg)
+  expect found.last_items(2).map(suspect => kept.name(parsed, suspect.delivery)) == expected
+}

@@ -18,6 +18,8 @@ pub data Refused {}
 pub const max_bytes = 1 << 20
 pub const least_delivery_bytes = 30
 
+claim max_bytes.ceil_div(least_delivery_bytes) <= u16.max_value()
+
 // Each segment numbers its own bins, shipments, sweepings and parcels.
 pub type Entry =
   | day(time.Date)

@@ -69,3 +69,5 @@ test "a sum that can't be counted is refused" {
   segment.ship(1, 0, Int.max_value())
   expect segment.ship(1, 0, 1) fails Refused {}
 }
+
+expect "2026-09-01,deliver,D,,A,1,F,9\n".size == least_delivery_bytes

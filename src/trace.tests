@@ -106,3 +106,14 @@ test "each delivery and shipment is counted once, at the edges of a word and of 
   parsed = ledger.parse(replay.of_steps([]).csv + rows.join(""))
   expect contact_counts(parsed) == List.filled_by(count, n => n + 1)
 }
+
+test "a minute fraction of a huge delivery still fills a small shipment" {
+  rows = """
+    2026-09-01,deliver,D0,,A,9000000000000000000,Ames,12
+    2026-09-01,move,,A,B,1,,
+    2026-09-0{each(1, 2)},deliver,D1,,B,3,Bo,12
+    2026-09-03,ship,T,B,,1,,
+    """
+  parsed = ledger.parse(replay.of_steps([]).csv + rows)
+  expect ((first_kg_in(parsed, "T") else 0.0) - 0.25).abs() <= tolerance
+}

@@ -37,6 +37,12 @@ echo '2026-09-02,ship,T2,A,,41,,' >> ledger.csv
 expect_exit 1 "$PROGRAM" bins - < ledger.csv
 expect_text err "line 4: can't take 41 kg from bin A, which holds 40 kg"
 
+# No segment can have more deliveries than these, which are as short as any.
+head -n 1 ledger.csv > dense.csv
+yes '2026-09-01,deliver,D,,A,1,F,9' | head -n 100000 >> dense.csv
+expect_exit 1 "$PROGRAM" makeup dense.csv T1
+expect_text err "line 3: there's already a delivery D"
+
 expect_exit 2 "$PROGRAM" bins missing
 expect_text err 'no such file or folder'
 
