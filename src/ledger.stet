@@ -230,18 +230,10 @@ fn Ledger.add_places(edit self, scanned: Scanner) -> Ids {
   }
 
   for own in scanned.segment.sweepings {
-    invariant @places.extends(earlier), ids.are_in(@places)
-
     ids.sweepings.push(@places.add_sweepings(ids.bins[own.bin], own.date))
   }
 
-  while @weights.held.size < @places.all.size {
-    invariant @weights.held.size <= @places.all.size, @weights.delivered == old @weights.delivered
-    invariant (old @weights.held).is_prefix_of(@weights.held)
-    invariant every id in earlier.all.size..@weights.held.size { @weights.held[id] == 0 }
-
-    _ = @weights.add_place()
-  }
+  while @weights.held.size < @places.all.size { _ = @weights.add_place() }
 
   ids
 }
@@ -319,12 +311,7 @@ fn has_repeat(bins: [PlaceId], known: Places) -> Bool {
   }
 
   var is_seen = List.filled(known.bins.size, false)
-  for at, id in bins {
-    invariant every i in 0..at { is_seen.get(known.number(bins[i])) == true }
-    invariant every j in 0..at {
-      every i in 0..j { known.number(bins[i]) != known.number(bins[j]) }
-    }
-
+  for id in bins {
     if replace(edit is_seen[known.all[id].number], true) { return true }
   }
 

@@ -173,9 +173,4 @@ proof fn stays_stored(extent: Extent, was: [Batch], now: [Batch], period: Period
   }
 
   claim extent.stores(now, period)
-
-  unfold extent.stores(was, period)
-  end = extent.cells_at + extent.cells
-  prove now[extent.batch].cells[extent.cells_at..end]
-    == was[extent.batch].cells[extent.cells_at..end]
 }

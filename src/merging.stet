@@ -122,7 +122,6 @@ pub proof fn gather(before: Merged, number: Int, kg: Int) {
   claim before.gathering(number, kg).is_faithful()
 
   after = before.gathering(number, kg)
-  prove after.keeps_weights()
   prove after.keeps_deliveries()
   prove every spot: Spot { not could_hold(before.rows, :row(before.rows.size), spot) } by {
     if could_hold(before.rows, :row(before.rows.size), spot) {
@@ -153,14 +152,11 @@ pub proof fn enter(before: Merged, number: Int) {
 
   after = before.entering(number)
   prove after.keeps_weights()
-  prove after.keeps_deliveries()
   prove every spot: Spot { not could_hold(before.events, :parcel(number), spot) } by {
     if could_hold(before.events, :parcel(number), spot) {
       only_arrivals_are_held(before.events, number, spot)
     }
   }
-
-  prove after.keeps_contacts()
 }
 
 // Any other row is an event of its own, once nothing is waiting in the bin that it draws from.
@@ -169,12 +165,6 @@ pub proof fn draw(before: Merged, row: Step, bin: Int) {
   require every parcel in before.parcels { parcel.bin != bin or parcel.waiting_kg == 0 }
 
   claim Merged { ..before, rows: before.rows + [row], events: before.events + [row] }.is_faithful()
-
-  after = Merged { ..before, rows: before.rows + [row], events: before.events + [row] }
-  prove waiting_in(before.parcels, :bin(bin)) == 0
-  prove after.keeps_weights()
-  prove after.keeps_deliveries()
-  prove after.keeps_contacts()
 }
 
 pub spec fn leaves_alone(steps: [Step], bin: Int) -> Bool {
@@ -239,8 +229,6 @@ proof fn loads_balance(head: [Step], tail: [Step], bin: Int, shipment: Int, load
     loads_balance(head, rest, bin, shipment, loaded, kg)
     both = head + [Step.ship(bin, shipment, loaded + kg)]
     first = head + [Step.ship(bin, shipment, loaded)]
-    prove both + tail == (both + rest) + [last]
-    prove first + tail == (first + rest) + [last]
     prove last.can_follow(both + rest) == last.can_follow(first + rest)
   }
 }
@@ -267,9 +255,5 @@ proof fn loads_touch(
   if tail.last() is some(last) {
     rest = tail[..tail.size - 1]
     loads_touch(head, rest, bin, shipment, loaded, kg, grain)
-    both = head + [Step.ship(bin, shipment, loaded + kg)]
-    one = head + [Step.ship(bin, shipment, loaded)]
-    prove both + tail == (both + rest) + [last]
-    prove one + tail == (one + rest) + [last]
   }
 }

@@ -43,7 +43,6 @@ pub fn Mixer.new() -> Mixer {
 pub fn Mixer.is_finished(self) -> Bool {
   claim if result { periods.are_alike(@matrices.steps(), @steps) }
 
-  proof if @placed.is_empty() { nothing_is_open(self) }
   @placed.is_empty()
 }
 

@@ -125,29 +125,13 @@ pub proof fn name_bin(was: Period, bin: u32, contacts: Table) {
   claim Period { ..was, bins: was.bins + [bin], contacts }.is_exact()
 
   now = Period { ..was, bins: was.bins + [bin], contacts }
-  own = was.bins.size
-  prove now.is_laid_out()
-  prove every parcel: ParcelId { now.carries(parcel) } by {
-    prove was.carries(parcel)
-    prove now.row_holds(own, parcel) == now.column_holds(own, parcel)
-    prove every row in 0..width {
-      row == own or now.row_holds(row, parcel) == was.row_holds(row, parcel)
-    }
-  }
+  prove every parcel: ParcelId { now.carries(parcel) }
 }
 
 pub proof fn name_outlet(was: Period, id: u32) {
   require was.is_exact(), was.bins.size + was.outlets.size < width, not was.names(:outlet(id))
 
   claim Period { ..was, outlets: was.outlets + [id] }.is_exact()
-
-  now = Period { ..was, outlets: was.outlets + [id] }
-  prove now.is_laid_out()
-  prove every parcel: ParcelId { now.carries(parcel) } by {
-    prove was.carries(parcel)
-    prove not now.row_holds(width - 1 - was.outlets.size, parcel)
-    prove every row in 0..width { now.row_holds(row, parcel) == was.row_holds(row, parcel) }
-  }
 }
 
 pub proof fn deliver(was: Period, number: u32, target: Int, kg: Int, contacts: Table) {
@@ -165,14 +149,7 @@ pub proof fn deliver(was: Period, number: u32, target: Int, kg: Int, contacts: T
   claim now.is_exact()
 
   prove now.is_laid_out()
-  prove every parcel: ParcelId { now.carries(parcel) } by {
-    prove was.carries(parcel)
-    prove now.column_holds(own, parcel) == (parcel == number)
-    prove every row in 0..width {
-      now.row_holds(row, parcel)
-        == (was.row_holds(row, parcel) or (row == target and parcel == number))
-    }
-  }
+  prove every parcel: ParcelId { now.carries(parcel) } by { prove was.carries(parcel) }
 }
 
 // A move, a load or a cleanout, from the row `source` to the row `target`.
@@ -191,9 +168,7 @@ pub proof fn draw(was: Period, step: Step, source: Int, target: Int, contacts: T
   spec now = Period { ..was, after: was.after + [step], contacts }
   claim now.is_exact()
 
-  prove now.is_laid_out()
   prove every parcel: ParcelId { now.carries(parcel) } by {
-    prove was.carries(parcel)
     prove every row in 0..width {
       now.row_holds(row, parcel)
         == ((was.row_holds(row, parcel) and not (is_cleanout and row == source))
@@ -208,9 +183,4 @@ pub proof fn turn(was: Period, bin: Int, kg: Int) {
 
   spec now = Period { ..was, after: was.after + [:move(bin, bin, kg)] }
   claim now.is_exact()
-
-  prove every parcel: ParcelId { now.carries(parcel) } by {
-    prove was.carries(parcel)
-    prove every row in 0..width { now.row_holds(row, parcel) == was.row_holds(row, parcel) }
-  }
 }

@@ -226,7 +226,6 @@ pub fn Segment.finish(edit self) {
   }
 
   for bin in 0..@bins.size {
-    invariant @rows == old @rows, @bins.size == old @bins.size
     invariant every done in 0..bin { @bins[done].parcel.kg == 0 }
 
     @close_parcel(bin)

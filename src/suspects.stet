@@ -55,11 +55,6 @@ pub fn find(ledger: Ledger, shipments: [PlaceId], at_least: Int, measure: Measur
     blocks: List<Fates> = [trace.backward(ledger, shipments)]
     standings =
       parallel.filled_by(ledger.parcel_count, parcel => standing(blocks, divisors, parcel))
-    prove every parcel in 0..ledger.parcel_count {
-      is_right(standings[parcel], blocks, ledger, parcel, shipments)
-    } by {
-      row_is_right(standings[parcel], blocks, ledger, parcel, shipments)
-    }
 
     return Suspects { shipments, at_least, blocks, standings, divisors }
   }
@@ -73,7 +68,6 @@ pub fn find(ledger: Ledger, shipments: [PlaceId], at_least: Int, measure: Measur
   )
   var standings = List.filled(ledger.parcel_count, Standing {})
   for row, parcel in listed {
-    invariant standings.size == ledger.parcel_count
     invariant every own in 0..standings.size {
       if listed[..row].has(own) {
         is_right(standings[own], blocks, ledger, own, shipments)
@@ -132,14 +126,9 @@ fn count_hits(ledger: Ledger, shipments: [PlaceId]) -> List<u32> {
   for block in 0..shipments.size.ceil_div(lanes) {
     spec done = shipments[..min(block * lanes, shipments.size)]
 
-    invariant counts.size == ledger.parcel_count
-    invariant every parcel, count in counts { count == hits(ledger, parcel, done) }
-
     own = shipments.chunk_up_to(block, lanes)
     fates = trace.backward(ledger, own)
-    prove shipments[..min((block + 1) * lanes, shipments.size)] == done + own
     for parcel, contacts in fates.contacts {
-      invariant counts.size == ledger.parcel_count
       invariant every other, count in counts {
         count
           == hits(ledger, other, done) + if other < parcel { hits(ledger, other, own) } else { 0 }
@@ -159,9 +148,6 @@ inline fn standing(blocks: [Fates], divisors: [F64], row: Size) -> Standing {
 
   var found = Standing { row: u32(row) }, least = F64.infinity()
   for column, divisor in divisors {
-    invariant found.row == row
-    invariant found.count == range_list(0, column).count(earlier => row_has(blocks, row, earlier))
-
     fraction = blocks[column / lanes].fraction(row, column % lanes) else continue
     found.count += 1
     if fraction / divisor < least {

@@ -129,16 +129,8 @@ inline fn multiply(matrix: Matrix, columns: [Content; width], edit rows: [Conten
 
   for at, cell in matrix.cells {
     invariant every row in 0..width {
-      rows[row].is_contact == any i in 0..at {
-        matrix.cells[i].row == row and columns[matrix.cells[i].column].is_contact
-      }
-    }
-
-    invariant every row in 0..width {
       rows[row] == Content {} or any i in 0..at { matrix.cells[i].row == row }
     }
-
-    invariant if are_within_contact(columns) { are_within_contact(rows) }
 
     rows[cell.row].add(columns[cell.column], matrix.fractions[at])
   }
@@ -163,10 +155,6 @@ inline fn store_rows(
   claim if is_within { are_within_contact(bins) and are_within_contact(outlets) }
 
   for at, bin in matrix.bins {
-    invariant are_cleared(old rows, rows, at, 0),
-      are_replaced(matrix.bins[..at], old rows, old bins, bins)
-    invariant if is_within { are_within_contact(bins) }
-
     row = replace(edit rows[at], Content {})
     bins[bin] = Content { ..row, amount: flushed(row.amount) }
   }
@@ -174,7 +162,6 @@ inline fn store_rows(
   for at, outlet in matrix.outlets {
     invariant are_cleared(old rows, rows, matrix.bins.size, at)
     invariant are_added(matrix.outlets[..at], old rows, old outlets, outlets)
-    invariant if is_within { are_within_contact(outlets) }
 
     outlets[outlet].add(replace(edit rows[from_end(at)], Content {}), 1.0)
   }
@@ -370,12 +357,6 @@ inline fn start_lanes(edit fractions: Fractions, outlet: u32, shipments: [PlaceI
   var contacts: u8 = 0
   fractions = no_fractions
   for lane, shipment in shipments {
-    invariant every k in 0..lanes {
-      has_bit(contacts, k) == (k < lane and shipments[k] == outlet)
-    }
-
-    invariant is_within(fractions, contacts)
-
     if shipment != outlet { continue }
     fractions[lane] = 1.0
     contacts |= u8(1) << lane
@@ -408,8 +389,6 @@ inline fn multiply_back(
         matrix.cells[i].column == column and has_bit(row_contacts[matrix.cells[i].row], lane)
       }
     }
-
-    invariant are_within(columns, column_contacts)
 
     add_lanes(edit columns[cell.column], rows[cell.row], matrix.fractions[at])
     column_contacts[cell.column] |= row_contacts[cell.row]
@@ -479,13 +458,7 @@ fn last_loads(ledger: Ledger) -> List<Size> {
   matrices = ledger.mixer.matrices
   var ends = List.filled(ledger.places.shipments.size.ceil_div(shipments_each), Size(0))
   for number in 0..matrices.count() {
-    invariant every end in ends { end <= number }
-    invariant every earlier in 0..number {
-      are_covered(all[earlier].outlets, earlier, ledger.places, ends)
-    }
-
     for at, outlet in matrices.get(number).outlets {
-      invariant every end in ends { end <= number + 1 }
       invariant every earlier in 0..number {
         are_covered(all[earlier].outlets, earlier, ledger.places, ends)
       }

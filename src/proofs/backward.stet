@@ -94,12 +94,12 @@ proof fn one_period(stored: Matrices, number: Int, parcel: ParcelId, shipment: I
     period.row_holds(row, parcel) and row_leads(all, number, row, shipment)
   }
 
-  by_column = any column in 0..width {
+  prove is_on_its_way(all, number + 1, parcel, shipment) == (is_bypassed or by_row)
+
+  // This is why the direction doesn't matter: both sides look for the same cell of the table.
+  prove by_row == any column in 0..width {
     period.column_holds(column, parcel) and column_leads(all, number, column, shipment)
   }
-
-  prove is_on_its_way(all, number + 1, parcel, shipment) == (is_bypassed or by_row)
-  prove by_row == by_column
 }
 
 // How often the parcel is delivered before the period `number`.

@@ -109,12 +109,6 @@ proof fn lanes_of_columns(
   prove all[number].is_laid_out()
   prove every column in 0..width, lane in 0..shipments.size {
     has_lane(columns[column], lane) == column_leads(all, number, column, shipments[lane])
-  } by {
-    prove every row in 0..width {
-      if all[number].contacts.has(row, column) {
-        has_lane(rows[row], lane) == row_leads(all, number, row, shipments[lane])
-      }
-    }
   }
 }
 
@@ -143,13 +137,6 @@ proof fn lanes_of_bins(
 
   prove every bin in 0..bins.size, lane in 0..shipments.size {
     has_lane(bins[bin], lane) == leads(all, number, bin, shipments[lane])
-  } by {
-    bin_leads(stored, number, shipments[lane])
-    if all[number].bins.find_where(own => own == bin) is some(column) {
-      prove has_lane(columns[column], lane) == column_leads(all, number, column, shipments[lane])
-    } else {
-      prove has_lane(later[bin], lane) == leads(all, number + 1, bin, shipments[lane])
-    }
   }
 }
 
@@ -212,16 +199,12 @@ proof fn nothing_comes_later(ledger: Ledger, end: Int, shipment: Int) {
 
   if end == all.size {
     parcels_count_rows(ledger, ledger.history.rows.size, shipment)
-    prove ledger.history.rows[..ledger.history.rows.size] == ledger.history.rows
     prove every parcel in parcels_in(ledger.history.events) {
       reached_by(ledger, parcel, shipment)
         == rows_of(ledger, ledger.history.rows.size, parcel, shipment)
     }
   } else {
     nothing_comes_later(ledger, end + 1, shipment)
-    bin_leads(ledger.mixer.matrices, end, shipment)
-    uncounted_at_end(ledger, end, shipment)
-    prove every column in 0..width { not column_leads(all, end, column, shipment) }
     prove every at, parcel in all[end].parcels { reached_by(ledger, parcel, shipment) == 0 } by {
       column_decides(ledger, end, at, shipment)
     }

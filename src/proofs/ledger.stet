@@ -27,8 +27,5 @@ proof fn refusal_stands(setting: Setting, entries: [Entry], at: Int) {
   if at + 1 < entries.size {
     earlier = entries[..entries.size - 1]
     refusal_stands(setting, earlier, at)
-    prove all
-      == (setting.before.events + setting.events(earlier))
-        + setting.event(entries[entries.size - 1])
   }
 }

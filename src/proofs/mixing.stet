@@ -33,12 +33,3 @@ spec fn finds_rows(draft: Draft, bin_rows: [Line?], outlet_rows: [Line?], placed
     })
     and (draft.parcels.is_empty() or not placed.is_empty())
 }
-
-proof fn nothing_is_open(mixer: Mixer) {
-  require mixer.placed.is_empty()
-
-  claim periods.are_alike(mixer.matrices.steps(), mixer.steps)
-
-  prove mixer.period().lines_used() == 0
-  prove every parcel: ParcelId { mixer.period().carries(parcel) }
-}

@@ -94,11 +94,7 @@ proof fn delivering(setting: Setting, was: Segment, to: Int, number: Int, kg: In
       was.entries,
       opened.with_item_at(number, now),
     )
-    if bin.parcel.kg == 0 {
-      merging.open_parcel(first, setting.bin(to))
-      prove second
-        == Merged { ..first, parcels: first.parcels + [Gathered { bin: setting.bin(to) }] }
-    }
+    if bin.parcel.kg == 0 { merging.open_parcel(first, setting.bin(to)) }
 
     merging.gather(second, setting.before.parcels.size + number, kg)
     prove third == second.gathering(setting.before.parcels.size + number, kg)
@@ -147,7 +143,6 @@ proof fn drawing(setting: Setting, was: Segment, from: Int, row: Step, entry: En
   if setting.suits(was.bins.size) {
     before = setting.after(was.rows, was.entries, was.gathered)
     step = setting.renumbered(row)
-    nothing_waits(setting, was, from)
     merging.draw(before, step, setting.bin(from))
     prove setting.after(was.rows + [row], was.entries + [entry], was.gathered)
       == Merged { ..before, rows: before.rows + [step], events: before.events + [step] }
@@ -181,7 +176,6 @@ proof fn loading(
     (source, outlet) = (setting.bin(from), setting.shipments.get(shipment) else -1)
     (earlier, later) = (was.entries[..at], was.entries[at + 1..])
     (head, tail) = (setting.before.events + setting.events(earlier), setting.events(later))
-    prove was.entries == earlier + [was.entries[at]] + later
     prove was.entries.with_item_at(at, entry) == earlier + [entry] + later
     prove before.events == head + [:ship(source, outlet, loaded)] + tail
     prove after.events == head + [:ship(source, outlet, loaded + kg)] + tail

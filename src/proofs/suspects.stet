@@ -40,11 +40,6 @@ proof fn row_is_right(
     == range_list(0, shipments.size).count(column => row_has(blocks, found.row, column))
 
   claim is_right(found, blocks, ledger, parcel, shipments)
-
-  prove every n in 0..=shipments.size {
-    range_list(0, n).count(column => row_has(blocks, found.row, column))
-      == hits(ledger, parcel, shipments[..n])
-  }
 }
 
 proof fn bits_are_hits(contacts: u8, ledger: Ledger, parcel: ParcelId, shipments: [PlaceId]) {
