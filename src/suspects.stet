@@ -44,6 +44,12 @@ pub fn find(ledger: Ledger, shipments: [PlaceId], at_least: Int, measure: Measur
     result.is_listed(parcel) == (hits(ledger, parcel, shipments) >= at_least)
   }
 
+  // The tiers of the ranking go by this count.
+  claim every parcel, found in result.standings {
+    found.count == hits(ledger, parcel, shipments)
+      or (found.count == 0 and not result.is_listed(parcel))
+  }
+
   claim every parcel in 0..ledger.parcel_count, column in 0..shipments.size {
     if result.is_listed(parcel) {
       result.shows(parcel, column) == ledger.could_hold(parcel, :outlet(shipments[column]))
