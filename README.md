@@ -86,26 +86,45 @@ each make it up to six times as long, and the last also takes about 50 MB more. 
 refused, or that comes through a pipe, is held in memory whole.
 
 ## What's proved, and what's tested
-Proved:
-- The weights of all bins, shipments and sweepings always add up to what was delivered, and none is
-  negative. An event changes only the places that it names, by exactly its weight.
-- An event's weight is refused exactly when it overdraws a bin, is a cleanout that leaves grain behind,
-  or takes the total delivered past 2^63 - 1 kg.
-- In one period's table of contact, a place gains exactly the contacts of what goes into it, whatever
-  the weight. It loses them only at its own cleanout, which clears them all and passes them to the
-  sweepings.
+src/history.stet says what a ledger means, one row at a time. The proofs start once a row's cells have
+been read and its names have become numbers. They stop at the answers behind each report, before those
+are sorted and printed.
 
-The events here are parcels and draws, as above. Making them from the rows is only tested.
+Proved, for any rows and however they're cut into segments and periods:
+- **Weights.** Each bin, shipment and sweepings weighs exactly what its rows add up to. Together they
+  weigh what was delivered, and none is negative.
+- **Refusals.** A ledger is only accepted if no single row overdraws a bin, and each cleanout takes
+  exactly what's left. Weighing refuses nothing else, apart from a total past 2^63 - 1 kg.
+- **What a contact is.** A delivery has contact with a place exactly when one kernel of it could have
+  made the trip there, whatever the weights. A bin loses a contact only at its own cleanout, which
+  clears them all.
+- **Merging.** Gathering rows into parcels and draws keeps every kilogram and every overdraw. Each
+  delivery has just the contacts that its parcel has.
+- **Mixing.** The matrices are built from just the events that were weighed, in order, and each draw is
+  divided by what its bin held just before. A bin starts a period in contact with its own grain and no
+  other, and a stored matrix has a cell for exactly its period's contacts.
+- **Answers.** `reach` finds exactly the places that a delivery has contact with, and `shipments` counts
+  exactly the deliveries that have contact with each. `makeup` and `explain` pick exactly the parcels
+  that have contact with enough of the shipments, and say rightly which ones.
+- **No estimate without contact.** Both the forward pass of `reach` and the backward pass of `makeup`
+  and `explain` estimate 0 wherever there's no contact.
+
+Checked at run time, where only a bug could fail the check, and the command would then stop:
+- No two of a segment's bin numbers are the same bin, which merging relies on.
+- A question is only asked of a ledger that has all of its matrices.
+- Each fraction in a matrix is a number from 0 to 2.
+- Indexes and other arithmetic, where the compiler hasn't shown them to be safe.
 
 Only tested:
-- Reading the CSV. On generated ledgers in many styles, whole and damaged, the quick reader refuses
-  exactly what the plain one does, and otherwise gives the same weights.
-- Turning a period's table into a matrix, and carrying contacts and shares from one period to the
-  next. On generated ledgers, the contacts equal those of a plain replay (src/replay.tests), and the
-  shares are within a billionth of its shares. So are the answers behind each report.
-- Sorting and printing the reports. The long ones are compared with plain versions
-  (src/plain_reports.tests).
+- **The sizes of the estimates,** for shares and protein. On generated ledgers they're within a
+  billionth of those of a plain replay (src/replay.tests).
+- **Reading the CSV:** cutting the file into segments and rows, matching names, the order of dates,
+  repeated deliveries, and keeping each delivery's name and weight with its parcel. On generated ledgers
+  in many styles, whole and damaged, the quick reader refuses exactly what the plain one does, and
+  otherwise gives the same weights. The line and the reason for a refusal are only tested too.
+- **Listing a parcel's deliveries, sorting and printing.** The contacts and shares that are printed are
+  compared with the replay's, and the long reports with plain versions (src/plain_reports.tests).
 - Every command on 200,000 deliveries and on a million, against a second replay (test/large.py and
   test/terminal.py).
 
-Indexes and other arithmetic are checked at run time, where the compiler hasn't shown them to be safe.
+The longer proofs are in src/merging.stet, src/periods.stet and src/proofs/. None of them runs.
