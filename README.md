@@ -94,15 +94,15 @@ Proved, for any rows and however they're cut into segments and periods:
 - **Weights.** Each bin, shipment and sweepings weighs exactly what its rows add up to. Together they
   weigh what was delivered, and none is negative.
 - **Refusals.** A ledger is only accepted if no single row overdraws a bin, and each cleanout takes
-  exactly what's left. Weighing refuses nothing else, apart from a total past 2^63 - 1 kg.
+  exactly what's left. Weighing refuses nothing else, apart from a sum past 2^63 - 1 kg.
 - **What a contact is.** A delivery has contact with a place exactly when one kernel of it could have
   made the trip there, whatever the weights. A bin loses a contact only at its own cleanout, which
   clears them all.
 - **Merging.** Gathering rows into parcels and draws keeps every kilogram and every overdraw. Each
   delivery has just the contacts that its parcel has.
-- **Mixing.** The matrices are built from just the events that were weighed, in order, and each draw is
-  divided by what its bin held just before. A bin starts a period in contact with its own grain and no
-  other, and a stored matrix has a cell for exactly its period's contacts.
+- **Mixing.** The mixer is given just the events that were weighed, in order, and with each draw what
+  its bin held just before. A bin starts a period in contact with its own grain and no other, and a
+  stored matrix has a cell for exactly its period's contacts.
 - **Answers.** `reach` finds exactly the places that a delivery has contact with, and `shipments` counts
   exactly the deliveries that have contact with each. `makeup` and `explain` pick exactly the parcels
   that have contact with enough of the shipments, and say rightly which ones.
