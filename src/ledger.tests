@@ -53,6 +53,11 @@ test "a spreadsheet's export is read" {
   expect ledger.places.all == [places.Place { kind: :bin, number: 0, name: "A" }]
 }
 
+test "a row that only has a byte-order mark or a zero-width space is blank" {
+  ledger = parse("{header}{first_row}{each("\u{feff}", "\u{200b}")},,,,,,,\n")
+  expect ledger.weights.held == [100]
+}
+
 test "the header needs each column once" {
   expect parse(header).mixer.matrices.count() == 0
   expect parse("") fails Invalid { line: 1, message: "the header has no column date" }
