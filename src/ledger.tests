@@ -273,6 +273,13 @@ test "a row may end anywhere in a block" {
   expect_same_as_plain(header + first_row + row + each("", "2026-09-02,move,,A,B,1,,"), max_bytes)
 }
 
+// Both readers refuse the ledger, or both give it the same weights.
+fn expect_same_verdict(text: Str) {
+  plain: Text? = "{faults.check(text).weights.held}" catch _ { none }
+  quick: Text? = "{parse(text, scanner.weights_only).weights.held}" catch _ { none }
+  expect quick == plain
+}
+
 test "a usual row is held to the same rules as any other, wherever it's damaged" {
   row = each(
     "2026-09-02,deliver,D2,,A,15,Bo,12.5\n",
@@ -282,11 +289,34 @@ test "a usual row is held to the same rules as any other, wherever it's damaged"
   for at in 0..row.size {
     for damage in ["", ",", " ", "x", "\u{a0}"] {
       for end in [at, at + 1] {
-        text = header + first_row + row[..at] + damage + row[end..]
-        plain: Text? = "{faults.check(text).weights.held}" catch _ { none }
-        quick: Text? = "{parse(text, scanner.weights_only).weights.held}" catch _ { none }
-        expect quick == plain
+        expect_same_verdict(header + first_row + row[..at] + damage + row[end..])
       }
+    }
+  }
+}
+
+// Every character that counts as a space, as blank or as a control, by any of the library's tests.
+const unseen: List<Text> = List
+  .filled_by(0x1_0000, n => u32(n))
+  .filter_map(n => Char.of(n))
+  .filter(c => c.is_space() or c.is_unsafe_to_print() or "{c}".is_blank())
+  .map(c => "{c}")
+
+test "both readers treat a character that can't be seen alike, in any cell of any row" {
+  row = each(
+    "2026-09-02,deliver,D2,,A,15,Bo,12.5",
+    "2026-09-02,ship,T,A,,15,,",
+    "2026-09-02,move,,A,B,15,,",
+    "2026-09-02,cleanout,,A,,100,,",
+    ",,,,,,,",
+  )
+  var cells = row.split(',').map(cell => "{cell}")
+  column = each(0..cells.size)
+  usual = copy cells[column]
+  for odd in unseen {
+    for cell in Set.of(["{odd}", "{odd}{usual}", "{usual}{odd}"]) {
+      cells[column] = cell
+      expect_same_verdict("{header}{first_row}{cells.join(",")}\n")
     }
   }
 }
