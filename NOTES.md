@@ -22,6 +22,8 @@
 
 ## Other rules
 - Bins start empty and clean. Opening stock is entered as a delivery.
+- An empty line is skipped. So is a row below the header whose cells are all blank, even if they have
+  spaces or zero-width characters in them.
 - A move from a bin to itself (turning it) is allowed, and changes nothing.
 - `makeup` and `explain` list equal estimates in the ledger's order, and one below 1e-100 kg counts as 0.
   Estimates are floats, so two that are equal only on paper may come in either order, and one that's

@@ -145,11 +145,10 @@ inline fn date_bytes(text: [u8], start: Int) -> (u64, u16) {
   (text.load_le64(start), text.load_le16(start + 8))
 }
 
-// Returns false if the cell is blank.
-fn Scanner.read_date(edit self, text: [u8], cell: Span) -> Bool fails Refused {
+// Returns false if the cell isn't a date. It's for rows.stet to say whether the row is blank.
+fn Scanner.read_date(edit self, text: [u8], cell: Span) -> Bool {
   date = trimmed(text, cell)
-  if date.size == 0 { return false }
-  day = time.Date.parse(date.of(text)) else fail Refused {}
+  day = time.Date.parse(date.of(text)) else return false
   if date_bytes(text, date.start) != @date_bytes { @segment.start_day(day) }
   @date_bytes = date_bytes(text, date.start)
   true
