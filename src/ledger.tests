@@ -72,6 +72,10 @@ test "the header needs each column once" {
   }
 }
 
+test "two other columns may have the same name" {
+  expect parse("unit,unit,{header}kg,%,{first_row}").listed() == [("D1", "Ames", 100, 12.5)]
+}
+
 test "weights that don't balance are refused" {
   overdrawn = "can't take 101 kg from bin A, which holds 100 kg"
   expect complaint("2026-09-02,move,,A,B,101,,") == overdrawn
