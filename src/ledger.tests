@@ -76,6 +76,30 @@ test "two other columns may have the same name" {
   expect parse("unit,unit,{header}kg,%,{first_row}").listed() == [("D1", "Ames", 100, 12.5)]
 }
 
+// A column that isn't one of the eight. A heading that's none is the same as the one before.
+data Other { position: u8, heading: Text?, cell: Text }
+
+test "other columns change nothing, whatever they're called and whatever they hold" (
+  others: List<Other>,
+) {
+  text = "{header}{first_row}2026-09-03,move,,A,B,60,,\n2026-09-03,ship,T,B,,10,,\n"
+  var rows = csv.rows(text, ','), heading: Text = "note"
+  for other in others {
+    heading = other.heading else heading
+    if faults.Column.from_name(unicode.trim(heading)) is not none { continue }
+    at = Int(other.position) % (rows[0].size + 1)
+    for n, edit row in rows {
+      row.insert(at, if n == 0 { heading } else { other.cell })
+    }
+  }
+
+  var writer = csv.Writer.for_programs(',')
+  for row in rows { writer.write_row(row) }
+  wider = writer.take_text()
+  expect faults.check(wider).weights.held == [40, 50, 10]
+  expect parse(wider).weights.held == [40, 50, 10] and parse(wider).listed() == parse(text).listed()
+}
+
 test "weights that don't balance are refused" {
   overdrawn = "can't take 101 kg from bin A, which holds 100 kg"
   expect complaint("2026-09-02,move,,A,B,101,,") == overdrawn
