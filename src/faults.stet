@@ -24,12 +24,17 @@ pub fn check(bytes: [u8]) -> Checked fails Invalid {
   }
 
   {
-    var reader = csv.named_reader(text, ','), checked = Checked {}
-    positions = positions_in(reader.names)
+    var reader = csv.reader(text, ','), checked = Checked {}
+    layout = read_header(edit reader)
     while reader.next() {
+      row = Row { line: reader.line, cells: reader.row, positions: layout.positions }
+      if row.cells.size != layout.cell_count {
+        fail row.invalid("a row has a different number of cells than the header")
+      }
+
       // A spreadsheet saves a blank row as a line of commas.
-      if reader.row.all(cell => cell.is_blank()) { continue }
-      checked.add_row(Row { line: reader.line, cells: reader.row, positions })
+      if row.cells.all(cell => cell.is_blank()) { continue }
+      checked.add_row(row)
     }
 
     checked
@@ -48,9 +53,18 @@ pub table Action | unused: List<Column> {
   cleanout       | [:id, :to, :farmer, :protein]
 }
 
-// Returns which cell of a row each Column is in.
-pub fn positions_in(header: [Text]) -> List<Size> fails Invalid {
-  Column.all.map(column => position_of(column, header))
+// `positions` says which of a row's `cell_count` cells each Column is in.
+pub data Layout { positions: List<Size>, cell_count: Size }
+
+pub fn Layout.is_usual(self) -> Bool { @cell_count == 8 and @positions.is_sorted() }
+
+// Reads the header as a row, since `csv.named_reader` wouldn't let other columns share a name.
+pub fn read_header(edit reader: csv.Reader) -> Layout fails Invalid | csv.ParseError {
+  header: [Text] = if reader.next() { reader.row } else { [] }
+  Layout {
+    positions: Column.all.map(column => position_of(column, header)),
+    cell_count: header.size,
+  }
 }
 
 fn position_of(column: Column, header: [Text]) -> Size {

@@ -66,7 +66,7 @@ test "the header needs each column once" {
     message: "the header has no column kg",
   }
 
-  expect parse(" to,{header}") fails Invalid {
+  expect parse("{each("to", " to")},{header}") fails Invalid {
     line: 1,
     message: "the header has the column to twice",
   }

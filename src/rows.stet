@@ -1,17 +1,12 @@
 // Cuts a stretch of the CSV file into rows, and each row into cells.
 import csv
 import masks
-import ./faults
+import ./faults { Layout }
 import ./names { Span, margin }
 import ./segment { Refused }
 
 // A row's cells, in the order of Column.
 pub type Cells = [Span; 8]
-
-// `positions` says which of a row's `cell_count` cells each Column is in.
-pub data Layout { positions: List<Size>, cell_count: Size }
-
-pub fn Layout.is_usual(self) -> Bool { @cell_count == 8 and @positions.is_sorted() }
 
 // Returns where the row that starts at `start` ends, just past a line break outside quotes.
 pub fn row_end(text: [u8], start: Size) -> Size? {
@@ -28,13 +23,9 @@ pub fn row_end(text: [u8], start: Size) -> Size? {
 pub fn header(text: [u8]) -> (Layout, Size)? fails Refused {
   start = text.skip(if text.starts_with("\u{feff}") { 3 } else { 0 }, line_breaks)
   end = try row_end(text, start)
-  line = text[..end].utf8() else fail Refused {}
-  {
-    headings = csv.named_reader(line, ',').names
-    (Layout { positions: faults.positions_in(headings), cell_count: headings.size }, end)
-  } catch _ {
-    fail Refused {}
-  }
+  var reader = csv.reader(text[..end].utf8() else fail Refused {}, ',')
+  layout = faults.read_header(edit reader) catch _ { fail Refused {} }
+  (layout, end)
 }
 
 const line_breaks = ascii_set("\r\n")
