@@ -72,6 +72,10 @@ test "the header needs each column once" {
   }
 }
 
+test "a fault in a header that follows empty lines is on the header's line" {
+  expect parse("\n\n{header.replace("kg", "lb")}") fails Invalid { line: 3, .. }
+}
+
 test "two other columns may have the same name" {
   expect parse("unit,unit,{header}kg,%,{first_row}").listed() == [("D1", "Ames", 100, 12.5)]
 }
