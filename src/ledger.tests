@@ -150,6 +150,44 @@ test "text in another encoding is refused" {
   }
 }
 
+// What comes before a row's own cells: some empty lines, and a note with some line breaks in it.
+data Lead { empty_lines: replay.Few, note_lines: replay.Few }
+
+test "a refusal gives the line that the faulty row starts on" (leads: [Lead; 4]) {
+  var rows: List<Text> = [
+    header.trim(),
+    first_row.trim(),
+    "2026-09-03,move,,A,B,60,,",
+    "2026-09-03,ship,T,B,,10,,",
+  ]
+  (faulty, good, bad) = each(
+    (0, "kg", "lb"),
+    (0, "kg", "to"),
+    (1, "12.5", "wet"),
+    (2, "09-03", "09-01"),
+    (2, ",,A", ",A"),
+    (3, "10", "61"),
+  )
+  rows[faulty] = rows[faulty].replace(good, bad)
+
+  ending = each("\n", "\r\n")
+  var text = "", line = 0
+  for n, lead in leads {
+    text.add(ending.repeat(lead.empty_lines))
+    if n == faulty { line = text.count("\n") + 1 }
+    text.add("\"{ending.repeat(lead.note_lines)}\",{rows[n]}{ending}")
+  }
+
+  refused_at: Int? = {
+    _ = parse(text)
+    none
+  } catch fault {
+    fault.line
+  }
+
+  expect refused_at == line
+}
+
 test "a repeated name is refused however far apart it is, and whatever is kept" {
   detail: Detail = each(
     scanner.weights_only,
