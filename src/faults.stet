@@ -62,19 +62,18 @@ pub fn Layout.is_usual(self) -> Bool { @cell_count == 8 and @positions.is_sorted
 pub fn read_header(edit reader: csv.Reader) -> Layout fails Invalid | csv.ParseError {
   header: [Text] = if reader.next() { reader.row } else { [] }
   Layout {
-    positions: Column.all.map(column => position_of(column, header)),
+    positions: Column.all.map(column => position_of(column, header, reader.line)),
     cell_count: header.size,
   }
 }
 
-fn position_of(column: Column, header: [Text]) -> Size {
+fn position_of(column: Column, header: [Text], line: Size) -> Size {
   is_wanted = header.map(name => name.trim() == column.name)
   if is_wanted.count(it => it) > 1 {
-    fail Invalid { line: 1, message: "the header has the column {column.name} twice" }
+    fail Invalid { line, message: "the header has the column {column.name} twice" }
   }
 
-  is_wanted.find(true)
-    else fail Invalid { line: 1, message: "the header has no column {column.name}" }
+  is_wanted.find(true) else fail Invalid { line, message: "the header has no column {column.name}" }
 }
 
 // `positions` says which cell each Column is in.
