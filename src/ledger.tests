@@ -72,6 +72,11 @@ test "the header needs each column once" {
   }
 }
 
+test "a heading may have any space around it that a cell may" {
+  space = each(" ", "\u{a0}", "\u{3000}")
+  expect parse(header.replace("kg", "{space}kg{space}") + first_row).weights.held == [100]
+}
+
 test "a fault in a header that follows empty lines is on the header's line" {
   expect parse("\n\n{header.replace("kg", "lb")}") fails Invalid { line: 3, .. }
 }

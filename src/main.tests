@@ -140,6 +140,19 @@ test "a name that isn't in the ledger is an error" with scenarios {
   })
 }
 
+test "spaces around a name on the command line don't count" with scenarios {
+  space = each(" ", "\u{a0}")
+  with_tool(() => {
+    for (padded, plain) in [
+      ("makeup harvest.csv 'T2{space}'", "makeup harvest.csv T2"),
+      ("reach harvest.csv '{space}D2'", "reach harvest.csv D2"),
+      ("explain harvest.csv T1 '{space}T2' 'T1{space}'", "explain harvest.csv T1 T2"),
+    ] {
+      expect run_command(padded) == run_command(plain)
+    }
+  })
+}
+
 test "a ledger that overdraws a bin gets no report" with scenarios {
   with_tool(() => {
     expect run_command("bins -", input: "{header}2026-09-01,ship,T1,A,,1,,\n") == CommandResult {
