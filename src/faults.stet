@@ -68,7 +68,7 @@ pub fn read_header(edit reader: csv.Reader) -> Layout fails Invalid | csv.ParseE
 }
 
 fn position_of(column: Column, header: [Text], line: Size) -> Size {
-  is_wanted = header.map(name => name.trim() == column.name)
+  is_wanted = header.map(name => unicode.trim(name) == column.name)
   if is_wanted.count(it => it) > 1 {
     fail Invalid { line, message: "the header has the column {column.name} twice" }
   }

@@ -231,7 +231,7 @@ fn expect_same_as_plain(bytes: [u8], segment_bytes: Size) {
   expect parse(bytes, scanner.weights_only, segment_bytes).weights.held == ledger.weights.held
 
   var reader = csv.named_reader(bytes.utf8() else panic("it was checked"), ',')
-  reader.rename_columns(name => name.trim())
+  reader.rename_columns(name => unicode.trim(name))
   var listed = List<(Text, Text, Int, F64)>()
   while reader.next() {
     cells =

@@ -3,6 +3,7 @@ import cli
 import cores
 import io
 import system
+import unicode
 import ./deliveries { DeliveryId }
 import ./faults
 import ./ledger { Ledger }
@@ -82,15 +83,16 @@ fn report(command: Command) {
     :shipments(file) => print(reports.shipments(read_ledger(file, Detail { totals: true })))
     :makeup(file, name) => {
       records = read_ledger(file, Detail { deliveries: :everyone })
-      shipment = shipment_named(records, name)
+      shipment = shipment_named(records, unicode.trim(name))
       listings.makeup(records, shipment, text => print(text))
     }
-    :reach(file, name) => {
+    :reach(file, typed) => {
+      name = unicode.trim(typed)
       records = read_ledger(file, Detail { deliveries: :named(name) })
       print(reports.reach(records, delivery_named(records, name)))
     }
     :explain(file, names, options) => {
-      distinct_names = Set.of(names).keys()
+      distinct_names = Set.of(names.map(name => unicode.trim(name))).keys()
       at_least = options.at_least else distinct_names.size
       if at_least > distinct_names.size {
         fail cli.invalid("graintrace", "--at-least is more than the number of shipments")
