@@ -109,6 +109,9 @@ Proved, for any rows and however they're cut into segments and periods:
 - **No estimate without contact.** Both the forward pass of `reach` and the backward pass of `makeup`
   and `explain` estimate 0 wherever there's no contact.
 
+One part of the reading is proved too: the shortcut for a weight of up to eight digits accepts just
+digits, and gives the number that they spell.
+
 Checked at run time, where only a bug could fail the check, and the command would then stop:
 - No two of a segment's bin numbers are the same bin, which merging relies on.
 - A question is only asked of a ledger that has all of its matrices.

@@ -212,6 +212,9 @@ fn any_weight(text: [u8], cell: Span) -> Kg fails Refused {
 inline fn short_number(word: u64, size: Int) -> Kg? {
   require 1 <= size <= 8
 
+  claim (result is not none) == every at in 0..8 { at >= size or '0' <= byte_at(word, at) <= '9' }
+  claim if result is some(kg) { kg == decimal(word, size) }
+
   digits = (word ^ 0x3030_3030_3030_3030) <<% (64 - 8 * size)
   if ((digits +% 0x7676_7676_7676_7676) | digits) & 0x8080_8080_8080_8080 != 0 { return none }
 
@@ -219,6 +222,15 @@ inline fn short_number(word: u64, size: Int) -> Kg? {
   pairs = ((digits *% (10 * 0x100 + 1)) >> 8) & 0x00ff_00ff_00ff_00ff
   fours = ((pairs *% (100 * 0x1_0000 + 1)) >> 16) & 0x0000_ffff_0000_ffff
   Int((fours *% (10_000 * 0x1_0000_0000 + 1)) >> 32)
+}
+
+spec fn byte_at(word: u64, at: Int) -> Int { Int((word >> (8 * at)) & 0xff) }
+
+// The number that a word's first `size` bytes spell, worked out a digit at a time.
+spec fn decimal(word: u64, size: Int) -> Int {
+  require size <= 8
+
+  if size <= 0 { 0 } else { 10 * decimal(word, size - 1) + byte_at(word, size - 1) - '0' }
 }
 
 inline fn require_blank(text: [u8], cell: Span) fails Refused {
