@@ -11,6 +11,17 @@
   an estimate. Possible contact doesn't depend on this.
 - **Do legs, pits and conveyors carry contact?** Only if the ledger moves grain through them as bins.
 - **What's the tolerance?** One billionth of the weight of the shipment or bin.
+- **Should names that look alike be refused?** `T1`, `t1` and `T1` with an invisible mark are three
+  shipments, and the first and last even print the same. So `makeup T1` leaves out a load that was
+  entered under another of them, with no warning. The alternative is to refuse such a ledger.
+- **Should a cell be allowed to run over several lines?** It is, as in any CSV. So two stray quotes,
+  such as ditto marks in a column of notes, make one cell of the rows between them, and those rows
+  are lost with no warning. The alternative is to refuse a cell that has a line break.
+- **Should a ledger have to show that it's complete?** It doesn't, so one that's cut short, or is still
+  being written, can get a report without its last rows, or with part of its last number. Requiring a
+  last line break would catch some of those, and only a closing row of totals would catch all.
+- **Should a cleanout of a bin that was never named be refused?** With 0 kg it's accepted, as a new bin.
+  So a misspelled cleanout goes unnoticed, and the real bin keeps its contacts.
 
 ## Rules that must always hold
 1. Every kilogram that was delivered is in a bin, in a shipment or in a cleanout's sweepings, exactly.

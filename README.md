@@ -88,7 +88,8 @@ refused, or that comes through a pipe, is held in memory whole.
 ## What's proved, and what's tested
 src/history.stet says what a ledger means, one row at a time. The proofs start once a row's cells have
 been read and its names have become numbers. They stop at the answers behind each report, before those
-are sorted and printed.
+are sorted and printed. They show that an answer is right if one is given, and not that a command
+always finishes.
 
 Proved, for any rows and however they're cut into segments and periods:
 - **Weights.** Each bin, shipment and sweepings weighs exactly what its rows add up to. Together they
@@ -113,6 +114,7 @@ One part of the reading is proved too: the shortcut for a weight of up to eight 
 digits, and gives the number that they spell.
 
 Checked at run time, where only a bug could fail the check, and the command would then stop:
+- The quick reader only refuses a ledger that the plain one refuses too.
 - No two of a segment's bin numbers are the same bin, which merging relies on.
 - A question is only asked of a ledger that has all of its matrices.
 - Each fraction in a matrix is a number from 0 to 2.
@@ -121,10 +123,11 @@ Checked at run time, where only a bug could fail the check, and the command woul
 Only tested:
 - **The sizes of the estimates,** for shares and protein. On generated ledgers they're within a
   billionth of those of a plain replay (src/replay.tests).
-- **Reading the CSV:** cutting the file into segments and rows, matching names, the order of dates,
-  repeated deliveries, and keeping each delivery's name and weight with its parcel. On generated ledgers
-  in many styles, whole and damaged, the quick reader refuses exactly what the plain one does, and
-  otherwise gives the same weights. The line and the reason for a refusal are only tested too.
+- **Reading the CSV:** cutting the file into segments and rows, handing every row to the proved code,
+  matching names, the order of dates, repeated deliveries, and keeping each delivery's name and weight
+  with its parcel. On generated ledgers in many styles, whole and damaged, the quick reader refuses
+  exactly what the plain one does, and otherwise gives the same weights. The line and the reason for a
+  refusal are only tested too.
 - **Listing a parcel's deliveries, sorting and printing.** The contacts and shares that are printed are
   compared with the replay's, and the long reports with plain versions (src/plain_reports.tests).
 - Every command on 200,000 deliveries and on a million, against a second replay (test/large.py and
