@@ -180,6 +180,66 @@ test "a fault in a file is reported with its line, even after names that are out
   })
 }
 
+// Every command refuses the ledger, whether it's in a file or comes on standard input.
+fn expect_refused(text: Str, complaint: Str) {
+  refusal = CommandResult { exit_code: 1, stderr: "graintrace: {complaint}\n" }
+  with_tool(() => {
+    scenarios.write_file("ledger.csv", text)
+    for command in ["bins @", "shipments @", "makeup @ T1", "reach @ D2", "explain @ T1"] {
+      expect run_command(command.replace("@", "ledger.csv")) == refusal
+      expect run_command(command.replace("@", "-"), input: text) == refusal
+    }
+  })
+}
+
+const line_break = "a cell has a line break in it; look for a stray quote"
+
+test "ditto marks can't swallow a row" with scenarios {
+  expect_refused(
+    """
+      date,event,id,from,to,kg,farmer,protein,note
+      2026-09-01,deliver,D1,,A,1000,Ames,12,wet
+      2026-09-01,deliver,D2,,A,1000,Brandt,12,"
+      2026-09-01,deliver,D3,,A,1000,Cho,12,"
+      2026-09-02,ship,T1,A,,1000,,,
+
+      """,
+    "line 3: {line_break}",
+  )
+}
+
+test "the header can't swallow a row" with scenarios {
+  expect_refused(
+    """
+
+      date,event,id,from,to,kg,farmer,protein,"
+      2026-09-01,deliver,D1,,A,1000,Ames,12,"
+      2026-09-01,deliver,D2,,A,1000,Brandt,12,
+
+      """,
+    "line 2: {line_break}",
+  )
+}
+
+test "a quoted cell may have commas and doubled quotes" with scenarios {
+  rows: List<Text> = [
+    `date,event,id,from,to,kg,farmer,protein,note`,
+    `2026-09-01,deliver,D1,,A,3000,"Ames, J",12,"wet, by the 8"" auger"`,
+    `2026-09-01,deliver,D2,,A,1000,Brandt,14,""""`,
+    `2026-09-02,ship,T1,A,,2000,,,""`,
+  ]
+  with_tool(() => {
+    expect run_command("makeup - T1", input: rows.join("\r\n")) == CommandResult {
+      stdout: """
+        delivery  farmer   protein        kg     share
+        D1        Ames, J   12.00%  1500.000  75.0000%
+        D2        Brandt    14.00%   500.000  25.0000%
+
+        """,
+    }
+  })
+}
+
 test "a missing file or a wrong command exits with 2" with scenarios {
   with_tool(() => {
     expect run_command("bins x")
