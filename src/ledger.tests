@@ -193,6 +193,69 @@ test "a refusal gives the line that the faulty row starts on" (leads: [Lead; 4])
   expect refused_at == line
 }
 
+// How a note is written in the file, and whether that's a whole cell on one line.
+table Note        | written: Str    | is_one_line: Bool {
+  blank           | ""              | true
+  word            | "wet"           | true
+  comma           | `"wet, cold"`   | true
+  inches          | `"8"" auger"`   | true
+  quoted_ditto    | `""""`          | true
+  ditto           | `"`             | false
+  unclosed        | `"wet`          | false
+  unclosed_inches | `"8""`          | false
+  lf              | "\"wet\ncold\"" | false
+  only_crlf       | "\"\r\n\""      | false
+  cr              | "\"wet\rcold\"" | false
+  unquoted_cr     | "wet\rcold"     | false
+}
+
+// The header, or below it a delivery or a row that's otherwise blank.
+data Noted { note: Note, is_blank: Bool }
+
+// Returns a line for each row, with the notes in the column `position`.
+fn with_notes(rows: [Noted], position: Int, ending: Str) -> Text {
+  var text = ""
+  for n, row in rows {
+    usual: Text = if row.is_blank { ",,,,,,," } else { "2026-09-02,deliver,D{n},,A,1,Bo,9" }
+    var cells = (if n == 0 { header.trim() } else { usual }).split(',').map(cell => "{cell}")
+    cells.insert(position, row.note.written)
+    text.add(cells.join(",") + ending)
+  }
+
+  text
+}
+
+// Returns the fault that a ledger is refused for, if it is.
+fn fault_in(text: Str, segment_bytes: Size = max_bytes) -> Invalid? {
+  _ = parse(text, scanner.everything, segment_bytes) catch fault { return fault }
+  none
+}
+
+test "an accepted ledger has every delivery that was written" (rows: [Noted; 4], position: u8) {
+  text = with_notes(rows, Int(position % 9), each("\n", "\r\n"))
+  ledger = parse(text, scanner.everything, each(1, max_bytes)) catch _ { return }
+  expect ledger.listed().size == text.count("deliver")
+}
+
+test "a ledger is refused at the first row that isn't one line, until there's none" (
+  first: Noted,
+  rest: List<Noted>,
+  position: u8,
+  cut: u8,
+) {
+  (ending, segment_bytes) = (each("\n", "\r\n"), each(1 + Int(cut), max_bytes))
+  var rows = [first] + rest
+  while rows.find_where(row => not row.note.is_one_line) is some(faulty) {
+    expect fault_in(with_notes(rows, Int(position % 9), ending), segment_bytes) is some(fault)
+      and fault.line == faulty + 1
+      and fault.message.ends_with("look for a stray quote")
+    rows[faulty].note = :word
+  }
+
+  text = with_notes(rows, Int(position % 9), ending)
+  expect parse(text, scanner.everything, segment_bytes).listed().size == text.count("deliver")
+}
+
 test "a repeated name is refused however far apart it is, and whatever is kept" {
   detail: Detail = each(
     scanner.weights_only,
