@@ -14,9 +14,6 @@
 - **Should names that look alike be refused?** `T1`, `t1` and `T1` with an invisible mark are three
   shipments, and the first and last even print the same. So `makeup T1` leaves out a load that was
   entered under another of them, with no warning. The alternative is to refuse such a ledger.
-- **Should a cell be allowed to run over several lines?** It is, as in any CSV. So two stray quotes,
-  such as ditto marks in a column of notes, make one cell of the rows between them, and those rows
-  are lost with no warning. The alternative is to refuse a cell that has a line break.
 - **Should a ledger have to show that it's complete?** It doesn't, so one that's cut short, or is still
   being written, can get a report without its last rows, or with part of its last number. Requiring a
   last line break would catch some of those, and only a closing row of totals would catch all.
@@ -30,6 +27,7 @@
 4. Only a recorded cleanout clears a bin. Running it empty doesn't.
 5. No delivery is blamed for a shipment that it had no way to reach.
 6. Shares match a plain replay of the ledger, row by row, within the tolerance.
+7. No row of an accepted ledger is hidden inside another.
 
 ## Other rules
 - Bins start empty and clean. Opening stock is entered as a delivery.

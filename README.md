@@ -51,6 +51,10 @@ order, and a cell that's blank here has to be blank.
 | 2026-09-03 | `ship` | shipment | bin | | 1 or more | | |
 | 2026-09-04 | `cleanout` | | bin | | all that's left, or 0 | | |
 
+Every row is one line, and so is the header. A cell may be quoted, to hold commas or doubled quotes. But
+a line break (LF or CR) in any cell gets the ledger refused, even in a column that's ignored, because
+two stray quotes such as ditto marks would otherwise hide the rows between them.
+
 Weights are whole kilograms. A shipment may be loaded in many rows, from several bins and on several
 days. A bin exists once it's named. Names have to match exactly, apart from spaces around them.
 

@@ -23,24 +23,44 @@ pub fn check(bytes: [u8]) -> Checked fails Invalid {
     fail Invalid { line: good_lines + 1, message: "the text isn't UTF-8" }
   }
 
-  {
-    var reader = csv.reader(text, ','), checked = Checked {}
-    layout = read_header(edit reader)
-    while reader.next() {
-      row = Row { line: reader.line, cells: reader.row, positions: layout.positions }
-      if row.cells.size != layout.cell_count {
-        fail row.invalid("a row has a different number of cells than the header")
-      }
-
-      // A spreadsheet saves a blank row as a line of commas.
-      if row.cells.all(cell => cell.is_blank()) { continue }
-      checked.add_row(row)
+  var reader = csv.reader(text, ','), checked = Checked {}
+  layout = read_header(edit reader)
+  while next_row(edit reader) {
+    row = Row { line: reader.line, cells: reader.row, positions: layout.positions }
+    if row.cells.size != layout.cell_count {
+      fail row.invalid("a row has a different number of cells than the header")
     }
 
-    checked
-  } catch csv.ParseError(e) {
-    fail Invalid { line: e.line, message: "{e.kind.message()}" }
+    // A spreadsheet saves a blank row as a line of commas.
+    if row.cells.all(cell => cell.is_blank()) { continue }
+    checked.add_row(row)
   }
+
+  checked
+}
+
+const advice = "look for a stray quote"
+const line_break = "a cell has a line break in it; {advice}"
+
+// Reads a row, or returns false if none is left. It has to be one line, or two stray quotes would
+// make one cell of the rows between them.
+pub fn next_row(edit reader: csv.Reader) -> Bool fails Invalid {
+  claim if succeeds and result {
+    every cell in reader.row { not cell.has('\n') and not cell.has('\r') }
+  }
+
+  has_row = reader.next() catch e {
+    // A row that has run past its first line went wrong there, whatever stopped the reader.
+    if e.line > reader.line { fail Invalid { line: reader.line, message: line_break } }
+    hint: Text = if e.kind is :unclosed_quote | :bare_cr { "; {advice}" } else { "" }
+    fail Invalid { line: e.line, message: "{e.kind.message()}{hint}" }
+  }
+
+  if has_row and reader.row.any(cell => cell.has('\n') or cell.has('\r')) {
+    fail Invalid { line: reader.line, message: line_break }
+  }
+
+  has_row
 }
 
 pub type Column = date | event | id | from | to | kg | farmer | protein
@@ -59,8 +79,8 @@ pub data Layout { positions: List<Size>, cell_count: Size }
 pub fn Layout.is_usual(self) -> Bool { @cell_count == 8 and @positions.is_sorted() }
 
 // Reads the header as a row, since `csv.named_reader` wouldn't let other columns share a name.
-pub fn read_header(edit reader: csv.Reader) -> Layout fails Invalid | csv.ParseError {
-  header: [Text] = if reader.next() { reader.row } else { [] }
+pub fn read_header(edit reader: csv.Reader) -> Layout fails Invalid {
+  header: [Text] = if next_row(edit reader) { reader.row } else { [] }
   Layout {
     positions: Column.all.map(column => position_of(column, header, reader.line)),
     cell_count: header.size,

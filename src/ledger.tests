@@ -88,7 +88,7 @@ test "two other columns may have the same name" {
 // A column that isn't one of the eight. A heading that's none is the same as the one before.
 data Other { position: u8, heading: Text?, cell: Text }
 
-test "other columns change nothing, whatever they're called and whatever they hold" (
+test "other columns change nothing, whatever they're called or hold on one line" (
   others: List<Other>,
 ) {
   text = "{header}{first_row}2026-09-03,move,,A,B,60,,\n2026-09-03,ship,T,B,,10,,\n"
@@ -105,6 +105,11 @@ test "other columns change nothing, whatever they're called and whatever they ho
   var writer = csv.Writer.for_programs(',')
   for row in rows { writer.write_row(row) }
   wider = writer.take_text()
+  if rows.find_where(row => row.any(cell => cell.has('\n') or cell.has('\r'))) is some(broken) {
+    expect fault_in(wider) is some(fault) and fault.line == broken + 1
+    return
+  }
+
   expect faults.check(wider).weights.held == [40, 50, 10]
   expect parse(wider).weights.held == [40, 50, 10] and parse(wider).listed() == parse(text).listed()
 }
@@ -155,10 +160,7 @@ test "text in another encoding is refused" {
   }
 }
 
-// What comes before a row's own cells: some empty lines, and a note with some line breaks in it.
-data Lead { empty_lines: replay.Few, note_lines: replay.Few }
-
-test "a refusal gives the line that the faulty row starts on" (leads: [Lead; 4]) {
+test "a refusal gives the line that the faulty row starts on" (empty_lines: [replay.Few; 4]) {
   var rows: List<Text> = [
     header.trim(),
     first_row.trim(),
@@ -172,25 +174,22 @@ test "a refusal gives the line that the faulty row starts on" (leads: [Lead; 4])
     (2, "09-03", "09-01"),
     (2, ",,A", ",A"),
     (3, "10", "61"),
+    (0, "kg", "\"k\ng\""),
+    (1, "Ames", "\"Ames\r\n\n\""),
+    (1, "Ames", "\"Ames"),
+    (3, "T", "\"T"),
   )
   rows[faulty] = rows[faulty].replace(good, bad)
 
   ending = each("\n", "\r\n")
   var text = "", line = 0
-  for n, lead in leads {
-    text.add(ending.repeat(lead.empty_lines))
+  for n, count in empty_lines {
+    text.add(ending.repeat(count))
     if n == faulty { line = text.count("\n") + 1 }
-    text.add("\"{ending.repeat(lead.note_lines)}\",{rows[n]}{ending}")
+    text.add("\"a note\",{rows[n]}{ending}")
   }
 
-  refused_at: Int? = {
-    _ = parse(text)
-    none
-  } catch fault {
-    fault.line
-  }
-
-  expect refused_at == line
+  expect fault_in(text) is some(fault) and fault.line == line
 }
 
 // How a note is written in the file, and whether that's a whole cell on one line.
@@ -216,7 +215,9 @@ data Noted { note: Note, is_blank: Bool }
 fn with_notes(rows: [Noted], position: Int, ending: Str) -> Text {
   var text = ""
   for n, row in rows {
-    usual: Text = if row.is_blank { ",,,,,,," } else { "2026-09-02,deliver,D{n},,A,1,Bo,9" }
+    // A row with only a sound note in it would be refused for having no date.
+    is_blank = row.is_blank and (row.note is :blank or not row.note.is_one_line)
+    usual: Text = if is_blank { ",,,,,,," } else { "2026-09-02,deliver,D{n},,A,1,Bo,9" }
     var cells = (if n == 0 { header.trim() } else { usual }).split(',').map(cell => "{cell}")
     cells.insert(position, row.note.written)
     text.add(cells.join(",") + ending)
@@ -254,6 +255,21 @@ test "a ledger is refused at the first row that isn't one line, until there's no
 
   text = with_notes(rows, Int(position % 9), ending)
   expect parse(text, scanner.everything, segment_bytes).listed().size == text.count("deliver")
+}
+
+test "a stray quote is reported on its own line, whatever the rows after it do" {
+  later = each(`"`, `"wet, cold"`, `","`, `wet`)
+  text = "{header.trim()},note\n{first_row.trim()},\"\n2026-09-01,move,,A,B,999,,,{later}\n"
+  expect fault_in(text) is some(fault)
+    and fault.line == 2
+    and fault.message.ends_with("stray quote")
+}
+
+test "a fault before a stray quote, or another misuse of a quote, is reported as itself" {
+  expect complaint("2026-09-02,move,,A,B,0,,\n2026-09-02,move,,A,\"B\n\",1,,")
+    == "kg must be at least 1"
+  expect complaint(`2026-09-02,move,,A,B",1,,`) == "an unquoted cell contains a quote"
+  expect complaint(`2026-09-02,move,,A,"B"x,1,,`) == "there's text after a cell's closing quote"
 }
 
 test "a repeated name is refused however far apart it is, and whatever is kept" {
@@ -329,7 +345,7 @@ fn any_ledger(row_count: Int) -> Text {
   text.add(order.map(column => headings[column]).join(","))
   for n in 0..row_count {
     var cells = any_row(n)
-    cells.push(sim.one_of(["", "wet", "\"a,\n\"\"b\n\"", "\"\n2026-09-01,move,,A,A,1,,\n\""]))
+    cells.push(sim.one_of(["", "wet", `"a,""b"`, `"2026-09-01,move,,A,A,1,,"`]))
     text.add(
       ending
         + order
@@ -398,7 +414,7 @@ test "damaged ledgers are refused exactly when the plain check refuses them" (si
 
 test "a row may be longer than the window" {
   long = "x".repeat(each(1500, 70_000))
-  note = each(long, "\"\n{long}\n\"")
+  note = each(long, "\"{long}\"", "\"\n{long}\n\"")
   expect_same_as_plain(
     "{long},{header}{note},{first_row},2026-09-02,move,,A,B,1,,",
     each(700, max_bytes),

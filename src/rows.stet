@@ -115,7 +115,7 @@ inline fn cut_plain_row(text: [u8], start: Size, edit starts: List<Size>) -> Siz
 fn unquote(row: [u8], layout: Layout, edit unquoted: List<u8>) -> Cells? fails Refused {
   if row == "\n".bytes or row == "\r\n".bytes { return none }
   var reader = csv.reader_with_blank_lines(row.utf8() else fail Refused {}, ',')
-  has_row = reader.next() catch _ { fail Refused {} }
+  has_row = faults.next_row(edit reader) catch _ { fail Refused {} }
   if not has_row or reader.row.size != layout.cell_count { fail Refused {} }
   if reader.row.all(cell => cell.is_blank()) { return none }
 
