@@ -12,7 +12,7 @@ import ./places { Places }
 import ./repeats
 import ./scanner { Detail, Scanner, Serial }
 import ./segment { Entry, Parcel, Refused, Segment, Setting, max_bytes }
-import ./stretch { Stretch }
+import ./stretch
 import ./weights { Event, Kg, ParcelId, PlaceId, Refusal, Weights }
 
 // `deliveries` has an item for each segment. What's kept depends on the Detail that was asked for.
@@ -25,7 +25,6 @@ pub type Ledger {
   pub readonly deliveries: List<Deliveries> = [],
   pub readonly history: ProofOnly<Merged> = proof_only(Merged {}),
   pub readonly detail: Detail,
-  end: Size,  // How much of the file has been read.
   date: time.Date? = none,
   last_serial: Serial = (0, 0),
   are_serials_rising: Bool = true,
@@ -140,8 +139,8 @@ pub fn read<E: Copy>(
   }
 }
 
-// The cores scan a segment each, and the segments are added in order. A core has to guess that its
-// first line starts a row. If that line turns out to be inside a quoted cell, it's scanned again.
+// The cores scan a segment each, and the segments are added in order. Every line is a row, so a
+// core can start at any.
 fn read_once<E: Copy>(
   size: Size,
   detail: Detail,
@@ -154,24 +153,13 @@ fn read_once<E: Copy>(
   var ledger = cores.fold(
     List.filled_by((size - first).ceil_div(segment_bytes), n => first + n * segment_bytes),
     :in_order,
-    Ledger { detail, end: first },
+    Ledger { detail },
     from => {
       stop = min(from + segment_bytes, size)
-      start = stretch.line_start(fill, from, stop)
-      guess: Stretch? = stretch.scan(size, fill, layout, detail, start, stop) catch Refused(_) {
-        none
-      }
-
-      (start, stop, guess)
+      stretch.scan(size, fill, layout, detail, stretch.line_start(fill, from, stop), stop)
     },
     (edit so_far, take scanned) => {
-      (start, stop, guess) = take scanned
-      if start == so_far.end {
-        so_far.add(guess else fail Refused {})
-      } else {
-        so_far.add(stretch.scan(size, fill, layout, detail, so_far.end, stop))
-      }
-
+      so_far.add(scanned)
       if not so_far.are_serials_rising and detail.deliveries is not :everyone {
         fail NamesNeeded {}
       }
@@ -186,16 +174,14 @@ fn read_once<E: Copy>(
   ledger
 }
 
-fn Ledger.add(edit self, take next: Stretch) fails Refused {
+fn Ledger.add(edit self, take scanned: Scanner) fails Refused {
   // No row is left out, and the segment's deliveries go by the parcel numbers that its rows do.
   claim if succeeds {
-    @history.rows.size == old @history.rows.size + (old next).scanner.segment.rows.size
+    @history.rows.size == old @history.rows.size + (old scanned).segment.rows.size
       and @deliveries.size == old @deliveries.size + 1
       and @deliveries[@deliveries.size - 1].first_parcel == old @parcel_count
   }
 
-  Stretch { end, scanner: scanned } = take next
-  @end = end
   if scanned.first_serial is some(first) {
     @are_serials_rising &= scanned.are_serials_rising and first > @last_serial
     @last_serial = scanned.last_serial
@@ -275,7 +261,7 @@ fn Ledger.add_segment(edit self, take scanned: Segment, ids: Ids) fails Refusal 
 
     if entry is :day(date) {
       if @date is some(last) and date < last {
-        self = Ledger { detail: @detail, end: @end }
+        self = Ledger { detail: @detail }
         fail Backdated {}
       }
 
@@ -291,7 +277,7 @@ fn Ledger.add_segment(edit self, take scanned: Segment, ids: Ids) fails Refusal 
     prove setting.events(own.entries[..at + 1]) == setting.events(own.entries[..at]) + [step]
     source_kg = weigh(edit @weights, event, @places, proof_only(events)) catch refusal {
       proof refusal_stands(setting, own.entries, at)
-      self = Ledger { detail: @detail, end: @end }
+      self = Ledger { detail: @detail }
       fail refusal
     }
 

@@ -8,21 +8,10 @@ import ./segment { Refused }
 // A row's cells, in the order of Column.
 pub type Cells = [Span; 8]
 
-// Returns where the row that starts at `start` ends, just past a line break outside quotes.
-pub fn row_end(text: [u8], start: Size) -> Size? {
-  var is_quoted = false
-  for at in start..text.size {
-    if text[at] == '"' { is_quoted = not is_quoted }
-    if text[at] == '\n' and not is_quoted { return at + 1 }
-  }
-
-  none
-}
-
 // Returns the header's layout and its end, or none if `text` doesn't have all of it.
 pub fn header(text: [u8]) -> (Layout, Size)? fails Refused {
   start = text.skip(if text.starts_with("\u{feff}") { 3 } else { 0 }, line_breaks)
-  end = try row_end(text, start)
+  end = start + (try text[start..].find('\n')) + 1
   var reader = csv.reader(text[..end].utf8() else fail Refused {}, ',')
   layout = faults.read_header(edit reader) catch _ { fail Refused {} }
   (layout, end)
@@ -58,17 +47,15 @@ pub inline fn Block.line_break(self, line: [u8]) -> Int? {
 // `starts` has where each cell of a row starts, and then where another would.
 pub data Scratch { starts: List<Size> = [], unquoted: List<u8> = [] }
 
-// Passes on the row at `at`, and returns where the next one starts, or none if it goes past `end`,
-// which follows a line break. `add` returns false if the row has no date, and then it has to be
-// blank.
+// Passes on the line at `at` as a row, and returns where the next one starts. `add` returns false
+// if the row has no date, and then it has to be blank.
 pub inline fn cut_row(
   text: [u8],
   at: Size,
-  end: Size,
   layout: Layout,
   edit scratch: Scratch,
   add: fn([u8], Cells) -> Bool fails Refused,
-) -> Size? fails Refused {
+) -> Size fails Refused {
   if cut_plain_row(text, at, edit scratch.starts) is some(next)
       and scratch.starts.size == layout.cell_count + 1 {
     var cells = no_cells
@@ -80,7 +67,7 @@ pub inline fn cut_row(
     if add(text, cells) { return next }
   }
 
-  next = try row_end(text[..end], at)
+  next = at + (text[at..].find('\n') else panic("a window has whole lines")) + 1
   if unquote(text[at..next], layout, edit scratch.unquoted) is some(cells)
       and not add(scratch.unquoted, cells) {
     fail Refused {}

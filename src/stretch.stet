@@ -11,9 +11,6 @@ const window_bytes = 64 * 1024
 // Few rows are longer than this. A window doubles until it has a whole one.
 const row_bytes = 1024
 
-// `end` is where the next row starts.
-pub data Stretch { end: Size, scanner: Scanner }
-
 // Puts up to `wanted` bytes in `window`, with a margin, and returns the size of the whole lines
 // among them. The file's last line is given a line break if it has none.
 fn read_lines<E>(
@@ -71,40 +68,31 @@ pub fn scan<E>(
   detail: Detail,
   start: Size,
   stop: Size,
-) -> Stretch fails Refused | E {
-  var scanner = Scanner.new(detail, max(stop - start, 0))
+) -> Scanner fails Refused | E {
+  var scanner = Scanner.new(detail, stop - start)
   var window = List<u8>()
   var at = start
   var least = row_bytes
   while at < stop {
     wanted = max(min(window_bytes, stop - at), least)
     end = read_lines(size, fill, at, wanted, edit window)
-    used = add_rows(edit scanner, window, min(end, stop - at), end, layout)
-    if used == 0 and at + wanted >= size { fail Refused {} }  // A quote isn't closed.
+    used = add_rows(edit scanner, window, min(end, stop - at), layout)
     least = if used == 0 { 2 * wanted } else { row_bytes }
     at += used
   }
 
   scanner.finish()
-  Stretch { end: min(at, size), scanner }
+  scanner
 }
 
-// Adds each row that starts before `stop`, and returns where the next one starts. It stops early at
-// a row that goes past `end`.
-simd fn add_rows(edit scanner: Scanner, text: [u8], stop: Size, end: Size, layout: Layout) -> Size
+// Adds each row that starts before `stop`, and returns where the next one starts.
+simd fn add_rows(edit scanner: Scanner, text: [u8], stop: Size, layout: Layout) -> Size
     fails Refused {
   is_usual = layout.is_usual()
   var at: Size = 0, scratch = rows.Scratch {}
   loop {
     if is_usual { at = scanner.add_usual_rows(text, at, stop) }
     if at >= stop { return at }
-    at = rows.cut_row(
-      text,
-      at,
-      end,
-      layout,
-      edit scratch,
-      (row, cells) => scanner.add_row(row, cells),
-    ) else return at
+    at = rows.cut_row(text, at, layout, edit scratch, (row, cells) => scanner.add_row(row, cells))
   }
 }
