@@ -240,6 +240,84 @@ test "a quoted cell may have commas and doubled quotes" with scenarios {
   })
 }
 
+test "an invisible mark can't make two trains of one" with scenarios {
+  expect_refused(
+    header + """
+      2026-09-01,deliver,D1,,A,1000,Ames,12
+      2026-09-01,deliver,D2,,B,1000,Brandt,12
+      2026-09-02,ship,T1,A,,500,,
+      2026-09-02,ship,T1\u{200b},B,,500,,
+
+      """,
+    "line 5: shipment \"T1\u{200b}\" looks like \"T1\" on line 4, but is spelled differently",
+  )
+}
+
+test "capitals can't make two bins of one" with scenarios {
+  expect_refused(
+    header + """
+      2026-09-01,deliver,D1,,North,1000,Ames,12
+      2026-09-01,deliver,D2,,north,1000,Brandt,12
+      2026-09-02,ship,T1,North,,500,,
+
+      """,
+    `line 3: bin "north" looks like "North" on line 2, but is spelled differently`,
+  )
+}
+
+test "a cleanout of a bin that looks like another is refused before a later overdraw"
+    with scenarios {
+  expect_refused(
+    header + """
+      2026-09-01,deliver,D1,,Bin 7,1000,Ames,12
+      2026-09-02,ship,T1,Bin 7,,1000,,
+      2026-09-03,cleanout,,BIN\u{200e}7,,0,,
+      2026-09-04,ship,T2,Bin 7,,1,,
+
+      """,
+    `line 4: bin "BIN\u{200e}7" looks like "Bin 7" on line 2, but is spelled differently`,
+  )
+}
+
+test "an accent counts, but how it's typed doesn't" with scenarios {
+  expect_refused(
+    header + """
+      2026-09-01,deliver,D1,,Silo \u{e9},1000,Ames,12
+      2026-09-01,move,,Silo \u{e9},Silo e,100,,
+      2026-09-02,move,,Silo e,Silo e\u{301},100,,
+
+      """,
+    "line 4: bin \"Silo e\u{301}\" looks like \"Silo \u{e9}\" on line 2, but is spelled differently",
+  )
+}
+
+test "only two bins or two shipments can look alike, and an argument has to match exactly"
+    with scenarios {
+  input = header + """
+    2026-08-30,cleanout,,Annex,,0,,
+    2026-09-01,deliver,D1,,North,3000,Ames,12
+    2026-09-01,deliver,d1,, North ,1000,AMES,14
+    2026-09-02,ship,T1,North,,400,,
+    2026-09-02,ship,T01,North,,400,,
+    2026-09-02,ship,T-1,North,,400,,
+    2026-09-02,ship,north,North,,400,,
+
+    """
+  with_tool(() => {
+    expect run_command("explain - T1 T01 T-1 north --at-least 3", input: input) == CommandResult {
+      stdout: """
+        delivery  farmer        T1       T01       T-1     north
+        D1        Ames    75.0000%  75.0000%  75.0000%  75.0000%
+        d1        AMES    25.0000%  25.0000%  25.0000%  25.0000%
+
+        """,
+    }
+
+    expect run_command("makeup - t1", input: input)
+      == CommandResult { exit_code: 2, stderr: "graintrace: the ledger has no shipment t1\n" }
+  })
+}
+
 test "a missing file or a wrong command exits with 2" with scenarios {
   with_tool(() => {
     expect run_command("bins x")
