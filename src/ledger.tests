@@ -3,6 +3,7 @@ import sim
 import unicode
 import ./kept
 import ./replay
+import ./spellings { Name }
 
 const header = "date,event,id,from,to,kg,farmer,protein\n"
 const first_row = "2026-09-02,deliver,D1,,A,100,Ames,12.5\n"
@@ -270,6 +271,57 @@ test "a fault before a stray quote, or another misuse of a quote, is reported as
     == "kg must be at least 1"
   expect complaint(`2026-09-02,move,,A,B",1,,`) == "an unquoted cell contains a quote"
   expect complaint(`2026-09-02,move,,A,"B"x,1,,`) == "there's text after a cell's closing quote"
+}
+
+// Returns one of the names, which now and then is typed afresh.
+fn mention(usual: [Name]) -> Name {
+  name = sim.one_of(usual)
+  if Sim.below(5) == 0 { spellings.retyped(name.meant) } else { name }
+}
+
+test "a ledger is refused just where a bin or a shipment is first spelled in a second way" (
+  size: u8,
+  cut: u8,
+) {
+  usual = List.filled_by(3, _ => spellings.any_name())
+  var text = copy header, expected: Invalid? = none
+  var held = Map<List<Int>, Int>(), seen = Map<(Text, List<Int>), (Text, Int)>()
+  for line in 2..3 + Int(size % 12) {
+    (bin, other) = (mention(usual), mention(usual))
+    var named: List<(Text, Name)> = [("bin", bin)]
+    edit in_bin = held.get_or_insert(bin.meant, 0)
+    match if in_bin == 0 { Sim.below(2) } else { Sim.below(4) } {
+      0 => {
+        text.add("2026-09-02,deliver,D{line},,{bin.typed},100,{other.typed},9\n")
+        in_bin += 100
+      }
+      1 => text.add("2026-09-02,cleanout,,{bin.typed},,{replace(edit in_bin, 0)},,\n")
+      2 => {
+        text.add("2026-09-02,ship,{other.typed},{bin.typed},,1,,\n")
+        named.push(("shipment", other))
+        in_bin -= 1
+      }
+      else => {
+        text.add("2026-09-02,move,,{bin.typed},{other.typed},1,,\n")
+        named.push(("bin", other))
+        in_bin -= 1
+        held.get_or_insert(other.meant, 0) += 1
+      }
+    }
+
+    for (kind, name) in named {
+      later = unicode.trim(name.typed)
+      (earlier, first_line) = seen.get_or_insert((kind, name.meant), (later, line))
+      if earlier != later and expected is none {
+        message = "{kind} \"{later}\" looks like \"{earlier}\" on line {first_line}"
+        expected = Invalid { line, message: "{message}, but is spelled differently" }
+      }
+    }
+  }
+
+  trace(text)
+  expect fault_in(text, each(1 + Int(cut), max_bytes)) == expected
+  expect_same_verdict(text)
 }
 
 test "a repeated name is refused however far apart it is, and whatever is kept" {

@@ -1,0 +1,34 @@
+// Names that are typed in many ways. Which of them look alike is known from how they were made, and
+// not from any of Unicode's tables.
+import sim
+
+// Each of these differs from the others, and may be typed in any of its own ways.
+const letters: List<List<Text>> = [
+  ["T", "t"],
+  ["1"],
+  ["0"],
+  ["-"],
+  ["²"],
+  ["2"],
+  ["e", "E"],
+  ["\u{e9}", "\u{c9}", "e\u{301}", "E\u{301}", "e\u{200b}\u{301}", "E \u{301}"],
+  ["\u{1ec7}", "\u{1ec6}", "e\u{323}\u{302}", "\u{ea}\u{323}", "e\u{302}\u{34f}\u{323}"],
+  ["σ", "ς", "Σ"],
+  ["ß", "SS", "ss"],
+]
+
+// Spaces, controls and default-ignorable characters.
+const unseen = " \t\u{a0}\u{3000}\u{2028}\u{0}\u{7f}\u{9f}\u{ad}\u{200b}\u{200e}\u{fe0f}\u{3164}\u{e0041}"
+
+// `meant` is the same for just those names that look alike.
+pub data Name { meant: List<Int>, typed: Text }
+
+pub fn any_name() -> Name { retyped(List.filled_by(1 + Sim.below(2), _ => Sim.below(letters.size))) }
+
+pub fn retyped(meant: [Int]) -> Name {
+  var typed = padding()
+  for letter in meant { typed.add(sim.one_of(letters[letter]) + padding()) }
+  Name { meant, typed }
+}
+
+fn padding() -> Text { if Sim.below(4) == 0 { "{sim.one_of(unseen.char_list())}" } else { "" } }
