@@ -11,9 +11,6 @@
   an estimate. Possible contact doesn't depend on this.
 - **Do legs, pits and conveyors carry contact?** Only if the ledger moves grain through them as bins.
 - **What's the tolerance?** One billionth of the weight of the shipment or bin.
-- **Should names that look alike be refused?** `T1`, `t1` and `T1` with an invisible mark are three
-  shipments, and the first and last even print the same. So `makeup T1` leaves out a load that was
-  entered under another of them, with no warning. The alternative is to refuse such a ledger.
 - **Should a ledger have to show that it's complete?** It doesn't, so one that's cut short, or is still
   being written, can get a report without its last rows, or with part of its last number. Requiring a
   last line break would catch some of those, and only a closing row of totals would catch all.
@@ -28,11 +25,15 @@
 5. No delivery is blamed for a shipment that it had no way to reach.
 6. Shares match a plain replay of the ledger, row by row, within the tolerance.
 7. No row of an accepted ledger is hidden inside another.
+8. An accepted ledger never has two bins, or two shipments, that look alike. They're never merged.
 
 ## Other rules
 - Bins start empty and clean. Opening stock is entered as a delivery.
 - An empty line is skipped. So is a row below the header whose cells are all blank, even if they have
   spaces or zero-width characters in them.
+- Capitals are compared by Unicode's default rules. So `Maße`, `MASSE` and `Masse` all look alike, and
+  the Turkish `ı` doesn't look like `I`. Letters of other alphabets or widths, such as a Cyrillic `Т` or
+  a wide `Ｔ` for a `T`, make different names.
 - A move from a bin to itself (turning it) is allowed, and changes nothing.
 - `makeup` and `explain` list equal estimates in the ledger's order, and one below 1e-100 kg counts as 0.
   Estimates are floats, so two that are equal only on paper may come in either order, and one that's

@@ -58,6 +58,17 @@ two stray quotes such as ditto marks would otherwise hide the rows between them.
 Weights are whole kilograms. A shipment may be loaded in many rows, from several bins and on several
 days. A bin exists once it's named. Names have to match exactly, apart from spaces around them.
 
+A ledger is refused if two of its bins, or two of its shipments, *look alike*. That's when their names
+differ only in any mix of:
+- capitals
+- spaces of any kind, anywhere in the name
+- invisible characters, which are Unicode's control and default-ignorable ones
+- whether an accent is typed as a character of its own
+
+The message gives both spellings and the line where each first appears, since they may print the same.
+`T1`, `T01` and `T-1` are three names, and `e` isn't `é`. A bin may share a name with a shipment.
+Deliveries, farmers and names on the command line aren't compared in this way.
+
 ## How it works
 1. The cores read a megabyte of the file each (src/scanner.stet). Deliveries that enter a bin with
    nothing drawn in between all go the same way, so they're gathered into a *parcel*. A shipment's
@@ -71,7 +82,8 @@ days. A bin exists once it's named. Names have to match exactly, apart from spac
    shipments to a vector. Protein and `reach` take one forward pass.
 4. The long listings are sorted and printed a band at a time, on all cores (src/listings.stet).
 
-If the quick reader refuses a ledger, a plain one (src/faults.stet) reads it again to say why.
+Once the whole file is read, src/look_alikes.stet compares the names of its bins and shipments. If the
+quick reader refuses a ledger, a plain one (src/faults.stet) reads it again to say why.
 
 These times are for ten years of a large terminal (test/terminal.py) on four cores, with the output
 discarded. That's a million deliveries, 300 bins and 2,500 trains, in a file of 58 MB.
@@ -114,8 +126,14 @@ Proved, for any rows and however they're cut into segments and periods:
 - **No estimate without contact.** Both the forward pass of `reach` and the backward pass of `makeup`
   and `explain` estimate 0 wherever there's no contact.
 
-One part of the reading is proved too: the shortcut for a weight of up to eight digits accepts just
-digits, and gives the number that they spell.
+Some parts of the reading are proved too:
+- **Names that look alike.** Each name is reduced to a key. No two bins of an accepted ledger have the
+  same key, and no two shipments do. The quick reader's check of that objects to nothing else. That
+  the keys are the same for just the names that look alike is only tested.
+- **Line breaks.** The function that reads the header and any row with quotes never passes on a cell
+  that has one. That every line becomes a row of its own is only tested.
+- **Short weights.** The shortcut for a weight of up to eight digits accepts just digits, and gives
+  the number that they spell.
 
 Checked at run time, where only a bug could fail the check, and the command would then stop:
 - The quick reader only refuses a ledger that the plain one refuses too.
@@ -132,6 +150,9 @@ Only tested:
   with its parcel. On generated ledgers in many styles, whole and damaged, the quick reader refuses
   exactly what the plain one does, and otherwise gives the same weights. The line and the reason for a
   refusal are only tested too.
+- **Hidden rows and second spellings.** Generated ledgers with stray quotes, or with names that are
+  typed in many ways, are refused at just the line that's expected, and the others are accepted.
+  Whether a character counts in a name is tried for every one in Unicode.
 - **Listing a parcel's deliveries, sorting and printing.** The contacts and shares that are printed are
   compared with the replay's, and the long reports with plain versions (src/plain_reports.tests).
 - Every command on 200,000 deliveries and on a million, against a second replay (test/large.py and

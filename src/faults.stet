@@ -3,8 +3,9 @@
 import csv
 import time
 import unicode
+import ./look_alikes { Look }
 import ./places { Places }
-import ./weights { Event, Kg, Load, ParcelId, Refusal, Weights }
+import ./weights { Event, Kg, Load, ParcelId, PlaceId, Refusal, Weights }
 
 // What the rows so far add up to.
 pub type Checked {
@@ -12,7 +13,11 @@ pub type Checked {
   pub readonly weights: Weights = Weights.new(),
   date: time.Date? = none,
   delivery_names: Set<Text> = Set(),
+  spellings: Map<Look, Spelling> = Map(),
 }
+
+// The place that has a Look, and the line that first names it.
+data Spelling { place: PlaceId, line: Size }
 
 pub data Invalid { line: Size, message: Text }
 
@@ -56,7 +61,7 @@ pub fn next_row(edit reader: csv.Reader) -> Bool fails Invalid {
     fail Invalid { line: e.line, message: "{e.kind.message()}{hint}" }
   }
 
-  if has_row and reader.row.any(cell => cell.has('\n') or cell.has('\r')) {
+  if has_row and reader.row.any(cell => cell.bytes.any(byte => byte is '\n' | '\r')) {
     fail Invalid { line: reader.line, message: line_break }
   }
 
@@ -149,8 +154,19 @@ fn Checked.add_row(edit self, row: Row) {
 
   @date = date
   event = @read_event(row)
-  while @weights.held.size < @places.all.size { _ = @weights.add_place() }
+  while @weights.held.size < @places.all.size { @add_spelling(@weights.add_place(), row) }
   @weights.apply(event) catch refusal { fail row.invalid(@describe(refusal)) }
+}
+
+// `row` is the first to name the place.
+fn Checked.add_spelling(edit self, id: PlaceId, row: Row) {
+  place = @places.all[id]
+  look = look_alikes.look_of(place) else return
+  earlier = @spellings.put(look, Spelling { place: id, line: row.line }) else return
+  fail row.invalid(
+    "{place.kind.name} \"{place.name}\" looks like \"{@places.all[earlier.place].name}\""
+      + " on line {earlier.line}, but is spelled differently"
+  )
 }
 
 // Returns the row's event, and adds any delivery or place that's new in it.

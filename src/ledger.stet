@@ -6,6 +6,7 @@ import time
 import ./deliveries { Deliveries, DeliveryId }
 import ./faults { Invalid }
 import ./history { Spot, Step, balances, delivered, held }
+import ./look_alikes
 import ./merging { Merged }
 import ./mixing { Mixer }
 import ./places { Places }
@@ -106,6 +107,8 @@ pub fn parse(
   detail: Detail = scanner.everything,
   segment_bytes: Size = max_bytes,
 ) -> Ledger fails Invalid {
+  claim if succeeds { look_alikes.are_distinct(result.places.all) }
+
   read(
     bytes.size,
     detail,
@@ -127,6 +130,8 @@ pub fn read<E: Copy>(
   segment_bytes: Size,
   fill: concurrent fn(Size, edit [u8]) fails E,
 ) -> Ledger fails Refused | E {
+  claim if succeeds { look_alikes.are_distinct(result.places.all) }
+
   read_once(size, detail, segment_bytes, fill) catch NamesNeeded(_) {
     read_once(
       size,
@@ -167,6 +172,7 @@ fn read_once<E: Copy>(
   )
 
   ledger.mixer.end_period()
+  if look_alikes.has_pair(ledger.places.all) { fail Refused {} }
   if not ledger.are_serials_rising and repeats.has_repeated_name(ledger.deliveries) {
     fail Refused {}
   }

@@ -321,7 +321,7 @@ test "a ledger is refused just where a bin or a shipment is first spelled in a s
 
   trace(text)
   expect fault_in(text, each(1 + Int(cut), max_bytes)) == expected
-  expect_same_verdict(text)
+  expect_same_as_plain(text, max_bytes)
 }
 
 test "a repeated name is refused however far apart it is, and whatever is kept" {

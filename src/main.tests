@@ -275,7 +275,7 @@ test "a cleanout of a bin that looks like another is refused before a later over
       2026-09-04,ship,T2,Bin 7,,1,,
 
       """,
-    `line 4: bin "BIN\u{200e}7" looks like "Bin 7" on line 2, but is spelled differently`,
+    `line 4: bin "BIN\xe2\x80\x8e7" looks like "Bin 7" on line 2, but is spelled differently`,
   )
 }
 

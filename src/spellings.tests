@@ -18,12 +18,15 @@ const letters: List<List<Text>> = [
 ]
 
 // Spaces, controls and default-ignorable characters.
-const unseen = " \t\u{a0}\u{3000}\u{2028}\u{0}\u{7f}\u{9f}\u{ad}\u{200b}\u{200e}\u{fe0f}\u{3164}\u{e0041}"
+const unseen =
+  " \t\u{a0}\u{3000}\u{2028}\u{0}\u{7f}\u{9f}\u{ad}\u{200b}\u{200e}\u{fe0f}\u{3164}\u{e0041}"
 
 // `meant` is the same for just those names that look alike.
 pub data Name { meant: List<Int>, typed: Text }
 
-pub fn any_name() -> Name { retyped(List.filled_by(1 + Sim.below(2), _ => Sim.below(letters.size))) }
+pub fn any_name() -> Name {
+  retyped(List.filled_by(1 + Sim.below(2), _ => Sim.below(letters.size)))
+}
 
 pub fn retyped(meant: [Int]) -> Name {
   var typed = padding()
@@ -31,4 +34,6 @@ pub fn retyped(meant: [Int]) -> Name {
   Name { meant, typed }
 }
 
-fn padding() -> Text { if Sim.below(4) == 0 { "{sim.one_of(unseen.char_list())}" } else { "" } }
+fn padding() -> Text {
+  if Sim.below(4) == 0 { "{sim.one_of(unseen.char_list())}" } else { "" }
+}

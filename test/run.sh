@@ -43,6 +43,16 @@ yes '2026-09-01,deliver,D,,A,1,F,9' | head -n 100000 >> dense.csv
 expect_exit 1 "$PROGRAM" makeup dense.csv T1
 expect_text err "line 3: there's already a delivery D"
 
+# A second spelling is found however many names are in between.
+head -n 1 ledger.csv > trains.csv
+echo '2026-09-01,deliver,D1,,A,2000000,Ames,12' >> trains.csv
+seq -f '2026-09-02,ship,T%.0f,A,,1,,' 1000000 >> trains.csv
+expect_exit 0 "$PROGRAM" bins trains.csv
+expect_text out '= 1000000 shipped'
+echo '2026-09-03,ship,t 1,A,,1,,' >> trains.csv
+expect_exit 1 "$PROGRAM" bins trains.csv
+expect_text err 'line 1000003: shipment "t 1" looks like "T1" on line 3'
+
 expect_exit 2 "$PROGRAM" bins missing
 expect_text err 'no such file or folder'
 

@@ -1,0 +1,71 @@
+// Finds names that a person would take for the same, so that one bin or train can't become two.
+import parallel
+import unicode
+import sorted/numbers
+import ./names
+import ./places { Place, PlaceKind }
+
+// Two places look alike if they have the same Look.
+pub data Look { kind: PlaceKind, key: Text }
+
+// Sweepings have none, since nobody types their names and two may share one.
+pub fn look_of(place: Place) -> Look? {
+  if place.kind is :sweepings { none } else { Look { kind: place.kind, key: key(place.name) } }
+}
+
+// Two names have the same key if they differ only in capitals, spaces, invisible characters and how
+// their accents are typed.
+fn key(name: Str) -> Text {
+  // These go first, since one may stand between a letter and its accent.
+  var visible = ""
+  for c in name.chars {
+    if not is_unseen(c) { visible.push_char(c) }
+  }
+
+  unicode.name_key(visible)
+}
+
+fn is_unseen(c: Char) -> Bool {
+  c.is_space() or unicode.category(c) is :control or unicode.is_default_ignorable(c)
+}
+
+// Whether no two bins look alike, and no two shipments.
+pub spec fn are_distinct(all: [Place]) -> Bool {
+  every j in 0..all.size {
+    every i in 0..j {
+      if all[i].kind == all[j].kind and all[j].kind is not :sweepings {
+        key(all[i].name) != key(all[j].name)
+      }
+    }
+  }
+}
+
+pub fn has_pair(all: [Place]) -> Bool {
+  claim result == not are_distinct(all)
+
+  // A ledger may have a million names, and their hashes nearly always settle it.
+  if not has_repeat(parallel.filled_by(all.size, id => hash_of(all[id], id))) { return false }
+
+  var seen = Set<Look>()
+  for place in all {
+    if look_of(place) is some(look) and not seen.add(look) { return true }
+  }
+
+  false
+}
+
+fn hash_of(place: Place, id: Size) -> u64 {
+  look = look_of(place) else return u64(id)
+  names.hash(look.key) ^ u64(Int(look.kind))
+}
+
+fn has_repeat(take hashes: List<u64>) -> Bool {
+  claim result == not (old hashes).all_distinct(hash => hash)
+
+  numbers.sort_u64s(edit hashes)
+  for at in 1..hashes.size {
+    if hashes[at] == hashes[at - 1] { return true }
+  }
+
+  false
+}
