@@ -69,6 +69,13 @@ The message gives both spellings and the line where each first appears, since th
 `T1`, `T01` and `T-1` are three names, and `e` isn't `é`. A bin may share a name with a shipment.
 Deliveries, farmers and names on the command line aren't compared in this way.
 
+### What it can't notice
+- **A ledger that's cut short,** or is still being written, can get a report without its last rows, or
+  with part of its last number. To check, compare the totals that `bins` ends with against your own.
+- **A misspelling** such as `Nroth` makes a new bin, so a delivery into it is missing from the trains
+  that were loaded from `North`. To check, look in the list of `bins` for one that you don't have. It
+  has every bin that the ledger names, even an empty one. `shipments` does the same for trains.
+
 ## How it works
 1. The cores read a megabyte of the file each (src/scanner.stet). Deliveries that enter a bin with
    nothing drawn in between all go the same way, so they're gathered into a *parcel*. A shipment's
