@@ -1,28 +1,33 @@
 # Notes
 
 ## Open questions about the spec
-- **Should text that isn't UTF-8 wait its turn?** The first faulty row is the one reported, with this
-  exception: the encoding is checked first, in the whole file. So a line that isn't UTF-8 is reported
-  even if an earlier row has a stray quote, a second spelling or any other fault.
+None.
 
 ## Rules that must always hold
-1. Every kilogram that was delivered is in a bin, in a shipment or in a cleanout's sweepings, exactly.
+1. Deliveries plus overage equal shipments, sweepings, shrink and what's in the bins, to the kilogram.
 2. Nobody can take more out of a bin than it holds. A ledger that tries is refused.
 3. If a delivery could have reached a shipment, I'm told, however small its estimated share.
-4. Only a recorded cleanout clears a bin. Running it empty doesn't.
+4. Only a recorded cleanout clears a bin. Running it empty doesn't, and nor does a weigh-up of 0.
 5. No delivery is blamed for a shipment that it had no way to reach.
 6. Shares match a plain replay of the ledger, row by row, within one billionth of the weight of the
-   shipment or bin.
+   shipment or bin, however large a weigh-up's correction is.
 7. No row of an accepted ledger is hidden inside another.
 8. An accepted ledger never has two bins, or two shipments, that look alike. They're never merged.
+9. A weigh-up never adds or removes a possible contact, and never changes the shares or protein of a bin
+   that it leaves grain in.
+10. All grain has a source. A weigh-up above 0 of a bin whose book weight is 0 is refused.
 
 ## Other rules
 - A period is one day. Within a day, rows happen in the order that they're written. A date that goes
   backward is refused and not sorted, because a row in the wrong place can hide a contact.
 - A cleanout has to give exactly the weight that's left in its bin, which leaves the elevator as
   sweepings. Otherwise it's refused, so that a cleanout of the wrong bin can't wipe out grain and its
-  contacts. There's no other way to write off shrink.
-- A cleanout of 0 kg may name a new bin, since bins are cleaned before they're first filled.
+  contacts. Shrink is written off by a weigh-up.
+- A cleanout or a weigh-up of 0 kg may name a new bin, since bins are cleaned before they're first filled.
+- A ledger is refused at the row where deliveries plus overage pass 2^63 - 1 kg. Shrink makes no room.
+- `weighups` rounds a percentage that's exactly halfway away from 0, so 0.125% is `+0.13%` or `-0.13%`.
+- The first faulty row is the one reported, except that text that isn't UTF-8 is reported first,
+  wherever in the file it is.
 - Grain mixes completely and at once. Real bins flow in layers and funnels, so a share is an estimate.
   Possible contact doesn't depend on this.
 - Legs, pits and conveyors only carry contact if the ledger moves grain through them as bins.
