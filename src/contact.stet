@@ -24,6 +24,7 @@ spec fn brings(event: Event, before: Table, place: Int, source: Int) -> Bool {
   match event {
     :deliver(delivery, bin, _) => place == bin and source == delivery
     :transfer(from, to, _) | :cleanout(from, to, _) => place == to and before.has(from, source)
+    :weighup(_, _) => false
   }
 }
 
@@ -53,5 +54,6 @@ pub inline fn Table.apply(edit self, event: Event) {
       @rows[sweepings] |= @rows[bin]
       @rows[bin] = 0
     }
+    :weighup(_, _) => {}
   }
 }

@@ -76,6 +76,7 @@ pub table Action | unused: List<Column> {
   move           | [:id, :farmer, :protein]
   ship           | [:to, :farmer, :protein]
   cleanout       | [:id, :to, :farmer, :protein]
+  weighup        | [:id, :to, :farmer, :protein]
 }
 
 // `positions` says which of a row's `cell_count` cells each Column is in.
@@ -120,7 +121,7 @@ fn Row.date(self) -> time.Date {
 
 fn Row.action(self) -> Action {
   action = Action.from_name(@cell(:event))
-    else fail @invalid("event must be deliver, move, ship or cleanout")
+    else fail @invalid("event must be deliver, move, ship, cleanout or weighup")
   for column in action.unused {
     if not @cell(column).is_empty() {
       fail @invalid("{column.name} must be blank in a {action.name} row")
@@ -155,7 +156,7 @@ fn Checked.add_row(edit self, row: Row) {
   @date = date
   event = @read_event(row)
   while @weights.held.size < @places.all.size { @add_spelling(@weights.add_place(), row) }
-  @weights.apply(event) catch refusal { fail row.invalid(@describe(refusal)) }
+  @weights.apply(event) catch refusal { fail row.invalid(@describe(refusal, event)) }
 }
 
 // `row` is the first to name the place.
@@ -180,6 +181,7 @@ fn Checked.read_event(edit self, row: Row) -> Event {
       bin = @places.bin(row.required(:from))
       :cleanout(bin, @places.add_sweepings(bin, row.date()), row.kg())
     }
+    :weighup => :weighup(@places.bin(row.required(:from)), row.kg())
   }
 }
 
@@ -194,12 +196,17 @@ fn Checked.add_delivery(edit self, row: Row) -> ParcelId {
   @delivery_names.size - 1
 }
 
-fn Checked.describe(self, refusal: Refusal) -> Text {
+fn Checked.describe(self, refusal: Refusal, event: Event) -> Text {
   match refusal {
     :overdrawn(bin, held, drawn) =>
       "can't take {drawn} kg from bin {@places.all[bin].name}, which holds {held} kg"
     :not_emptied(bin, held, swept) =>
       "bin {@places.all[bin].name} holds {held} kg, but its cleanout removes only {swept} kg"
+    :no_source(bin, measured) =>
+      "bin {@places.all[bin].name} holds 0 kg, so the {measured} kg at its weigh-up has no source;"
+        + " enter it as a delivery, or put the weigh-up before the bin's last draw"
+    :too_heavy if event is :weighup(_, _) or @weights.overage > 0 =>
+      "the deliveries and overage add up to more than can be counted"
     :too_heavy => "the deliveries add up to more than can be counted"
   }
 }

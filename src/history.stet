@@ -11,18 +11,19 @@ pub spec type Step =
   | move(from: Int, to: Int, kg: Int)
   | ship(from: Int, shipment: Int, kg: Int)
   | cleanout(bin: Int, sweepings: Int, kg: Int)
+  | weighup(bin: Int, kg: Int)
 
-// The bin that a step takes grain out of.
+// The bin that a step takes grain out of. A weigh-up leaves it where it was, as turning a bin does.
 pub spec fn Step.source(self) -> Spot? {
   match self {
     :deliver(_, _, _) => none
-    :move(bin, _, _) | :ship(bin, _, _) | :cleanout(bin, _, _) => Spot.bin(bin)
+    :move(bin, _, _) | :ship(bin, _, _) | :cleanout(bin, _, _) | :weighup(bin, _) => Spot.bin(bin)
   }
 }
 
 pub spec fn Step.target(self) -> Spot {
   match self {
-    :deliver(_, bin, _) | :move(_, bin, _) => :bin(bin)
+    :deliver(_, bin, _) | :move(_, bin, _) | :weighup(bin, _) => :bin(bin)
     :ship(_, outlet, _) | :cleanout(_, outlet, _) => :outlet(outlet)
   }
 }
@@ -30,6 +31,7 @@ pub spec fn Step.target(self) -> Spot {
 pub spec fn Step.kg(self) -> Int {
   match self {
     :deliver(_, _, kg) | :move(_, _, kg) | :ship(_, _, kg) | :cleanout(_, _, kg) => kg
+    :weighup(_, kg) => kg
   }
 }
 
@@ -41,23 +43,50 @@ pub spec fn Step.delivers(self, parcel: Int) -> Bool {
   self is :deliver(own, _, _) and own == parcel
 }
 
-// How much heavier the step makes a spot.
+// How much grain the step brings to a spot, less what it takes away.
 pub spec fn Step.gain(self, spot: Spot) -> Int {
   (if @target() == spot { @kg() } else { 0 }) - (if @source() == spot { @kg() } else { 0 })
 }
 
-pub spec fn held(steps: [Step], spot: Spot) -> Int { steps.sum(step => step.gain(spot)) }
+pub spec fn held(steps: [Step], spot: Spot) -> Int {
+  last = steps.last() else return 0
+  if last is :weighup(bin, kg) and spot == :bin(bin) { return kg }
+  held(steps[..steps.size - 1], spot) + last.gain(spot)
+}
 
 pub spec fn delivered(steps: [Step]) -> Int {
   steps.sum(step => if step is :deliver(_, _, kg) { kg } else { 0 })
 }
 
-// Whether the step's bin holds enough for it, and for a cleanout no more than that.
+// What a weigh-up found.
+pub spec data Finding { bin: Int, book: Int, measured: Int }
+
+pub spec fn findings(steps: [Step]) -> [Finding] {
+  last = steps.last() else return []
+  before = steps[..steps.size - 1]
+  :weighup(bin, measured) = last else return findings(before)
+  findings(before) + [Finding { bin, book: held(before, :bin(bin)), measured }]
+}
+
+pub spec fn overage(steps: [Step]) -> Int {
+  findings(steps).sum(found => max(found.measured - found.book, 0))
+}
+
+pub spec fn shrink(steps: [Step]) -> Int {
+  findings(steps).sum(found => max(found.book - found.measured, 0))
+}
+
+// All the kilograms that have to be accounted for.
+pub spec fn intake(steps: [Step]) -> Int { delivered(steps) + overage(steps) }
+
+// Whether the step's bin holds enough for it, and for a cleanout no more than that. A weigh-up
+// can't find grain in a bin that had none.
 pub spec fn Step.can_follow(self, before: [Step]) -> Bool {
   match self {
     :deliver(_, _, _) => true
     :move(bin, _, kg) | :ship(bin, _, kg) => kg <= held(before, :bin(bin))
     :cleanout(bin, _, kg) => kg == held(before, :bin(bin))
+    :weighup(bin, kg) => kg == 0 or held(before, :bin(bin)) > 0
   }
 }
 
@@ -78,6 +107,7 @@ pub spec fn could_hold(steps: [Step], grain: Grain, spot: Spot) -> Bool {
     :deliver(parcel, _, _) => grain == :row(before.size) or grain == :parcel(parcel)
     :move(bin, _, _) | :ship(bin, _, _) | :cleanout(bin, _, _) =>
       could_hold(before, grain, :bin(bin))
+    :weighup(_, _) => false
   }
 
   (could_hold(before, grain, spot) and not last.cleans(spot))
@@ -105,6 +135,11 @@ pub proof fn a_cleanout_clears(steps: [Step], cleanout: Step, grain: Grain, spot
   require cleanout.cleans(spot)
 
   claim not could_hold(steps + [cleanout], grain, spot)
+}
+
+// A weigh-up neither adds a contact nor removes one, even if it finds its bin empty.
+pub proof fn a_weighup_keeps_contacts(steps: [Step], bin: Int, kg: Int, grain: Grain, spot: Spot) {
+  claim could_hold(steps + [:weighup(bin, kg)], grain, spot) == could_hold(steps, grain, spot)
 }
 
 // Whether a single kernel could come in at the step `first`, and be in `route[at]` after each step

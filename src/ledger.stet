@@ -5,7 +5,7 @@ import cores
 import time
 import ./deliveries { Deliveries, DeliveryId }
 import ./faults { Invalid }
-import ./history { Spot, Step, balances, delivered, held }
+import ./history { Spot, Step, balances, delivered, held, intake, overage, shrink }
 import ./look_alikes
 import ./merging { Merged }
 import ./mixing { Mixer }
@@ -43,6 +43,8 @@ pub type Ledger {
 pub spec fn are_weighed(steps: [Step], known: Places, weights: Weights) -> Bool {
   balances(steps)
     and weights.delivered == delivered(steps)
+    and weights.overage == overage(steps)
+    and weights.shrink == shrink(steps)
     and weights.held.size == known.all.size
     and (every id, kg in weights.held { kg == held(steps, known.spot(id)) })
     and every spot: Spot { known.has(spot) or held(steps, spot) == 0 }
@@ -244,7 +246,7 @@ fn Ledger.add_segment(edit self, take scanned: Segment, ids: Ids) fails Refusal 
     @history.rows == rows and @deliveries.size == old @deliveries.size
   }
 
-  claim if fails Refusal(_) { not balances(rows) or delivered(rows) > Int.max_value() }
+  claim if fails Refusal(_) { not balances(rows) or intake(rows) > Int.max_value() }
 
   // Rows are merged on the understanding that different numbers are different bins.
   if has_repeat(ids.bins, @places) { panic("a segment numbers each name once") }
@@ -317,10 +319,11 @@ inline fn Ids.event(self, entry: Entry, first_parcel: Size) -> Event {
     :move(from, to, kg) => :transfer(@bins[from], @bins[to], kg)
     :ship(from, shipment, kg) => :transfer(@bins[from], @shipments[shipment], kg)
     :cleanout(bin, sweepings, kg) => :cleanout(@bins[bin], @sweepings[sweepings], kg)
+    :weighup(bin, kg) => :weighup(@bins[bin], kg)
   }
 }
 
-// Returns what a transfer's bin held just before it.
+// Returns what the bin of a transfer or a weigh-up held just before it.
 inline fn weigh(
   edit weights: Weights,
   event: Event,
@@ -330,13 +333,20 @@ inline fn weigh(
   proved require known.allows(event), are_weighed(before, known, weights)
 
   spec after = before + [known.step(event)]
-  claim fails == (not balances(after) or delivered(after) > Int.max_value())
+  claim fails == (not balances(after) or intake(after) > Int.max_value())
   claim if succeeds { are_weighed(after, known, weights) }
   claim if succeeds and event is :transfer(from, _, kg) {
     result == held(before, known.spot(from)) and kg <= result
   }
 
-  source_kg = if event is :transfer(from, _, _) { weights.held[from] } else { 0 }
+  claim if succeeds and event is :weighup(bin, _) { result == held(before, known.spot(bin)) }
+
+  source_kg = if event is :transfer(from, _, _) | :weighup(from, _) {
+    weights.held[from]
+  } else {
+    0
+  }
+
   weights.apply(event)
   source_kg
 }

@@ -427,3 +427,114 @@ test "explain lists a delivery whose estimate is 0 in every shipment" with scena
   ]
   with_tool(() => expect_printed_contacts(replay.of_steps(steps)))
 }
+
+fn expect_report_on(rows: Str, arguments: Str, lines: Str) {
+  with_tool(() => {
+    scenarios.write_file("ledger.csv", "{header}{rows}\n")
+    expect run_command(arguments) == CommandResult { stdout: "{lines}\n" }
+  })
+}
+
+test "shrink is shared by the deliveries that were in the bin" with scenarios {
+  expect_report_on(
+    """
+      2026-09-01,deliver,D1,,A,3000,Ames,12
+      2026-09-01,deliver,D2,,A,1000,Brandt,14
+      2026-09-01,weighup,,A,,3600,,
+      2026-09-01,deliver,D3,,A,400,Cho,10
+      2026-09-01,ship,T1,A,,2000,,
+      """,
+    "makeup ledger.csv T1",
+    """
+      delivery  farmer  protein        kg     share
+      D1        Ames     12.00%  1350.000  67.5000%
+      D2        Brandt   14.00%   450.000  22.5000%
+      D3        Cho      10.00%   200.000  10.0000%
+      """,
+  )
+}
+
+test "overage may make more of a delivery than came in, and shrink isn't a place" with scenarios {
+  expect_report_on(
+    """
+      2026-09-01,deliver,D1,,A,3000,Ames,12
+      2026-09-01,deliver,D2,,A,1000,Brandt,14
+      2026-09-02,ship,T1,A,,1000,,
+      2026-09-02,weighup,,A,,12000,,
+      2026-09-02,ship,T1,A,,7000,,
+      2026-09-03,move,,A,B,4000,,
+      2026-09-03,weighup,,B,,3800,,
+      2026-09-04,weighup,,A,,0,,
+      """,
+    "reach ledger.csv D1",
+    """
+      kind      name        kg     share
+      shipment  T1    6000.000  75.0000%
+      bin       A        trace     trace
+      bin       B     2850.000  75.0000%
+      """,
+  )
+}
+
+test "a weigh-up of 0 isn't a cleanout" with scenarios {
+  expect_report_on(
+    """
+      2026-09-01,deliver,D1,,A,1000,Ames,12
+      2026-09-01,ship,T1,A,,990,,
+      2026-09-01,weighup,,A,,0,,
+      2026-09-02,deliver,D2,,A,500,Brandt,14
+      2026-09-02,weighup,,A,,520,,
+      2026-09-02,ship,T2,A,,510,,
+      2026-09-02,cleanout,,A,,10,,
+      2026-09-03,deliver,D3,,A,800,Cho,11
+      2026-09-03,ship,T3,A,,800,,
+      """,
+    "shipments ledger.csv",
+    """
+      shipment   kg  protein  possible deliveries
+      T1        990   12.00%                    1
+      T2        510   14.00%                    2
+      T3        800   11.00%                    1
+      """,
+  )
+}
+
+test "a weigh-up can't find grain in an empty bin" with scenarios {
+  expect_refused(
+    header + """
+      2026-09-01,deliver,D1,,A,1000,Ames,12
+      2026-09-02,ship,T1,A,,1000,,
+      2026-09-02,weighup,,A,,0,,
+      2026-09-03,weighup,,A,,80,,
+
+      """,
+    "line 5: bin A holds 0 kg, so the 80 kg at its weigh-up has no source;"
+      + " enter it as a delivery, or put the weigh-up before the bin's last draw",
+  )
+}
+
+test "a load after a weigh-up is checked against the measured weight" with scenarios {
+  expect_refused(
+    header + """
+      2026-09-01,deliver,D1,,A,1000,Ames,12
+      2026-09-02,ship,T1,A,,400,,
+      2026-09-02,weighup,,A,,590,,
+      2026-09-02,ship,T1,A,,600,,
+      2026-09-02,weighup,,A,,0,,
+
+      """,
+    "line 5: can't take 600 kg from bin A, which holds 590 kg",
+  )
+}
+
+test "overage that can't be counted is refused" with scenarios {
+  expect_refused(
+    header + """
+      2026-09-01,deliver,D1,,A,1,Ames,12
+      2026-09-01,deliver,D2,,B,1,Brandt,14
+      2026-09-02,weighup,,A,,9223372036854775807,,
+
+      """,
+    "line 4: the deliveries and overage add up to more than can be counted",
+  )
+}

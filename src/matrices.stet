@@ -18,9 +18,10 @@ pub data Matrix {
   fractions: [Fraction],
 } where fractions.size == cells.size
 
-// Rounding may take a fraction a little past 1. What matters is that it's a finite number, which
+// Overage takes a fraction past 1, but at most to where one kilogram has become all that can be
+// counted, which is about half of this limit. What matters is that it's a finite number, which
 // can't turn 0 kg into anything else.
-pub type Fraction = F64 where 0.0 <= it <= 2.0
+pub type Fraction = F64 where 0.0 <= it <= 2e19
 
 pub type Line = u8 where it < width
 pub data Cell { row: Line, column: Line }

@@ -1,6 +1,6 @@
 // Why rows can be merged into fewer events. None of this runs. Each lemma is one thing that a
 // Segment does, and shows that the events still mean what the rows do.
-import ./history { Grain, Spot, Step, balances, could_hold, delivered, held }
+import ./history { Grain, Spot, Step, balances, could_hold, delivered, findings, held }
 
 // A parcel's grain waits in its bin while it's being gathered, and then becomes an event.
 pub spec data Gathered { bin: Int, waiting_kg: Int = 0, deliveries: Int = 0 }
@@ -19,12 +19,14 @@ pub spec fn Merged.is_settled(self) -> Bool {
   every parcel in @parcels { parcel.waiting_kg == 0 }
 }
 
-// Every kilogram is kept, and the events overdraw a bin exactly when some single row does.
+// Every kilogram is kept, each weigh-up finds the same, and the events overdraw a bin exactly when
+// some single row does.
 pub spec fn Merged.keeps_weights(self) -> Bool {
   (every spot: Spot {
     held(@rows, spot) == held(@events, spot) + waiting_in(@parcels, spot)
   })
     and delivered(@rows) == delivered(@events) + @parcels.sum(parcel => parcel.waiting_kg)
+    and findings(@rows) == findings(@events)
     and balances(@rows) == balances(@events)
 }
 

@@ -56,6 +56,9 @@ pub fn Mixer.add(edit self, event: Event, source_kg: Kg, known: Places) {
     source_kg == held(@steps, known.spot(from)) and kg <= source_kg
   }
 
+  // For a weigh-up, it's the book weight.
+  proved require if event is :weighup(bin, _) { source_kg == held(@steps, known.spot(bin)) }
+
   claim @steps == old @steps + [known.step(event)]
 
   if @draft.bins.size + max(@draft.outlets.size, @draft.parcels.size) + 2 > width { @end_period() }
@@ -88,6 +91,16 @@ pub fn Mixer.add(edit self, event: Event, source_kg: Kg, known: Places) {
       pour(edit @fractions, @contacts.rows[source], source, target, 1.0, 0.0)
       @contacts.apply(:cleanout(source, target, kg))
       proof periods.draw(was, step, source, target, @contacts)
+    }
+    :weighup(bin, kg) => {
+      // An empty bin can only be found empty, which corrects nothing.
+      if kg != source_kg {
+        row = @row_of(bin, known)
+        factor = F64(kg) / F64(source_kg)
+        for edit fraction in @fractions[row] { fraction *= factor }
+      }
+
+      proof periods.weigh_up(@period(), known.number(bin), kg)
     }
   }
 

@@ -184,3 +184,11 @@ pub proof fn turn(was: Period, bin: Int, kg: Int) {
   spec now = Period { ..was, after: was.after + [:move(bin, bin, kg)] }
   claim now.is_exact()
 }
+
+// A weigh-up leaves the table as it is.
+pub proof fn weigh_up(was: Period, bin: Int, kg: Int) {
+  require was.is_exact()
+
+  spec now = Period { ..was, after: was.after + [:weighup(bin, kg)] }
+  claim now.is_exact()
+}

@@ -51,10 +51,11 @@ pub spec fn Places.has(self, spot: Spot) -> Bool {
   }
 }
 
-// Whether the event delivers to a bin or draws from one, and only sweeps into an outlet.
+// Whether the event delivers to a bin, weighs one or draws from one, and only sweeps into an
+// outlet.
 pub spec fn Places.allows(self, event: Event) -> Bool {
   match event {
-    :deliver(_, bin, _) => @is_bin(bin)
+    :deliver(_, bin, _) | :weighup(bin, _) => @is_bin(bin)
     :transfer(from, to, _) => @is_bin(from) and to < @all.size
     :cleanout(bin, sweepings, _) => @is_bin(bin) and @is_outlet(sweepings)
   }
@@ -66,6 +67,7 @@ pub spec fn Places.step(self, event: Event) -> Step {
     :transfer(from, to, kg) if @is_bin(to) => :move(@number(from), @number(to), kg)
     :transfer(from, to, kg) => :ship(@number(from), to, kg)
     :cleanout(bin, sweepings, kg) => :cleanout(@number(bin), sweepings, kg)
+    :weighup(bin, kg) => :weighup(@number(bin), kg)
   }
 }
 

@@ -94,6 +94,11 @@ pub inline fn Scanner.add_row(edit self, text: [u8], cells: Cells) -> Bool fails
       require_blank(text, to)
       @segment.clean_out(@bin(text, from), weight(text, kg))
     }
+    :weighup => {
+      require_blank(text, id)
+      require_blank(text, to)
+      @segment.weigh_up(@bin(text, from), weight(text, kg))
+    }
   }
 
   require_blank(text, farmer)

@@ -27,14 +27,15 @@ pub type Entry =
   | move(from: u32, to: u32, kg: Load)
   | ship(from: u32, shipment: u32, kg: Load)
   | cleanout(bin: u32, sweepings: u32, kg: Kg)
+  | weighup(bin: u32, kg: Kg)
 
 // `protein_kg` is the sum of each delivery's kilograms times its percentage of protein.
 pub data Parcel { kg: Kg = 0, protein_kg: F64 = 0.0, deliveries: Size = 0 }
 
 pub data Sweepings { bin: Size, date: time.Date }
 
-// `parcel` is what has come since the bin was last drawn from. If a shipment's load was the last
-// thing to touch the bin before that, `loading` is its place in `entries`.
+// `parcel` is what has come since the bin was last drawn from or weighed. If a shipment's load was
+// the last thing to touch the bin before that, `loading` is its place in `entries`.
 data Bin { parcel: Parcel = Parcel {}, parcel_number: u16 = 0, loading: u32? = none }
 
 pub type Segment {
@@ -89,6 +90,7 @@ pub spec fn Setting.event(self, entry: Entry) -> [Step] {
     :move(from, to, kg) => [@renumbered(:move(from, to, kg))]
     :ship(from, shipment, kg) => [@renumbered(:ship(from, shipment, kg))]
     :cleanout(bin, sweepings, kg) => [@renumbered(:cleanout(bin, sweepings, kg))]
+    :weighup(bin, kg) => [@renumbered(:weighup(bin, kg))]
   }
 }
 
@@ -98,6 +100,7 @@ pub spec fn Setting.renumbered(self, step: Step) -> Step {
     :move(from, to, kg) => :move(@bin(from), @bin(to), kg)
     :ship(from, shipment, kg) => :ship(@bin(from), @shipments.get(shipment) else -1, kg)
     :cleanout(bin, sweepings, kg) => :cleanout(@bin(bin), @sweepings.get(sweepings) else -1, kg)
+    :weighup(bin, kg) => :weighup(@bin(bin), kg)
   }
 }
 
@@ -214,6 +217,20 @@ pub fn Segment.clean_out(edit self, bin: Size, kg: Kg) {
   @rows = proof_only(@rows + [:cleanout(bin, number, kg)])
   prove every setting: Setting { keeps_faith(setting, self) } by {
     drawing(setting, was, bin, :cleanout(bin, number, kg), @entries[was.entries.size])
+  }
+}
+
+// It ends the bin's parcel and its loading, since only the grain that's there now is corrected.
+pub fn Segment.weigh_up(edit self, bin: Size, kg: Kg) {
+  claim @rows == old @rows + [:weighup(bin, kg)]
+
+  @close_parcel(bin)
+  spec was = self
+  @bins[bin].loading = none
+  @entries.push(:weighup(u32(bin), kg))
+  @rows = proof_only(@rows + [:weighup(bin, kg)])
+  prove every setting: Setting { keeps_faith(setting, self) } by {
+    drawing(setting, was, bin, :weighup(bin, kg), @entries[was.entries.size])
   }
 }
 

@@ -49,11 +49,12 @@ test "a shipment's loads from each bin are one draw" {
 test "loads stay apart if anything else touches the bin in between" {
   var segment = with_bins(2)
   segment.ship(0, 0, 10)
-  match each(0..5) {
+  match each(0..6) {
     0 => _ = segment.deliver_with(0, 1, 12.0)
     1 => segment.move(0, 1, 1)
     2 => segment.move(1, 0, 1)
     3 => segment.ship(0, 1, 1)
+    4 => segment.weigh_up(0, 50)
     else => segment.clean_out(0, 0)
   }
 

@@ -34,3 +34,19 @@ test "a total that can't be counted is refused" {
   weights.apply(:deliver(1, 1, 1))
   expect weights.apply(:deliver(2, 2, 1)) fails :too_heavy
 }
+
+test "a weigh-up sets its bin's weight, and shrink and overage aren't netted" {
+  var weights = stocked(100)
+  weights.apply(:weighup(0, 90))
+  expect weights.apply(:transfer(0, 1, 91)) fails :overdrawn(0, 90, 91)
+  weights.apply(:weighup(0, 120))
+  weights.apply(:cleanout(0, 2, 120))
+  expect weights.held == [0, 0, 120]
+  expect (weights.delivered, weights.overage, weights.shrink) == (100, 30, 10)
+}
+
+test "an empty bin can only be found empty" {
+  var weights = stocked(100)
+  weights.apply(:weighup(1, 0))
+  expect weights.apply(:weighup(1, 1)) fails :no_source(1, 1)
+}

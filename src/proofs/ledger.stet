@@ -22,7 +22,7 @@ proof fn refusal_stands(setting: Setting, entries: [Entry], at: Int) {
 
   spec so_far = setting.before.events + setting.events(entries[..at + 1])
   spec all = setting.before.events + setting.events(entries)
-  claim delivered(so_far) <= delivered(all), if balances(all) { balances(so_far) }
+  claim intake(so_far) <= intake(all), if balances(all) { balances(so_far) }
 
   if at + 1 < entries.size {
     earlier = entries[..entries.size - 1]

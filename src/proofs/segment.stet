@@ -41,7 +41,8 @@ spec fn tracks_loads(bins: [Bin], entries: [Entry]) -> Bool {
 spec fn is_within(entry: Entry, bin_count: Int) -> Bool {
   match entry {
     :day(_) => true
-    :deliver(_, bin, _) | :ship(bin, _, _) | :cleanout(bin, _, _) => bin < bin_count
+    :deliver(_, bin, _) | :ship(bin, _, _) | :cleanout(bin, _, _) | :weighup(bin, _) =>
+      bin < bin_count
     :move(from, to, _) => from < bin_count and to < bin_count
   }
 }
@@ -49,7 +50,7 @@ spec fn is_within(entry: Entry, bin_count: Int) -> Bool {
 spec fn touches(entry: Entry, own: Int) -> Bool {
   match entry {
     :day(_) => false
-    :deliver(_, bin, _) | :ship(bin, _, _) | :cleanout(bin, _, _) => bin == own
+    :deliver(_, bin, _) | :ship(bin, _, _) | :cleanout(bin, _, _) | :weighup(bin, _) => bin == own
     :move(from, to, _) => from == own or to == own
   }
 }
