@@ -5,7 +5,7 @@ import cores
 import time
 import ./deliveries { Deliveries, DeliveryId }
 import ./faults { Invalid }
-import ./history { Spot, Step, balances, delivered, held, intake, overage, shrink }
+import ./history { Spot, Step, balances, delivered, findings, held, intake, overage, shrink }
 import ./look_alikes
 import ./merging { Merged }
 import ./mixing { Mixer }
@@ -45,6 +45,7 @@ pub spec fn are_weighed(steps: [Step], known: Places, weights: Weights) -> Bool 
     and weights.delivered == delivered(steps)
     and weights.overage == overage(steps)
     and weights.shrink == shrink(steps)
+    and weights.has_weighups == (findings(steps).size > 0)
     and weights.held.size == known.all.size
     and (every id, kg in weights.held { kg == held(steps, known.spot(id)) })
     and every spot: Spot { known.has(spot) or held(steps, spot) == 0 }

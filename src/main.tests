@@ -538,3 +538,46 @@ test "overage that can't be counted is refused" with scenarios {
     "line 4: the deliveries and overage add up to more than can be counted",
   )
 }
+
+const reweighed = """
+  2026-09-01,deliver,D1,,North,6000,Ames,12
+  2026-09-01,deliver,D2,,South,2000,Brandt,14
+  2026-09-02,move,,North,South,1000,,
+  2026-09-02,move,,North,North,4000,,
+  2026-09-03,weighup,,North,,4950,,
+  2026-09-03,weighup,,South,,3030,,
+  2026-09-03,weighup,,Annex,,0,,
+  2026-09-04,ship,T1,North,,4930,,
+  2026-09-04,cleanout,,North,,20,,
+  2026-09-05,deliver,D3,,North,1000,Cho,11
+  2026-09-05,ship,T1,South,,70,,
+  2026-09-06,weighup,,North,,1000,,
+  """
+
+test "bins accounts for shrink and overage, each on its own" with scenarios {
+  expect_report_on(
+    reweighed,
+    "bins ledger.csv",
+    """
+      bin      kg
+      North  1000
+      South  2960
+      Annex     0
+
+      9000 kg delivered + 30 overage = 5000 shipped + 20 swept out + 50 shrink + 3960 in bins
+      """,
+  )
+}
+
+test "bins shows both totals after any weigh-up, even if they're 0" with scenarios {
+  expect_report_on(
+    "2026-09-01,weighup,,A,,0,,",
+    "bins ledger.csv",
+    """
+      bin  kg
+      A     0
+
+      0 kg delivered + 0 overage = 0 shipped + 0 swept out + 0 shrink + 0 in bins
+      """,
+  )
+}

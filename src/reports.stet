@@ -13,9 +13,12 @@ pub fn bins(ledger: Ledger) -> Text {
     if place.kind is :bin { rows.push([place.name, "{ledger.weights.held[id]}"]) }
   }
 
+  totals = ledger.weights
+  overage: Text = if totals.has_weighups { " + {totals.overage} overage" } else { "" }
+  shrink: Text = if totals.has_weighups { " + {totals.shrink} shrink" } else { "" }
   unicode.format_table(rows, [:left, :right])
-    + "\n{ledger.weights.delivered} kg delivered = {total_kg(ledger, :shipment)} shipped"
-    + " + {total_kg(ledger, :sweepings)} swept out + {total_kg(ledger, :bin)} in bins\n"
+    + "\n{totals.delivered} kg delivered{overage} = {total_kg(ledger, :shipment)} shipped"
+    + " + {total_kg(ledger, :sweepings)} swept out{shrink} + {total_kg(ledger, :bin)} in bins\n"
 }
 
 fn total_kg(ledger: Ledger, kind: PlaceKind) -> Kg {

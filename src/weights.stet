@@ -37,6 +37,7 @@ pub type Weights {
   pub readonly delivered: Kg = 0,
   pub readonly overage: Kg = 0,
   pub readonly shrink: Kg = 0,
+  pub readonly has_weighups: Bool = false,
 }
   // No kilogram is lost or made up.
   claim @held.sum() + @shrink == @delivered + @overage
@@ -95,6 +96,10 @@ pub fn Weights.apply(edit self, event: Event) fails Refusal {
     @overage == old @overage + max(difference, 0) and @shrink == old @shrink + max(-difference, 0)
   }
 
+  claim if succeeds {
+    @has_weighups == (old @has_weighups or event is :weighup(_, _))
+  }
+
   // Only a delivery counts as delivered, and a cleanout never leaves any grain behind.
   claim if event is not :deliver(_, _, _) { @delivered == old @delivered }
   claim if succeeds and event is :cleanout(bin, _, _) { @held[bin] == 0 }
@@ -122,6 +127,7 @@ pub fn Weights.apply(edit self, event: Event) fails Refusal {
       if kg - book > @room() { fail :too_heavy }
       if kg > book { @overage += kg - book } else { @shrink += book - kg }
       @held[bin] = kg
+      @has_weighups = true
     }
   }
 }
