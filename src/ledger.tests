@@ -320,7 +320,7 @@ test "a ledger is refused just where a bin or a shipment is first spelled in a s
     (bin, other) = (mention(usual), mention(usual))
     var named: List<(Text, Name)> = [("bin", bin)]
     edit in_bin = held.get_or_insert(bin.meant, 0)
-    match if in_bin == 0 { Sim.below(2) } else { Sim.below(4) } {
+    match if in_bin == 0 { Sim.below(2) } else { Sim.below(5) } {
       0 => {
         text.add("2026-09-02,deliver,D{line},,{bin.typed},100,{other.typed},9\n")
         in_bin += 100
@@ -331,6 +331,7 @@ test "a ledger is refused just where a bin or a shipment is first spelled in a s
         named.push(("shipment", other))
         in_bin -= 1
       }
+      3 => text.add("2026-09-02,weighup,,{bin.typed},,{in_bin},,\n")
       else => {
         text.add("2026-09-02,move,,{bin.typed},{other.typed},1,,\n")
         named.push(("bin", other))
@@ -389,6 +390,8 @@ fn expect_same_as_plain(bytes: [u8], segment_bytes: Size) {
 
   ledger = parse(bytes, scanner.everything, segment_bytes)
   expect weighed(ledger.places, ledger.weights) == weighed(plain.places, plain.weights)
+  expect ledger.weights.overage == plain.weights.overage
+  expect ledger.weights.shrink == plain.weights.shrink
   expect parse(bytes, scanner.weights_only, segment_bytes).weights.held == ledger.weights.held
 
   var reader = csv.named_reader(bytes.utf8() else panic("it was checked"), ',')
@@ -449,11 +452,12 @@ fn any_row(n: Int) -> List<Text> {
   bin = sim.one_of(["A", "B", "Bin 1234", "The old concrete silo by the north road", "Größe"])
   kg = sim.one_of(["1", "007", "25000", "99999999", "123456789", "4000000000"])
   name = "{sim.one_of(["D", "D", "Ticket ", "Ørsted scale ticket "])}{n}"
-  match if n == 0 { -1 } else { Sim.below(6) } {
+  match if n == 0 { -1 } else { Sim.below(7) } {
     -1 => [date, "deliver", name, "", "A", "1000000000000", "Ames", "12"]
     0 => [date, "move", "", "A", bin, kg, "", ""]
     1 | 2 => [date, "ship", sim.one_of(["T1", "Train 2026/2"]), "A", "", kg, "", ""]
     3 => [date, "cleanout", "", "C{n % 2}", "", "0", "", ""]
+    4 => [date, "weighup", "", "A", "", sim.one_of(["999999999999", "02000000000000"]), "", ""]
     else => {
       farmer = sim.one_of(["Bo", "Müller", "Johnson Family Farms"])
       [date, "deliver", name, "", bin, kg, farmer, sim.one_of(["12.5", "0", "+9.125", "1e2"])]
@@ -544,6 +548,7 @@ test "both readers treat a character that can't be seen alike, in any cell of an
     "2026-09-02,ship,T,A,,15,,",
     "2026-09-02,move,,A,B,15,,",
     "2026-09-02,cleanout,,A,,100,,",
+    "2026-09-02,weighup,,A,,90,,",
     ",,,,,,,",
   )
   var cells = row.split(',').map(cell => "{cell}")

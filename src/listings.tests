@@ -43,6 +43,13 @@ test "so are a season's, with names of every size and kind" {
   expect_as_plain(text, 2000)
 }
 
+test "so are those of a season with weigh-ups" {
+  expect_as_plain(
+    replay.of_season(3, rows: 300, bins: 8, rows_a_day: 20, has_weighups: true).csv,
+    2000,
+  )
+}
+
 test "a delivery that isn't listed doesn't widen a column" {
   expect_as_plain(
     """

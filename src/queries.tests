@@ -33,7 +33,7 @@ fn expect_answers(plain: Replay, segment_bytes: Size = segment.max_bytes) {
   // Each reach goes through all the matrices, so a long ledger has only some of its deliveries
   // tried.
   ids = kept.ids(parsed)
-  for at in 0..ids.size by 1 + ids.size / 10 { expect_reach(parsed, ids[at], lots) }
+  for at in 0..ids.size by 1 + ids.size / 10 { expect_reach(parsed, ids[at], lots, plain) }
 }
 
 fn expect_makeup(parsed: Ledger, shipment: PlaceId, lot: Lot) {
@@ -46,16 +46,17 @@ fn expect_makeup(parsed: Ledger, shipment: PlaceId, lot: Lot) {
   }
 }
 
-fn expect_reach(parsed: Ledger, delivery: DeliveryId, lots: [Lot]) {
+fn expect_reach(parsed: Ledger, delivery: DeliveryId, lots: [Lot], plain: Replay) {
   parts = reach(parsed, delivery)
   name = kept.name(parsed, delivery)
   expect parts.map(part => Int(part.place)).sorted()
     == List.filled_by(lots.size, id => id).filter(id => lots[id].shares.has(name))
   expect parts.all(part => part.delivery == delivery and is_close(parsed, part, lots[part.place]))
 
-  // All of the delivery is somewhere.
-  delivered = F64(parsed.kg_of(delivery))
-  expect (parts.sum(part => part.kg) - delivered).abs() <= tolerance * delivered
+  // All of the delivery and its overage is somewhere, or was written off as shrink.
+  intake = F64(parsed.kg_of(delivery)) + (plain.gained.get(name) else 0.0)
+  shrink = plain.lost.get(name) else 0.0
+  expect (parts.sum(part => part.kg) + shrink - intake).abs() <= tolerance * intake
 }
 
 fn expect_suspects(parsed: Ledger, rejected: [PlaceId], at_least: Int, lots: [Lot]) {
@@ -88,7 +89,7 @@ test "the answers match plain replay" (steps: List<Step>) {
 }
 
 test "the answers match plain replay over a season" {
-  plain = replay.of_season(3, rows: 400, bins: 8, rows_a_day: 20)
+  plain = replay.of_season(3, rows: 400, bins: 8, rows_a_day: 20, has_weighups: each(false, true))
   expect plain.lots.count((key, _) => key.starts_with("shipment")) > trace.lanes
   expect_answers(plain, each(2000, segment.max_bytes))
 }

@@ -6,11 +6,14 @@ import random
 // `shares` has an entry for each delivery that could be in the lot, even if its share is 0.
 pub data Lot { kg: Int = 0, shares: Map<Text, F64> = Map() }
 
-// A lot's key is its kind and name, such as "bin B1" or "shipment T0".
+// A lot's key is its kind and name, such as "bin B1" or "shipment T0". `gained` and `lost` have the
+// kilograms of each delivery that weigh-ups have added and written off.
 pub type Replay {
   pub readonly csv: Text = "date,event,id,from,to,kg,farmer,protein\n",
   pub readonly lots: Map<Text, Lot> = Map(),
   pub readonly proteins: Map<Text, F64> = Map(),
+  pub readonly gained: Map<Text, F64> = Map(),
+  pub readonly lost: Map<Text, F64> = Map(),
   day: Int = 0,
 }
 
@@ -21,11 +24,15 @@ pub type Portion = one_kg | third | all_but_one_kg | everything
 
 pub type Weight = Int where 1 <= it <= 1_000_000_000_000
 
+// What a weigh-up finds. A bin that's empty on the book is always found empty.
+pub type Reading = as_booked | one_kg_more | tenth_less | nothing | exactly(Weight)
+
 pub type Step =
   | deliver(bin: Few, kg: Weight)
   | move(from: Few, to: Few, Portion)
   | ship(from: Few, shipment: Few, Portion)
   | cleanout(bin: Few)
+  | weighup(bin: Few, Reading)
   | next_day
 
 pub fn of_steps(steps: [Step]) -> Replay {
@@ -36,6 +43,7 @@ pub fn of_steps(steps: [Step]) -> Replay {
       :move(from, to, portion) => replay.move(from, to, portion)
       :ship(from, shipment, portion) => replay.ship(from, shipment, portion)
       :cleanout(bin) => replay.cleanout(bin)
+      :weighup(bin, reading) => replay.weigh_up(bin, reading)
       :next_day => replay.day += 1
     }
   }
@@ -43,8 +51,15 @@ pub fn of_steps(steps: [Step]) -> Replay {
   replay
 }
 
-// Returns a longer history than generated steps make. About two rows in five are deliveries.
-pub fn of_season(seed: u64, rows: Int, bins: Int, rows_a_day: Int) -> Replay {
+// Returns a longer history than generated steps make. About two of its `rows` in five are
+// deliveries. If it has weigh-ups, they come on top of those rows.
+pub fn of_season(
+  seed: u64,
+  rows: Int,
+  bins: Int,
+  rows_a_day: Int,
+  has_weighups: Bool = false,
+) -> Replay {
   var replay = Replay {}, rng = random.new(seed)
   for _ in 0..rows {
     bin = rng.below(bins)
@@ -54,6 +69,18 @@ pub fn of_season(seed: u64, rows: Int, bins: Int, rows_a_day: Int) -> Replay {
       8..=15 => replay.move(bin, rng.below(bins), portion)
       16..=18 => replay.ship(bin, rng.below(12), portion)
       else => replay.cleanout(bin)
+    }
+
+    if has_weighups and rng.below(4) == 0 {
+      readings: List<Reading> = [
+        :as_booked,
+        :one_kg_more,
+        :tenth_less,
+        :nothing,
+        :exactly(1),
+        :exactly(1_000_000_000_000),
+      ]
+      replay.weigh_up(rng.below(bins), readings[rng.below(readings.size)])
     }
 
     if rng.below(rows_a_day) == 0 { replay.day += 1 }
@@ -90,6 +117,28 @@ fn Replay.cleanout(edit self, bin: Int) {
   contents = replace(edit @lots.get_or_insert("bin B{bin}", Lot {}), Lot {})
   @csv.add("{@date()},cleanout,,B{bin},,{contents.kg},,\n")
   @lots[sweepings] = contents
+}
+
+// It's the same grain, so its shares stay as they are.
+fn Replay.weigh_up(edit self, bin: Int, reading: Reading) {
+  date = @date()
+  edit lot = @lots.get_or_insert("bin B{bin}", Lot {})
+  kg = match reading {
+    _ if lot.kg == 0 => 0
+    :as_booked => lot.kg
+    :one_kg_more => lot.kg + 1
+    :tenth_less => lot.kg - lot.kg / 10
+    :nothing => 0
+    :exactly(measured) => measured
+  }
+
+  @csv.add("{date},weighup,,B{bin},,{kg},,\n")
+  for delivery, share in lot.shares {
+    @gained.get_or_insert(delivery, 0.0) += share * F64(max(kg - lot.kg, 0))
+    @lost.get_or_insert(delivery, 0.0) += share * F64(max(lot.kg - kg, 0))
+  }
+
+  lot.kg = kg
 }
 
 // Returns none if that portion of the bin is nothing.

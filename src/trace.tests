@@ -71,6 +71,12 @@ test "matches plain replay over a season, with short and long periods" {
   expect_same(plain, segment.max_bytes)
 }
 
+test "matches plain replay over a season with weigh-ups" {
+  plain =
+    replay.of_season(1, rows: 400, bins: each(3, 90), rows_a_day: each(1, 5000), has_weighups: true)
+  expect_same(plain, each(2000, segment.max_bytes))
+}
+
 test "a contact outlives a share that's too small for a float" {
   // Each round dilutes the first delivery a trillionfold.
   var steps: List<Step> = [:deliver(0, 1)]
@@ -116,4 +122,45 @@ test "a minute fraction of a huge delivery still fills a small shipment" {
     """
   parsed = ledger.parse(replay.of_steps([]).csv + rows)
   expect ((first_kg_in(parsed, "T") else 0.0) - 0.25).abs() <= tolerance
+}
+
+test "estimates keep their tolerance through the largest corrections" {
+  // The bin starts the second day empty, with a contact. Each round multiplies what's in it by
+  // about 1e17, and then takes that off again, so the factors alone would soon leave a float's
+  // range.
+  (per_day, undo) = (each(1, 1000), each("weighup,,A,,4", "ship,U,A,,299999999999999996"))
+  var rows = """
+    2000-09-01,deliver,D0,,A,7,Ames,12
+    2000-09-01,ship,U,A,,7,,
+    2001-09-01,deliver,D1,,A,1,Bo,12
+    2001-09-01,deliver,D2,,A,3,Cho,12
+
+    """
+  for round in 0..30 {
+    date = "{2001 + round / per_day}-09-01"
+    rows.add("{date},weighup,,A,,300000000000000000,,\n{date},{undo},,\n")
+  }
+
+  parsed = ledger.parse("{replay.of_steps([]).csv}{rows}2040-09-01,ship,T,A,,4,,")
+  expect_parts(parsed, "T", [0.0, 1.0, 3.0])
+}
+
+test "one kilogram can become all that can be counted" {
+  rows = """
+    2026-09-01,deliver,D0,,A,1,Ames,12
+    2026-09-0{each(1, 2)},weighup,,A,,{Int.max_value()},,
+    2026-09-0{each(2, 3)},ship,T,A,,{Int.max_value()},,
+    """
+  expect_parts(ledger.parse(replay.of_steps([]).csv + rows), "T", [F64(Int.max_value())])
+}
+
+// Checks each delivery's kilograms in a shipment, in both directions.
+fn expect_parts(parsed: Ledger, shipment: Str, expected: [F64]) {
+  place = parsed.find_shipment(shipment) else panic("it was shipped")
+  fates = backward(parsed, [place])
+  for at, id in kept.ids(parsed) {
+    for estimate in [spread(parsed, id)[place], in_lane(parsed, fates, 0, id)] {
+      expect estimate is some(kg) and (kg - expected[at]).abs() <= tolerance * expected.sum()
+    }
+  }
 }
