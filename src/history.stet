@@ -58,14 +58,28 @@ pub spec fn delivered(steps: [Step]) -> Int {
   steps.sum(step => if step is :deliver(_, _, kg) { kg } else { 0 })
 }
 
+// What a bin held just after its last weigh-up or cleanout, and all that has come into it since.
+pub spec fn handled(steps: [Step], bin: Int) -> Int {
+  last = steps.last() else return 0
+  so_far = handled(steps[..steps.size - 1], bin)
+  match last {
+    :weighup(own, kg) if own == bin => kg
+    :cleanout(own, _, _) if own == bin => 0
+    :deliver(_, to, kg) if to == bin => so_far + kg
+    :move(from, to, kg) if to == bin and from != bin => so_far + kg
+    else => so_far
+  }
+}
+
 // What a weigh-up found.
-pub spec data Finding { bin: Int, book: Int, measured: Int }
+pub spec data Finding { bin: Int, book: Int, measured: Int, handled: Int }
 
 pub spec fn findings(steps: [Step]) -> [Finding] {
   last = steps.last() else return []
   before = steps[..steps.size - 1]
   :weighup(bin, measured) = last else return findings(before)
-  findings(before) + [Finding { bin, book: held(before, :bin(bin)), measured }]
+  findings(before)
+    + [Finding { bin, book: held(before, :bin(bin)), measured, handled: handled(before, bin) }]
 }
 
 pub spec fn overage(steps: [Step]) -> Int {

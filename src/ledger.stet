@@ -14,6 +14,7 @@ import ./repeats
 import ./scanner { Detail, Scanner, Serial }
 import ./segment { Entry, Parcel, Refused, Segment, Setting, max_bytes }
 import ./stretch
+import ./weighups { Logbook }
 import ./weights { Event, Kg, ParcelId, PlaceId, Refusal, Weights }
 
 // `deliveries` has an item for each segment. What's kept depends on the Detail that was asked for.
@@ -21,6 +22,7 @@ pub type Ledger {
   pub readonly places: Places = Places.new(),
   pub readonly weights: Weights = Weights.new(),
   pub readonly mixer: Mixer = Mixer.new(),
+  pub readonly weighups: Logbook = Logbook.new(),
   pub readonly parcel_count: Size = 0,
   pub readonly totals: List<Parcel> = [],
   pub readonly deliveries: List<Deliveries> = [],
@@ -35,6 +37,12 @@ pub type Ledger {
   // The events that were weighed mean what the rows do, and the mixer has been given just those.
   claim @history.is_faithful(), @history.is_settled(), @parcel_count == @history.parcels.size
   claim if @detail.matrices { @mixer.steps == @history.events }
+  // The weigh-ups are listed as the rows would have them, one by one.
+  claim if @detail.weighups {
+    @weighups.steps == @history.events
+      and @weighups.all.map(weighup => weighup.finding()) == findings(@history.rows)
+  }
+
   claim if @detail.totals {
     @totals.size == @parcel_count
       and every parcel, total in @totals { total.deliveries == @history.parcels[parcel].deliveries }
@@ -267,6 +275,7 @@ fn Ledger.add_segment(edit self, take scanned: Segment, ids: Ids) fails Refusal 
 
     invariant are_weighed(events, @places, @weights)
     invariant if @detail.matrices { @mixer.steps == events }
+    invariant if @detail.weighups { @weighups.steps == events }
 
     if entry is :day(date) {
       if @date is some(last) and date < last {
@@ -291,6 +300,9 @@ fn Ledger.add_segment(edit self, take scanned: Segment, ids: Ids) fails Refusal 
     }
 
     if @detail.matrices { @mixer.add(event, source_kg, @places) }
+    if @detail.weighups {
+      @weighups.add(event, source_kg, @date else panic("a segment starts with its day"), @places)
+    }
   }
 
   @parcel_count += own.parcels.size

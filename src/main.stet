@@ -24,6 +24,8 @@ type Command =
   | reach(ledger: cli.FileOrDash, delivery: Text)
   // list the deliveries that could be in all of these rejected shipments
   | explain(ledger: cli.FileOrDash, shipments: Names, Explain)
+  // list the shrink or overage that each weigh-up found
+  | weighups(ledger: cli.FileOrDash)
 
 data Explain {
   at_least: Count?,  // list those that could be in at least N of them
@@ -101,6 +103,9 @@ fn report(command: Command) {
       records = read_ledger(file, Detail { deliveries: :everyone })
       rejected = distinct_names.map(name => shipment_named(records, name))
       listings.explain(records, rejected, at_least, text => print(text))
+    }
+    :weighups(file) => {
+      print(reports.weighups(read_ledger(file, Detail { matrices: false, weighups: true })))
     }
   }
 }

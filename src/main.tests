@@ -185,7 +185,9 @@ fn expect_refused(text: Str, complaint: Str) {
   refusal = CommandResult { exit_code: 1, stderr: "graintrace: {complaint}\n" }
   with_tool(() => {
     scenarios.write_file("ledger.csv", text)
-    for command in ["bins @", "shipments @", "makeup @ T1", "reach @ D2", "explain @ T1"] {
+    for command in [
+      "bins @", "shipments @", "makeup @ T1", "reach @ D2", "explain @ T1", "weighups @",
+    ] {
       expect run_command(command.replace("@", "ledger.csv")) == refusal
       expect run_command(command.replace("@", "-"), input: text) == refusal
     }
@@ -580,4 +582,68 @@ test "bins shows both totals after any weigh-up, even if they're 0" with scenari
       0 kg delivered + 0 overage = 0 shipped + 0 swept out + 0 shrink + 0 in bins
       """,
   )
+}
+
+test "weighups lists each difference beside what its bin handled" with scenarios {
+  expect_report_on(
+    reweighed + """
+
+      2026-09-07,deliver,D4,,South,96970,Dietz,13
+      2026-09-07,weighup,,South,,99929,,
+      """,
+    "weighups ledger.csv",
+    """
+      date        bin     book  measured  difference  handled  percent
+      2026-09-03  North   5000      4950         -50     6000   -0.83%
+      2026-09-03  South   3000      3030         +30     3000   +1.00%
+      2026-09-03  Annex      0         0           0        0    0.00%
+      2026-09-06  North   1000      1000           0     1000    0.00%
+      2026-09-07  South  99930     99929          -1   100000   -0.00%
+      """,
+  )
+}
+
+const no_weighups = "date  bin  book  measured  difference  handled  percent"
+
+test "weighups prints only its header if there are none" with scenarios {
+  expect_report("weighups harvest.csv", no_weighups)
+}
+
+// Returns the cells from `difference` on, for each weigh-up that's listed.
+fn differences(rows: Str, options: Str = "") -> List<Text> {
+  scenarios.write_file("ledger.csv", header + rows)
+  printed_cells("weighups ledger.csv {options}").map(cells => cells[4..].join(" "))
+}
+
+test "a percentage that's halfway rounds away from 0" with scenarios {
+  rows = """
+    2026-09-01,deliver,D1,,A,801,Ames,12
+    2026-09-01,weighup,,A,,800,,
+    2026-09-01,weighup,,A,,799,,
+    2026-09-01,deliver,D2,,A,1,Ames,12
+    2026-09-01,weighup,,A,,801,,
+    """
+  with_tool(() => {
+    expect differences(rows) == ["-1 801 -0.12%", "-1 800 -0.13%", "+1 800 +0.13%"]
+  })
+}
+
+// A bin handles more than 2^64 kg here.
+const vast = """
+  2026-09-01,deliver,D1,,A,1,Ames,12
+  2026-09-01,weighup,,A,,9000000000000000002,,
+  2026-09-01,move,,A,B,9000000000000000002,,
+  2026-09-01,move,,B,A,9000000000000000002,,
+  2026-09-01,move,,A,B,9000000000000000002,,
+  2026-09-01,move,,B,A,8999999999999999997,,
+  2026-09-01,weighup,,A,,0,,
+  """
+
+test "weighups is exact however much a bin handles or gains" with scenarios {
+  with_tool(() => {
+    expect differences(vast) == [
+      "+9000000000000000001 1 +900000000000000000100.00%",
+      "-8999999999999999997 27000000000000000001 -33.33%",
+    ]
+  })
 }

@@ -1,6 +1,6 @@
 // Why rows can be merged into fewer events. None of this runs. Each lemma is one thing that a
 // Segment does, and shows that the events still mean what the rows do.
-import ./history { Grain, Spot, Step, balances, could_hold, delivered, findings, held }
+import ./history { Grain, Spot, Step, balances, could_hold, delivered, findings, handled, held }
 
 // A parcel's grain waits in its bin while it's being gathered, and then becomes an event.
 pub spec data Gathered { bin: Int, waiting_kg: Int = 0, deliveries: Int = 0 }
@@ -26,6 +26,9 @@ pub spec fn Merged.keeps_weights(self) -> Bool {
     held(@rows, spot) == held(@events, spot) + waiting_in(@parcels, spot)
   })
     and delivered(@rows) == delivered(@events) + @parcels.sum(parcel => parcel.waiting_kg)
+    and (every bin: Int {
+      handled(@rows, bin) == handled(@events, bin) + waiting_in(@parcels, :bin(bin))
+    })
     and findings(@rows) == findings(@events)
     and balances(@rows) == balances(@events)
 }

@@ -6,6 +6,8 @@ import random
 // `shares` has an entry for each delivery that could be in the lot, even if its share is 0.
 pub data Lot { kg: Int = 0, shares: Map<Text, F64> = Map() }
 
+pub data Weighup { date: Text, bin: Text, book: Int, measured: Int, handled: Int }
+
 // A lot's key is its kind and name, such as "bin B1" or "shipment T0". `gained` and `lost` have the
 // kilograms of each delivery that weigh-ups have added and written off.
 pub type Replay {
@@ -14,6 +16,8 @@ pub type Replay {
   pub readonly proteins: Map<Text, F64> = Map(),
   pub readonly gained: Map<Text, F64> = Map(),
   pub readonly lost: Map<Text, F64> = Map(),
+  pub readonly weighups: List<Weighup> = [],
+  handled: Map<Int, Int> = Map(),
   day: Int = 0,
 }
 
@@ -96,12 +100,14 @@ fn Replay.deliver(edit self, bin: Int, kg: Int) {
   @proteins["D{number}"] = F64(8 + number % 9)
   @csv.add("{@date()},deliver,D{number},,B{bin},{kg},F{number % 3},{8 + number % 9}\n")
   @add("bin B{bin}", Lot { kg, shares: Map.of_pairs([("D{number}", 1.0)]) })
+  @handled.get_or_insert(bin, 0) += kg
 }
 
 fn Replay.move(edit self, from: Int, to: Int, portion: Portion) {
   kg = @kg_of(from, portion) else return
   @csv.add("{@date()},move,,B{from},B{to},{kg},,\n")
   @add("bin B{to}", @draw(from, kg))
+  if from != to { @handled.get_or_insert(to, 0) += kg }
 }
 
 fn Replay.ship(edit self, from: Int, shipment: Int, portion: Portion) {
@@ -117,6 +123,7 @@ fn Replay.cleanout(edit self, bin: Int) {
   contents = replace(edit @lots.get_or_insert("bin B{bin}", Lot {}), Lot {})
   @csv.add("{@date()},cleanout,,B{bin},,{contents.kg},,\n")
   @lots[sweepings] = contents
+  @handled[bin] = 0
 }
 
 // It's the same grain, so its shares stay as they are.
@@ -138,6 +145,8 @@ fn Replay.weigh_up(edit self, bin: Int, reading: Reading) {
     @lost.get_or_insert(delivery, 0.0) += share * F64(max(lot.kg - kg, 0))
   }
 
+  handled = replace(edit @handled.get_or_insert(bin, 0), kg)
+  @weighups.push(Weighup { date, bin: "B{bin}", book: lot.kg, measured: kg, handled })
   lot.kg = kg
 }
 

@@ -1,9 +1,10 @@
-// The text of bins, shipments and reach, and how every command shows a number.
+// The text of bins, shipments, reach and weighups, and how every command shows a number.
 import unicode
 import ./deliveries { DeliveryId }
 import ./ledger { Ledger }
 import ./places { PlaceKind }
 import ./queries
+import ./weighups { Weighup }
 import ./weights { Kg }
 
 // Lists what each bin holds at the end of the ledger, and accounts for all that was delivered.
@@ -53,6 +54,40 @@ pub fn reach(ledger: Ledger, suspect: DeliveryId) -> Text {
   }
 
   unicode.format_table(rows, [:left, :left, :right, :right])
+}
+
+pub fn weighups(ledger: Ledger) -> Text {
+  require ledger.detail.weighups
+
+  var rows: List<List<Text>> = [
+    ["date", "bin", "book", "measured", "difference", "handled", "percent"],
+  ]
+  names = ledger.places.bins.keys()
+  for weighup in ledger.weighups.all {
+    rows.push([
+      "{weighup.date}",
+      names[weighup.bin],
+      "{weighup.book}",
+      "{weighup.measured}",
+      "{sign_of(weighup)}{weighup.difference().abs()}",
+      "{weighup.handled}",
+      percent_text(weighup),
+    ])
+  }
+
+  unicode.format_table(rows, [:left, :left, :right, :right, :right, :right, :right])
+}
+
+fn sign_of(weighup: Weighup) -> Str {
+  if weighup.difference() > 0 { "+" } else if weighup.difference() < 0 { "-" } else { "" }
+}
+
+// It's worked out in whole numbers, since a float would lose the digits of a large one.
+fn percent_text(weighup: Weighup) -> Text {
+  if weighup.difference() == 0 { return "0.00%" }
+  hundredths = (i128(weighup.difference().abs()) * 10_000).div_round(weighup.handled, :half_up)
+    else panic("a bin that has handled nothing is found empty")
+  "{sign_of(weighup)}{hundredths / 100}.{Int(hundredths % 100).zero_pad(2)}%"
 }
 
 pub fn protein_text(percent: F64) -> Text { "{percent.to_fixed(2)}%" }

@@ -16,13 +16,18 @@ import ./segment { Refused, Segment }
 import ./weights { Kg, Load }
 
 // What a command needs besides the weights. `totals` are each parcel's protein and deliveries.
-pub data Detail { matrices: Bool = true, totals: Bool = false, deliveries: Wanted = :nobody }
+pub data Detail {
+  matrices: Bool = true,
+  totals: Bool = false,
+  weighups: Bool = false,
+  deliveries: Wanted = :nobody,
+}
 
 // `named` keeps the delivery of that name, and perhaps a few others.
 pub type Wanted = nobody | named(Text) | everyone
 
 pub const weights_only = Detail { matrices: false }
-pub const everything = Detail { totals: true, deliveries: :everyone }
+pub const everything = Detail { totals: true, weighups: true, deliveries: :everyone }
 
 // The last 16 bytes of a delivery's name, as a number. Tickets are usually numbered in order, and
 // while these keep rising, no name can have been used twice.

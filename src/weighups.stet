@@ -1,0 +1,53 @@
+// What each weigh-up found, beside how much grain its bin had handled.
+import time
+import ./history { Finding, Step, findings, handled, held }
+import ./places { Places }
+import ./weights { Event, Kg }
+
+// `bin` is the bin's number. Grain that's moved back and forth is handled each time, so that sum
+// may not fit in an Int.
+pub data Weighup { date: time.Date, bin: Size, book: Kg, measured: Kg, handled: i128 }
+
+pub fn Weighup.difference(self) -> Int { @measured - @book }
+
+pub spec fn Weighup.finding(self) -> Finding {
+  Finding { bin: @bin, book: @book, measured: @measured, handled: @handled }
+}
+
+pub type Logbook {
+  pub readonly all: List<Weighup> = [],
+  pub readonly steps: ProofOnly<List<Step>> = proof_only([]),  // All that it has been given.
+  handled: List<i128> = [],                                    // So far, by each bin's number.
+}
+  claim @all.map(weighup => weighup.finding()) == findings(@steps)
+  claim every bin: Size { (@handled.get(bin) else 0) == handled(@steps, bin) }
+
+pub fn Logbook.new() -> Logbook {
+  claim result.steps.is_empty()
+
+  Logbook {}
+}
+
+// `book` is what a weigh-up's bin held just before it.
+pub fn Logbook.add(edit self, event: Event, book: Kg, date: time.Date, known: Places) {
+  proved require known.allows(event)
+  proved require if event is :weighup(bin, _) { book == held(@steps, known.spot(bin)) }
+
+  claim @steps == old @steps + [known.step(event)]
+
+  @handled.grow_to(known.bins.size, 0)
+  match event {
+    :deliver(_, bin, kg) => @handled[known.all[bin].number] += kg
+    :transfer(from, to, kg) => {
+      if from != to and known.all[to].kind is :bin { @handled[known.all[to].number] += kg }
+    }
+    :cleanout(bin, _, _) => @handled[known.all[bin].number] = 0
+    :weighup(id, measured) => {
+      bin = known.all[id].number
+      @all.push(Weighup { date, bin, book, measured, handled: @handled[bin] })
+      @handled[bin] = measured
+    }
+  }
+
+  @steps = proof_only(@steps + [known.step(event)])
+}

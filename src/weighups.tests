@@ -1,0 +1,29 @@
+import ./ledger
+import ./replay { Replay }
+import ./scanner
+import ./segment
+
+fn expect_as_replayed(plain: Replay) {
+  parsed = ledger.parse(plain.csv, scanner.everything, each(1, 100, segment.max_bytes))
+  names = parsed.places.bins.keys()
+  expect plain.weighups == parsed.weighups.all.map(it => replay.Weighup {
+    date: "{it.date}",
+    bin: names[it.bin],
+    book: it.book,
+    measured: it.measured,
+    handled: Int(it.handled),
+  })
+
+  expect parsed.weights.overage == plain.weighups.sum(it => max(it.measured - it.book, 0))
+  expect parsed.weights.shrink == plain.weighups.sum(it => max(it.book - it.measured, 0))
+}
+
+test "the weigh-ups are those of a plain replay" (steps: List<replay.Step>) {
+  stock: List<replay.Step> = [:deliver(0, 1000), :deliver(1, 77)]
+  last: List<replay.Step> = [:weighup(0, :tenth_less), :weighup(1, :one_kg_more)]
+  expect_as_replayed(replay.of_steps(stock + steps + last))
+}
+
+test "so are a season's" {
+  expect_as_replayed(replay.of_season(1, rows: 400, bins: 5, rows_a_day: 20, has_weighups: true))
+}
