@@ -11,6 +11,7 @@ import ./listings
 import ./reports
 import ./scanner { Detail }
 import ./segment
+import ./weighups { Percent }
 import ./weights { PlaceId }
 
 // Traces farmers' deliveries through a grain elevator. LEDGER is a CSV file with the columns date,
@@ -25,10 +26,14 @@ type Command =
   // list the deliveries that could be in all of these rejected shipments
   | explain(ledger: cli.FileOrDash, shipments: Names, Explain)
   // list the shrink or overage that each weigh-up found
-  | weighups(ledger: cli.FileOrDash)
+  | weighups(ledger: cli.FileOrDash, Weighups)
 
 data Explain {
   at_least: Count?,  // list those that could be in at least N of them
+}
+
+data Weighups {
+  over: Percent?,  // list those that are off by more than PERCENT of what the bin handled
 }
 
 type Names = List<Text> where it.size > 0
@@ -36,6 +41,7 @@ type Count = Int where it >= 1
 
 Command is cli.Cli
 Explain is cli.Cli { at_least as "--at-least N" }
+Weighups is cli.Cli { over as "--over PERCENT" }
 
 // A regular file is read a piece at a time, on all cores. Anything else has to be read whole.
 fn read_ledger(name: cli.FileOrDash, detail: Detail) -> Ledger {
@@ -104,8 +110,9 @@ fn report(command: Command) {
       rejected = distinct_names.map(name => shipment_named(records, name))
       listings.explain(records, rejected, at_least, text => print(text))
     }
-    :weighups(file) => {
-      print(reports.weighups(read_ledger(file, Detail { matrices: false, weighups: true })))
+    :weighups(file, options) => {
+      records = read_ledger(file, Detail { matrices: false, weighups: true })
+      print(reports.weighups(records, options.over))
     }
   }
 }

@@ -647,3 +647,56 @@ test "weighups is exact however much a bin handles or gains" with scenarios {
     ]
   })
 }
+
+test "--over compares a difference before it's rounded" with scenarios {
+  expect_report_on(
+    """
+      2026-09-01,deliver,D1,,A,100000,Ames,12
+      2026-09-01,deliver,D2,,B,100000,Brandt,14
+      2026-09-01,deliver,D3,,C,100000,Cho,11
+      2026-09-02,ship,T1,A,,99000,,
+      2026-09-03,weighup,,A,,300,,
+      2026-09-03,weighup,,B,,99299,,
+      2026-09-03,weighup,,C,,105000,,
+      2026-09-04,weighup,,A,,0,,
+      """,
+    "weighups ledger.csv --over 0.7",
+    """
+      date        bin    book  measured  difference  handled   percent
+      2026-09-03  B    100000     99299        -701   100000    -0.70%
+      2026-09-03  C    100000    105000       +5000   100000    +5.00%
+      2026-09-04  A       300         0        -300      300  -100.00%
+      """,
+  )
+}
+
+test "--over leaves out a difference that's just at the limit" with scenarios {
+  expect_report_on(reweighed, "weighups ledger.csv --over 1", no_weighups)
+  with_tool(() => {
+    expect differences(reweighed, "--over 0.99") == ["+30 3000 +1.00%"]
+    expect differences(reweighed, "--over 0") == ["-50 6000 -0.83%", "+30 3000 +1.00%"]
+  })
+}
+
+test "--over is exact however large it is" with scenarios {
+  with_tool(() => {
+    expect differences(vast, "--over 33.33").size == 2
+    expect differences(vast, "--over 900000000000000000099.99").size == 1
+    expect differences(vast, "--over 900000000000000000100").is_empty()
+    expect differences(vast, "--over {"9".repeat(6000)}").is_empty()
+  })
+}
+
+test "--over takes only digits, with up to two decimals" with scenarios {
+  with_tool(() => {
+    for percent in [
+      "", ".", ".5", "5.", "0.125", "1.2.", "1..", "-1", "+1", "1.-1", "1e2", "5%", "0,5", "1_0",
+      " 5", "5 ", "nan", "٥", "1.é",
+    ] {
+      outcome = run_command("weighups harvest.csv --over '{percent}'")
+      expect outcome.exit_code == 2 and outcome.stdout == ""
+    }
+
+    expect run_command("weighups harvest.csv --over").exit_code == 2
+  })
+}

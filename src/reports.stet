@@ -4,7 +4,7 @@ import ./deliveries { DeliveryId }
 import ./ledger { Ledger }
 import ./places { PlaceKind }
 import ./queries
-import ./weighups { Weighup }
+import ./weighups { Percent, Weighup }
 import ./weights { Kg }
 
 // Lists what each bin holds at the end of the ledger, and accounts for all that was delivered.
@@ -56,7 +56,7 @@ pub fn reach(ledger: Ledger, suspect: DeliveryId) -> Text {
   unicode.format_table(rows, [:left, :left, :right, :right])
 }
 
-pub fn weighups(ledger: Ledger) -> Text {
+pub fn weighups(ledger: Ledger, over: Percent?) -> Text {
   require ledger.detail.weighups
 
   var rows: List<List<Text>> = [
@@ -64,6 +64,7 @@ pub fn weighups(ledger: Ledger) -> Text {
   ]
   names = ledger.places.bins.keys()
   for weighup in ledger.weighups.all {
+    if over is some(limit) and not weighup.is_over(limit) { continue }
     rows.push([
       "{weighup.date}",
       names[weighup.bin],

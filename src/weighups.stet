@@ -1,4 +1,5 @@
 // What each weigh-up found, beside how much grain its bin had handled.
+import big
 import time
 import ./history { Finding, Step, findings, handled, held }
 import ./places { Places }
@@ -12,6 +13,35 @@ pub fn Weighup.difference(self) -> Int { @measured - @book }
 
 pub spec fn Weighup.finding(self) -> Finding {
   Finding { bin: @bin, book: @book, measured: @measured, handled: @handled }
+}
+
+// A percentage of any size, with two decimals.
+pub data Percent { hundredths: big.Nat }
+
+pub Percent is Shown, FromText {
+  misfit = "must be digits, with a point and one or two decimals if wanted"
+
+  fn text(self) -> Text {
+    digits = @hundredths.decimal().pad_start(3, '0')
+    "{digits[..digits.size - 2]}.{digits[digits.size - 2..]}"
+  }
+
+  fn read(text: Str) -> Percent? {
+    (whole, rest) = text.cut('.')
+    decimals = rest else "0"
+    if whole.is_empty() or not (1 <= decimals.size <= 2) { return none }
+    digits = "{whole}{decimals.pad_end(2, '0')}"
+    Percent { hundredths: try big.Nat.parse_decimal(digits, digits.size) }
+  }
+}
+
+// Whether the difference, either way, is more than this much of what the bin handled.
+pub fn Weighup.is_over(self, limit: Percent) -> Bool {
+  claim result
+    == (max(@measured - @book, @book - @measured) * 100 * 100 > limit.hundredths.value() * @handled)
+
+  allowed = limit.hundredths.to_integer().mul(big.Integer.from_i128(@handled))
+  big.Integer.from_i128(i128(@difference().abs()) * 10_000).compare(allowed) > 0
 }
 
 pub type Logbook {

@@ -27,3 +27,12 @@ test "the weigh-ups are those of a plain replay" (steps: List<replay.Step>) {
 test "so are a season's" {
   expect_as_replayed(replay.of_season(1, rows: 400, bins: 5, rows_a_day: 20, has_weighups: true))
 }
+
+test "a percentage is read exactly, in each way that it may be written" (hundredths: u32) {
+  (whole, decimals) = (hundredths / 100, Int(hundredths % 100).zero_pad(2))
+  expected = Percent { hundredths: big.Nat.from_u64(hundredths) }
+  expect expected.text() == "{whole}.{decimals}"
+  expect Percent.read("{each("", "00")}{whole}.{decimals}") == expected
+  expect Percent.read("{whole}.{decimals[..1]}") == Percent.read("{whole}.{decimals[..1]}0")
+  expect Percent.read("{whole}") == Percent.read("{whole}.00")
+}
