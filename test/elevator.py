@@ -1,6 +1,7 @@
 """A plain replay that writes its rows as a ledger, and checks each command of $PROGRAM against it."""
 import collections
 import dataclasses
+import fractions
 import os
 import subprocess
 import time
@@ -9,6 +10,7 @@ import time
 @dataclasses.dataclass
 class Lot:
     kg: int = 0
+    handled: int = 0
     protein: float = 0.0
     suspect_share: float = 0.0
     bits: int = 0  # a bit for each delivery that could be here, apart from those in `recent`
@@ -26,11 +28,14 @@ class Lot:
         self.protein = (self.protein * self.kg + protein * kg) / total
         self.suspect_share = (self.suspect_share * self.kg + suspect_share * kg) / total
         self.kg = total
+        self.handled += kg
 
     def draw(self, kg, target):
         self.kg -= kg
         target.mix(kg, self.protein, self.suspect_share)
         target.bits |= self.contacts()
+        if target is self:
+            self.handled -= kg
 
 
 class Elevator:
@@ -39,6 +44,7 @@ class Elevator:
     def __init__(self, bin_count, suspect):
         self.bins, self.shipments = [Lot() for _ in range(bin_count)], collections.defaultdict(Lot)
         self.suspect, self.delivery_count = suspect, 0
+        self.weighups = []
         self.rows = ["date,event,id,from,to,kg,farmer,protein\n"]
 
     def deliver(self, date, to, kg, farmer, protein):
@@ -59,6 +65,12 @@ class Elevator:
     def clean_out(self, date, source):
         self.rows.append(f"{date},cleanout,,B{source},,{self.bins[source].kg},,\n")
         self.bins[source] = Lot()
+
+    def weigh_up(self, date, source, kg):
+        self.rows.append(f"{date},weighup,,B{source},,{kg},,\n")
+        lot = self.bins[source]
+        self.weighups.append((str(date), f"B{source}", lot.kg, kg, kg - lot.kg, lot.handled))
+        lot.kg = lot.handled = kg
 
     def reached(self):
         return [name for name, lot in self.shipments.items() if lot.bits >> self.suspect & 1]
@@ -102,6 +114,16 @@ class Elevator:
             ranks.append((len(shares), min(shares)))
         assert sorted(found) == sorted(item for item in counts.items() if item[1] >= at_least)
         assert ranks == sorted(ranks, reverse=True)
+
+    def check_weighups(self, over):
+        rows = run("weighups")
+        assert [(*row[:2], *map(int, row[2:6])) for row in rows] == self.weighups
+        far_off, limit = [], fractions.Fraction(over)
+        for row, (*_, difference, handled) in zip(rows, self.weighups):
+            assert shows(row[6], difference and 100 * difference / handled, 2), row
+            if 100 * abs(difference) > limit * handled:
+                far_off.append(row)
+        assert far_off and run("weighups", "--over", over) == far_off
 
 
 def run(command, *names):
