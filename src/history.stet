@@ -59,14 +59,14 @@ pub spec fn delivered(steps: [Step]) -> Int {
 }
 
 // What a bin held just after its last weigh-up or cleanout, and all that has come into it since.
-pub spec fn handled(steps: [Step], bin: Int) -> Int {
+pub spec fn handled(steps: [Step], spot: Spot) -> Int {
   last = steps.last() else return 0
-  so_far = handled(steps[..steps.size - 1], bin)
+  so_far = handled(steps[..steps.size - 1], spot)
   match last {
-    :weighup(own, kg) if own == bin => kg
-    :cleanout(own, _, _) if own == bin => 0
-    :deliver(_, to, kg) if to == bin => so_far + kg
-    :move(from, to, kg) if to == bin and from != bin => so_far + kg
+    :weighup(bin, kg) if spot == :bin(bin) => kg
+    :cleanout(bin, _, _) if spot == :bin(bin) => 0
+    :deliver(_, to, kg) if spot == :bin(to) => so_far + kg
+    :move(from, to, kg) if spot == :bin(to) and from != to => so_far + kg
     else => so_far
   }
 }
@@ -78,8 +78,9 @@ pub spec fn findings(steps: [Step]) -> [Finding] {
   last = steps.last() else return []
   before = steps[..steps.size - 1]
   :weighup(bin, measured) = last else return findings(before)
-  findings(before)
-    + [Finding { bin, book: held(before, :bin(bin)), measured, handled: handled(before, bin) }]
+  findings(before) + [
+    Finding { bin, book: held(before, :bin(bin)), measured, handled: handled(before, :bin(bin)) },
+  ]
 }
 
 pub spec fn overage(steps: [Step]) -> Int {
@@ -135,6 +136,14 @@ pub proof fn nothing_is_overdrawn(steps: [Step], count: Int, spot: Spot) {
   require balances(steps), 0 <= count <= steps.size, every step in steps { step.kg() >= 0 }
 
   claim held(steps[..count], spot) >= 0
+}
+
+// A bin never holds more than it has handled, so no shrink is above 100%, and a bin that has
+// handled nothing has no difference to take a percentage of.
+pub proof fn holds_only_what_it_handled(steps: [Step], bin: Int) {
+  require balances(steps), every step in steps { step.kg() >= 0 }
+
+  claim held(steps, :bin(bin)) <= handled(steps, :bin(bin))
 }
 
 // A contact ends only at a cleanout of that very bin, however empty it has been run.

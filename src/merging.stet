@@ -26,8 +26,8 @@ pub spec fn Merged.keeps_weights(self) -> Bool {
     held(@rows, spot) == held(@events, spot) + waiting_in(@parcels, spot)
   })
     and delivered(@rows) == delivered(@events) + @parcels.sum(parcel => parcel.waiting_kg)
-    and (every bin: Int {
-      handled(@rows, bin) == handled(@events, bin) + waiting_in(@parcels, :bin(bin))
+    and (every spot: Spot {
+      handled(@rows, spot) == handled(@events, spot) + waiting_in(@parcels, spot)
     })
     and findings(@rows) == findings(@events)
     and balances(@rows) == balances(@events)
@@ -205,7 +205,7 @@ pub proof fn add_to_load(
   after = Merged { ..apart, events: both + tail }
   draw(before, row, bin)
   loads_balance(head, tail, bin, shipment, loaded, kg)
-  prove held(tail, :bin(bin)) == 0
+  loads_weigh(head, tail, bin, shipment, loaded, kg)
   prove every spot: Spot { held(after.events, spot) == held(apart.events, spot) }
   prove after.keeps_weights()
   prove every number in 0..after.parcels.size {
@@ -222,6 +222,25 @@ pub proof fn add_to_load(
   prove after.keeps_contacts()
 }
 
+// The earlier load changes no other bin, so the weigh-ups in between find the same.
+proof fn loads_weigh(head: [Step], tail: [Step], bin: Int, shipment: Int, loaded: Int, kg: Int) {
+  require leaves_alone(tail, bin)
+
+  spec first = head + [Step.ship(bin, shipment, loaded)] + tail
+  spec both = head + [Step.ship(bin, shipment, loaded + kg)] + tail
+  claim held(first, :bin(bin)) == held(head, :bin(bin)) - loaded
+  claim every spot: Spot {
+    held(both, spot) == held(first, spot) + Step.ship(bin, shipment, kg).gain(spot)
+  }
+
+  claim every spot: Spot { handled(both, spot) == handled(first, spot) }
+  claim findings(both) == findings(first)
+
+  if tail.size > 0 {
+    loads_weigh(head, tail[..tail.size - 1], bin, shipment, loaded, kg)
+  }
+}
+
 proof fn loads_balance(head: [Step], tail: [Step], bin: Int, shipment: Int, loaded: Int, kg: Int) {
   require kg >= 0, leaves_alone(tail, bin)
 
@@ -232,6 +251,7 @@ proof fn loads_balance(head: [Step], tail: [Step], bin: Int, shipment: Int, load
   if tail.last() is some(last) {
     rest = tail[..tail.size - 1]
     loads_balance(head, rest, bin, shipment, loaded, kg)
+    loads_weigh(head, rest, bin, shipment, loaded, kg)
     both = head + [Step.ship(bin, shipment, loaded + kg)]
     first = head + [Step.ship(bin, shipment, loaded)]
     prove last.can_follow(both + rest) == last.can_follow(first + rest)

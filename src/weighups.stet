@@ -50,7 +50,7 @@ pub type Logbook {
   handled: List<i128> = [],                                    // So far, by each bin's number.
 }
   claim @all.map(weighup => weighup.finding()) == findings(@steps)
-  claim every bin: Size { (@handled.get(bin) else 0) == handled(@steps, bin) }
+  claim every bin: Size { (@handled.get(bin) else 0) == handled(@steps, :bin(bin)) }
 
 pub fn Logbook.new() -> Logbook {
   claim result.steps.is_empty()
