@@ -206,13 +206,8 @@ pub proof fn add_to_load(
   draw(before, row, bin)
   loads_balance(head, tail, bin, shipment, loaded, kg)
   loads_weigh(head, tail, bin, shipment, loaded, kg)
-  prove every spot: Spot { held(after.events, spot) == held(apart.events, spot) }
   prove after.keeps_weights()
-  prove every number in 0..after.parcels.size {
-    arrivals(after.events, number) == arrivals(apart.events, number)
-  }
 
-  prove after.keeps_deliveries()
   prove every grain: Grain, spot: Spot {
     could_hold(after.events, grain, spot) == could_hold(apart.events, grain, spot)
   } by {

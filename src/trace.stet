@@ -161,7 +161,6 @@ inline fn store_rows(
 
   for at, outlet in matrix.outlets {
     invariant are_cleared(old rows, rows, matrix.bins.size, at)
-    invariant are_added(matrix.outlets[..at], old rows, old outlets, outlets)
 
     outlets[outlet].add(replace(edit rows[from_end(at)], Content {}), 1.0)
   }
@@ -458,12 +457,10 @@ fn last_loads(ledger: Ledger) -> List<Size> {
   matrices = ledger.mixer.matrices
   var ends = List.filled(ledger.places.shipments.size.ceil_div(shipments_each), Size(0))
   for number in 0..matrices.count() {
-    for at, outlet in matrices.get(number).outlets {
+    for outlet in matrices.get(number).outlets {
       invariant every earlier in 0..number {
         are_covered(all[earlier].outlets, earlier, ledger.places, ends)
       }
-
-      invariant are_covered(all[number].outlets[..at], number, ledger.places, ends)
 
       place = ledger.places.all[outlet]
       if place.kind is :shipment { ends[place.number / shipments_each] = number + 1 }

@@ -94,6 +94,7 @@ proof fn one_period(stored: Matrices, number: Int, parcel: ParcelId, shipment: I
     period.row_holds(row, parcel) and row_leads(all, number, row, shipment)
   }
 
+  // The parcel either gets past the period untouched, or goes through one of its rows.
   prove is_on_its_way(all, number + 1, parcel, shipment) == (is_bypassed or by_row)
 
   // This is why the direction doesn't matter: both sides look for the same cell of the table.

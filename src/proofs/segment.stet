@@ -125,14 +125,6 @@ proof fn entering(setting: Setting, was: Segment, number: Int, entry: Entry) {
   }
 }
 
-proof fn nothing_waits(setting: Setting, was: Segment, from: Int) {
-  require setting.suits(was.bins.size), 0 <= from < was.bins.size, was.bins[from].parcel.kg == 0
-
-  claim every parcel in setting.after(was.rows, was.entries, was.gathered).parcels {
-    parcel.bin != setting.bin(from) or parcel.waiting_kg == 0
-  }
-}
-
 proof fn drawing(setting: Setting, was: Segment, from: Int, row: Step, entry: Entry) {
   require 0 <= from < was.bins.size, was.bins[from].parcel.kg == 0
   require row.source() == history.Spot.bin(from), setting.event(entry) == [setting.renumbered(row)]
@@ -145,8 +137,6 @@ proof fn drawing(setting: Setting, was: Segment, from: Int, row: Step, entry: En
     before = setting.after(was.rows, was.entries, was.gathered)
     step = setting.renumbered(row)
     merging.draw(before, step, setting.bin(from))
-    prove setting.after(was.rows + [row], was.entries + [entry], was.gathered)
-      == Merged { ..before, rows: before.rows + [step], events: before.events + [step] }
   }
 }
 
@@ -181,7 +171,6 @@ proof fn loading(
     prove before.events == head + [:ship(source, outlet, loaded)] + tail
     prove after.events == head + [:ship(source, outlet, loaded + kg)] + tail
     untouched(setting, later, was.bins.size, from)
-    nothing_waits(setting, was, from)
     merging.add_to_load(before, head, tail, source, outlet, loaded, kg)
     prove after.rows == before.rows + [:ship(source, outlet, kg)]
   }
