@@ -7,11 +7,12 @@ Build it with `stet build`, which writes tmp/main, and copy that onto your PATH 
 
 | Command | Lists |
 |-|-|
-| `graintrace bins LEDGER` | what each bin holds, and the balance of all that was delivered |
+| `graintrace bins LEDGER` | what each bin holds, and the balance of all that was delivered, with any overage and shrink |
 | `graintrace shipments LEDGER` | each shipment's weight, estimated protein and number of possible deliveries |
 | `graintrace makeup LEDGER SHIPMENT` | the deliveries that could be in a shipment, the largest part first |
 | `graintrace reach LEDGER DELIVERY` | the shipments, bins and sweepings that a delivery could be in |
 | `graintrace explain LEDGER SHIPMENT...` | the deliveries that could be in all of these rejected shipments |
+| `graintrace weighups LEDGER [--over PERCENT]` | the shrink or overage that each weigh-up found |
 
 ```
 $ graintrace reach examples/harvest.csv D2
@@ -50,6 +51,7 @@ order, and a cell that's blank here has to be blank.
 | 2026-09-02 | `move` | | bin | bin | 1 or more | | |
 | 2026-09-03 | `ship` | shipment | bin | | 1 or more | | |
 | 2026-09-04 | `cleanout` | | bin | | all that's left, or 0 | | |
+| 2026-09-05 | `weighup` | | bin | | what was measured, 0 or more | | |
 
 Every row is one line, and so is the header. A cell may be quoted, to hold commas or doubled quotes. But
 a line break (LF or CR) in any cell gets the ledger refused, even in a column that's ignored, because
@@ -69,20 +71,51 @@ The message gives both spellings and the line where each first appears, since th
 `T1`, `T01` and `T-1` are three names, and `e` isn't `é`. A bin may share a name with a shipment.
 Deliveries, farmers and names on the command line aren't compared in this way.
 
+### Weigh-ups
+A weigh-up says what a bin was measured to hold, and later rows are checked against that. Less than its
+book weight is *shrink*, and more is *overage*. It's the same grain, reweighed: each delivery's
+estimated kilograms in the bin are multiplied by measured / book, even past what was delivered, and the
+bin's shares, protein and contacts stay as they were. A weigh-up of 0 isn't a cleanout, so it keeps the
+contacts too.
+
+A weigh-up above 0 of a bin whose book weight is 0 is refused, since that grain has no source. Enter it
+as a delivery, or put the weigh-up before the bin's last draw. Deliveries plus overage can't pass
+2^63 - 1 kg.
+
+If a ledger has any weigh-up, `bins` ends with both totals, which are never netted, and `weighups` lists
+the weigh-ups in order:
+
+```
+9000 kg delivered + 30 overage = 5000 shipped + 20 swept out + 50 shrink + 3960 in bins
+
+date        bin    book  measured  difference  handled  percent
+2026-09-03  North  5000      4950         -50     6000   -0.83%
+2026-09-03  South  3000      3030         +30     3000   +1.00%
+```
+
+`handled` is what the bin held just after its previous weigh-up or cleanout, plus all that was delivered
+or moved into it since. Turning a bin adds nothing. `percent` is the difference as a percentage of that.
+`--over PERCENT` lists only those that are off by more than PERCENT either way, before rounding. PERCENT
+is digits, with a point and one or two decimals if wanted, as in `--over 0.5`.
+
 ### What it can't notice
 - **A ledger that's cut short,** or is still being written, can get a report without its last rows, or
   with part of its last number. To check, compare the totals that `bins` ends with against your own.
 - **A misspelling** such as `Nroth` makes a new bin, so a delivery into it is missing from the trains
   that were loaded from `North`. To check, look in the list of `bins` for one that you don't have. It
   has every bin that the ledger names, even an empty one. `shipments` does the same for trains.
+- **A move that nobody wrote down** shows up as shrink in one bin and overage in another. A weigh-up
+  can't tell it from the real thing, so the contacts that it made are missed. To look for one, run
+  `weighups --over` with a little more than your scales' usual error.
 
 ## How it works
 1. The cores read a megabyte of the file each (src/scanner.stet). Deliveries that enter a bin with
-   nothing drawn in between all go the same way, so they're gathered into a *parcel*. A shipment's
+   nothing drawn or weighed in between all go the same way, so they're gathered into a *parcel*. A shipment's
    loads from a bin that nothing else touches in between become one draw (src/segment.stet).
 2. Those events are weighed in order (src/weights.stet), and each day's become a sparse mixing matrix
    (src/mixing.stet). It has a cell wherever the Boolean table of contact (src/contact.stet) is true,
    even if its fraction is 0. A day that names more than about 64 places and parcels becomes several.
+   A weigh-up scales its bin's row of the matrix, and leaves the table alone.
 3. src/trace.stet multiplies the matrices together from the end that the question is at. For `makeup`
    and `explain` it goes backward, with a shipment in each SIMD lane, and the result is multiplied
    against all deliveries with SIMD (src/suspects.stet). `shipments` counts contacts backward, 512
@@ -106,7 +139,8 @@ discarded. That's a million deliveries, 300 bins and 2,500 trains, in a file of 
 The time grows with the length of the ledger, and for `shipments` also with the number of shipments.
 Quoted or padded cells, long or accented names, and deliveries whose names aren't in rising order can
 each make it up to six times as long, and the last also takes about 50 MB more. A ledger that's
-refused, or that comes through a pipe, is held in memory whole.
+refused, or that comes through a pipe, is held in memory whole. `weighups` takes about a second and
+500 MB to list a million weigh-ups.
 
 ## What's proved, and what's tested
 src/history.stet says what a ledger means, one row at a time. The proofs start once a row's cells have
@@ -115,18 +149,22 @@ are sorted and printed. They show that an answer is right if one is given, and n
 always finishes.
 
 Proved, for any rows and however they're cut into segments and periods:
-- **Weights.** Each bin, shipment and sweepings weighs exactly what its rows add up to. Together they
-  weigh what was delivered, and none is negative.
-- **Refusals.** A ledger is only accepted if no single row overdraws a bin, and each cleanout takes
-  exactly what's left. Weighing refuses nothing else, apart from a sum past 2^63 - 1 kg.
+- **Weights.** Each bin, shipment and sweepings weighs exactly what its rows leave in it, and none is
+  negative. Together with the shrink, they weigh what was delivered plus the overage. Shrink and overage
+  are each the sum of their own weigh-ups' differences.
+- **Refusals.** A ledger is only accepted if no single row overdraws a bin, each cleanout takes exactly
+  what's left, and no weigh-up finds grain in an empty bin. Weighing refuses nothing else, apart from
+  deliveries plus overage past 2^63 - 1 kg.
+- **Weigh-ups.** `weighups` has every weigh-up in order, with the bin and the book, measured and handled
+  weights that the rows give it. The comparison behind `--over` is exact.
 - **What a contact is.** A delivery has contact with a place exactly when one kernel of it could have
   made the trip there, whatever the weights. A bin loses a contact only at its own cleanout, which
-  clears them all.
-- **Merging.** Gathering rows into parcels and draws keeps every kilogram and every overdraw. Each
-  delivery has just the contacts that its parcel has.
-- **Mixing.** The mixer is given just the events that were weighed, in order, and with each draw what
-  its bin held just before. A bin starts a period in contact with its own grain and no other, and a
-  stored matrix has a cell for exactly its period's contacts.
+  clears them all. A weigh-up neither adds one nor removes one.
+- **Merging.** Gathering rows into parcels and draws keeps every kilogram, every overdraw and what each
+  weigh-up finds. Each delivery has just the contacts that its parcel has.
+- **Mixing.** The mixer is given just the events that were weighed, in order, and with each draw or
+  weigh-up what its bin held just before. A bin starts a period in contact with its own grain and no
+  other, and a stored matrix has a cell for exactly its period's contacts.
 - **Answers.** `reach` finds exactly the places that a delivery has contact with, and `shipments` counts
   exactly the deliveries that have contact with each. `makeup` and `explain` pick exactly the parcels
   that have contact with enough of the shipments, and say rightly which ones.
@@ -146,12 +184,14 @@ Checked at run time, where only a bug could fail the check, and the command woul
 - The quick reader only refuses a ledger that the plain one refuses too.
 - No two of a segment's bin numbers are the same bin, which merging relies on.
 - A question is only asked of a ledger that has all of its matrices.
-- Each fraction in a matrix is a number from 0 to 2.
+- Each fraction in a matrix is a number from 0 to 2e19. Only overage takes one much past 1.
 - Indexes and other arithmetic, where the compiler hasn't shown them to be safe.
 
 Only tested:
 - **The sizes of the estimates,** for shares and protein. On generated ledgers they're within a
-  billionth of those of a plain replay (src/replay.tests).
+  billionth of those of a plain replay (src/replay.tests). That includes how a weigh-up scales them and
+  leaves shares and protein alone, with corrections as large as can be counted.
+- **A weigh-up's date and printed percentage,** and reading `--over`'s PERCENT.
 - **Reading the CSV:** cutting the file into segments and rows, handing every row to the proved code,
   matching names, the order of dates, repeated deliveries, and keeping each delivery's name and weight
   with its parcel. On generated ledgers in many styles, whole and damaged, the quick reader refuses
@@ -162,7 +202,7 @@ Only tested:
   Whether a character counts in a name is tried for every one in Unicode.
 - **Listing a parcel's deliveries, sorting and printing.** The contacts and shares that are printed are
   compared with the replay's, and the long reports with plain versions (src/plain_reports.tests).
-- Every command on 200,000 deliveries and on a million, against a second replay (test/large.py and
-  test/terminal.py).
+- Against a second replay, every command on 200,000 deliveries and as many weigh-ups (test/weighups.py),
+  and all but `weighups` on 200,000 and a million deliveries (test/large.py and test/terminal.py).
 
 The longer proofs are in src/merging.stet, src/periods.stet and src/proofs/. None of them runs.

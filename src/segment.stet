@@ -1,8 +1,8 @@
 // What happens in one stretch of the ledger, in far fewer entries than it has rows.
 //
-// Deliveries that go into a bin with nothing drawn in between all go the same way from there, so
-// they're gathered into a parcel, which needs just one column of a matrix. A shipment's loads from
-// a bin that nothing else touches in between are one draw.
+// Deliveries that go into a bin with nothing drawn or weighed in between all go the same way from
+// there, so they're gathered into a parcel, which needs just one column of a matrix. A shipment's
+// loads from a bin that nothing else touches in between are one draw.
 part proofs/segment
 
 import time
