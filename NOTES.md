@@ -1,7 +1,11 @@
 # Notes
 
 ## Open questions about the spec
-None.
+- What number should `--csv` write for a `trace`? The ticket wants a plain number in every cell, and
+  gives none for it. It can't be 0, which means no contact and would be filtered out (rule 3). Nor can
+  it be the estimate, which may be 0 too. For now it's always `0.000000000001`.
+- Should `--csv` protect a name that a spreadsheet would change? It may take `007` for the number 7, or
+  run `=A1` as a formula. For now it doesn't, since the ticket wants names spelled as in the table.
 
 ## Rules that must always hold
 1. Deliveries plus overage equal shipments, sweepings, shrink and what's in the bins, to the kilogram.
@@ -16,6 +20,9 @@ None.
 9. A weigh-up never adds or removes a possible contact, and never changes the shares or protein of a bin
    that it leaves grain in.
 10. All grain has a source. A weigh-up above 0 of a bin whose book weight is 0 is refused.
+11. With `--csv`, a CSV reader gets back the table's rows, in its order, with each name whole in one cell.
+12. With `--csv`, every cell under `protein`, `kg`, `share` or a shipment's name is a plain number. A
+    weight or a share is 0 only where there's no contact.
 
 ## Other rules
 - A period is one day. Within a day, rows happen in the order that they're written. A date that goes
@@ -42,3 +49,5 @@ None.
 - `makeup` and `explain` list equal estimates in the ledger's order, and one below 1e-100 kg counts as 0.
   Estimates are floats, so two that are equal only on paper may come in either order, and one that's
   exactly halfway between two printed values may round either way.
+- In a table, a character of a name that's unsafe to print, such as a tab, is shown as U+FFFD, and a
+  left-to-right or right-to-left mark is left out. `--csv` spells names in the same way.
