@@ -22,11 +22,15 @@ type Command =
   // list the deliveries that could be in a shipment
   | makeup(ledger: cli.FileOrDash, shipment: Text)
   // list the shipments, bins and sweepings that a delivery could be in
-  | reach(ledger: cli.FileOrDash, delivery: Text)
+  | reach(ledger: cli.FileOrDash, delivery: Text, Output)
   // list the deliveries that could be in all of these rejected shipments
   | explain(ledger: cli.FileOrDash, shipments: Names, Explain)
   // list the shrink or overage that each weigh-up found
   | weighups(ledger: cli.FileOrDash, Weighups)
+
+data Output {
+  csv: Bool,  // write CSV in place of the table
+}
 
 data Explain {
   at_least: Count?,  // list those that could be in at least N of them
@@ -40,6 +44,7 @@ type Names = List<Text> where it.size > 0
 type Count = Int where it >= 1
 
 Command is cli.Cli
+Output is cli.Cli
 Explain is cli.Cli { at_least as "--at-least N" }
 Weighups is cli.Cli { over as "--over PERCENT" }
 
@@ -94,10 +99,10 @@ fn report(command: Command) {
       shipment = shipment_named(records, unicode.trim(name))
       listings.makeup(records, shipment, text => print(text))
     }
-    :reach(file, typed) => {
+    :reach(file, typed, options) => {
       name = unicode.trim(typed)
       records = read_ledger(file, Detail { deliveries: :named(name) })
-      print(reports.reach(records, delivery_named(records, name)))
+      print(reports.reach(records, delivery_named(records, name), options.csv))
     }
     :explain(file, names, options) => {
       distinct_names = Set.of(names.map(name => unicode.trim(name))).keys()

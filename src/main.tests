@@ -700,3 +700,71 @@ test "--over takes only digits, with up to two decimals" with scenarios {
     expect run_command("weighups harvest.csv --over").exit_code == 2
   })
 }
+
+const with_spaced_names = """
+  2026-09-01,deliver,D1,,North,6000,"Ames, J.",12
+  2026-09-01,deliver,D2,,North,2000,Brandt,14.5
+  2026-09-02,ship,T1,North,,4000,,
+  2026-09-02,move,,North,South,1000,,
+  2026-09-03,deliver,D3,,South,3000,Cole Farms,11.25
+  2026-09-03,ship,T2,South,,2000,,
+  2026-09-04,cleanout,,North,,3000,,
+  """
+
+test "reach --csv has the table's rows, with plain numbers" with scenarios {
+  expect_report_on(
+    with_spaced_names,
+    "reach ledger.csv D2 --csv",
+    """
+      kind,name,kg,share
+      shipment,T1,1000.000,25.0000
+      shipment,T2,125.000,6.2500
+      bin,South,125.000,6.2500
+      sweepings,North on 2026-09-04,750.000,25.0000
+      """,
+  )
+}
+
+test "reach --csv keeps a trace above 0" with scenarios {
+  expect_report(
+    "reach harvest.csv D2 --csv",
+    """
+      kind,name,kg,share
+      shipment,T1,5000.000,25.0000
+      shipment,T2,3750.000,9.3750
+      shipment,T3,0.000000000001,0.000000000001
+      bin,South,1250.000,12.5000
+      sweepings,North on 2026-09-04,0.000000000001,0.000000000001
+      """,
+  )
+}
+
+const two_trains = """
+  2026-09-01,deliver,D1,,North,500,Ames,12
+  2026-09-01,deliver,D2,,South,500,Brandt,13
+  2026-09-02,ship,T1,North,,200,,
+  2026-09-02,ship,T2,South,,200,,
+  """
+
+test "--csv changes nothing about a refused ledger or an unknown name" with scenarios {
+  with_tool(() => {
+    scenarios.write_file("ledger.csv", header + two_trains)
+    scenarios.write_file("overdrawn.csv", "{header}{two_trains}\n2026-09-03,ship,T3,North,,301,,\n")
+    for (command, exit_code, reason) in [
+      ("reach overdrawn.csv D1", 1, "line 6:"),
+      ("reach ledger.csv D9", 2, "D9"),
+    ] {
+      outcome = run_command("{command} --csv")
+      expect outcome == run_command(command)
+      expect outcome.exit_code == exit_code and outcome.stdout == ""
+      expect outcome.stderr.contains(reason)
+    }
+  })
+}
+
+test "the other commands don't take --csv" with scenarios {
+  with_tool(() => {
+    outcome = run_command("{each("bins", "shipments", "weighups")} harvest.csv --csv")
+    expect outcome.exit_code == 2 and outcome.stdout == "" and outcome.stderr.contains("--csv")
+  })
+}

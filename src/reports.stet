@@ -4,6 +4,7 @@ import ./deliveries { DeliveryId }
 import ./ledger { Ledger }
 import ./places { PlaceKind }
 import ./queries
+import ./spreadsheet
 import ./weighups { Percent, Weighup }
 import ./weights { Kg }
 
@@ -46,14 +47,20 @@ pub fn shipments(ledger: Ledger) -> Text {
   unicode.format_table(rows, [:left, :right, :right, :right])
 }
 
-pub fn reach(ledger: Ledger, suspect: DeliveryId) -> Text {
+pub fn reach(ledger: Ledger, suspect: DeliveryId, as_csv: Bool) -> Text {
   var rows: List<List<Text>> = [["kind", "name", "kg", "share"]]
   for part in queries.reach(ledger, suspect) {
     place = ledger.places.all[part.place]
     rows.push([place.kind.name, place.name, kg_text(part.kg), share_text(part.share(ledger))])
   }
 
-  unicode.format_table(rows, [:left, :left, :right, :right])
+  if not as_csv {
+    return unicode.format_table(rows, [:left, :left, :right, :right])
+  }
+
+  var text = spreadsheet.header(rows[0])
+  for row in rows[1..] { spreadsheet.add_row(edit text, row[0], row[1], row[2..]) }
+  text
 }
 
 pub fn weighups(ledger: Ledger, over: Percent?) -> Text {
