@@ -5,15 +5,22 @@ import parallel
 import ./deliveries { Deliveries, DeliveryId }
 import ./ledger { Ledger }
 import ./reports { least_kg, least_percent, too_small }
+import ./spreadsheet
 import ./suspects { Suspects }
 import ./table { Column, Form, Page }
 import ./weights { PlaceId }
 
-pub fn makeup<E: Copy>(take ledger: Ledger, shipment: PlaceId, print: concurrent fn([u8]) fails E)
-    fails E {
+pub fn makeup<E: Copy>(
+  take ledger: Ledger,
+  shipment: PlaceId,
+  as_csv: Bool,
+  print: concurrent fn([u8]) fails E,
+) fails E {
   found = suspects.find(ledger, [shipment], 1, :kg)
   ledger.drop_matrices()
   held = F64(ledger.weights.held[shipment])
+  if as_csv { return makeup_csv(ledger, found, held, print) }
+
   traces_below = [min(least_kg, trace_share_below(held))]
   surveys = parallel.map(ledger.deliveries, kept => Survey.of(kept, found, traces_below))
   most_kg = largest(surveys, 0) else panic("a shipment has grain")
@@ -35,7 +42,7 @@ pub fn makeup<E: Copy>(take ledger: Ledger, shipment: PlaceId, print: concurrent
     ]
   )
 
-  print_bands(ledger, found, form, print, ids => {
+  print_bands(ledger, found, form.heading, print, ids => {
     var page = Page(form, ids.size)
     (protein_at, kg_end, share_end) = (form.ends[2] - 8, form.ends[3], form.ends[4])
     for number, id in ids {
@@ -51,6 +58,20 @@ pub fn makeup<E: Copy>(take ledger: Ledger, shipment: PlaceId, print: concurrent
     }
 
     page.finish()
+  })
+}
+
+fn makeup_csv<E: Copy>(
+  ledger: Ledger,
+  found: Suspects,
+  held: F64,
+  print: concurrent fn([u8]) fails E,
+) fails E {
+  heading = spreadsheet.header(["delivery", "farmer", "protein", "kg", "share"])
+  print_csv(ledger, found, heading, print, (kept, at) => {
+    kg = F64(kept.kg(at)) * (found.fraction(kept.parcel(at), 0) else panic("it's listed"))
+    protein = kept.proteins[kept.all[at].protein]
+    [reports.protein_text(protein), reports.kg_text(kg), reports.share_text(kg / held)]
   })
 }
 
@@ -90,7 +111,7 @@ pub fn explain<E: Copy>(
   }
 
   form = Form.of(columns)
-  print_bands(ledger, found, form, print, ids => {
+  print_bands(ledger, found, form.heading, print, ids => {
     var page = Page(form, ids.size)
     for number, id in ids {
       (kept, survey, line) =
@@ -111,15 +132,35 @@ pub fn explain<E: Copy>(
   })
 }
 
+// `figures_of` gives a delivery's cells after its name and its farmer, as the table shows them.
+fn print_csv<E: Copy>(
+  ledger: Ledger,
+  found: Suspects,
+  heading: Str,
+  print: concurrent fn([u8]) fails E,
+  figures_of: concurrent fn(Deliveries, u16) -> List<Text>,
+) fails E {
+  print_bands(ledger, found, heading, print, ids => {
+    var page = ""
+    for id in ids {
+      kept = ledger.deliveries[id.segment]
+      (name, farmer) = (table.text_of(kept.name(id.at)), kept.farmers.text(kept.all[id.at].farmer))
+      spreadsheet.add_row(edit page, name, farmer, figures_of(kept, id.at))
+    }
+
+    page.into_bytes()
+  })
+}
+
 inline fn print_bands<E: Copy>(
   ledger: Ledger,
   found: Suspects,
-  form: Form,
+  heading: Str,
   print: concurrent fn([u8]) fails E,
   page_of: concurrent fn([DeliveryId]) -> List<u8>,
 ) fails E {
   listing = found.rank(ledger)
-  print(form.heading)
+  print(heading)
   _ = cores.fold(
     listing.bands,
     :in_order,

@@ -16,8 +16,10 @@ fn expect_as_plain(text: Str, segment_bytes: Size) {
   parsed = ledger.parse(text, scanner.everything, segment_bytes)
   shipments = parsed.places.shipments.values()
   for shipment in shipments.last_items(4) {
-    makeup(parsed, shipment, page => Printer.add(page))
-    expect Printer.tear_off() == plain_reports.makeup(parsed, shipment)
+    for as_csv in [false, true] {
+      makeup(parsed, shipment, as_csv, page => Printer.add(page))
+      expect Printer.tear_off() == plain_reports.makeup(parsed, shipment, as_csv)
+    }
   }
 
   for at_least in [1, 2, 9] {
@@ -40,6 +42,16 @@ test "so are a season's, with names of every size and kind" {
     .replace(",F1,", ",{long},")
     .replace(",F2,", ",{odd},")
     .replace(",T1,", ",{long},")
+  expect_as_plain(text, 2000)
+}
+
+test "so are those whose names have commas and quotes" {
+  text = replay.of_season(3, rows: 300, bins: 8, rows_a_day: 20).csv
+    .replace(",D1,", `,"1,a",`)
+    .replace(",D2,", `,"8"" auger",`)
+    .replace(",F1,", `,"Ames, ""J"" Müller",`)
+    .replace(",F2,", ",\u{feff}Bo,")
+    .replace(",T1,", `,"Train 1, rear",`)
   expect_as_plain(text, 2000)
 }
 

@@ -20,7 +20,7 @@ type Command =
   | bins(ledger: cli.FileOrDash)       // check the ledger, and list what each bin holds
   | shipments(ledger: cli.FileOrDash)  // list each shipment's weight and estimated protein
   // list the deliveries that could be in a shipment
-  | makeup(ledger: cli.FileOrDash, shipment: Text)
+  | makeup(ledger: cli.FileOrDash, shipment: Text, Output)
   // list the shipments, bins and sweepings that a delivery could be in
   | reach(ledger: cli.FileOrDash, delivery: Text, Output)
   // list the deliveries that could be in all of these rejected shipments
@@ -94,10 +94,10 @@ fn report(command: Command) {
   match command {
     :bins(file) => print(reports.bins(read_ledger(file, scanner.weights_only)))
     :shipments(file) => print(reports.shipments(read_ledger(file, Detail { totals: true })))
-    :makeup(file, name) => {
+    :makeup(file, name, options) => {
       records = read_ledger(file, Detail { deliveries: :everyone })
       shipment = shipment_named(records, unicode.trim(name))
-      listings.makeup(records, shipment, text => print(text))
+      listings.makeup(records, shipment, options.csv, text => print(text))
     }
     :reach(file, typed, options) => {
       name = unicode.trim(typed)

@@ -339,7 +339,9 @@ test "a damaged ledger is refused or balances" (position: u16, new_byte: u8?) {
 
 test "a reader that goes away ends the tool with 141" with scenarios {
   with_tool(() => {
-    process = start_command(each("bins harvest.csv", "makeup harvest.csv T2"))
+    process = start_command(
+      each("bins harvest.csv", "makeup harvest.csv T2", "makeup harvest.csv T2 --csv")
+    )
     process.close_output()
     expect process.wait_for_exit(1m) == 141
   })
@@ -739,6 +741,30 @@ test "reach --csv keeps a trace above 0" with scenarios {
   )
 }
 
+test "makeup --csv quotes only a name that has a comma" with scenarios {
+  expect_report_on(
+    with_spaced_names,
+    "makeup ledger.csv T1 --csv",
+    """
+      delivery,farmer,protein,kg,share
+      D1,"Ames, J.",12.00,3000.000,75.0000
+      D2,Brandt,14.50,1000.000,25.0000
+      """,
+  )
+}
+
+test "makeup --csv keeps a trace above 0" with scenarios {
+  expect_report(
+    "makeup harvest.csv T3 --csv",
+    """
+      delivery,farmer,protein,kg,share
+      D4,Dietz,13.00,14900.000,100.0000
+      D1,Ames,12.00,0.000000000001,0.000000000001
+      D2,Brandt,14.00,0.000000000001,0.000000000001
+      """,
+  )
+}
+
 const two_trains = """
   2026-09-01,deliver,D1,,North,500,Ames,12
   2026-09-01,deliver,D2,,South,500,Brandt,13
@@ -751,6 +777,8 @@ test "--csv changes nothing about a refused ledger or an unknown name" with scen
     scenarios.write_file("ledger.csv", header + two_trains)
     scenarios.write_file("overdrawn.csv", "{header}{two_trains}\n2026-09-03,ship,T3,North,,301,,\n")
     for (command, exit_code, reason) in [
+      ("makeup overdrawn.csv T1", 1, "line 6:"),
+      ("makeup ledger.csv T9", 2, "T9"),
       ("reach overdrawn.csv D1", 1, "line 6:"),
       ("reach ledger.csv D9", 2, "D9"),
     ] {

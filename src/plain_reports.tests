@@ -35,7 +35,33 @@ pub fn listed(
   })
 }
 
-pub fn makeup(ledger: Ledger, shipment: PlaceId) -> Text {
+// Writes a table as CSV. Its header and its first two columns are names, and the rest are figures.
+fn csv_of(rows: [List<Text>]) -> Text {
+  var text = ""
+  for number, row in rows {
+    for column, cell in row {
+      text.add(if number == 0 or column < 2 { csv_name(cell) } else { csv_figure(cell) })
+      text.push(if column == row.size - 1 { '\n' } else { ',' })
+    }
+  }
+
+  text
+}
+
+fn csv_name(name: Str) -> Text {
+  (spelled, _) = unicode.format_table([[name, "\u{a6}"]], []).cut_text("  \u{a6}\n")
+  doubled = spelled.replace(`"`, `""`)
+  if spelled.chars.any(c => c is ',' | '"') { `"` + doubled + `"` } else { spelled }
+}
+
+fn csv_figure(figure: Str) -> Text {
+  match figure {
+    "trace" => "0.000000000001"
+    else => figure.replace("%", "")
+  }
+}
+
+pub fn makeup(ledger: Ledger, shipment: PlaceId, as_csv: Bool) -> Text {
   var rows: List<List<Text>> = [["delivery", "farmer", "protein", "kg", "share"]]
   for suspect in listed(ledger, [shipment], 1, :kg) {
     rows.push([
@@ -47,6 +73,7 @@ pub fn makeup(ledger: Ledger, shipment: PlaceId) -> Text {
     ])
   }
 
+  if as_csv { return csv_of(rows) }
   unicode.format_table(rows, [:left, :left, :right, :right, :right])
 }
 

@@ -37,7 +37,7 @@ pub fn word_of(text: [u8], align: unicode.Align) -> u64? {
   word.load_le64(0)
 }
 
-fn text_of(name: [u8]) -> Str { name.utf8() else panic("names are UTF-8") }
+pub fn text_of(name: [u8]) -> Str { name.utf8() else panic("names are UTF-8") }
 
 // `width` is that of the widest cell below the heading. `usual` is what a cell has until it's
 // written.
