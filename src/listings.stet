@@ -4,7 +4,7 @@ import cores
 import parallel
 import ./deliveries { Deliveries, DeliveryId }
 import ./ledger { Ledger }
-import ./reports { least_kg, least_percent, too_small }
+import ./reports { least_kg, least_percent, no_contact, too_small }
 import ./spreadsheet
 import ./suspects { Suspects }
 import ./table { Column, Form, Page }
@@ -80,11 +80,14 @@ pub fn explain<E: Copy>(
   take ledger: Ledger,
   rejected: [PlaceId],
   at_least: Int,
+  as_csv: Bool,
   print: concurrent fn([u8]) fails E,
 ) fails E {
   found = suspects.find(ledger, rejected, at_least, :share)
   ledger.drop_matrices()
   held = rejected.map(id => F64(ledger.weights.held[id]))
+  if as_csv { return explain_csv(ledger, found, held, print) }
+
   traces_below = held.map(kg => trace_share_below(kg))
   surveys = parallel.map(ledger.deliveries, kept => Survey.of(kept, found, traces_below))
   if surveys.all(survey => survey.largest_kg.all(kg => kg is none)) {
@@ -105,7 +108,7 @@ pub fn explain<E: Copy>(
           usual: too_small,
         }
       } else {
-        Column { heading, align: :right, width: 1, usual: "-" }
+        Column { heading, align: :right, width: 1, usual: no_contact }
       }
     )
   }
@@ -129,6 +132,22 @@ pub fn explain<E: Copy>(
     }
 
     page.finish()
+  })
+}
+
+fn explain_csv<E: Copy>(
+  ledger: Ledger,
+  found: Suspects,
+  held: [F64],
+  print: concurrent fn([u8]) fails E,
+) fails E {
+  var headings: List<Text> = ["delivery", "farmer"]
+  for id in found.shipments { headings.push(ledger.places.all[id].name) }
+  print_csv(ledger, found, spreadsheet.header(headings), print, (kept, at) => {
+    List.filled_by(held.size, column => {
+      fraction = found.fraction(kept.parcel(at), column) else return no_contact
+      reports.share_text(F64(kept.kg(at)) * fraction / held[column])
+    })
   })
 }
 

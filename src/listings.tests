@@ -23,8 +23,10 @@ fn expect_as_plain(text: Str, segment_bytes: Size) {
   }
 
   for at_least in [1, 2, 9] {
-    explain(parsed, shipments, at_least, page => Printer.add(page))
-    expect Printer.tear_off() == plain_reports.explain(parsed, shipments, at_least)
+    for as_csv in [false, true] {
+      explain(parsed, shipments, at_least, as_csv, page => Printer.add(page))
+      expect Printer.tear_off() == plain_reports.explain(parsed, shipments, at_least, as_csv)
+    }
   }
 }
 

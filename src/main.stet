@@ -34,6 +34,7 @@ data Output {
 
 data Explain {
   at_least: Count?,  // list those that could be in at least N of them
+  csv: Bool,         // write CSV in place of the table
 }
 
 data Weighups {
@@ -113,7 +114,7 @@ fn report(command: Command) {
 
       records = read_ledger(file, Detail { deliveries: :everyone })
       rejected = distinct_names.map(name => shipment_named(records, name))
-      listings.explain(records, rejected, at_least, text => print(text))
+      listings.explain(records, rejected, at_least, options.csv, text => print(text))
     }
     :weighups(file, options) => {
       records = read_ledger(file, Detail { matrices: false, weighups: true })

@@ -765,12 +765,59 @@ test "makeup --csv keeps a trace above 0" with scenarios {
   )
 }
 
+test "explain --csv writes 0 for no contact" with scenarios {
+  expect_report_on(
+    with_spaced_names,
+    "explain ledger.csv T1 T2 --at-least 1 --csv",
+    """
+      delivery,farmer,T1,T2
+      D1,"Ames, J.",75.0000,18.7500
+      D2,Brandt,25.0000,6.2500
+      D3,Cole Farms,0,75.0000
+      """,
+  )
+}
+
+test "explain --csv tells a trace from no contact" with scenarios {
+  expect_report(
+    "explain harvest.csv T3 T2 T1 --at-least 2 --csv",
+    """
+      delivery,farmer,T3,T2,T1
+      D1,Ames,0.000000000001,28.1250,75.0000
+      D2,Brandt,0.000000000001,9.3750,25.0000
+      D4,Dietz,100.0000,25.0000,0
+      """,
+  )
+}
+
+test "explain --csv quotes names in the header too" with scenarios {
+  expect_report_on(
+    """
+      2026-09-01,deliver,"17,a",,"Pit, east",900,"Big ""J"" Müller",13
+      2026-09-01,deliver,18,,"Pit, east",300,O'Hara,10.4
+      2026-09-02,weighup,,"Pit, east",,1000,,
+      2026-09-02,ship,"Train 4, ""rear""\","Pit, east",,400,,
+      2026-09-03,ship,Train 5,"Pit, east",,600,,
+      """,
+    `explain ledger.csv --csv 'Train 4, "rear"' 'Train 5'`,
+    """
+      delivery,farmer,"Train 4, ""rear""\",Train 5
+      "17,a","Big ""J"" Müller",75.0000,75.0000
+      18,O'Hara,25.0000,25.0000
+      """,
+  )
+}
+
 const two_trains = """
   2026-09-01,deliver,D1,,North,500,Ames,12
   2026-09-01,deliver,D2,,South,500,Brandt,13
   2026-09-02,ship,T1,North,,200,,
   2026-09-02,ship,T2,South,,200,,
   """
+
+test "explain --csv writes only the header if no one delivery will do" with scenarios {
+  expect_report_on(two_trains, "explain ledger.csv T1 T2 --csv", "delivery,farmer,T1,T2")
+}
 
 test "--csv changes nothing about a refused ledger or an unknown name" with scenarios {
   with_tool(() => {
@@ -781,6 +828,9 @@ test "--csv changes nothing about a refused ledger or an unknown name" with scen
       ("makeup ledger.csv T9", 2, "T9"),
       ("reach overdrawn.csv D1", 1, "line 6:"),
       ("reach ledger.csv D9", 2, "D9"),
+      ("explain overdrawn.csv T1 T2", 1, "line 6:"),
+      ("explain ledger.csv T1 T9", 2, "T9"),
+      ("explain ledger.csv T1 --at-least 2", 2, "--at-least"),
     ] {
       outcome = run_command("{command} --csv")
       expect outcome == run_command(command)

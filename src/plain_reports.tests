@@ -56,6 +56,7 @@ fn csv_name(name: Str) -> Text {
 
 fn csv_figure(figure: Str) -> Text {
   match figure {
+    "-" => "0"
     "trace" => "0.000000000001"
     else => figure.replace("%", "")
   }
@@ -77,7 +78,7 @@ pub fn makeup(ledger: Ledger, shipment: PlaceId, as_csv: Bool) -> Text {
   unicode.format_table(rows, [:left, :left, :right, :right, :right])
 }
 
-pub fn explain(ledger: Ledger, rejected: [PlaceId], at_least: Int) -> Text {
+pub fn explain(ledger: Ledger, rejected: [PlaceId], at_least: Int, as_csv: Bool) -> Text {
   var rows: List<List<Text>> = [["delivery", "farmer"]]
   rows[0].append(rejected.map(id => ledger.places.all[id].name))
   for suspect in listed(ledger, rejected, at_least, :share) {
@@ -93,6 +94,7 @@ pub fn explain(ledger: Ledger, rejected: [PlaceId], at_least: Int) -> Text {
     rows.push(row)
   }
 
+  if as_csv { return csv_of(rows) }
   if rows.size == 1 {
     return "No one delivery could be in {at_least} of these shipments. Try a lower --at-least.\n"
   }

@@ -105,6 +105,8 @@ pub const too_small = "trace"
 pub const least_kg = 0.0005
 pub const least_percent = 0.00005
 
+pub const no_contact = "-"
+
 pub fn kg_text(kg: F64) -> Text {
   if kg < least_kg { too_small } else { kg.to_fixed(3) }
 }

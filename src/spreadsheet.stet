@@ -1,6 +1,6 @@
 // Writes a table's cells as CSV. It doesn't use the library's writer, which also quotes a cell that
 // starts with U+FEFF.
-import ./reports { too_small }
+import ./reports { no_contact, too_small }
 import ./table
 
 pub fn header(headings: [Text]) -> Text {
@@ -29,5 +29,7 @@ fn name_cell(name: Str) -> Text {
 const trace_number = "0.000000000001"
 
 fn number_cell(figure: Str) -> Str {
-  if figure == too_small { trace_number } else { figure.trim_suffix("%") }
+  if figure == no_contact { return "0" }
+  if figure == too_small { return trace_number }
+  figure.trim_suffix("%")
 }
