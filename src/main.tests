@@ -1,4 +1,5 @@
 // These tests run the real main on a simulated machine. The example's answers were worked by hand.
+import csv
 import server/scenarios { CommandResult, run_command, start_command }
 import ./kept
 import ./replay { Replay, Step }
@@ -354,6 +355,29 @@ fn printed_cells(arguments: Str) -> List<List<Text>> {
   outcome.stdout.lines()[1..].map(line => line.words().map(word => "{word}"))
 }
 
+// The same, for a report that takes --csv. A reader has to get those cells back from its CSV.
+fn traced_cells(arguments: Str) -> List<List<Text>> {
+  lines = printed_cells(arguments)
+  outcome = run_command("{arguments} --csv")
+  expect outcome.exit_code == 0 and outcome.stderr == ""
+  rows = csv.rows(outcome.stdout, ',')[1..]
+  expect rows.size == lines.size
+  for at, row in rows {
+    (line, name_words) = (lines[at], lines[at].size - (row.size - 2))
+    expect row[..2].join(" ") == line[..name_words].join(" ")
+    for column, figure in line[name_words..] {
+      number = row[2 + column].to_float() else -1.0
+      match figure {
+        "-" => expect row[2 + column] == "0"
+        "trace" => expect 0.0 < number < 1e-9
+        else => expect row[2 + column] == figure.trim_suffix("%") and number > 0.0
+      }
+    }
+  }
+
+  lines
+}
+
 // Checks a printed share against the replay's, which is none if there's no contact.
 fn expect_share(cell: Str, share: F64?) {
   expect (cell == "-") == (share is none)
@@ -373,13 +397,13 @@ fn expect_printed_contacts(plain: Replay) {
     == shares.map(own => "{own.size}")
 
   for at, train in trains {
-    lines = printed_cells("makeup ledger.csv {train}")
+    lines = traced_cells("makeup ledger.csv {train}")
     expect lines.map(line => line[0]).sorted() == shares[at].keys().sorted()
     for line in lines { expect_share(line[4], shares[at].get(line[0])) }
   }
 
   for at_least in 1..=trains.size {
-    lines = printed_cells("explain ledger.csv {trains.join(" ")} --at-least {at_least}")
+    lines = traced_cells("explain ledger.csv {trains.join(" ")} --at-least {at_least}")
     expect lines.map(line => line[0]).sorted()
       == deliveries.filter(name => shares.count(own => own.has(name)) >= at_least).sorted()
     for line in lines {
@@ -388,7 +412,7 @@ fn expect_printed_contacts(plain: Replay) {
   }
 
   for name in deliveries {
-    lines = printed_cells("reach ledger.csv {name}")
+    lines = traced_cells("reach ledger.csv {name}")
     keys = lines.map(line => line[..line.size - 2].join(" "))
     expect keys.sorted()
       == plain.lots.keys().filter(key => plain.lots[key].shares.has(name)).sorted()

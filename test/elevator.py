@@ -1,5 +1,6 @@
 """A plain replay that writes its rows as a ledger, and checks each command of $PROGRAM against it."""
 import collections
+import csv
 import dataclasses
 import fractions
 import os
@@ -90,13 +91,13 @@ class Elevator:
             assert (int(kg), int(contacts)) == (lot.kg, lot.bits.bit_count()), name
             assert shows(protein, lot.protein, 2), name
 
-        rows = [row for row in run("reach", f"D{self.suspect}") if row[0] == "shipment"]
+        rows = [row for row in run_with_csv("reach", f"D{self.suspect}") if row[0] == "shipment"]
         assert [row[1] for row in rows] == self.reached()
         for _, name, _, share in rows:
             assert shows(share, 100 * self.shipments[name].suspect_share, 4), name
 
     def check_makeup(self, name):
-        lot, rows = self.shipments[name], run("makeup", name)
+        lot, rows = self.shipments[name], run_with_csv("makeup", name)
         assert sorted(int(row[0][1:]) for row in rows) == numbers_in(lot.bits)
         weights = [number(row[3]) for row in rows]
         assert weights == sorted(weights, reverse=True)
@@ -108,7 +109,7 @@ class Elevator:
             counts.update(numbers_in(self.shipments[name].bits))
 
         found, ranks = [], []
-        for delivery, _, *cells in run("explain", *names, "--at-least", str(at_least)):
+        for delivery, _, *cells in run_with_csv("explain", *names, "--at-least", str(at_least)):
             shares = [number(cell) for cell in cells if cell != "-"]
             found.append((int(delivery[1:]), len(shares)))
             ranks.append((len(shares), min(shares)))
@@ -126,12 +127,27 @@ class Elevator:
         assert far_off and run("weighups", "--over", over) == far_off
 
 
-def run(command, *names):
-    """Prints the command's time, and returns the cells of each line after the heading."""
+def lines_of(command, *names):
+    """Prints the command's time, and returns the lines of its output."""
     start = time.monotonic()
     output = subprocess.check_output([os.environ["PROGRAM"], command, "ledger.csv", *names])
-    print(f"{command}: {time.monotonic() - start:.3f} s")
-    return [line.split() for line in output.decode().splitlines()[1:]]
+    print(f"{command}{' --csv' * ('--csv' in names)}: {time.monotonic() - start:.3f} s")
+    return output.decode().splitlines()
+
+
+def run(command, *names):
+    """Returns the cells of each line after the heading."""
+    return [line.split() for line in lines_of(command, *names)[1:]]
+
+
+def run_with_csv(command, *names):
+    """The same, and checks that Python's reader gets the whole table back from --csv."""
+    table = [line.split() for line in lines_of(command, *names)]
+    numbers = {"-": "0", "trace": "0.000000000001"}
+    for words, row in zip(table, csv.reader(lines_of(command, *names, "--csv")), strict=True):
+        figures = [numbers.get(word, word.rstrip("%")) for word in words[2 - len(row):]]
+        assert row == [words[0], " ".join(words[1:2 - len(row)]), *figures], row
+    return table[1:]
 
 
 def number(cell):

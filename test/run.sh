@@ -33,6 +33,15 @@ cmp out from_file
 cat ledger.csv | expect_exit 0 "$PROGRAM" bins /dev/stdin
 cmp out from_file
 
+# Lost output is reported in the same way with --csv.
+into_full_disk() { "$@" > /dev/full; }
+for question in 'makeup ledger.csv T1' 'reach ledger.csv D1' 'explain ledger.csv T1'; do
+  expect_exit 3 into_full_disk "$PROGRAM" $question
+  mv err from_table
+  expect_exit 3 into_full_disk "$PROGRAM" $question --csv
+  cmp err from_table
+done
+
 echo '2026-09-02,ship,T2,A,,41,,' >> ledger.csv
 expect_exit 1 "$PROGRAM" bins - < ledger.csv
 expect_text err "line 4: can't take 41 kg from bin A, which holds 40 kg"
