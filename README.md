@@ -9,9 +9,9 @@ Build it with `stet build`, which writes tmp/main, and copy that onto your PATH 
 |-|-|
 | `graintrace bins LEDGER` | what each bin holds, and the balance of all that was delivered, with any overage and shrink |
 | `graintrace shipments LEDGER` | each shipment's weight, estimated protein and number of possible deliveries |
-| `graintrace makeup LEDGER SHIPMENT` | the deliveries that could be in a shipment, the largest part first |
-| `graintrace reach LEDGER DELIVERY` | the shipments, bins and sweepings that a delivery could be in |
-| `graintrace explain LEDGER SHIPMENT...` | the deliveries that could be in all of these rejected shipments |
+| `graintrace makeup LEDGER SHIPMENT [--csv]` | the deliveries that could be in a shipment, the largest part first |
+| `graintrace reach LEDGER DELIVERY [--csv]` | the shipments, bins and sweepings that a delivery could be in |
+| `graintrace explain LEDGER SHIPMENT... [--csv]` | the deliveries that could be in all of these rejected shipments |
 | `graintrace weighups LEDGER [--over PERCENT]` | the shrink or overage that each weigh-up found |
 
 ```
@@ -39,6 +39,27 @@ or more of the shipments. Those in the most come first, and then those whose sma
 
 The exit code is 1 if the ledger is refused, with the line and the reason. It's 2 for a wrong command,
 an unknown name or a file that can't be read, and 3 if output was lost.
+
+## Reports for a spreadsheet
+With `--csv`, `makeup`, `reach` and `explain` write CSV in place of the table, with the same header and
+the same rows in the same order. It's UTF-8 with no byte order mark, and every line ends with LF.
+
+```
+$ graintrace explain examples/harvest.csv T1 T2 T3 --at-least 2 --csv
+delivery,farmer,T1,T2,T3
+D1,Ames,75.0000,28.1250,0.000000000001
+D2,Brandt,25.0000,9.3750,0.000000000001
+D4,Dietz,0,25.0000,100.0000
+```
+
+- A figure keeps its digits and loses its `%`, so shares are still out of 100.
+- `-` becomes `0`, and `trace` becomes `0.000000000001`. That isn't an estimate, but a mark that's too
+  small to disturb a total. So filtering a weight or a share for more than 0 keeps every possible
+  contact. A spreadsheet may show it as `1E-12`, or as `0.00` if the column is rounded.
+- Names are spelled as in the table. One with a comma or a double quote is put in double quotes, with
+  its own quotes doubled, as in `"Ames, J."`. Import the columns of names as text, or a spreadsheet may
+  take `007` for a number, or a name that starts with `=` for a formula.
+- If `explain` finds no delivery, it writes only the header, and exits with 0.
 
 ## The ledger
 LEDGER is a UTF-8 CSV file, or `-` for standard input. See [examples/harvest.csv](examples/harvest.csv).
@@ -121,6 +142,7 @@ is digits, with a point and one or two decimals if wanted, as in `--over 0.5`.
    against all deliveries with SIMD (src/suspects.stet). `shipments` counts contacts backward, 512
    shipments to a vector. Protein and `reach` take one forward pass.
 4. The long listings are sorted and printed a band at a time, on all cores (src/listings.stet).
+   For `--csv`, src/spreadsheet.stet rewrites the cells that the table would have.
 
 Once the whole file is read, src/look_alikes.stet compares the names of its bins and shipments. If the
 quick reader refuses a ledger, a plain one (src/faults.stet) reads it again to say why.
@@ -140,7 +162,7 @@ The time grows with the length of the ledger, and for `shipments` also with the 
 Quoted or padded cells, long or accented names, and deliveries whose names aren't in rising order can
 each make it up to six times as long, and the last also takes about 50 MB more. A ledger that's
 refused, or that comes through a pipe, is held in memory whole. `weighups` takes about a second and
-500 MB to list a million weigh-ups.
+500 MB to list a million weigh-ups. `--csv` about doubles the time of those two long reports.
 
 ## What's proved, and what's tested
 src/history.stet says what a ledger means, one row at a time. The proofs start once a row's cells have
@@ -202,6 +224,8 @@ Only tested:
   Whether a character counts in a name is tried for every one in Unicode.
 - **Listing a parcel's deliveries, sorting and printing.** The contacts and shares that are printed are
   compared with the replay's, and the long reports with plain versions (src/plain_reports.tests).
+- **Writing `--csv`.** On generated ledgers and names, and with a million deliveries, a CSV reader gets
+  back the table's rows in order, with each name whole. A trace is above 0, and a dash is 0.
 - Against a second replay, every command on 200,000 deliveries and as many weigh-ups (test/weighups.py),
   and all but `weighups` on 200,000 and a million deliveries (test/large.py and test/terminal.py).
 
