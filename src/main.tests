@@ -832,6 +832,16 @@ test "explain --csv quotes names in the header too" with scenarios {
   )
 }
 
+test "a name that's just U+FEFF isn't quoted, and can't pass for a byte order mark" with scenarios {
+  name = "\u{feff}"
+  with_tool(() => {
+    input = "{header}2026-09-01,deliver,{name},,A,5,{name},12\n2026-09-01,ship,{name},A,,5,,\n"
+    output = run_command("explain - {name} --csv", input: input).stdout
+    expect output == "delivery,farmer,{name}\n{name},{name},100.0000\n"
+    expect csv.rows(output, ',') == [["delivery", "farmer", name], [name, name, "100.0000"]]
+  })
+}
+
 const two_trains = """
   2026-09-01,deliver,D1,,North,500,Ames,12
   2026-09-01,deliver,D2,,South,500,Brandt,13

@@ -3,10 +3,11 @@ import unicode
 
 test "a reader gets back each name whole, as the table spells it" (first: Text, second: Text) {
   names: List<Text> = [first, "{first}{each("", ",", "\"", "\",\"", "\r\n")}{second}"]
-  var text = header(names + names)
+  fixed: List<Text> = ["delivery", "farmer"]
+  var text = header(fixed + names)
   add_row(edit text, names[0], names[1], ["1.500", "75.0000%"])
   spelled = names.map(name => unicode.format_table([[name, "|"]], []).trim_suffix("  |\n").text())
-  expect csv.rows(text, ',') == [spelled + spelled, spelled + ["1.500", "75.0000"]]
+  expect csv.rows(text, ',') == [fixed + spelled, spelled + ["1.500", "75.0000"]]
 }
 
 test "only a comma or a quote gets a name quoted" {
