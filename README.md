@@ -165,38 +165,38 @@ refused, or that comes through a pipe, is held in memory whole. `weighups` takes
 500 MB to list a million weigh-ups. `--csv` about doubles the time of those two long reports.
 
 ## What's proved, and what's tested
-src/history.stet says what a ledger means, one row at a time. The proofs start once a row's cells have
-been read and its names have become numbers. They stop at the answers behind each report, before those
-are sorted and printed. They show that an answer is right if one is given, and not that a command
-always finishes.
+The proofs are about whole-kilogram weights and possible contacts. **How large an estimate is, whether
+it's kilograms, a share or protein, is only tested.** The main proofs start once the file's rows have
+been read and its names matched, and they end before a report is sorted and printed. They don't show that
+a command always finishes.
 
-Proved, for any rows and however they're cut into segments and periods:
+Proved for any rows, by what src/history.stet says that each row means:
 - **Weights.** Each bin, shipment and sweepings weighs exactly what its rows leave in it, and none is
   negative. Together with the shrink, they weigh what was delivered plus the overage. Shrink and overage
   are each the sum of their own weigh-ups' differences.
 - **Refusals.** A ledger is only accepted if no single row overdraws a bin, each cleanout takes exactly
-  what's left, and no weigh-up finds grain in an empty bin. Weighing refuses nothing else, apart from
-  deliveries plus overage past 2^63 - 1 kg.
+  what's left, and no weigh-up finds grain in an empty bin. The check of the weights refuses nothing
+  else, apart from deliveries plus overage past 2^63 - 1 kg.
 - **Weigh-ups.** `weighups` has every weigh-up in order, with the bin and the book, measured and handled
   weights that the rows give it. The comparison behind `--over` is exact.
 - **What a contact is.** A delivery has contact with a place exactly when one kernel of it could have
   made the trip there, whatever the weights. A bin loses a contact only at its own cleanout, which
   clears them all. A weigh-up neither adds one nor removes one.
-- **Merging.** Gathering rows into parcels and draws keeps every kilogram, every overdraw and what each
-  weigh-up finds. Each delivery has just the contacts that its parcel has.
-- **Mixing.** The mixer is given just the events that were weighed, in order, and with each draw or
-  weigh-up what its bin held just before. A bin starts a period in contact with its own grain and no
-  other, and a stored matrix has a cell for exactly its period's contacts.
-- **Answers.** `reach` finds exactly the places that a delivery has contact with, and `shipments` counts
-  exactly the deliveries that have contact with each. `makeup` and `explain` pick exactly the parcels
-  that have contact with enough of the shipments, and say rightly which ones.
-- **No estimate without contact.** Both the forward pass of `reach` and the backward pass of `makeup`
-  and `explain` estimate 0 wherever there's no contact.
+- **Merging.** For speed, deliveries that enter a bin together are traced as one *parcel*, and some loads
+  are joined. That changes no weight, hides no overdraw and doesn't alter what a weigh-up finds. Each
+  delivery has just the contacts that its parcel has.
+- **Mixing.** The matrices are built from the same movements that were weighed, in order, and from what
+  each bin held just before. Each records exactly the contacts of its period.
+- **Answers.** `reach` finds exactly the places that a parcel has contact with. `makeup` and `explain`
+  pick exactly the parcels that have contact with enough of the shipments, and say rightly which ones.
+  Getting from a delivery's name to its parcel, and back, is only tested. `shipments` counts exactly the
+  deliveries that have contact with each shipment.
+- **No estimate without contact.** `reach`, `makeup` and `explain` estimate 0 wherever there's no contact.
 
 Some parts of the reading are proved too:
-- **Names that look alike.** Each name is reduced to a key. No two bins of an accepted ledger have the
-  same key, and no two shipments do. The quick reader's check of that objects to nothing else. That
-  the keys are the same for just the names that look alike is only tested.
+- **Names that look alike.** Names are compared in a simplified form. No two bins of an accepted ledger
+  have the same form, no two shipments do, and this check objects to nothing else. That the form is the
+  same for just the names that look alike is only tested.
 - **Line breaks.** The function that reads the header and any row with quotes never passes on a cell
   that has one. That every line becomes a row of its own is only tested.
 - **Short weights.** The shortcut for a weight of up to eight digits accepts just digits, and gives
@@ -213,6 +213,7 @@ Only tested:
 - **The sizes of the estimates,** for shares and protein. On generated ledgers they're within a
   billionth of those of a plain replay (src/replay.tests). That includes how a weigh-up scales them and
   leaves shares and protein alone, with corrections as large as can be counted.
+- **Adding up the shipped, swept out and in-bin totals** that `bins` ends with.
 - **A weigh-up's date and printed percentage,** and reading `--over`'s PERCENT.
 - **Reading the CSV:** cutting the file into segments and rows, handing every row to the proved code,
   matching names, the order of dates, repeated deliveries, and keeping each delivery's name and weight
