@@ -1,12 +1,5 @@
 # Notes
 
-## Open questions about the spec
-- What number should `--csv` write for a `trace`? The ticket wants a plain number in every cell, and
-  gives none for it. It can't be 0, which means no contact and would be filtered out (rule 3). Nor can
-  it be the estimate, which may be 0 too. For now it's always `0.000000000001`.
-- Should `--csv` protect a name that a spreadsheet would change? It may take `007` for the number 7, or
-  run `=A1` as a formula. For now it doesn't, since the ticket wants names spelled as in the table.
-
 ## Rules that must always hold
 1. Deliveries plus overage equal shipments, sweepings, shrink and what's in the bins, to the kilogram.
 2. Nobody can take more out of a bin than it holds. A ledger that tries is refused.
