@@ -243,6 +243,21 @@ test "a quoted cell may have commas and doubled quotes" with scenarios {
   })
 }
 
+const two_bins = """
+  2026-09-01,deliver,D1,,A,1000,Ames,12
+  2026-09-01,deliver,D2,,B,1000,Cho,12
+  2026-09-02,ship,T1,A,,500,,
+
+  """
+
+test "a train or a farmer can't be nameless" with scenarios {
+  (row, complaint) = each(
+    ("2026-09-02,ship,\u{200b},B,,500,,", "line 5: id can't be blank"),
+    ("2026-09-03,deliver,D3,,A,500,\u{200e} \u{3164},12", "line 5: farmer can't be blank"),
+  )
+  expect_refused("{header}{two_bins}{row}\n", complaint)
+}
+
 test "an invisible mark can't make two trains of one" with scenarios {
   expect_refused(
     header + """
