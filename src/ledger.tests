@@ -542,22 +542,46 @@ const unseen: List<Text> = List
   .filter(c => c.is_space() or c.is_unsafe_to_print() or "{c}".is_blank())
   .map(c => "{c}")
 
+// A row of each kind that may follow `first_row`.
+const every_row: List<Text> = [
+  "2026-09-02,deliver,D2,,A,15,Bo,12.5",
+  "2026-09-02,ship,T,A,,15,,",
+  "2026-09-02,move,,A,B,15,,",
+  "2026-09-02,cleanout,,A,,100,,",
+  "2026-09-02,weighup,,A,,90,,",
+  ",,,,,,,",
+]
+
 test "both readers treat a character that can't be seen alike, in any cell of any row" {
-  row = each(
-    "2026-09-02,deliver,D2,,A,15,Bo,12.5",
-    "2026-09-02,ship,T,A,,15,,",
-    "2026-09-02,move,,A,B,15,,",
-    "2026-09-02,cleanout,,A,,100,,",
-    "2026-09-02,weighup,,A,,90,,",
-    ",,,,,,,",
-  )
-  var cells = row.split(',').map(cell => "{cell}")
+  var cells = each(every_row).split(',').map(cell => "{cell}")
   column = each(0..cells.size)
   usual = copy cells[column]
   for odd in unseen {
     for cell in Set.of(["{odd}", "{odd}{usual}", "{usual}{odd}"]) {
       cells[column] = cell
       expect_same_verdict("{header}{first_row}{cells.join(",")}\n")
+    }
+  }
+}
+
+test "a cell with nothing visible is the same as an empty one, in any column of any row" (
+  is_quoted: Bool,
+  has_note: Bool,
+) {
+  end = if has_note { ",\n" } else { "\n" }
+  above = (header + first_row).replace("\n", end)
+  for row in every_row {
+    usual = (row + end).trim().split(',').map(cell => "{cell}")
+    for column in 0..usual.size {
+      var cells = copy usual
+      cells[column] = ""
+      with_empty = "{above}{cells.join(",")}\n"
+      cells[column] = spellings.nothing_visible()
+      if is_quoted { cells[column] = "\"{cells[column]}\"" }
+      text = "{above}{cells.join(",")}\n"
+      trace(text)
+      expect fault_in(text) == fault_in(with_empty)
+      expect_same_verdict(text)
     }
   }
 }

@@ -37,3 +37,8 @@ pub fn retyped(meant: [Int]) -> Name {
 fn padding() -> Text {
   if Sim.below(4) == 0 { "{sim.one_of(unseen.char_list())}" } else { "" }
 }
+
+// Returns a cell with nothing to see in it, which isn't empty.
+pub fn nothing_visible() -> Text {
+  List.filled_by(1 + Sim.below(3), _ => "{sim.one_of(unseen.char_list())}").join("")
+}
