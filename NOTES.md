@@ -33,8 +33,9 @@
 - Legs, pits and conveyors only carry contact if the ledger moves grain through them as bins.
 - A ledger needs no last line break and no row of totals, since some spreadsheets write neither.
 - Bins start empty and clean. Opening stock is entered as a delivery.
-- An empty line is skipped. So is a row below the header whose cells are all blank, even if they have
-  spaces or zero-width characters in them.
+- An empty line is skipped. So is a row below the header whose cells are all blank.
+- Only spaces are trimmed from a cell that isn't blank. So a date or a weight with an invisible character
+  beside it is refused.
 - Capitals are compared by Unicode's default rules. So `Maße`, `MASSE` and `Masse` all look alike, and
   the Turkish `ı` doesn't look like `I`. Letters of other alphabets or widths, such as a Cyrillic `Т` or
   a wide `Ｔ` for a `T`, make different names.

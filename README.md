@@ -64,7 +64,8 @@ D4,Dietz,0,25.0000,100.0000
 ## The ledger
 LEDGER is a UTF-8 CSV file, or `-` for standard input. See [examples/harvest.csv](examples/harvest.csv).
 Its header names these eight columns in any order, and other columns are ignored. Rows are in time
-order, and a cell that's blank here has to be blank.
+order, and a cell that's blank here has to be blank. A cell is *blank* if it has only spaces and
+invisible characters, which are Unicode's control and default-ignorable ones.
 
 | date | event | id | from | to | kg | farmer | protein |
 |-|-|-|-|-|-|-|-|
@@ -85,7 +86,7 @@ A ledger is refused if two of its bins, or two of its shipments, *look alike*. T
 differ only in any mix of:
 - capitals
 - spaces of any kind, anywhere in the name
-- invisible characters, which are Unicode's control and default-ignorable ones
+- invisible characters
 - whether an accent is typed as a character of its own
 
 The message gives both spellings and the line where each first appears, since they may print the same.

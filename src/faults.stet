@@ -3,7 +3,7 @@
 import csv
 import time
 import unicode
-import ./look_alikes { Look }
+import ./look_alikes { Look, looks_blank }
 import ./places { Places }
 import ./weights { Event, Kg, Load, ParcelId, PlaceId, Refusal, Weights }
 
@@ -37,7 +37,7 @@ pub fn check(bytes: [u8]) -> Checked fails Invalid {
     }
 
     // A spreadsheet saves a blank row as a line of commas.
-    if row.cells.all(cell => cell.is_blank()) { continue }
+    if row.cells.all(cell => looks_blank(cell)) { continue }
     checked.add_row(row)
   }
 
@@ -107,7 +107,11 @@ type Row { line: Size, cells: [Text], positions: [Size] }
 
 fn Row.invalid(self, take message: Text) -> Invalid { Invalid { line: @line, message } }
 
-fn Row.cell(self, column: Column) -> Str { unicode.trim(@cells[@positions[Int(column)]]) }
+// A blank cell is returned as an empty one.
+fn Row.cell(self, column: Column) -> Str {
+  cell = @cells[@positions[Int(column)]]
+  if looks_blank(cell) { "" } else { unicode.trim(cell) }
+}
 
 fn Row.required(self, column: Column) -> Str {
   cell = @cell(column)

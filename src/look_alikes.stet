@@ -1,4 +1,5 @@
-// Finds names that a person would take for the same, so that one bin or train can't become two.
+// Reads cells as a person sees them. It finds names that would be taken for the same, so that one
+// bin or train can't become two.
 import parallel
 import unicode
 import sorted/numbers
@@ -24,6 +25,9 @@ fn key(name: Str) -> Text {
 
   unicode.name_key(visible)
 }
+
+// Whether a cell is blank. `Str.is_blank` won't do, since it knows few of the invisible characters.
+pub fn looks_blank(cell: Str) -> Bool { cell.chars.all(c => is_unseen(c)) }
 
 fn is_unseen(c: Char) -> Bool {
   c.is_space() or unicode.category(c) is :control or unicode.is_default_ignorable(c)

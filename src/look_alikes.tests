@@ -13,6 +13,7 @@ test "just the spaces, controls and default-ignorable characters don't count" {
   for code in 0..0x11_0000 {
     c = Char.of(u32(code)) else continue
     expect (key("T{c}1") == plain) == is_listed(code)
+    expect looks_blank(" {c}") == is_listed(code)
   }
 }
 

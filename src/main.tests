@@ -847,8 +847,9 @@ test "explain --csv quotes names in the header too" with scenarios {
   )
 }
 
-test "a name that's just U+FEFF isn't quoted, and can't pass for a byte order mark" with scenarios {
-  name = "\u{feff}"
+test "a name that starts with U+FEFF isn't quoted, and can't pass for a byte order mark"
+    with scenarios {
+  name = "\u{feff}1"
   with_tool(() => {
     input = "{header}2026-09-01,deliver,{name},,A,5,{name},12\n2026-09-01,ship,{name},A,,5,,\n"
     output = run_command("explain - {name} --csv", input: input).stdout

@@ -2,6 +2,7 @@
 import csv
 import masks
 import ./faults { Layout }
+import ./look_alikes { looks_blank }
 import ./names { Span, margin }
 import ./segment { Refused }
 
@@ -33,7 +34,7 @@ pub inline fn Block.of(line: [u8]) -> Block {
 
 // Whether every byte beside a comma is printable ASCII other than a space.
 pub inline fn Block.are_cells_trimmed(self, line: [u8]) -> Bool {
-  doubtful = masks.bitmask_x64(k => line[k] == ' ') | masks.bitmask_x64(k => line[k] >= 0x80)
+  doubtful = masks.bitmask_x64(k => line[k] == ' ') | masks.bitmask_x64(k => line[k] > '~')
   doubtful & ((@commas <<% 1) | (@commas >> 1)) == 0
 }
 
@@ -104,7 +105,7 @@ fn unquote(row: [u8], layout: Layout, edit unquoted: List<u8>) -> Cells? fails R
   var reader = csv.reader_with_blank_lines(row.utf8() else fail Refused {}, ',')
   has_row = faults.next_row(edit reader) catch _ { fail Refused {} }
   if not has_row or reader.row.size != layout.cell_count { fail Refused {} }
-  if reader.row.all(cell => cell.is_blank()) { return none }
+  if reader.row.all(cell => looks_blank(cell)) { return none }
 
   var cells = no_cells
   unquoted.clear()

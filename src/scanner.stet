@@ -10,6 +10,7 @@ import time
 import unicode
 import ./deliveries { Deliveries }
 import ./faults { Action }
+import ./look_alikes
 import ./names { Names, Span, margin }
 import ./rows { Block, Cells }
 import ./segment { Refused, Segment }
@@ -248,6 +249,7 @@ inline fn require_blank(text: [u8], cell: Span) fails Refused {
   if trimmed(text, cell).size != 0 { fail Refused {} }
 }
 
+// Nothing is left of a blank cell.
 inline fn trimmed(text: [u8], cell: Span) -> Span {
   bytes = cell.of(text)
   if bytes.size > 0 and bytes[0] is '!'..='~' and bytes[bytes.size - 1] is '!'..='~' { return cell }
@@ -256,7 +258,8 @@ inline fn trimmed(text: [u8], cell: Span) -> Span {
 
 fn trimmed_slowly(text: [u8], cell: Span) -> Span {
   (spaces, rest) = unicode.split_prefix_where(text_of(text, cell), c => c.is_space())
-  Span { start: cell.start + spaces.size, size: unicode.trim(rest).size }
+  size = if look_alikes.looks_blank(rest) { 0 } else { unicode.trim(rest).size }
+  Span { start: cell.start + spaces.size, size }
 }
 
 fn text_of(text: [u8], cell: Span) -> Str { cell.of(text).utf8() else panic("the rows are UTF-8") }
