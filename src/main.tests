@@ -478,6 +478,27 @@ fn expect_report_on(rows: Str, arguments: Str, lines: Str) {
   })
 }
 
+test "a line that looks empty is skipped" with scenarios {
+  expect_report_on(
+    " \n2026-09-01,deliver,D1,\u{200b},A,3000,Ames,12\n\t\n\"\"\n,,,\n"
+      + "2026-09-01,deliver,D2,,A,1000,Cho,14\n,,,,,,,,,,\n\u{200e},,,,,,,\n\u{ad},\u{2063}\n"
+      + "2026-09-02,ship,T1,A,,2000,\u{200e},\n ",
+    "makeup ledger.csv T1",
+    """
+      delivery  farmer  protein        kg     share
+      D1        Ames     12.00%  1500.000  75.0000%
+      D2        Cho      14.00%   500.000  25.0000%
+      """,
+  )
+}
+
+test "a skipped line still counts, and a short row that isn't blank is refused" with scenarios {
+  expect_refused(
+    "{header}{two_bins} \n,,,\n,,B\n",
+    "line 7: a row has a different number of cells than the header",
+  )
+}
+
 test "shrink is shared by the deliveries that were in the bin" with scenarios {
   expect_report_on(
     """
