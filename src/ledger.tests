@@ -482,6 +482,45 @@ test "ledgers in every style are read as the plain check reads them" (size: u8, 
   expect_same_as_plain(text, each(1 + Int(cut), max_bytes))
 }
 
+// Returns up to a dozen blank cells, some of them quoted.
+fn blank_row() -> Text {
+  List
+    .filled_by(1 + Sim.below(12), _ => {
+      cell: Text = if Sim.below(2) == 0 { "" } else { spellings.nothing_visible() }
+      if Sim.below(4) == 0 { "\"{cell}\"" } else { cell }
+    })
+    .join(",")
+}
+
+test "blank rows below the header change nothing but the numbers of later lines" (
+  steps: List<replay.Step>,
+  is_usual: Bool,
+  cut: u8,
+) {
+  lines = lines_of(replay.of_steps(steps), is_usual)
+  var text = ""
+  for line in lines {
+    text.add(line)
+    for _ in 0..Sim.below(3) { text.add(blank_row() + sim.one_of(["\n", "\r\n"])) }
+  }
+
+  trace(text)
+  (usual, segment_bytes) = (parse(lines.join("")), each(1 + Int(cut), max_bytes))
+  ledger = parse(text + blank_row(), scanner.everything, segment_bytes)
+  expect ledger.listed() == usual.listed()
+  expect weighed(ledger.places, ledger.weights) == weighed(usual.places, usual.weights)
+
+  // Nor is a row skipped if it has anything to see, or a line break.
+  last = sim.one_of(["x", "-", `""""`, "\"\n\"", "\"\r\""])
+  expect fault_in("{text}{blank_row()},{last}\n", segment_bytes) is some(fault)
+    and fault.line == text.count("\n") + 1
+}
+
+test "a blank row above the header is taken for the header" {
+  expect fault_in("{each(" ", ",,,")}\n{header}{first_row}")
+    == Invalid { line: 1, message: "the header has no column date" }
+}
+
 test "damaged ledgers are refused exactly when the plain check refuses them" (size: u8, cut: u8) {
   var bytes = copy any_ledger(1 + Int(size % 6)).bytes
   at = bytes.size - 1 - Sim.below(bytes.size)
