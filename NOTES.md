@@ -33,7 +33,7 @@
 - Legs, pits and conveyors only carry contact if the ledger moves grain through them as bins.
 - A ledger needs no last line break and no row of totals, since some spreadsheets write neither.
 - Bins start empty and clean. Opening stock is entered as a delivery.
-- An empty line is skipped. So is a row below the header whose cells are all blank.
+- Above the header, only a line that's quite empty is skipped.
 - Only spaces are trimmed from a cell that isn't blank. So a date or a weight with an invisible character
   beside it is refused.
 - Capitals are compared by Unicode's default rules. So `Maße`, `MASSE` and `Masse` all look alike, and

@@ -65,7 +65,8 @@ D4,Dietz,0,25.0000,100.0000
 LEDGER is a UTF-8 CSV file, or `-` for standard input. See [examples/harvest.csv](examples/harvest.csv).
 Its header names these eight columns in any order, and other columns are ignored. Rows are in time
 order, and a cell that's blank here has to be blank. A cell is *blank* if it has only spaces and
-invisible characters, which are Unicode's control and default-ignorable ones.
+invisible characters, which are Unicode's control and default-ignorable ones. A row below the header
+whose cells are all blank is skipped, however many it has, but still counts as a line.
 
 | date | event | id | from | to | kg | farmer | protein |
 |-|-|-|-|-|-|-|-|

@@ -31,18 +31,20 @@ pub fn check(bytes: [u8]) -> Checked fails Invalid {
   var reader = csv.reader(text, ','), checked = Checked {}
   layout = read_header(edit reader)
   while next_row(edit reader) {
+    if is_blank_row(reader.row) { continue }
     row = Row { line: reader.line, cells: reader.row, positions: layout.positions }
     if row.cells.size != layout.cell_count {
       fail row.invalid("a row has a different number of cells than the header")
     }
 
-    // A spreadsheet saves a blank row as a line of commas.
-    if row.cells.all(cell => looks_blank(cell)) { continue }
     checked.add_row(row)
   }
 
   checked
 }
+
+// A spreadsheet saves a blank row as a line of commas, but a person may leave any number of cells.
+pub fn is_blank_row(cells: [Text]) -> Bool { cells.all(cell => looks_blank(cell)) }
 
 const advice = "look for a stray quote"
 const line_break = "a cell has a line break in it; {advice}"

@@ -2,7 +2,6 @@
 import csv
 import masks
 import ./faults { Layout }
-import ./look_alikes { looks_blank }
 import ./names { Span, margin }
 import ./segment { Refused }
 
@@ -104,8 +103,8 @@ fn unquote(row: [u8], layout: Layout, edit unquoted: List<u8>) -> Cells? fails R
   if row == "\n".bytes or row == "\r\n".bytes { return none }
   var reader = csv.reader_with_blank_lines(row.utf8() else fail Refused {}, ',')
   has_row = faults.next_row(edit reader) catch _ { fail Refused {} }
-  if not has_row or reader.row.size != layout.cell_count { fail Refused {} }
-  if reader.row.all(cell => looks_blank(cell)) { return none }
+  if not has_row or faults.is_blank_row(reader.row) { return none }
+  if reader.row.size != layout.cell_count { fail Refused {} }
 
   var cells = no_cells
   unquoted.clear()
