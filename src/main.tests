@@ -258,6 +258,52 @@ test "a train or a farmer can't be nameless" with scenarios {
   expect_refused("{header}{two_bins}{row}\n", complaint)
 }
 
+const write_it_out = "has no letter or digit; write the name out"
+
+test "a ditto mark can't become a train, a bin or a farmer" with scenarios {
+  (rows, complaint) = each(
+    (two_bins + `2026-09-02,ship,"""",B,,500,,`, "line 5: id {write_it_out}"),
+    (two_bins + "2026-09-02,deliver,D3,,'',1000,Cho,12", "line 5: to {write_it_out}"),
+    (
+      """
+        2026-09-01,deliver,D1,,North,1000,Ames,12
+        2026-09-01,deliver,D2,,North,1000,”,12
+        2026-09-01,deliver,D3,,'',1000,Cho,12
+        2026-09-02,ship,T1,North,,3000,,
+        """,
+      "line 3: farmer {write_it_out}",
+    ),
+  )
+  expect_refused("{header}{rows}\n", complaint)
+}
+
+test "one letter or digit makes a name, and an ignored column needs none" with scenarios {
+  rows: List<Text> = [
+    `date,event,id,from,to,kg,farmer,protein,note`,
+    `2026-09-01,deliver,D1,,#1,2000,Ames,12,wet`,
+    `2026-09-01,deliver,D01,,#1,1200,AMES,12,""""`,
+    `2026-09-01,deliver,D-1,,#1,600,李,12,-`,
+    `2026-09-01,deliver,T1,,"8"" bin",200,O'Neil,12,”`,
+    `2026-09-01,move,,"8"" bin",#1,200,,,`,
+    `2026-09-02,ship,T1,#1,,400,,,`,
+    `2026-09-02,ship,T01,#1,,400,,,`,
+    `2026-09-02,ship,T-1,#1,,400,,,`,
+    `2026-09-02,ship,#1,#1,,400,,,`,
+  ]
+  with_tool(() => {
+    expect run_command("explain - T1 T01 T-1 '#1' --csv", input: rows.join("\n")) == CommandResult {
+      stdout: """
+        delivery,farmer,T1,T01,T-1,#1
+        D1,Ames,50.0000,50.0000,50.0000,50.0000
+        D01,AMES,30.0000,30.0000,30.0000,30.0000
+        D-1,李,15.0000,15.0000,15.0000,15.0000
+        T1,O'Neil,5.0000,5.0000,5.0000,5.0000
+
+        """,
+    }
+  })
+}
+
 test "an invisible mark can't make two trains of one" with scenarios {
   expect_refused(
     header + """
