@@ -258,8 +258,12 @@ fn with_notes(rows: [Noted], position: Int, ending: Str) -> Text {
 }
 
 // Returns the fault that a ledger is refused for, if it is.
-fn fault_in(text: Str, segment_bytes: Size = max_bytes) -> Invalid? {
-  _ = parse(text, scanner.everything, segment_bytes) catch fault { return fault }
+fn fault_in(
+  text: Str,
+  segment_bytes: Size = max_bytes,
+  detail: Detail = scanner.everything,
+) -> Invalid? {
+  _ = parse(text, detail, segment_bytes) catch fault { return fault }
   none
 }
 
@@ -301,6 +305,44 @@ test "a fault before a stray quote, or another misuse of a quote, is reported as
     == "kg must be at least 1"
   expect complaint(`2026-09-02,move,,A,B",1,,`) == "an unquoted cell contains a quote"
   expect complaint(`2026-09-02,move,,A,"B"x,1,,`) == "there's text after a cell's closing quote"
+}
+
+// Each place for a name, as its column and a row in which `@` stands for it.
+const name_cells: List<(Text, Text)> = [
+  ("id", "deliver,@,,Pit,1,Bo,9"),
+  ("to", "deliver,D3,,@,1,Bo,9"),
+  ("farmer", "deliver,D3,,Pit,1,@,9"),
+  ("from", "move,,@,Pit,1,,"),
+  ("to", "move,,Pit,@,1,,"),
+  ("id", "ship,@,Pit,,1,,"),
+  ("from", "ship,T,@,,1,,"),
+  ("from", "cleanout,,@,,1,,"),
+  ("from", "weighup,,@,,0,,"),
+]
+
+test "a name is accepted just if it has a visible letter or digit, whatever is kept" (
+  has_letter: Bool,
+  has_note: Bool,
+) {
+  name = spellings.among_marks(has_letter)
+  is_quoted = name.has('"') or name.has(',')
+  cell: Text = if is_quoted { "\"{name.replace("\"", "\"\"")}\"" } else { name }
+
+  // A bin with a good name is stocked, so that it can be drawn from.
+  stocked: Str = if has_letter { cell } else { "Pit" }
+  above = "{header}2026-09-02,deliver,D1,,Pit,9,Bo,9\n2026-09-02,deliver,D2,,{stocked},1,Bo,9\n"
+  for (column, row) in name_cells {
+    text = "{above}2026-09-02,{row.replace("@", cell)}\n".replace(
+      "\n",
+      if has_note { ",\n" } else { "\n" },
+    )
+    message = "{column} has no letter or digit; write the name out"
+    expected: Invalid? = if has_letter { none } else { Invalid { line: 4, message } }
+    trace(text)
+    for detail in [scanner.weights_only, scanner.everything] {
+      expect fault_in(text, max_bytes, detail) == expected
+    }
+  }
 }
 
 // Returns one of the names, which now and then is typed afresh.

@@ -42,3 +42,19 @@ fn padding() -> Text {
 pub fn nothing_visible() -> Text {
   List.filled_by(1 + Sim.below(3), _ => "{sim.one_of(unseen.char_list())}").join("")
 }
+
+// None of these is a visible letter or digit. Unicode counts the last two as letters, but they're
+// invisible.
+const marks =
+  "\"'”\u{3003}\u{2033}-?#.,_/:@[`\{~§→🌾\u{301}\u{93e}\u{e000} \u{7f}\u{200b}\u{3164}\u{115f}"
+
+// Letters and numbers of each of Unicode's kinds, and those at the ends of ASCII's ranges.
+const letters_and_digits = "AZaz09éЖǅʰ李ש𐐀٥Ⅷ½"
+
+// Returns a name that's not blank, and has one letter or digit or none.
+pub fn among_marks(has_letter: Bool) -> Text {
+  var chars = List.filled_by(Sim.below(4), _ => sim.one_of(marks.char_list()))
+  visible: Str = if has_letter { letters_and_digits } else { "\"”-?" }
+  chars.insert(Sim.below(chars.size + 1), sim.one_of(visible.char_list()))
+  chars.map(c => "{c}").join("")
+}
