@@ -16,6 +16,7 @@
 11. With `--csv`, a CSV reader gets back the table's rows, in its order, with each name whole in one cell.
 12. With `--csv`, every cell under `protein`, `kg`, `share` or a shipment's name is a plain number. A
     weight or a share is 0 only where there's no contact.
+13. In an accepted ledger, every name has a visible letter or digit.
 
 ## Other rules
 - A period is one day. Within a day, rows happen in the order that they're written. A date that goes

@@ -83,6 +83,10 @@ two stray quotes such as ditto marks would otherwise hide the rows between them.
 Weights are whole kilograms. A shipment may be loaded in many rows, from several bins and on several
 days. A bin exists once it's named. Names have to match exactly, apart from spaces around them.
 
+The name of a delivery, bin, shipment or farmer needs a visible letter or digit, of any alphabet
+(Unicode's letters and numbers). So `#1` and `8" bin` are names, but a ledger is refused for `-`, `?` or
+a ditto mark such as `"`, `”` or `''`. Write the name out.
+
 A ledger is refused if two of its bins, or two of its shipments, *look alike*. That's when their names
 differ only in any mix of:
 - capitals
@@ -127,6 +131,8 @@ is digits, with a point and one or two decimals if wanted, as in `--over 0.5`.
 - **A misspelling** such as `Nroth` makes a new bin, so a delivery into it is missing from the trains
   that were loaded from `North`. To check, look in the list of `bins` for one that you don't have. It
   has every bin that the ledger names, even an empty one. `shipments` does the same for trains.
+- **A word such as `same`** or `ditto` is still taken for a name, and so is one of the few marks that
+  Unicode counts as letters, such as `ʺ` (U+02BA). Check as for a misspelling.
 - **A move that nobody wrote down** shows up as shrink in one bin and overage in another. A weigh-up
   can't tell it from the real thing, so the contacts that it made are missed. To look for one, run
   `weighups --over` with a little more than your scales' usual error.

@@ -121,6 +121,15 @@ fn Row.required(self, column: Column) -> Str {
   cell
 }
 
+fn Row.name(self, column: Column) -> Str {
+  name = @required(column)
+  if not look_alikes.has_letter_or_digit(name) {
+    fail @invalid("{column.name} has no letter or digit; write the name out")
+  }
+
+  name
+}
+
 fn Row.date(self) -> time.Date {
   time.Date.read(@cell(:date)) else fail @invalid("date must be a day such as 2026-09-30")
 }
@@ -179,22 +188,21 @@ fn Checked.add_spelling(edit self, id: PlaceId, row: Row) {
 // Returns the row's event, and adds any delivery or place that's new in it.
 fn Checked.read_event(edit self, row: Row) -> Event {
   match row.action() {
-    :deliver => :deliver(@add_delivery(row), @places.bin(row.required(:to)), row.load())
-    :move => :transfer(@places.bin(row.required(:from)), @places.bin(row.required(:to)), row.load())
-    :ship =>
-      :transfer(@places.bin(row.required(:from)), @places.shipment(row.required(:id)), row.load())
+    :deliver => :deliver(@add_delivery(row), @places.bin(row.name(:to)), row.load())
+    :move => :transfer(@places.bin(row.name(:from)), @places.bin(row.name(:to)), row.load())
+    :ship => :transfer(@places.bin(row.name(:from)), @places.shipment(row.name(:id)), row.load())
     :cleanout => {
-      bin = @places.bin(row.required(:from))
+      bin = @places.bin(row.name(:from))
       :cleanout(bin, @places.add_sweepings(bin, row.date()), row.kg())
     }
-    :weighup => :weighup(@places.bin(row.required(:from)), row.kg())
+    :weighup => :weighup(@places.bin(row.name(:from)), row.kg())
   }
 }
 
 fn Checked.add_delivery(edit self, row: Row) -> ParcelId {
-  name = row.required(:id)
+  name = row.name(:id)
   if not @delivery_names.add(name) { fail row.invalid("there's already a delivery {name}") }
-  _ = (row.required(:farmer), row.load())
+  _ = (row.name(:farmer), row.load())
   if percentage(row.required(:protein)) is none {
     fail row.invalid("protein must be a percentage from 0 to 100")
   }

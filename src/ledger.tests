@@ -355,7 +355,7 @@ test "a ledger is refused just where a bin or a shipment is first spelled in a s
   size: u8,
   cut: u8,
 ) {
-  usual = List.filled_by(3, _ => spellings.any_name())
+  usual = List.filled_by(3, _ => spellings.good_name())
   var text = copy header, expected: Invalid? = none
   var held = Map<List<Int>, Int>(), seen = Map<(Text, List<Int>), (Text, Int)>()
   for line in 2..3 + Int(size % 12) {

@@ -17,6 +17,14 @@ test "just the spaces, controls and default-ignorable characters don't count" {
   }
 }
 
+test "just the letters and numbers that can be seen make a name" {
+  for code in 0..0x11_0000 {
+    c = Char.of(u32(code)) else continue
+    is_letter_or_number = unicode.category(c).label[0] is 'L' | 'N'
+    expect has_letter_or_digit("-{c}-") == (is_letter_or_number and not is_listed(code))
+  }
+}
+
 test "two names look alike just if they were meant to be the same" (is_retyped: Bool) {
   first = spellings.any_name()
   second = if is_retyped { spellings.retyped(first.meant) } else { spellings.any_name() }

@@ -83,7 +83,6 @@ pub inline fn Scanner.add_row(edit self, text: [u8], cells: Cells) -> Bool fails
     :deliver => {
       require_blank(text, from)
       (name, owner) = (trimmed(text, id), trimmed(text, farmer))
-      if name.size <= 0 or owner.size <= 0 { fail Refused {} }
       @deliver(text, name, @bin(text, to), load(text, kg), owner, protein)
       return true
     }
@@ -121,6 +120,8 @@ inline fn Scanner.deliver(
   farmer: Span,
   protein: Span,
 ) fails Refused {
+  require_name(text, name)
+  require_name(text, farmer)
   serial = serial_of(text, name)
   if @first_serial is none { @first_serial = serial }
   if serial <= @last_serial { @are_serials_rising = false }
@@ -199,7 +200,7 @@ inline fn number_in(edit known: Names, text: [u8], cell: Span) -> Size fails Ref
 
 fn add_name(edit known: Names, text: [u8], cell: Span) -> Size fails Refused {
   name = trimmed(text, cell)
-  if name.size == 0 { fail Refused {} }
+  require_name(text, name)  // A reading passes too, since a percentage has a digit.
   known.add(text, name)
 }
 
@@ -243,6 +244,17 @@ spec fn decimal(word: u64, size: Int) -> Int {
 
   if size <= 0 { 0 } else { 10 * decimal(word, size - 1) + byte_at(word, size - 1) - '0' }
 }
+
+inline fn require_name(text: [u8], cell: Span) fails Refused {
+  bytes = cell.of(text)
+  if bytes.size > 0 and (is_alphanumeric(bytes[0]) or is_alphanumeric(bytes[bytes.size - 1])) {
+    return
+  }
+
+  if not look_alikes.has_letter_or_digit(text_of(text, cell)) { fail Refused {} }
+}
+
+inline fn is_alphanumeric(byte: u8) -> Bool { byte.is_letter() or byte.is_digit() }
 
 inline fn require_blank(text: [u8], cell: Span) fails Refused {
   if cell.size == 0 { return }

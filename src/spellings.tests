@@ -28,6 +28,14 @@ pub fn any_name() -> Name {
   retyped(List.filled_by(1 + Sim.below(2), _ => Sim.below(letters.size)))
 }
 
+// The same, but with a letter or a digit, which a ledger requires.
+pub fn good_name() -> Name {
+  loop {
+    name = any_name()
+    if name.meant.any(letter => letters[letter][0] != "-") { return name }
+  }
+}
+
 pub fn retyped(meant: [Int]) -> Name {
   var typed = padding()
   for letter in meant { typed.add(sim.one_of(letters[letter]) + padding()) }
