@@ -317,6 +317,19 @@ test "an invisible mark can't make two trains of one" with scenarios {
   )
 }
 
+test "an invisible mark or a capital can't make two deliveries of one" with scenarios {
+  (typed, shown) = each(("D1\u{200e}", `D1\xe2\x80\x8e`), ("d1", "d1"))
+  expect_refused(
+    header + """
+      2026-09-01,deliver,D1,,A,1000,Ames,12
+      2026-09-01,deliver,{typed},,B,1000,Cho,12
+      2026-09-02,ship,T1,B,,500,,
+
+      """,
+    "line 3: delivery \"{shown}\" looks like \"D1\" on line 2, but is spelled differently",
+  )
+}
+
 test "capitals can't make two bins of one" with scenarios {
   expect_refused(
     header + """
