@@ -397,6 +397,45 @@ test "a ledger is refused just where a bin or a shipment is first spelled in a s
   expect_same_as_plain(text, max_bytes)
 }
 
+test "a ledger is refused just where a delivery first looks like another, whatever is kept" (
+  size: u8,
+  cut: u8,
+) {
+  // The quick reader trusts names that rise, and looks at no more than their ends.
+  (start, end) =
+    (sim.one_of(["", "D", "Scale ticket "]), sim.one_of(["", "x", "-of-the-north-pit"]))
+  usual = List.filled_by(4, _ => spellings.good_name())
+  var all = List.filled_by(2 + Int(size % 3), _ => {
+    name = spellings.retyped(sim.one_of(usual).meant)
+    Name { ..name, typed: unicode.trim("{start}{name.typed}{end}") }
+  })
+
+  if Sim.below(4) > 0 { all.sort_by(name => (name.typed.size, name.typed[..])) }
+
+  var text = copy header, expected: Invalid? = none
+  for at, name in all {
+    text.add("2026-09-02,deliver,{name.typed},,A,1,Bo,9\n")
+    first = all[..at].find_where(other => other.meant == name.meant) else continue
+    (earlier, later) = (all[first].typed, name.typed)
+    message: Text = if earlier == later {
+      "there's already a delivery {later}"
+    } else {
+      "delivery \"{later}\" looks like \"{earlier}\" on line {first + 2}, but is spelled differently"
+    }
+
+    expected = expected else Invalid { line: at + 2, message }
+  }
+
+  trace(text)
+  segment_bytes = each(1 + Int(cut), max_bytes)
+  reach = Detail { deliveries: :named(all[0].typed) }
+  for detail in [scanner.weights_only, reach, scanner.everything] {
+    expect fault_in(text, segment_bytes, detail) == expected
+  }
+
+  expect_same_as_plain(text, segment_bytes)
+}
+
 test "a repeated name is refused however far apart it is, and whatever is kept" {
   detail: Detail = each(
     scanner.weights_only,
