@@ -9,7 +9,8 @@
 6. Shares match a plain replay of the ledger, row by row, within one billionth of the weight of the
    shipment or bin, however large a weigh-up's correction is.
 7. No row of an accepted ledger is hidden inside another.
-8. An accepted ledger never has two bins, or two shipments, that look alike. They're never merged.
+8. An accepted ledger never has two bins, two shipments or two deliveries that look alike. They're never
+   merged.
 9. A weigh-up never adds or removes a possible contact, and never changes the shares or protein of a bin
    that it leaves grain in.
 10. All grain has a source. A weigh-up above 0 of a bin whose book weight is 0 is refused.

@@ -87,16 +87,16 @@ The name of a delivery, bin, shipment or farmer needs a visible letter or digit,
 (Unicode's letters and numbers). So `#1` and `8" bin` are names, but a ledger is refused for `-`, `?` or
 a ditto mark such as `"`, `”` or `''`. Write the name out.
 
-A ledger is refused if two of its bins, or two of its shipments, *look alike*. That's when their names
-differ only in any mix of:
+A ledger is refused if two of its bins, two of its shipments or two of its deliveries *look alike*.
+That's when their names differ only in any mix of:
 - capitals
 - spaces of any kind, anywhere in the name
 - invisible characters
 - whether an accent is typed as a character of its own
 
 The message gives both spellings and the line where each first appears, since they may print the same.
-`T1`, `T01` and `T-1` are three names, and `e` isn't `é`. A bin may share a name with a shipment.
-Deliveries, farmers and names on the command line aren't compared in this way.
+`T1`, `T01` and `T-1` are three names, and `e` isn't `é`. A bin, a shipment and a delivery may share
+a name. Farmers and names on the command line aren't compared in this way.
 
 ### Weigh-ups
 A weigh-up says what a bin was measured to hold, and later rows are checked against that. Less than its
@@ -152,8 +152,9 @@ is digits, with a point and one or two decimals if wanted, as in `--over 0.5`.
 4. The long listings are sorted and printed a band at a time, on all cores (src/listings.stet).
    For `--csv`, src/spreadsheet.stet rewrites the cells that the table would have.
 
-Once the whole file is read, src/look_alikes.stet compares the names of its bins and shipments. If the
-quick reader refuses a ledger, a plain one (src/faults.stet) reads it again to say why.
+Once the whole file is read, src/look_alikes.stet compares the names of its bins and shipments.
+Deliveries are only compared (src/repeats.stet) if their simplified names (src/keys.stet) don't keep
+rising. If the quick reader refuses a ledger, a plain one (src/faults.stet) reads it again to say why.
 
 These times are for ten years of a large terminal (test/terminal.py) on four cores, with the output
 discarded. That's a million deliveries, 300 bins and 2,500 trains, in a file of 58 MB.

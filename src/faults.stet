@@ -12,12 +12,12 @@ pub type Checked {
   pub readonly places: Places = Places.new(),
   pub readonly weights: Weights = Weights.new(),
   date: time.Date? = none,
-  delivery_names: Set<Text> = Set(),
+  deliveries: Map<Text, Spelling> = Map(),  // By the keys of their names.
   spellings: Map<Look, Spelling> = Map(),
 }
 
-// The place that has a Look, and the line that first names it.
-data Spelling { place: PlaceId, line: Size }
+// How a name is first spelled, and on which line.
+data Spelling { name: Text, line: Size }
 
 pub data Invalid { line: Size, message: Text }
 
@@ -178,10 +178,14 @@ fn Checked.add_row(edit self, row: Row) {
 fn Checked.add_spelling(edit self, id: PlaceId, row: Row) {
   place = @places.all[id]
   look = look_alikes.look_of(place) else return
-  earlier = @spellings.put(look, Spelling { place: id, line: row.line }) else return
-  fail row.invalid(
-    "{place.kind.name} \"{place.name}\" looks like \"{@places.all[earlier.place].name}\""
-      + " on line {earlier.line}, but is spelled differently"
+  earlier = @spellings.put(look, Spelling { name: place.name, line: row.line }) else return
+  fail row.respelled(place.kind.name, place.name, earlier)
+}
+
+fn Row.respelled(self, kind: Str, name: Str, earlier: Spelling) -> Invalid {
+  @invalid(
+    "{kind} \"{name}\" looks like \"{earlier.name}\" on line {earlier.line},"
+      + " but is spelled differently"
   )
 }
 
@@ -201,13 +205,17 @@ fn Checked.read_event(edit self, row: Row) -> Event {
 
 fn Checked.add_delivery(edit self, row: Row) -> ParcelId {
   name = row.name(:id)
-  if not @delivery_names.add(name) { fail row.invalid("there's already a delivery {name}") }
+  if @deliveries.put(look_alikes.key(name), Spelling { name, line: row.line }) is some(earlier) {
+    if earlier.name == name { fail row.invalid("there's already a delivery {name}") }
+    fail row.respelled("delivery", name, earlier)
+  }
+
   _ = (row.name(:farmer), row.load())
   if percentage(row.required(:protein)) is none {
     fail row.invalid("protein must be a percentage from 0 to 100")
   }
 
-  @delivery_names.size - 1
+  @deliveries.size - 1
 }
 
 fn Checked.describe(self, refusal: Refusal, event: Event) -> Text {

@@ -6,12 +6,13 @@ import time
 import ./deliveries { Deliveries, DeliveryId }
 import ./faults { Invalid }
 import ./history { Spot, Step, balances, delivered, findings, held, intake, overage, shrink }
+import ./keys { Serial }
 import ./look_alikes
 import ./merging { Merged }
 import ./mixing { Mixer }
 import ./places { Places }
 import ./repeats
-import ./scanner { Detail, Scanner, Serial }
+import ./scanner { Detail, Scanner }
 import ./segment { Entry, Parcel, Refused, Segment, Setting, max_bytes }
 import ./stretch
 import ./weighups { Logbook }
@@ -131,7 +132,7 @@ pub fn parse(
   }
 }
 
-// A name may have been repeated, and the names aren't being kept.
+// Two deliveries may look alike, and their names aren't being kept.
 data NamesNeeded {}
 
 // Reads a file of `size` bytes, of which `fill` copies the part that starts at an offset.

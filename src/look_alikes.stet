@@ -1,5 +1,5 @@
 // Reads cells as a person sees them. It finds names that would be taken for the same, so that one
-// bin or train can't become two.
+// bin, train or delivery can't become two.
 import parallel
 import unicode
 import sorted/numbers
@@ -16,7 +16,9 @@ pub fn look_of(place: Place) -> Look? {
 
 // Two names have the same key if they differ only in capitals, spaces, invisible characters and how
 // their accents are typed.
-fn key(name: Str) -> Text {
+pub fn key(name: Str) -> Text {
+  if name.bytes.all(byte => byte is '!'..='~') { return name.lower_ascii() }
+
   // These go first, since one may stand between a letter and its accent.
   var visible = ""
   for c in name.chars {

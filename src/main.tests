@@ -368,12 +368,12 @@ test "an accent counts, but how it's typed doesn't" with scenarios {
   )
 }
 
-test "only two bins or two shipments can look alike, and an argument has to match exactly"
+test "farmers and names of different kinds can look alike, and an argument has to match exactly"
     with scenarios {
   input = header + """
     2026-08-30,cleanout,,Annex,,0,,
     2026-09-01,deliver,D1,,North,3000,Ames,12
-    2026-09-01,deliver,d1,, North ,1000,AMES,14
+    2026-09-01,deliver,D2,, North ,1000,AMES,14
     2026-09-02,ship,T1,North,,400,,
     2026-09-02,ship,T01,North,,400,,
     2026-09-02,ship,T-1,North,,400,,
@@ -385,13 +385,21 @@ test "only two bins or two shipments can look alike, and an argument has to matc
       stdout: """
         delivery  farmer        T1       T01       T-1     north
         D1        Ames    75.0000%  75.0000%  75.0000%  75.0000%
-        d1        AMES    25.0000%  25.0000%  25.0000%  25.0000%
+        D2        AMES    25.0000%  25.0000%  25.0000%  25.0000%
 
         """,
     }
 
     expect run_command("makeup - t1", input: input)
       == CommandResult { exit_code: 2, stderr: "graintrace: the ledger has no shipment t1\n" }
+    expect run_command("reach - d1", input: input)
+      == CommandResult { exit_code: 2, stderr: "graintrace: the ledger has no delivery d1\n" }
+    expect run_command("explain - T1 T01 T-1 north --at-least 3", input: input.replace("D2", "d1"))
+      == CommandResult {
+        exit_code: 1,
+        stderr: "graintrace: line 4: delivery \"d1\" looks like \"D1\" on line 3,"
+          + " but is spelled differently\n",
+      }
   })
 }
 

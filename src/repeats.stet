@@ -1,7 +1,9 @@
-// Looks for a delivery name that's used twice, in a ledger whose names aren't in order.
+// Looks for two deliveries whose names are the same or look alike, in a ledger whose names aren't
+// in order.
 import parallel
 import sorted/numbers
 import ./deliveries { Deliveries }
+import ./keys { Keys }
 import ./names
 
 // Hashes are grouped by this many of their top bits, and each group is sorted on its own.
@@ -28,23 +30,23 @@ pub fn has_repeated_name(segments: [Deliveries]) -> Bool {
 }
 
 fn grouped_hashes(kept: Deliveries) -> List<List<u64>> {
-  var groups = List.filled(1 << group_bits, List<u64>())
+  var groups = List.filled(1 << group_bits, List<u64>()), keys = Keys.new()
   for edit group in groups { group.reserve_exact((kept.count() >> group_bits) * 9 / 8) }
   for at in 0..kept.count() {
-    hash = names.hash(kept.name(u16(at)))
+    hash = names.hash(keys.of(kept.name(u16(at))))
     groups[Int(hash >> (64 - group_bits))].push(hash)
   }
 
   groups
 }
 
-// Different names can share a hash, so only the names themselves can settle it.
+// Different keys can share a hash, so only the keys themselves can settle it.
 fn has_repeat_among(segments: [Deliveries], hashes: Set<u64>) -> Bool {
-  var seen = Set<List<u8>>()
+  var seen = Set<List<u8>>(), keys = Keys.new()
   for kept in segments {
     for at in 0..kept.count() {
-      name = kept.name(u16(at))
-      if hashes.has(names.hash(name)) and not seen.add(copy name) { return true }
+      key = keys.of(kept.name(u16(at)))
+      if hashes.has(names.hash(key)) and not seen.add(copy key) { return true }
     }
   }
 

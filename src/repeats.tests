@@ -16,7 +16,7 @@ test "a repeat is found exactly when a set finds one" (numbers: List<List<u8>>) 
 }
 
 test "names that only share a hash aren't repeats" {
-  (first, second) = ("D1", "D1\u{0}")
+  (first, second) = ("t0000000raaaapda", "t00274379109m9xq")
   expect names.hash(first) == names.hash(second)
   expect not has_repeated_name(segments_of([[first], [second]]))
   expect has_repeated_name(segments_of([[first], [second, first]]))

@@ -10,6 +10,7 @@ import time
 import unicode
 import ./deliveries { Deliveries }
 import ./faults { Action }
+import ./keys { Keys, Serial }
 import ./look_alikes
 import ./names { Names, Span, margin }
 import ./rows { Block, Cells }
@@ -30,10 +31,6 @@ pub type Wanted = nobody | named(Text) | everyone
 pub const weights_only = Detail { matrices: false }
 pub const everything = Detail { totals: true, weighups: true, deliveries: :everyone }
 
-// The last 16 bytes of a delivery's name, as a number. Tickets are usually numbered in order, and
-// while these keep rising, no name can have been used twice.
-pub type Serial = (u64, u64)
-
 pub type Scanner {
   pub segment: Segment = Segment.new(),
   pub deliveries: Deliveries = Deliveries.new(),
@@ -42,6 +39,7 @@ pub type Scanner {
   pub readonly first_serial: Serial? = none,
   pub readonly last_serial: Serial = (0, 0),
   pub readonly are_serials_rising: Bool = true,
+  keys: Keys = Keys.new(),
   farmers: Names = Names.new(),
   readings: Names = Names.new(),                  // How each of `deliveries.proteins` is written.
   date_bytes: (u64, u16) = (u64.max_value(), 0),  // No UTF-8 matches this first value.
@@ -55,7 +53,8 @@ pub type Scanner {
 pub fn Scanner.new(detail: Detail, bytes: Size) -> Scanner {
   var scanner = Scanner { keeps_totals: detail.totals }
   if detail.deliveries is :named(name) and not name.is_empty() {
-    scanner.wanted_bits = serial_of(names.with_margin(name), Span { start: 0, size: name.size }).1
+    scanner.wanted_bits =
+      scanner.keys.serial(names.with_margin(name), Span { start: 0, size: name.size }).1
   }
 
   if detail.deliveries is :everyone {
@@ -122,7 +121,7 @@ inline fn Scanner.deliver(
 ) fails Refused {
   require_name(text, name)
   require_name(text, farmer)
-  serial = serial_of(text, name)
+  serial = @keys.serial(text, name)
   if @first_serial is none { @first_serial = serial }
   if serial <= @last_serial { @are_serials_rising = false }
   @last_serial = serial
@@ -141,16 +140,6 @@ inline fn Scanner.deliver(
       u16(reading),
     )
   }
-}
-
-inline fn serial_of(text: [u8], name: Span) -> Serial {
-  require name.size > 0
-
-  head = text.load_be64(name.start)
-  if name.size <= 8 { return (0, head >> (64 - 8 * name.size)) }
-  end = name.start + name.size
-  high = if name.size < 16 { head >> (128 - 8 * name.size) } else { text.load_be64(end - 16) }
-  (high, text.load_be64(end - 8))
 }
 
 inline fn date_bytes(text: [u8], start: Int) -> (u64, u16) {

@@ -62,6 +62,16 @@ echo '2026-09-03,ship,t 1,A,,1,,' >> trains.csv
 expect_exit 1 "$PROGRAM" bins trains.csv
 expect_text err 'line 1000003: shipment "t 1" looks like "T1" on line 3'
 
+head -n 1 ledger.csv > tickets.csv
+seq -f '2026-09-01,deliver,Größe %.0f,,A,1,Ames,12' 1000000 >> tickets.csv
+expect_exit 0 "$PROGRAM" bins tickets.csv
+expect_text out '1000000 kg delivered'
+echo '2026-09-02,deliver,GRÖSSE 0 1,,A,1,Ames,12' >> tickets.csv
+expect_exit 0 "$PROGRAM" bins tickets.csv
+echo '2026-09-02,deliver,GRÖSSE 1 0,,A,1,Ames,12' >> tickets.csv
+expect_exit 1 "$PROGRAM" bins tickets.csv
+expect_text err 'line 1000003: delivery "GRÖSSE 1 0" looks like "Größe 10" on line 11'
+
 expect_exit 2 "$PROGRAM" bins missing
 expect_text err 'no such file or folder'
 
