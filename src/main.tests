@@ -1,5 +1,7 @@
 // These tests run the real main on a simulated machine. The example's answers were worked by hand.
 import csv
+import sim
+import tasks
 import server/scenarios { CommandResult, run_command, start_command }
 import ./kept
 import ./replay { Replay, Step }
@@ -982,5 +984,52 @@ test "the other commands don't take --csv" with scenarios {
   with_tool(() => {
     outcome = run_command("{each("bins", "shipments", "weighups")} harvest.csv --csv")
     expect outcome.exit_code == 2 and outcome.stdout == "" and outcome.stderr.contains("--csv")
+  })
+}
+
+const busy = CommandResult { exit_code: 2, stderr: "graintrace: \"ledger.csv\": it's busy\n" }
+
+// Calls `save` before each of the command's file operations in turn, each time starting from the
+// ledger `first`. The command has to answer as it would before the save or after it, or be busy.
+fn expect_one_version(command: Str, first: Str, save: concurrent fn()) {
+  scenarios.write_file("ledger.csv", first)
+  answer_before = run_command(command)
+  save()
+  answer_after = run_command(command)
+  var operation = 1
+  loop {
+    scenarios.write_file("ledger.csv", first)
+    (outcome, saved) = sim.pause_at_file_operation(
+      operation,
+      1m,
+      () => run_command(command),
+      _ => {
+        _ = tasks.sleep(1s)  // So that the file gets a later time.
+        save()
+      },
+    )
+
+    if saved is none {
+      expect outcome == answer_before and operation > 3
+      return
+    }
+
+    expect outcome == answer_before or outcome == answer_after or outcome == busy
+    operation += 1
+  }
+}
+
+test "saving over the ledger can't lose a row from its middle" with scenarios {
+  // These take more than one read.
+  rows = List.filled_by(2000, n => "2026-01-01,deliver,D{n.zero_pad(4)},,A,20,F1,12\n").join("")
+  load = "2026-01-02,ship,T1,A,,100,,\n"
+  first = "{header}2026-01-01,deliver,C0000,,Z,20,F1,12\n{rows}{load}"
+  second = "{header}{rows}{load}2026-01-02,deliver,E0000,,Z,20,F1,12\n"
+  with_tool(() => {
+    expect_one_version(
+      "makeup ledger.csv T1",
+      first,
+      () => scenarios.write_file("ledger.csv", second),
+    )
   })
 }
