@@ -1,5 +1,6 @@
 // These tests run the real main on a simulated machine. The example's answers were worked by hand.
 import csv
+import file_details
 import sim
 import tasks
 import server/scenarios { CommandResult, run_command, start_command }
@@ -1032,4 +1033,39 @@ test "saving over the ledger can't lose a row from its middle" with scenarios {
       () => scenarios.write_file("ledger.csv", second),
     )
   })
+}
+
+// One version of a ledger. It's read twice if its names don't rise, and again if it's refused.
+data Version { steps: FewSteps, has_note: Bool, has_falling_name: Bool, is_refused: Bool }
+
+fn Version.text(self) -> Text {
+  stock: List<Step> = [:deliver(0, 1000), :ship(0, 0, :third)]
+  var text = replay.of_steps(stock + @steps).csv
+  if @has_falling_name { text.add("2099-01-01,deliver,A,,B0,5,Bo,9\n") }
+  if @is_refused { text.add("2099-01-01,ship,T0,Empty,,1,,\n") }
+  if @has_note { text.lines().map(line => ",{line}\n").join("") } else { text }
+}
+
+test "no command mixes two versions of a ledger, whenever and however it's saved" (
+  versions: [Version; 2],
+  keeps_size: Bool,
+  keeps_time: Bool,
+) with scenarios {
+  var texts = versions.map(version => version.text())
+  if keeps_size {
+    size = max(texts[0].size, texts[1].size)
+    for edit text in texts { text.add("\n".repeat(size - text.size)) }
+  }
+
+  command =
+    sim.one_of(["bins @", "shipments @", "makeup @ T0", "reach @ D0", "explain @ T0", "weighups @"])
+  with_tool(() => expect_one_version(command.replace("@", "ledger.csv"), texts[0], () => {
+    scenarios.main_host().run_function(() => {
+      was = file_details.metadata("ledger.csv", true) else panic("it was written")
+      scenarios.write_file("ledger.csv", texts[1])
+      if keeps_time {
+        file_details.set_times("ledger.csv", was.modified, was.accessed)
+      }
+    })
+  }))
 }
