@@ -18,6 +18,8 @@
 12. With `--csv`, every cell under `protein`, `kg`, `share` or a shipment's name is a plain number. A
     weight or a share is 0 only where there's no contact.
 13. In an accepted ledger, every name has a visible letter or digit.
+14. A report never mixes two versions of a ledger, apart from the saves that README.md says can't be
+    noticed.
 
 ## Other rules
 - A period is one day. Within a day, rows happen in the order that they're written. A date that goes

@@ -38,7 +38,11 @@ cleaned out before it was filled again.
 or more of the shipments. Those in the most come first, and then those whose smallest share is largest.
 
 The exit code is 1 if the ledger is refused, with the line and the reason. It's 2 for a wrong command,
-an unknown name or a file that can't be read, and 3 if output was lost.
+an unknown name, or a file that can't be read or is busy, and 3 if output was lost.
+
+A file is *busy* if it changes while it's being read, even on standard input. There's then no report, so
+run the command again once the save is over. Renaming or replacing the file at that moment, or changing
+its permissions, may make it busy too.
 
 ## Reports for a spreadsheet
 With `--csv`, `makeup`, `reach` and `explain` write CSV in place of the table, with the same header and
@@ -128,6 +132,16 @@ is digits, with a point and one or two decimals if wanted, as in `--over 0.5`.
 ### What it can't notice
 - **A ledger that's cut short,** or is still being written, can get a report without its last rows, or
   with part of its last number. To check, compare the totals that `bins` ends with against your own.
+- **A save that leaves the file's size and times as they were,** from the start of the reading to its
+  end. The report may then mix two versions. Putting the old time back, as `cp -p` does, is noticed if
+  the disk also keeps the time of the last change, as Linux's and macOS's own do. These aren't noticed:
+  - a save that had already begun, and is stalled or in one long write for all of the reading
+  - one that keeps the size, within a tick of the disk's clock after the last change (a few
+    milliseconds, or 2 s on FAT)
+  - a write through a memory mapping, or from another computer to a network drive that reports it late
+  - any change to a file that comes through a pipe, as in `cat ledger.csv | graintrace bins -`
+
+  To be safe, save under another name and then rename that over the ledger.
 - **A misspelling** such as `Nroth` makes a new bin, so a delivery into it is missing from the trains
   that were loaded from `North`. To check, look in the list of `bins` for one that you don't have. It
   has every bin that the ledger names, even an empty one. `shipments` does the same for trains.
