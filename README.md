@@ -183,9 +183,10 @@ discarded. That's a million deliveries, 300 bins and 2,500 trains, in a file of 
 
 The time grows with the length of the ledger, and for `shipments` also with the number of shipments.
 Quoted or padded cells, long or accented names, and deliveries whose names aren't in rising order can
-each make it up to six times as long, and the last also takes about 50 MB more. A ledger that's
-refused, or that comes through a pipe, is held in memory whole. `weighups` takes about a second and
-500 MB to list a million weigh-ups. `--csv` about doubles the time of those two long reports.
+each make it up to six times as long, and the last also takes about 50 MB more. Numbering the
+deliveries in digits other than 0 to 9 adds about 0.1 s. A ledger that's refused, or that comes through
+a pipe, is held in memory whole. `weighups` takes about a second and 500 MB to list a million weigh-ups.
+`--csv` about doubles the time of those two long reports.
 
 ## What's proved, and what's tested
 The proofs are about whole-kilogram weights and possible contacts. **How large an estimate is, whether
@@ -219,7 +220,7 @@ Proved for any rows, by what src/history.stet says that each row means:
 Some parts of the reading are proved too:
 - **Names that look alike.** Names are compared in a simplified form. No two bins of an accepted ledger
   have the same form, no two shipments do, and this check objects to nothing else. That the form is the
-  same for just the names that look alike is only tested.
+  same for just the names that look alike is only tested, and so is comparing deliveries.
 - **Line breaks.** The function that reads the header and any row with quotes never passes on a cell
   that has one. That every line becomes a row of its own is only tested.
 - **Short weights.** The shortcut for a weight of up to eight digits accepts just digits, and gives
@@ -245,7 +246,13 @@ Only tested:
   refusal are only tested too.
 - **Hidden rows and second spellings.** Generated ledgers with stray quotes, or with names that are
   typed in many ways, are refused at just the line that's expected, and the others are accepted.
-  Whether a character counts in a name is tried for every one in Unicode.
+  That goes for deliveries too, whether or not their names rise. Whether a character counts in a name is
+  tried for every one in Unicode.
+- **Blank cells, and names with no letter or digit,** in every column of every kind of row. Blank rows
+  in generated ledgers change only the numbers of the lines.
+- **A save during the reading.** On generated ledgers, a command that's saved over before any one of its
+  file operations answers for one version or says that it's busy. test/saved_over.py tries that with a
+  million rows, and on standard input.
 - **Listing a parcel's deliveries, sorting and printing.** The contacts and shares that are printed are
   compared with the replay's, and the long reports with plain versions (src/plain_reports.tests).
 - **Writing `--csv`.** On generated ledgers and names, and with a million deliveries, a CSV reader gets
