@@ -475,12 +475,18 @@ fn expect_same_as_plain(bytes: [u8], segment_bytes: Size) {
   expect ledger.weights.shrink == plain.weights.shrink
   expect parse(bytes, scanner.weights_only, segment_bytes).weights.held == ledger.weights.held
 
-  var reader = csv.named_reader(bytes.utf8() else panic("it was checked"), ',')
-  reader.rename_columns(name => unicode.trim(name))
+  all = csv.rows(bytes.utf8() else panic("it was checked"), ',')
+  positions = ["event", "id", "farmer", "kg", "protein"].map(
+    name => all[0].find_where(it => unicode.trim(it) == name) else panic("it was checked")
+  )
   var listed = List<(Text, Text, Int, F64)>()
-  while reader.next() {
-    cells =
-      ["event", "id", "farmer", "kg", "protein"].map(name => unicode.trim(reader.get(name) else ""))
+  for row in all[1..] {
+    if row.size != all[0].size {
+      expect row.all(cell => look_alikes.looks_blank(cell))
+      continue
+    }
+
+    cells = positions.map(position => unicode.trim(row[position]))
     if cells[0] != "deliver" { continue }
     listed.push((cells[1], cells[2], cells[3].to_int() else -1, cells[4].to_float() else -1.0))
     expect parse(bytes, Detail { deliveries: :named(cells[1]) }, segment_bytes)
@@ -595,6 +601,10 @@ test "blank rows below the header change nothing but the numbers of later lines"
   last = sim.one_of(["x", "-", `""""`, "\"\n\"", "\"\r\""])
   expect fault_in("{text}{blank_row()},{last}\n", segment_bytes) is some(fault)
     and fault.line == text.count("\n") + 1
+}
+
+test "a short blank row may be the last" {
+  expect_same_as_plain("{header}{first_row}\"\"\r\n", each(1, max_bytes))
 }
 
 test "a blank row above the header is taken for the header" {
