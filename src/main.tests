@@ -1069,3 +1069,137 @@ test "no command mixes two versions of a ledger, whenever and however it's saved
     })
   }))
 }
+
+const four_trains = """
+  2026-09-01,deliver,D1,,A,3000,Ames,12
+  2026-09-01,deliver,D2,,A,1000,Brandt,14
+  2026-09-02,ship,T1,A,,4000,,
+  2026-09-03,deliver,D3,,A,500,Cho,11
+  2026-09-03,deliver,D4,,B,200,Dietz,13
+  2026-09-04,ship,T2,A,,300,,
+  2026-09-04,ship,T3,A,,200,,
+  2026-09-04,ship,T4,B,,200,,
+  """
+
+test "explain has a column of dashes for a shipment that no listed delivery could be in"
+    with scenarios {
+  with_tool(() => {
+    expect run_command("explain - T1 T2 T3 T4 --at-least 2", input: "{header}{four_trains}\n")
+      == CommandResult {
+        stdout: """
+          delivery  farmer        T1         T2         T3  T4
+          D1        Ames    75.0000%      trace      trace   -
+          D2        Brandt  25.0000%      trace      trace   -
+          D3        Cho            -  100.0000%  100.0000%   -
+
+          """,
+      }
+  })
+}
+
+test "explain finds nothing in common between shipments from bins that never met" with scenarios {
+  expect_report_on(
+    four_trains,
+    "explain ledger.csv T1 T4",
+    "No one delivery could be in 2 of these shipments. Try a lower --at-least.",
+  )
+}
+
+test "a share may be a trace though its weight isn't, beside long and wide names" with scenarios {
+  expect_report_on(
+    """
+      2026-09-01,deliver,Scale ticket 1,,A,1,李,9.5
+      2026-09-01,deliver,D2,,A,3999999,Müller Farms,12
+      2026-09-02,ship,T1,A,,4000000,,
+      """,
+    "makeup ledger.csv T1",
+    """
+      delivery        farmer        protein           kg      share
+      D2              Müller Farms   12.00%  3999999.000  100.0000%
+      Scale ticket 1  李              9.50%        1.000      trace
+      """,
+  )
+}
+
+test "a weight may be a trace though its share isn't" with scenarios {
+  expect_report_on(
+    """
+      2026-09-01,deliver,D1,,A,1,Ames,12
+      2026-09-01,deliver,D2,,A,9999,Brandt,14
+      2026-09-02,ship,T1,A,,1,,
+      """,
+    "makeup ledger.csv T1 --csv",
+    """
+      delivery,farmer,protein,kg,share
+      D2,Brandt,14.00,1.000,99.9900
+      D1,Ames,12.00,0.000000000001,0.0100
+      """,
+  )
+}
+
+test "reach tells apart two deliveries whose names end alike" with scenarios {
+  expect_report_on(
+    """
+      2026-09-01,deliver,South scale 2026-000017,,A,3000,Ames,12
+      2026-09-01,deliver,North scale 2026-000017,,B,1000,Brandt,14
+      2026-09-02,ship,T1,A,,1000,,
+      2026-09-02,move,,B,A,1000,,
+      2026-09-03,ship,T2,A,,2400,,
+      2026-09-04,cleanout,,A,,600,,
+      """,
+    "reach ledger.csv 'North scale 2026-000017' --csv",
+    """
+      kind,name,kg,share
+      shipment,T2,800.000,33.3333
+      bin,B,0.000000000001,0.000000000001
+      sweepings,A on 2026-09-04,200.000,33.3333
+      """,
+  )
+}
+
+test "an untidy export with names that fall gets its report" with scenarios {
+  lines: List<Text> = [
+    "\u{feff}",
+    "kg, note ,protein,farmer,to,from,id,event, date",
+    "3000,wet,12,Ames,A,,D9,deliver,2026-09-01",
+    " 1000 ,,14,\"Brandt\",A\u{a0},,D2,deliver,2026-09-01",
+    ",,,,,,,,",
+    "1500,,,,,A,T1,ship,2026-09-02",
+    "500,,,,,A,T1,ship,2026-09-03",
+  ]
+  with_tool(() => {
+    scenarios.write_file("ledger.csv", lines.join("\r\n"))
+    expect run_command("shipments ledger.csv") == CommandResult {
+      stdout: """
+        shipment    kg  protein  possible deliveries
+        T1        2000   12.50%                    2
+
+        """,
+    }
+  })
+}
+
+test "a repeated delivery is reported before a later row's date" with scenarios {
+  expect_refused(
+    header + """
+      2026-09-01,deliver,D7,,A,1000,Ames,12
+      2026-09-01,deliver,D3,,B,1000,Brandt,14
+      2026-09-02,deliver,D5,,B,1000,Cho,11
+      2026-09-02,deliver,D7,,A,1000,Ames,12
+      2026-09-01,ship,T1,A,,500,,
+
+      """,
+    "line 5: there's already a delivery D7",
+  )
+}
+
+test "a delivery's weight is faulted before its protein" with scenarios {
+  expect_refused(
+    header + """
+      2026-09-01,deliver,D1,,A,1000,Ames,12
+      2026-09-01,deliver,D2,,A,0,Brandt,wet
+
+      """,
+    "line 3: kg must be at least 1",
+  )
+}
