@@ -3,8 +3,8 @@
 import cores
 import parallel
 import ./deliveries { Deliveries, DeliveryId }
+import ./figures { Figure }
 import ./ledger { Ledger }
-import ./reports { least_kg, least_percent, no_contact, too_small }
 import ./spreadsheet
 import ./suspects { Suspects }
 import ./table { Column, Form, Page }
@@ -21,8 +21,10 @@ pub fn makeup<E: Copy>(
   held = F64(ledger.weights.held[shipment])
   if as_csv { return makeup_csv(ledger, found, held, print) }
 
-  traces_below = [min(least_kg, trace_share_below(held))]
-  surveys = parallel.map(ledger.deliveries, kept => Survey.of(kept, found, traces_below))
+  surveys = parallel.map(ledger.deliveries, kept => Survey.of(kept, found, (_, kg) => {
+    Figure.of_kg(kg) is :trace and Figure.of_share(kg / held) is :trace
+  }))
+
   most_kg = largest(surveys, 0) else panic("a shipment has grain")
   form = Form.of(
     name_columns(surveys) + [
@@ -30,14 +32,14 @@ pub fn makeup<E: Copy>(
       Column {
         heading: "kg",
         align: :right,
-        width: reports.kg_text(most_kg).size,
-        usual: too_small,
+        width: Figure.of_kg(most_kg).text().size,
+        usual: Figure.trace.text(),
       },
       Column {
         heading: "share",
         align: :right,
-        width: reports.share_text(most_kg / held).size,
-        usual: too_small,
+        width: Figure.of_share(most_kg / held).text().size,
+        usual: Figure.trace.text(),
       },
     ]
   )
@@ -53,8 +55,8 @@ pub fn makeup<E: Copy>(
       put_names(edit page, line, form.starts[1], kept, survey, id.at)
       if survey.is_all_traces[delivery.parcel] { continue }
       kg = F64(kept.kg(id.at)) * (found.fraction(kept.parcel(id.at), 0) else panic("it's listed"))
-      if kg >= least_kg { page.put_fixed(line + kg_end, kg, 3) }
-      put_share(edit page, line + share_end, kg, held)
+      Figure.of_kg(kg).put_over_trace(edit page, line + kg_end)
+      Figure.of_share(kg / held).put_over_trace(edit page, line + share_end)
     }
 
     page.finish()
@@ -71,7 +73,7 @@ fn makeup_csv<E: Copy>(
   print_csv(ledger, found, heading, print, (kept, at) => {
     kg = F64(kept.kg(at)) * (found.fraction(kept.parcel(at), 0) else panic("it's listed"))
     protein = kept.proteins[kept.all[at].protein]
-    [reports.protein_text(protein), reports.kg_text(kg), reports.share_text(kg / held)]
+    [Figure.of_protein(protein), Figure.of_kg(kg), Figure.of_share(kg / held)]
   })
 }
 
@@ -88,8 +90,10 @@ pub fn explain<E: Copy>(
   held = rejected.map(id => F64(ledger.weights.held[id]))
   if as_csv { return explain_csv(ledger, found, held, print) }
 
-  traces_below = held.map(kg => trace_share_below(kg))
-  surveys = parallel.map(ledger.deliveries, kept => Survey.of(kept, found, traces_below))
+  surveys = parallel.map(ledger.deliveries, kept => Survey.of(kept, found, (column, kg) => {
+    Figure.of_share(kg / held[column]) is :trace
+  }))
+
   if surveys.all(survey => survey.largest_kg.all(kg => kg is none)) {
     return print(
       "No one delivery could be in {at_least} of these shipments. Try a lower --at-least.\n"
@@ -104,11 +108,11 @@ pub fn explain<E: Copy>(
         Column {
           heading,
           align: :right,
-          width: reports.share_text(kg / held[column]).size,
-          usual: too_small,
+          width: Figure.of_share(kg / held[column]).text().size,
+          usual: Figure.trace.text(),
         }
       } else {
-        Column { heading, align: :right, width: 1, usual: no_contact }
+        Column { heading, align: :right, width: 1, usual: Figure.no_contact.text() }
       }
     )
   }
@@ -124,9 +128,9 @@ pub fn explain<E: Copy>(
       (kg, parcel) = (F64(kept.kg(id.at)), kept.parcel(id.at))
       for column, end in form.ends[2..] {
         if found.fraction(parcel, column) is some(fraction) {
-          put_share(edit page, line + end, kg * fraction, held[column])
+          Figure.of_share(kg * fraction / held[column]).put_over_trace(edit page, line + end)
         } else if columns[2 + column].width > 1 {
-          page.put_right(line + end, "    -")
+          Figure.no_contact.put_over_trace(edit page, line + end)
         }
       }
     }
@@ -145,19 +149,19 @@ fn explain_csv<E: Copy>(
   for id in found.shipments { headings.push(ledger.places.all[id].name) }
   print_csv(ledger, found, spreadsheet.header(headings), print, (kept, at) => {
     List.filled_by(held.size, column => {
-      fraction = found.fraction(kept.parcel(at), column) else return no_contact
-      reports.share_text(F64(kept.kg(at)) * fraction / held[column])
+      fraction = found.fraction(kept.parcel(at), column) else return Figure.no_contact
+      Figure.of_share(F64(kept.kg(at)) * fraction / held[column])
     })
   })
 }
 
-// `figures_of` gives a delivery's cells after its name and its farmer, as the table shows them.
+// `figures_of` gives a delivery's figures, which follow its name and its farmer.
 fn print_csv<E: Copy>(
   ledger: Ledger,
   found: Suspects,
   heading: Str,
   print: concurrent fn([u8]) fails E,
-  figures_of: concurrent fn(Deliveries, u16) -> List<Text>,
+  figures_of: concurrent fn(Deliveries, u16) -> List<Figure>,
 ) fails E {
   print_bands(ledger, found, heading, print, ids => {
     var page = ""
@@ -215,17 +219,6 @@ inline fn put_names(
   }
 }
 
-// Returns a weight whose share of `held` is a trace, with room to spare for rounding.
-fn trace_share_below(held: F64) -> F64 { 0.99 * held * least_percent / 100.0 }
-
-// Leaves a trace as it is.
-inline fn put_share(edit page: Page, end: Size, kg: F64, held: F64) {
-  percent = 100.0 * (kg / held)
-  if percent < least_percent { return }
-  page.put_fixed(end - 1, percent, 4)
-  page.put_right(end, "%")
-}
-
 // What has to be known about a segment's listed deliveries before any line is written. `largest_kg`
 // has the largest part of each shipment. The other lists are indexed by the segment's own numbers.
 // A parcel is all traces if its lines need no other cells, and a farmer's word is 0 if there's
@@ -239,8 +232,8 @@ data Survey {
   protein_words: List<u64>,
 }
 
-// A part of each shipment is surely a trace if it has less than `traces_below` kilograms.
-fn Survey.of(kept: Deliveries, found: Suspects, traces_below: [F64]) -> Survey {
+// `is_trace` says whether so many kilograms in a column's shipment show only as a trace.
+fn Survey.of(kept: Deliveries, found: Suspects, is_trace: fn(Size, F64) -> Bool) -> Survey {
   is_listed =
     List.filled_by(kept.parcel_end - kept.first_parcel, n => found.is_listed(kept.first_parcel + n))
   var heaviest = List.filled(is_listed.size, 0)
@@ -265,7 +258,7 @@ fn Survey.of(kept: Deliveries, found: Suspects, traces_below: [F64]) -> Survey {
       if found.fraction(kept.first_parcel + n, column) is some(fraction) {
         kg = F64(heaviest_kg) * fraction
         most = max(most else 0.0, kg)
-        is_all_traces[n] &= kg < traces_below[column]
+        is_all_traces[n] &= is_trace(column, kg)
       } else {
         is_all_traces[n] = false
       }
@@ -288,7 +281,7 @@ fn Survey.of(kept: Deliveries, found: Suspects, traces_below: [F64]) -> Survey {
       n => table.word_of(kept.farmers.get(n), :left) else 0,
     ),
     protein_words: kept.proteins.map(percent => {
-      table.word_of(reports.protein_text(percent), :right) else panic("it's at most 100")
+      table.word_of(Figure.of_protein(percent).text(), :right) else panic("it's at most 100")
     }),
   }
 }

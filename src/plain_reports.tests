@@ -4,7 +4,6 @@ import unicode
 import ./deliveries { DeliveryId }
 import ./ledger { Ledger }
 import ./queries { Part }
-import ./reports
 import ./suspects { Measure }
 import ./weights { PlaceId }
 import ./kept
@@ -33,6 +32,15 @@ pub fn listed(
 
     Suspect { delivery, parts }
   })
+}
+
+fn kg_text(kg: F64) -> Text {
+  if kg < 0.0005 { "trace" } else { kg.to_fixed(3) }
+}
+
+fn share_text(share: F64) -> Text {
+  percent = 100.0 * share
+  if percent < 0.00005 { "trace" } else { "{percent.to_fixed(4)}%" }
 }
 
 // Writes a table as CSV. Its header and its first two columns are names, and the rest are figures.
@@ -68,9 +76,9 @@ pub fn makeup(ledger: Ledger, shipment: PlaceId, as_csv: Bool) -> Text {
     rows.push([
       kept.name(ledger, suspect.delivery),
       kept.farmer(ledger, suspect.delivery),
-      reports.protein_text(kept.protein(ledger, suspect.delivery)),
-      reports.kg_text(suspect.parts[0].kg),
-      reports.share_text(suspect.parts[0].share(ledger)),
+      "{kept.protein(ledger, suspect.delivery).to_fixed(2)}%",
+      kg_text(suspect.parts[0].kg),
+      share_text(suspect.parts[0].share(ledger)),
     ])
   }
 
@@ -88,7 +96,7 @@ pub fn explain(ledger: Ledger, rejected: [PlaceId], at_least: Int, as_csv: Bool)
     ]
     for id in rejected {
       part = suspect.parts.first_where(part => part.place == id)
-      row.push(if part is some(found) { reports.share_text(found.share(ledger)) } else { "-" })
+      row.push(if part is some(found) { share_text(found.share(ledger)) } else { "-" })
     }
 
     rows.push(row)

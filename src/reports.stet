@@ -1,6 +1,7 @@
-// The text of bins, shipments, reach and weighups, and how every command shows a number.
+// The text of bins, shipments, reach and weighups.
 import unicode
 import ./deliveries { DeliveryId }
+import ./figures { Figure }
 import ./ledger { Ledger }
 import ./places { PlaceKind }
 import ./queries
@@ -39,7 +40,7 @@ pub fn shipments(ledger: Ledger) -> Text {
     rows.push([
       ledger.places.all[id].name,
       "{ledger.weights.held[id]}",
-      protein_text(summary.protein),
+      Figure.of_protein(summary.protein).text(),
       "{summary.contacts}",
     ])
   }
@@ -48,19 +49,21 @@ pub fn shipments(ledger: Ledger) -> Text {
 }
 
 pub fn reach(ledger: Ledger, suspect: DeliveryId, as_csv: Bool) -> Text {
-  var rows: List<List<Text>> = [["kind", "name", "kg", "share"]]
-  for part in queries.reach(ledger, suspect) {
+  headings: List<Text> = ["kind", "name", "kg", "share"]
+  rows = queries.reach(ledger, suspect).map(part => {
     place = ledger.places.all[part.place]
-    rows.push([place.kind.name, place.name, kg_text(part.kg), share_text(part.share(ledger))])
-  }
+    (place.kind.name, place.name, [Figure.of_kg(part.kg), Figure.of_share(part.share(ledger))])
+  })
 
-  if not as_csv {
-    return unicode.format_table(rows, [:left, :left, :right, :right])
+  if as_csv {
+    var text = spreadsheet.header(headings)
+    for (kind, name, shown) in rows { spreadsheet.add_row(edit text, kind, name, shown) }
+    text
+  } else {
+    var cells: List<List<Text>> = [headings]
+    for (kind, name, [kg, share]) in take rows { cells.push([kind, name, kg.text(), share.text()]) }
+    unicode.format_table(cells, [:left, :left, :right, :right])
   }
-
-  var text = spreadsheet.header(rows[0])
-  for row in rows[1..] { spreadsheet.add_row(edit text, row[0], row[1], row[2..]) }
-  text
 }
 
 pub fn weighups(ledger: Ledger, over: Percent?) -> Text {
@@ -97,23 +100,3 @@ fn percent_text(weighup: Weighup) -> Text {
     else panic("a bin that has handled nothing is found empty")
   "{sign_of(weighup)}{hundredths / 100}.{Int(hundredths % 100).zero_pad(2)}%"
 }
-
-pub fn protein_text(percent: F64) -> Text { "{percent.to_fixed(2)}%" }
-
-// A possible contact is never shown as 0, which would read as clean. What would round to 0 is this.
-pub const too_small = "trace"
-pub const least_kg = 0.0005
-pub const least_percent = 0.00005
-
-pub const no_contact = "-"
-
-pub fn kg_text(kg: F64) -> Text {
-  if kg < least_kg { too_small } else { kg.to_fixed(3) }
-}
-
-pub fn share_text(share: F64) -> Text {
-  percent = 100.0 * share
-  if percent < least_percent { too_small } else { "{percent.to_fixed(4)}%" }
-}
-
-expect kg_text(0.0) == "trace" and kg_text(0.000_499) == "trace" and kg_text(0.0005) == "0.001"

@@ -1,18 +1,18 @@
-// Writes a table's cells as CSV. It doesn't use the library's writer, which also quotes a cell that
+// Writes a report's rows as CSV. It doesn't use the library's writer, which also quotes a cell that
 // starts with U+FEFF.
-import ./reports { no_contact, too_small }
+import ./figures { Figure }
 import ./table
 
 pub fn header(headings: [Text]) -> Text {
   headings.map(heading => name_cell(heading)).join(",") + "\n"
 }
 
-// Each report's row has two names, and then figures. They're given as the table shows them.
-pub fn add_row(edit out: Text, first: Str, second: Str, figures: [Text]) {
+// Each report's row has two names, and then figures.
+pub fn add_row(edit out: Text, first: Str, second: Str, figures: [Figure]) {
   out.add("{name_cell(first)},{name_cell(second)}")
   for figure in figures {
     out.push(',')
-    out.add(number_cell(figure))
+    add_number(edit out, figure)
   }
 
   out.push('\n')
@@ -28,8 +28,10 @@ fn name_cell(name: Str) -> Text {
 // that may be 0. A million of these still add up to less than the last digit of any figure.
 const trace_number = "0.000000000001"
 
-fn number_cell(figure: Str) -> Str {
-  if figure == no_contact { return "0" }
-  if figure == too_small { return trace_number }
-  figure.trim_suffix("%")
+fn add_number(edit out: Text, figure: Figure) {
+  match figure {
+    :no_contact => out.add("0")
+    :trace => out.add(trace_number)
+    :number(value, unit) => out.add(value.to_fixed(unit.places))
+  }
 }

@@ -5,7 +5,7 @@ test "a reader gets back each name whole, as the table spells it" (first: Text, 
   names: List<Text> = [first, "{first}{each("", ",", "\"", "\",\"", "\r\n")}{second}"]
   fixed: List<Text> = ["delivery", "farmer"]
   var text = header(fixed + names)
-  add_row(edit text, names[0], names[1], ["1.500", "75.0000%"])
+  add_row(edit text, names[0], names[1], [Figure.of_kg(1.5), Figure.of_share(0.75)])
   spelled = names.map(name => unicode.format_table([[name, "|"]], []).trim_suffix("  |\n").text())
   expect csv.rows(text, ',') == [fixed + spelled, spelled + ["1.500", "75.0000"]]
 }
@@ -29,8 +29,9 @@ test "a weight or a share of a contact is a plain number above 0" (kg: Int, divi
     9.2e18,
     F64(kg).abs() / (F64(divisor) + 1.0),
   )
-  for figure in [reports.kg_text(estimate), reports.share_text(estimate)] {
-    cell = number_cell(figure)
+  for figure in [Figure.of_kg(estimate), Figure.of_share(estimate)] {
+    var cell = ""
+    add_number(edit cell, figure)
     expect cell.bytes.all(byte => byte.is_digit() or byte == '.')
     expect cell.to_float() is some(number) and number > 0.0
   }
