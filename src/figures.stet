@@ -1,37 +1,35 @@
 // The estimates that reports show, and how a table writes them. What counts as a trace is decided
 // here alone.
-import ./table { Page, Places }
+import ./table { Page }
 
 // A trace is a possible contact whose estimate would round to 0, which would read as clean.
-pub type Figure = no_contact | trace | number(F64, Unit)
+pub type Figure = no_contact | trace | kg(F64) | share(percent: F64) | protein(percent: F64)
 
-pub table Unit | places: Places | is_percent: Bool {
-  kg           | 3              | false
-  share        | 4              | true
-  protein      | 2              | true
-}
+// How many decimals each kind of number is written with.
+pub const kg_places = 3
+pub const share_places = 4
+pub const protein_places = 2
 
 // Anything less than these would round to 0.
 const least_kg = 0.0005
 const least_percent = 0.00005
 
 pub inline fn Figure.of_kg(kg: F64) -> Figure {
-  if kg < least_kg { :trace } else { :number(kg, :kg) }
+  if kg < least_kg { :trace } else { :kg(kg) }
 }
 
 pub inline fn Figure.of_share(fraction: F64) -> Figure {
   percent = 100.0 * fraction
-  if percent < least_percent { :trace } else { :number(percent, :share) }
+  if percent < least_percent { :trace } else { :share(percent) }
 }
-
-pub inline fn Figure.of_protein(percent: F64) -> Figure { :number(percent, :protein) }
 
 pub fn Figure.text(self) -> Text {
   match self {
     :no_contact => "-"
     :trace => "trace"
-    :number(value, unit) if unit.is_percent => "{value.to_fixed(unit.places)}%"
-    :number(value, unit) => value.to_fixed(unit.places)
+    :kg(kg) => kg.to_fixed(kg_places)
+    :share(percent) => "{percent.to_fixed(share_places)}%"
+    :protein(percent) => "{percent.to_fixed(protein_places)}%"
   }
 }
 
@@ -45,9 +43,8 @@ pub inline fn Figure.put_over_trace(self, edit page: Page, end: Size) {
   match self {
     :no_contact => page.put_right(end, wide_dash)
     :trace => {}
-    :number(value, unit) => {
-      if unit.is_percent { page.put_right(end, "%") }
-      page.put_fixed(end - Int(unit.is_percent), value, unit.places)
-    }
+    :kg(kg) => page.put_fixed(end, kg, kg_places)
+    :share(percent) => page.put_percent(end, percent, share_places)
+    :protein(percent) => page.put_percent(end, percent, protein_places)
   }
 }

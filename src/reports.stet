@@ -40,7 +40,7 @@ pub fn shipments(ledger: Ledger) -> Text {
     rows.push([
       ledger.places.all[id].name,
       "{ledger.weights.held[id]}",
-      Figure.of_protein(summary.protein).text(),
+      Figure.protein(summary.protein).text(),
       "{summary.contacts}",
     ])
   }

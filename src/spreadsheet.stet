@@ -32,6 +32,8 @@ fn add_number(edit out: Text, figure: Figure) {
   match figure {
     :no_contact => out.add("0")
     :trace => out.add(trace_number)
-    :number(value, unit) => out.add(value.to_fixed(unit.places))
+    :kg(kg) => out.add(kg.to_fixed(figures.kg_places))
+    :share(percent) => out.add(percent.to_fixed(figures.share_places))
+    :protein(percent) => out.add(percent.to_fixed(figures.protein_places))
   }
 }

@@ -168,6 +168,10 @@ pub inline fn Suspects.is_listed(self, parcel: ParcelId) -> Bool {
   Int(@standings[parcel].count) >= @at_least
 }
 
+pub fn Suspects.is_empty(self) -> Bool {
+  not any parcel in 0..@standings.size { @is_listed(parcel) }
+}
+
 // Returns the fraction of a listed parcel that's in `shipments[column]`, or none if it can't have
 // got there.
 pub inline fn Suspects.fraction(self, parcel: ParcelId, column: Size) -> F64? {

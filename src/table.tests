@@ -3,10 +3,10 @@ fn expect_as_formatted(heading: Str, names: [Text]) {
   var rows: List<List<Text>> = [["id", heading, heading]]
   for name in names { rows.push([name, name, "-"]) }
   width = names.map(name => width_of(name)).max() else 0
-  form = Form.of([
-    Column { heading: "id", align: :left, width },
-    Column { heading, align: :left, width },
-    Column { heading, align: :right, width: 1, usual: "-" },
+  form = Form.of(rows[0], [
+    Column { align: :left, width },
+    Column { align: :left, width },
+    Column { align: :right, width: 1, usual: "-" },
   ])
 
   var page = Page(form, names.size)
@@ -66,7 +66,7 @@ fn expect_fixed(number: F64, places: Places) {
 test "numbers are as to_fixed writes them" (any: F64, whole: u32, places: Places) {
   expect_fixed(any, places)
   expect_fixed(F64(whole) / 7.0, places)
-  expect_fixed((F64(whole) + 0.5) / powers_of_ten[places], places)
+  expect_fixed((F64(whole) + 0.5) / F64(powers_of_ten[places]), places)
 }
 
 test "halves, carries and large numbers are too" {
