@@ -3,10 +3,8 @@ import sim
 import unicode
 import ./kept
 import ./replay
+import ./samples { first_row, header }
 import ./spellings { Name }
-
-const header = "date,event,id,from,to,kg,farmer,protein\n"
-const first_row = "2026-09-02,deliver,D1,,A,100,Ames,12.5\n"
 
 // Returns why a ledger is refused if `row` is its third line.
 fn complaint(row: Str) -> Text {

@@ -1,5 +1,6 @@
 import ./plain_reports
 import ./replay { Step }
+import ./samples { header }
 import ./segment
 import ./scanner
 
@@ -31,8 +32,10 @@ fn expect_as_plain(text: Str, segment_bytes: Size) {
 }
 
 test "the listings are as the plain versions print them" (steps: List<Step>) {
-  stock: List<Step> = [:deliver(0, 1000), :deliver(1, 77), :ship(0, 0, :third), :ship(1, 1, :third)]
-  expect_as_plain(replay.of_steps(stock + steps).csv, each(100, segment.max_bytes))
+  expect_as_plain(
+    replay.of_steps(replay.stock_and_trains + steps).csv,
+    each(100, segment.max_bytes),
+  )
 }
 
 test "so are a season's, with names of every size and kind" {
@@ -66,8 +69,7 @@ test "so are those of a season with weigh-ups" {
 
 test "a delivery that isn't listed doesn't widen a column" {
   expect_as_plain(
-    """
-      date,event,id,from,to,kg,farmer,protein
+    header + """
       2026-09-01,deliver,D1,,A,5,Bo,100
       2026-09-01,deliver,D2,,B,5,Bo,0
       2026-09-01,deliver,A very long name,,C,9000000000000,Another long name,9

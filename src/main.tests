@@ -6,9 +6,7 @@ import tasks
 import server/scenarios { CommandResult, run_command, start_command }
 import ./kept
 import ./replay { Replay, Step }
-
-const harvest: [u8] = embed "../examples/harvest.csv"
-const header = "date,event,id,from,to,kg,farmer,protein\n"
+import ./samples { harvest, header }
 
 fn with_tool(scene: fn()) {
   scenarios.run(main, autostart: false, () => {
@@ -511,8 +509,7 @@ fn expect_printed_contacts(plain: Replay) {
 type FewSteps = List<Step> where it.size <= 12
 
 test "every report prints just the replay's contacts" (steps: FewSteps) with scenarios {
-  stock: List<Step> = [:deliver(0, 1000), :deliver(1, 77), :ship(0, 0, :third)]
-  with_tool(() => expect_printed_contacts(replay.of_steps(stock + steps)))
+  with_tool(() => expect_printed_contacts(replay.of_steps(replay.stock_and_train + steps)))
 }
 
 test "a contact is printed however small its estimate is" with scenarios {
@@ -1039,8 +1036,8 @@ test "saving over the ledger can't lose a row from its middle" with scenarios {
 data Version { steps: FewSteps, has_note: Bool, has_falling_name: Bool, is_refused: Bool }
 
 fn Version.text(self) -> Text {
-  stock: List<Step> = [:deliver(0, 1000), :ship(0, 0, :third)]
-  var text = replay.of_steps(stock + @steps).csv
+  start: List<Step> = [:deliver(0, 1000), :ship(0, 0, :third)]
+  var text = replay.of_steps(start + @steps).csv
   if @has_falling_name { text.add("2099-01-01,deliver,A,,B0,5,Bo,9\n") }
   if @is_refused { text.add("2099-01-01,ship,T0,Empty,,1,,\n") }
   if @has_note { text.lines().map(line => ",{line}\n").join("") } else { text }

@@ -1,10 +1,11 @@
 import ./ledger
+import ./samples { header }
 
 // The first day puts 100 kg in each of the bins A and B, which are places 0 and 1. It turns
 // both bins, which ends their parcels.
 fn mixed(second_day: [Str]) -> Matrices {
   ledger.parse(
-    "date,event,id,from,to,kg,farmer,protein\n"
+    header
       + "2026-09-01,deliver,D0,,A,100,Ames,12\n2026-09-01,deliver,D1,,B,100,Bo,12\n"
       + "2026-09-01,move,,A,A,1,,\n2026-09-01,move,,B,B,1,,\n"
       + second_day.map(row => "2026-09-02,{row}\n").join("")

@@ -84,8 +84,7 @@ fn is_close(parsed: Ledger, part: Part, lot: Lot) -> Bool {
 }
 
 test "the answers match plain replay" (steps: List<Step>) {
-  stock: List<Step> = [:deliver(0, 1000), :deliver(1, 77), :ship(0, 0, :third), :ship(1, 1, :third)]
-  expect_answers(replay.of_steps(stock + steps), each(100, segment.max_bytes))
+  expect_answers(replay.of_steps(replay.stock_and_trains + steps), each(100, segment.max_bytes))
 }
 
 test "the answers match plain replay over a season" {

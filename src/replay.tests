@@ -2,6 +2,7 @@
 // calls none of the program's code. As it goes, it writes the same rows as a ledger for the
 // program.
 import random
+import ./samples { header }
 
 // `shares` has an entry for each delivery that could be in the lot, even if its share is 0.
 pub data Lot { kg: Int = 0, shares: Map<Text, F64> = Map() }
@@ -11,7 +12,7 @@ pub data Weighup { date: Text, bin: Text, book: Int, measured: Int, handled: Int
 // A lot's key is its kind and name, such as "bin B1" or "shipment T0". `gained` and `lost` have the
 // kilograms of each delivery that weigh-ups have added and written off.
 pub type Replay {
-  pub readonly csv: Text = "date,event,id,from,to,kg,farmer,protein\n",
+  pub readonly csv: Text = header,
   pub readonly lots: Map<Text, Lot> = Map(),
   pub readonly proteins: Map<Text, F64> = Map(),
   pub readonly gained: Map<Text, F64> = Map(),
@@ -38,6 +39,12 @@ pub type Step =
   | cleanout(bin: Few)
   | weighup(bin: Few, Reading)
   | next_day
+
+// Starting with grain in two bins lets more of a test's generated steps do something. The longer
+// starts also give it a train or two to ask about.
+pub const stock: List<Step> = [:deliver(0, 1000), :deliver(1, 77)]
+pub const stock_and_train: List<Step> = stock + [Step.ship(0, 0, :third)]
+pub const stock_and_trains: List<Step> = stock_and_train + [Step.ship(1, 1, :third)]
 
 pub fn of_steps(steps: [Step]) -> Replay {
   var replay = Replay {}

@@ -1,5 +1,6 @@
 import ./deliveries { DeliveryId }
 import ./replay { Replay, Step }
+import ./samples { header }
 import ./segment
 import ./scanner
 import ./kept
@@ -59,9 +60,7 @@ fn expect_same(plain: Replay, segment_bytes: Size) {
 }
 
 test "matches plain replay" (steps: List<Step>) {
-  // Starting with grain in two bins lets more of the steps do something.
-  stock: List<Step> = [:deliver(0, 1000), :deliver(1, 77)]
-  expect_same(replay.of_steps(stock + steps), each(1, 100, segment.max_bytes))
+  expect_same(replay.of_steps(replay.stock + steps), each(1, 100, segment.max_bytes))
 }
 
 test "matches plain replay over a season, with short and long periods" {
@@ -109,7 +108,7 @@ test "each delivery and shipment is counted once, at the edges of a word and of 
     count,
     n => "2026-09-01,deliver,D{n},,A,2,Ames,12\n2026-09-01,ship,T{n},A,,1,,\n",
   )
-  parsed = ledger.parse(replay.of_steps([]).csv + rows.join(""))
+  parsed = ledger.parse(header + rows.join(""))
   expect contact_counts(parsed) == List.filled_by(count, n => n + 1)
 }
 
@@ -120,7 +119,7 @@ test "a minute fraction of a huge delivery still fills a small shipment" {
     2026-09-0{each(1, 2)},deliver,D1,,B,3,Bo,12
     2026-09-03,ship,T,B,,1,,
     """
-  parsed = ledger.parse(replay.of_steps([]).csv + rows)
+  parsed = ledger.parse(header + rows)
   expect ((first_kg_in(parsed, "T") else 0.0) - 0.25).abs() <= tolerance
 }
 
@@ -141,7 +140,7 @@ test "estimates keep their tolerance through the largest corrections" {
     rows.add("{date},weighup,,A,,300000000000000000,,\n{date},{undo},,\n")
   }
 
-  parsed = ledger.parse("{replay.of_steps([]).csv}{rows}2040-09-01,ship,T,A,,4,,")
+  parsed = ledger.parse("{header}{rows}2040-09-01,ship,T,A,,4,,")
   expect_parts(parsed, "T", [0.0, 1.0, 3.0])
 }
 
@@ -151,7 +150,7 @@ test "one kilogram can become all that can be counted" {
     2026-09-0{each(1, 2)},weighup,,A,,{Int.max_value()},,
     2026-09-0{each(2, 3)},ship,T,A,,{Int.max_value()},,
     """
-  expect_parts(ledger.parse(replay.of_steps([]).csv + rows), "T", [F64(Int.max_value())])
+  expect_parts(ledger.parse(header + rows), "T", [F64(Int.max_value())])
 }
 
 // Checks each delivery's kilograms in a shipment, in both directions.

@@ -19,9 +19,8 @@ fn expect_as_replayed(plain: Replay) {
 }
 
 test "the weigh-ups are those of a plain replay" (steps: List<replay.Step>) {
-  stock: List<replay.Step> = [:deliver(0, 1000), :deliver(1, 77)]
   last: List<replay.Step> = [:weighup(0, :tenth_less), :weighup(1, :one_kg_more)]
-  expect_as_replayed(replay.of_steps(stock + steps + last))
+  expect_as_replayed(replay.of_steps(replay.stock + steps + last))
 }
 
 test "so are a season's" {
