@@ -24,3 +24,9 @@ pub fn protein(ledger: Ledger, id: DeliveryId) -> F64 {
   own = ledger.deliveries[id.segment]
   own.proteins[own.all[id.at].protein]
 }
+
+// Returns each delivery's name, farmer, kilograms and protein.
+pub fn rows(ledger: Ledger) -> List<(Text, Text, Int, F64)> {
+  ids(ledger)
+    .map(id => (name(ledger, id), farmer(ledger, id), ledger.kg_of(id), protein(ledger, id)))
+}

@@ -2,25 +2,10 @@ import csv
 import sim
 import unicode
 import ./kept
+import ./readers { complaint, expect_same_as_plain, expect_same_verdict, fault_in, weighed }
 import ./replay
 import ./samples { first_row, header }
 import ./spellings { Name }
-
-// Returns why a ledger is refused if `row` is its third line.
-fn complaint(row: Str) -> Text {
-  _ = parse("{header}{first_row}{row}") catch e {
-    expect e.line == 3
-    return e.message
-  }
-
-  "accepted"
-}
-
-// Returns each delivery's name, farmer, kilograms and protein.
-fn Ledger.listed(self) -> List<(Text, Text, Int, F64)> {
-  kept.ids(self)
-    .map(id => (kept.name(self, id), kept.farmer(self, id), @kg_of(id), kept.protein(self, id)))
-}
 
 test "rows become events, in a period for each day" {
   ledger = parse(
@@ -36,7 +21,7 @@ test "rows become events, in a period for each day" {
   expect ledger.places.all.map(place => "{place.kind.name} {place.name}")
     == ["bin A", "bin B", "shipment A", "sweepings A on 2026-09-05"]
   expect ledger.weights.held == [0, 50, 48, 2]
-  expect ledger.listed() == [("D1", "Ames", 100, 12.5)]
+  expect kept.rows(ledger) == [("D1", "Ames", 100, 12.5)]
   expect ledger.mixer.matrices.count() == 2
   expect ledger.find_shipment("A") == 2 and ledger.find_shipment("B") is none
   expect ledger.find_delivery("D1") == DeliveryId { segment: 0, at: 0 }
@@ -48,7 +33,7 @@ test "a spreadsheet's export is read" {
     "\u{feff}kg, note,protein,farmer,to,from,id,event, date\r\n,,,,,,,,\r\n"
       + " 5 ,wet,11,\"Ames, Jo\",A\u{a0},,D1,deliver,2026-09-02\r\n"
   )
-  expect ledger.listed() == [("D1", "Ames, Jo", 5, 11.0)]
+  expect kept.rows(ledger) == [("D1", "Ames, Jo", 5, 11.0)]
   expect ledger.places.all == [places.Place { kind: :bin, number: 0, name: "A" }]
 }
 
@@ -81,7 +66,7 @@ test "a fault in a header that follows empty lines is on the header's line" {
 }
 
 test "two other columns may have the same name" {
-  expect parse("unit,unit,{header}kg,%,{first_row}").listed() == [("D1", "Ames", 100, 12.5)]
+  expect kept.rows(parse("unit,unit,{header}kg,%,{first_row}")) == [("D1", "Ames", 100, 12.5)]
 }
 
 // A column that isn't one of the eight. A heading that's none is the same as the one before.
@@ -110,7 +95,8 @@ test "other columns change nothing, whatever they're called or hold on one line"
   }
 
   expect faults.check(wider).weights.held == [40, 50, 10]
-  expect parse(wider).weights.held == [40, 50, 10] and parse(wider).listed() == parse(text).listed()
+  expect parse(wider).weights.held == [40, 50, 10]
+    and kept.rows(parse(wider)) == kept.rows(parse(text))
 }
 
 test "weights that don't balance are refused" {
@@ -255,20 +241,10 @@ fn with_notes(rows: [Noted], position: Int, ending: Str) -> Text {
   text
 }
 
-// Returns the fault that a ledger is refused for, if it is.
-fn fault_in(
-  text: Str,
-  segment_bytes: Size = max_bytes,
-  detail: Detail = scanner.everything,
-) -> Invalid? {
-  _ = parse(text, detail, segment_bytes) catch fault { return fault }
-  none
-}
-
 test "an accepted ledger has every delivery that was written" (rows: [Noted; 4], position: u8) {
   text = with_notes(rows, Int(position % 9), each("\n", "\r\n"))
   ledger = parse(text, scanner.everything, each(1, max_bytes)) catch _ { return }
-  expect ledger.listed().size == text.count("deliver")
+  expect kept.rows(ledger).size == text.count("deliver")
 }
 
 test "a ledger is refused at the first row that isn't one line, until there's none" (
@@ -287,7 +263,7 @@ test "a ledger is refused at the first row that isn't one line, until there's no
   }
 
   text = with_notes(rows, Int(position % 9), ending)
-  expect parse(text, scanner.everything, segment_bytes).listed().size == text.count("deliver")
+  expect kept.rows(parse(text, scanner.everything, segment_bytes)).size == text.count("deliver")
 }
 
 test "a stray quote is reported on its own line, whatever the rows after it do" {
@@ -455,52 +431,6 @@ test "a repeated name is refused however far apart it is, and whatever is kept" 
   expect parse(text + lines[each(0..4)], detail, segment_bytes) fails Invalid { line: 6, .. }
 }
 
-// Compares the quick reader with the plain check, and its deliveries with the csv library's cells.
-fn expect_same_as_plain(bytes: [u8], segment_bytes: Size) {
-  plain = faults.check(bytes) catch fault {
-    detail: Detail = each(scanner.weights_only, scanner.everything)
-    _ = parse(bytes, detail, segment_bytes) catch same {
-      expect same == fault
-      return
-    }
-
-    panic("it was accepted despite: {fault}")
-  }
-
-  ledger = parse(bytes, scanner.everything, segment_bytes)
-  expect weighed(ledger.places, ledger.weights) == weighed(plain.places, plain.weights)
-  expect ledger.weights.overage == plain.weights.overage
-  expect ledger.weights.shrink == plain.weights.shrink
-  expect parse(bytes, scanner.weights_only, segment_bytes).weights.held == ledger.weights.held
-
-  all = csv.rows(bytes.utf8() else panic("it was checked"), ',')
-  positions = ["event", "id", "farmer", "kg", "protein"].map(
-    name => all[0].find_where(it => unicode.trim(it) == name) else panic("it was checked")
-  )
-  var listed = List<(Text, Text, Int, F64)>()
-  for row in all[1..] {
-    if row.size != all[0].size {
-      expect row.all(cell => look_alikes.looks_blank(cell))
-      continue
-    }
-
-    cells = positions.map(position => unicode.trim(row[position]))
-    if cells[0] != "deliver" { continue }
-    listed.push((cells[1], cells[2], cells[3].to_int() else -1, cells[4].to_float() else -1.0))
-    expect parse(bytes, Detail { deliveries: :named(cells[1]) }, segment_bytes)
-      .listed()
-      .has(listed[listed.size - 1])
-  }
-
-  expect ledger.listed() == listed
-}
-
-fn weighed(named: Places, held: Weights) -> List<(places.Place, Int)> {
-  List
-    .filled_by(named.all.size, id => (named.all[id], Int(held.held[id])))
-    .sorted_by(it => Int(it.0.kind))
-}
-
 // Returns a valid ledger, written in one of the many ways that a spreadsheet or a person might.
 fn any_ledger(row_count: Int) -> Text {
   var order: List<Int> = [0, 1, 2, 3, 4, 5, 6, 7]
@@ -582,7 +512,7 @@ test "blank rows below the header change nothing but the numbers of later lines"
   is_usual: Bool,
   cut: u8,
 ) {
-  lines = lines_of(replay.of_steps(steps), is_usual)
+  lines = replay.of_steps(steps).lines(is_usual)
   var text = ""
   for line in lines {
     text.add(line)
@@ -592,7 +522,7 @@ test "blank rows below the header change nothing but the numbers of later lines"
   trace(text)
   (usual, segment_bytes) = (parse(lines.join("")), each(1 + Int(cut), max_bytes))
   ledger = parse(text + blank_row(), scanner.everything, segment_bytes)
-  expect ledger.listed() == usual.listed()
+  expect kept.rows(ledger) == kept.rows(usual)
   expect weighed(ledger.places, ledger.weights) == weighed(usual.places, usual.weights)
 
   // Nor is a row skipped if it has anything to see, or a line break.
@@ -641,13 +571,6 @@ test "a row may end anywhere in a block" {
   expect_same_as_plain(header + first_row + row + each("", "2026-09-02,move,,A,B,1,,"), max_bytes)
 }
 
-// Both readers refuse the ledger, or both give it the same weights.
-fn expect_same_verdict(text: Str) {
-  plain: Text? = "{faults.check(text).weights.held}" catch _ { none }
-  quick: Text? = "{parse(text, scanner.weights_only).weights.held}" catch _ { none }
-  expect quick == plain
-}
-
 test "a usual row is held to the same rules as any other, wherever it's damaged" {
   row = each(
     "2026-09-02,deliver,D2,,A,15,Bo,12.5\n",
@@ -664,7 +587,7 @@ test "a usual row is held to the same rules as any other, wherever it's damaged"
 }
 
 // Every character that counts as a space, as blank or as a control, by any of the library's tests.
-const unseen: List<Text> = List
+const odd_characters: List<Text> = List
   .filled_by(0x1_0000, n => u32(n))
   .filter_map(n => Char.of(n))
   .filter(c => c.is_space() or c.is_unsafe_to_print() or "{c}".is_blank())
@@ -684,7 +607,7 @@ test "both readers treat a character that can't be seen alike, in any cell of an
   var cells = each(every_row).split(',').map(cell => "{cell}")
   column = each(0..cells.size)
   usual = copy cells[column]
-  for odd in unseen {
+  for odd in odd_characters {
     for cell in Set.of(["{odd}", "{odd}{usual}", "{usual}{odd}"]) {
       cells[column] = cell
       expect_same_verdict("{header}{first_row}{cells.join(",")}\n")
@@ -736,11 +659,6 @@ test "a date can't go backward, even from one segment to the next" {
   }
 }
 
-// The lines of a history, with the columns in README.md's order or, for the general reader, not.
-fn lines_of(plain: replay.Replay, is_usual: Bool) -> List<Text> {
-  plain.csv.lines().map(line => if is_usual { "{line}\n" } else { "{line},\n" })
-}
-
 test "any one row that overdraws is refused, whatever comes later" (
   steps: List<replay.Step>,
   bin: replay.Few,
@@ -750,7 +668,7 @@ test "any one row that overdraws is refused, whatever comes later" (
   around: List<replay.Step> = [:deliver(bin, 3), :ship(bin, other, :one_kg)]
   before = replay.of_steps(steps + around)
   is_usual = each(true, false)
-  lines = lines_of(before, is_usual)
+  lines = before.lines(is_usual)
   date = lines[lines.size - 1].first_bytes(10)
   held = before.lots["bin B{bin}"].kg
   (draw, kg) = each(

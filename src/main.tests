@@ -4,26 +4,15 @@ import file_details
 import sim
 import tasks
 import server/scenarios { CommandResult, run_command, start_command }
+import ./commands { expect_refused, expect_report, printed_cells, with_tool }
 import ./kept
 import ./replay { Replay, Step }
 import ./samples { harvest, header }
 
-fn with_tool(scene: fn()) {
-  scenarios.run(main, autostart: false, () => {
-    scenarios.write_file("harvest.csv", harvest)
-    scene()
-  })
-}
-
-fn expect_report(arguments: Str, lines: Str) {
-  with_tool(() => {
-    expect run_command(arguments) == CommandResult { stdout: "{lines}\n" }
-  })
-}
-
 test "bins accounts for every kilogram" with scenarios {
   expect_report(
-    "bins harvest.csv",
+    harvest,
+    "bins ledger.csv",
     """
       bin       kg
       North   6000
@@ -36,7 +25,8 @@ test "bins accounts for every kilogram" with scenarios {
 
 test "shipments estimates protein" with scenarios {
   expect_report(
-    "shipments harvest.csv",
+    harvest,
+    "shipments ledger.csv",
     """
       shipment     kg  protein  possible deliveries
       T1        20000   12.50%                    2
@@ -49,7 +39,8 @@ test "shipments estimates protein" with scenarios {
 
 test "makeup lists the largest part first" with scenarios {
   expect_report(
-    "makeup harvest.csv T2",
+    harvest,
+    "makeup ledger.csv T2",
     """
       delivery  farmer  protein         kg     share
       D3        Cho      11.00%  15000.000  37.5000%
@@ -62,7 +53,8 @@ test "makeup lists the largest part first" with scenarios {
 
 test "makeup shows what an emptied bin may have passed on" with scenarios {
   expect_report(
-    "makeup harvest.csv T3",
+    harvest,
+    "makeup ledger.csv T3",
     """
       delivery  farmer  protein         kg      share
       D4        Dietz    13.00%  14900.000  100.0000%
@@ -74,7 +66,8 @@ test "makeup shows what an emptied bin may have passed on" with scenarios {
 
 test "reach follows a delivery as far as the cleanout" with scenarios {
   expect_report(
-    "reach harvest.csv D2",
+    harvest,
+    "reach ledger.csv D2",
     """
       kind       name                       kg     share
       shipment   T1                   5000.000  25.0000%
@@ -96,7 +89,8 @@ test "reach lists a bin that's empty but hasn't been cleaned" with scenarios {
 
 test "explain lists what the rejected shipments have in common" with scenarios {
   expect_report(
-    "explain harvest.csv {each("T1 T2", "T1 T2 T1")}",
+    harvest,
+    "explain ledger.csv {each("T1 T2", "T1 T2 T1")}",
     """
       delivery  farmer        T1        T2
       D1        Ames    75.0000%  28.1250%
@@ -107,7 +101,8 @@ test "explain lists what the rejected shipments have in common" with scenarios {
 
 test "explain counts a trace as a contact" with scenarios {
   expect_report(
-    "explain harvest.csv T3 T2 T1 --at-least 2",
+    harvest,
+    "explain ledger.csv T3 T2 T1 --at-least 2",
     """
       delivery  farmer         T3        T2        T1
       D1        Ames        trace  28.1250%  75.0000%
@@ -119,7 +114,8 @@ test "explain counts a trace as a contact" with scenarios {
 
 test "explain says when no one delivery will do" with scenarios {
   expect_report(
-    "explain harvest.csv T3 T4",
+    harvest,
+    "explain ledger.csv T3 T4",
     "No one delivery could be in 2 of these shipments. Try a lower --at-least.",
   )
 }
@@ -178,20 +174,6 @@ test "a fault in a file is reported with its line, even after names that are out
         exit_code: 1,
         stderr: "graintrace: line 14: there's already a delivery D2\n",
       }
-    }
-  })
-}
-
-// Every command refuses the ledger, whether it's in a file or comes on standard input.
-fn expect_refused(text: Str, complaint: Str) {
-  refusal = CommandResult { exit_code: 1, stderr: "graintrace: {complaint}\n" }
-  with_tool(() => {
-    scenarios.write_file("ledger.csv", text)
-    for command in [
-      "bins @", "shipments @", "makeup @ T1", "reach @ D2", "explain @ T1", "weighups @",
-    ] {
-      expect run_command(command.replace("@", "ledger.csv")) == refusal
-      expect run_command(command.replace("@", "-"), input: text) == refusal
     }
   })
 }
@@ -431,13 +413,6 @@ test "a reader that goes away ends the tool with 141" with scenarios {
   })
 }
 
-// Returns the words of each line of a report, after its heading.
-fn printed_cells(arguments: Str) -> List<List<Text>> {
-  outcome = run_command(arguments)
-  expect outcome.exit_code == 0 and outcome.stderr == ""
-  outcome.stdout.lines()[1..].map(line => line.words().map(word => "{word}"))
-}
-
 // The same, for a report that takes --csv. A reader has to get those cells back from its CSV.
 fn traced_cells(arguments: Str) -> List<List<Text>> {
   lines = printed_cells(arguments)
@@ -538,18 +513,11 @@ test "explain lists a delivery whose estimate is 0 in every shipment" with scena
   with_tool(() => expect_printed_contacts(replay.of_steps(steps)))
 }
 
-fn expect_report_on(rows: Str, arguments: Str, lines: Str) {
-  with_tool(() => {
-    scenarios.write_file("ledger.csv", "{header}{rows}\n")
-    expect run_command(arguments) == CommandResult { stdout: "{lines}\n" }
-  })
-}
-
 test "a line that looks empty is skipped" with scenarios {
-  expect_report_on(
-    " \n2026-09-01,deliver,D1,\u{200b},A,3000,Ames,12\n\t\n\"\"\n,,,\n"
+  expect_report(
+    "{header} \n2026-09-01,deliver,D1,\u{200b},A,3000,Ames,12\n\t\n\"\"\n,,,\n"
       + "2026-09-01,deliver,D2,,A,1000,Cho,14\n,,,,,,,,,,\n\u{200e},,,,,,,\n\u{ad},\u{2063}\n"
-      + "2026-09-02,ship,T1,A,,2000,\u{200e},\n ",
+      + "2026-09-02,ship,T1,A,,2000,\u{200e},\n \n",
     "makeup ledger.csv T1",
     """
       delivery  farmer  protein        kg     share
@@ -567,13 +535,14 @@ test "a skipped line still counts, and a short row that isn't blank is refused" 
 }
 
 test "shrink is shared by the deliveries that were in the bin" with scenarios {
-  expect_report_on(
-    """
+  expect_report(
+    header + """
       2026-09-01,deliver,D1,,A,3000,Ames,12
       2026-09-01,deliver,D2,,A,1000,Brandt,14
       2026-09-01,weighup,,A,,3600,,
       2026-09-01,deliver,D3,,A,400,Cho,10
       2026-09-01,ship,T1,A,,2000,,
+
       """,
     "makeup ledger.csv T1",
     """
@@ -586,8 +555,8 @@ test "shrink is shared by the deliveries that were in the bin" with scenarios {
 }
 
 test "overage may make more of a delivery than came in, and shrink isn't a place" with scenarios {
-  expect_report_on(
-    """
+  expect_report(
+    header + """
       2026-09-01,deliver,D1,,A,3000,Ames,12
       2026-09-01,deliver,D2,,A,1000,Brandt,14
       2026-09-02,ship,T1,A,,1000,,
@@ -596,6 +565,7 @@ test "overage may make more of a delivery than came in, and shrink isn't a place
       2026-09-03,move,,A,B,4000,,
       2026-09-03,weighup,,B,,3800,,
       2026-09-04,weighup,,A,,0,,
+
       """,
     "reach ledger.csv D1",
     """
@@ -608,8 +578,8 @@ test "overage may make more of a delivery than came in, and shrink isn't a place
 }
 
 test "a weigh-up of 0 isn't a cleanout" with scenarios {
-  expect_report_on(
-    """
+  expect_report(
+    header + """
       2026-09-01,deliver,D1,,A,1000,Ames,12
       2026-09-01,ship,T1,A,,990,,
       2026-09-01,weighup,,A,,0,,
@@ -619,6 +589,7 @@ test "a weigh-up of 0 isn't a cleanout" with scenarios {
       2026-09-02,cleanout,,A,,10,,
       2026-09-03,deliver,D3,,A,800,Cho,11
       2026-09-03,ship,T3,A,,800,,
+
       """,
     "shipments ledger.csv",
     """
@@ -670,7 +641,7 @@ test "overage that can't be counted is refused" with scenarios {
   )
 }
 
-const reweighed = """
+const reweighed = header + """
   2026-09-01,deliver,D1,,North,6000,Ames,12
   2026-09-01,deliver,D2,,South,2000,Brandt,14
   2026-09-02,move,,North,South,1000,,
@@ -683,10 +654,11 @@ const reweighed = """
   2026-09-05,deliver,D3,,North,1000,Cho,11
   2026-09-05,ship,T1,South,,70,,
   2026-09-06,weighup,,North,,1000,,
+
   """
 
 test "bins accounts for shrink and overage, each on its own" with scenarios {
-  expect_report_on(
+  expect_report(
     reweighed,
     "bins ledger.csv",
     """
@@ -701,8 +673,8 @@ test "bins accounts for shrink and overage, each on its own" with scenarios {
 }
 
 test "bins shows both totals after any weigh-up, even if they're 0" with scenarios {
-  expect_report_on(
-    "2026-09-01,weighup,,A,,0,,",
+  expect_report(
+    "{header}2026-09-01,weighup,,A,,0,,\n",
     "bins ledger.csv",
     """
       bin  kg
@@ -714,11 +686,11 @@ test "bins shows both totals after any weigh-up, even if they're 0" with scenari
 }
 
 test "weighups lists each difference beside what its bin handled" with scenarios {
-  expect_report_on(
+  expect_report(
     reweighed + """
-
       2026-09-07,deliver,D4,,South,96970,Dietz,13
       2026-09-07,weighup,,South,,99929,,
+
       """,
     "weighups ledger.csv",
     """
@@ -735,17 +707,17 @@ test "weighups lists each difference beside what its bin handled" with scenarios
 const no_weighups = "date  bin  book  measured  difference  handled  percent"
 
 test "weighups prints only its header if there are none" with scenarios {
-  expect_report("weighups harvest.csv", no_weighups)
+  expect_report(harvest, "weighups ledger.csv", no_weighups)
 }
 
 // Returns the cells from `difference` on, for each weigh-up that's listed.
-fn differences(rows: Str, options: Str = "") -> List<Text> {
-  scenarios.write_file("ledger.csv", header + rows)
+fn differences(text: Str, options: Str = "") -> List<Text> {
+  scenarios.write_file("ledger.csv", text)
   printed_cells("weighups ledger.csv {options}").map(cells => cells[4..].join(" "))
 }
 
 test "a percentage that's halfway rounds away from 0" with scenarios {
-  rows = """
+  text = header + """
     2026-09-01,deliver,D1,,A,801,Ames,12
     2026-09-01,weighup,,A,,800,,
     2026-09-01,weighup,,A,,799,,
@@ -753,12 +725,12 @@ test "a percentage that's halfway rounds away from 0" with scenarios {
     2026-09-01,weighup,,A,,801,,
     """
   with_tool(() => {
-    expect differences(rows) == ["-1 801 -0.12%", "-1 800 -0.13%", "+1 800 +0.13%"]
+    expect differences(text) == ["-1 801 -0.12%", "-1 800 -0.13%", "+1 800 +0.13%"]
   })
 }
 
 // A bin handles more than 2^64 kg here.
-const vast = """
+const vast = header + """
   2026-09-01,deliver,D1,,A,1,Ames,12
   2026-09-01,weighup,,A,,9000000000000000002,,
   2026-09-01,move,,A,B,9000000000000000002,,
@@ -778,8 +750,8 @@ test "weighups is exact however much a bin handles or gains" with scenarios {
 }
 
 test "--over compares a difference before it's rounded" with scenarios {
-  expect_report_on(
-    """
+  expect_report(
+    header + """
       2026-09-01,deliver,D1,,A,100000,Ames,12
       2026-09-01,deliver,D2,,B,100000,Brandt,14
       2026-09-01,deliver,D3,,C,100000,Cho,11
@@ -788,6 +760,7 @@ test "--over compares a difference before it's rounded" with scenarios {
       2026-09-03,weighup,,B,,99299,,
       2026-09-03,weighup,,C,,105000,,
       2026-09-04,weighup,,A,,0,,
+
       """,
     "weighups ledger.csv --over 0.7",
     """
@@ -800,7 +773,7 @@ test "--over compares a difference before it's rounded" with scenarios {
 }
 
 test "--over leaves out a difference that's just at the limit" with scenarios {
-  expect_report_on(reweighed, "weighups ledger.csv --over 1", no_weighups)
+  expect_report(reweighed, "weighups ledger.csv --over 1", no_weighups)
   with_tool(() => {
     expect differences(reweighed, "--over 0.99") == ["+30 3000 +1.00%"]
     expect differences(reweighed, "--over 0") == ["-50 6000 -0.83%", "+30 3000 +1.00%"]
@@ -830,7 +803,7 @@ test "--over takes only digits, with up to two decimals" with scenarios {
   })
 }
 
-const with_spaced_names = """
+const with_spaced_names = header + """
   2026-09-01,deliver,D1,,North,6000,"Ames, J.",12
   2026-09-01,deliver,D2,,North,2000,Brandt,14.5
   2026-09-02,ship,T1,North,,4000,,
@@ -838,10 +811,11 @@ const with_spaced_names = """
   2026-09-03,deliver,D3,,South,3000,Cole Farms,11.25
   2026-09-03,ship,T2,South,,2000,,
   2026-09-04,cleanout,,North,,3000,,
+
   """
 
 test "reach --csv has the table's rows, with plain numbers" with scenarios {
-  expect_report_on(
+  expect_report(
     with_spaced_names,
     "reach ledger.csv D2 --csv",
     """
@@ -856,7 +830,8 @@ test "reach --csv has the table's rows, with plain numbers" with scenarios {
 
 test "reach --csv keeps a trace above 0" with scenarios {
   expect_report(
-    "reach harvest.csv D2 --csv",
+    harvest,
+    "reach ledger.csv D2 --csv",
     """
       kind,name,kg,share
       shipment,T1,5000.000,25.0000
@@ -869,7 +844,7 @@ test "reach --csv keeps a trace above 0" with scenarios {
 }
 
 test "makeup --csv quotes only a name that has a comma" with scenarios {
-  expect_report_on(
+  expect_report(
     with_spaced_names,
     "makeup ledger.csv T1 --csv",
     """
@@ -882,7 +857,8 @@ test "makeup --csv quotes only a name that has a comma" with scenarios {
 
 test "makeup --csv keeps a trace above 0" with scenarios {
   expect_report(
-    "makeup harvest.csv T3 --csv",
+    harvest,
+    "makeup ledger.csv T3 --csv",
     """
       delivery,farmer,protein,kg,share
       D4,Dietz,13.00,14900.000,100.0000
@@ -893,7 +869,7 @@ test "makeup --csv keeps a trace above 0" with scenarios {
 }
 
 test "explain --csv writes 0 for no contact" with scenarios {
-  expect_report_on(
+  expect_report(
     with_spaced_names,
     "explain ledger.csv T1 T2 --at-least 1 --csv",
     """
@@ -907,7 +883,8 @@ test "explain --csv writes 0 for no contact" with scenarios {
 
 test "explain --csv tells a trace from no contact" with scenarios {
   expect_report(
-    "explain harvest.csv T3 T2 T1 --at-least 2 --csv",
+    harvest,
+    "explain ledger.csv T3 T2 T1 --at-least 2 --csv",
     """
       delivery,farmer,T3,T2,T1
       D1,Ames,0.000000000001,28.1250,75.0000
@@ -918,13 +895,14 @@ test "explain --csv tells a trace from no contact" with scenarios {
 }
 
 test "explain --csv quotes names in the header too" with scenarios {
-  expect_report_on(
-    """
+  expect_report(
+    header + """
       2026-09-01,deliver,"17,a",,"Pit, east",900,"Big ""J"" Müller",13
       2026-09-01,deliver,18,,"Pit, east",300,O'Hara,10.4
       2026-09-02,weighup,,"Pit, east",,1000,,
       2026-09-02,ship,"Train 4, ""rear""\","Pit, east",,400,,
       2026-09-03,ship,Train 5,"Pit, east",,600,,
+
       """,
     `explain ledger.csv --csv 'Train 4, "rear"' 'Train 5'`,
     """
@@ -946,21 +924,22 @@ test "a name that starts with U+FEFF isn't quoted, and can't pass for a byte ord
   })
 }
 
-const two_trains = """
+const two_trains = header + """
   2026-09-01,deliver,D1,,North,500,Ames,12
   2026-09-01,deliver,D2,,South,500,Brandt,13
   2026-09-02,ship,T1,North,,200,,
   2026-09-02,ship,T2,South,,200,,
+
   """
 
 test "explain --csv writes only the header if no one delivery will do" with scenarios {
-  expect_report_on(two_trains, "explain ledger.csv T1 T2 --csv", "delivery,farmer,T1,T2")
+  expect_report(two_trains, "explain ledger.csv T1 T2 --csv", "delivery,farmer,T1,T2")
 }
 
 test "--csv changes nothing about a refused ledger or an unknown name" with scenarios {
   with_tool(() => {
-    scenarios.write_file("ledger.csv", header + two_trains)
-    scenarios.write_file("overdrawn.csv", "{header}{two_trains}\n2026-09-03,ship,T3,North,,301,,\n")
+    scenarios.write_file("ledger.csv", two_trains)
+    scenarios.write_file("overdrawn.csv", "{two_trains}2026-09-03,ship,T3,North,,301,,\n")
     for (command, exit_code, reason) in [
       ("makeup overdrawn.csv T1", 1, "line 6:"),
       ("makeup ledger.csv T9", 2, "T9"),
@@ -1067,7 +1046,7 @@ test "no command mixes two versions of a ledger, whenever and however it's saved
   }))
 }
 
-const four_trains = """
+const four_trains = header + """
   2026-09-01,deliver,D1,,A,3000,Ames,12
   2026-09-01,deliver,D2,,A,1000,Brandt,14
   2026-09-02,ship,T1,A,,4000,,
@@ -1076,26 +1055,26 @@ const four_trains = """
   2026-09-04,ship,T2,A,,300,,
   2026-09-04,ship,T3,A,,200,,
   2026-09-04,ship,T4,B,,200,,
+
   """
 
 test "explain has a column of dashes for a shipment that no listed delivery could be in"
     with scenarios {
   with_tool(() => {
-    expect run_command("explain - T1 T2 T3 T4 --at-least 2", input: "{header}{four_trains}\n")
-      == CommandResult {
-        stdout: """
-          delivery  farmer        T1         T2         T3  T4
-          D1        Ames    75.0000%      trace      trace   -
-          D2        Brandt  25.0000%      trace      trace   -
-          D3        Cho            -  100.0000%  100.0000%   -
+    expect run_command("explain - T1 T2 T3 T4 --at-least 2", input: four_trains) == CommandResult {
+      stdout: """
+        delivery  farmer        T1         T2         T3  T4
+        D1        Ames    75.0000%      trace      trace   -
+        D2        Brandt  25.0000%      trace      trace   -
+        D3        Cho            -  100.0000%  100.0000%   -
 
-          """,
-      }
+        """,
+    }
   })
 }
 
 test "explain finds nothing in common between shipments from bins that never met" with scenarios {
-  expect_report_on(
+  expect_report(
     four_trains,
     "explain ledger.csv T1 T4",
     "No one delivery could be in 2 of these shipments. Try a lower --at-least.",
@@ -1103,11 +1082,12 @@ test "explain finds nothing in common between shipments from bins that never met
 }
 
 test "a share may be a trace though its weight isn't, beside long and wide names" with scenarios {
-  expect_report_on(
-    """
+  expect_report(
+    header + """
       2026-09-01,deliver,Scale ticket 1,,A,1,李,9.5
       2026-09-01,deliver,D2,,A,3999999,Müller Farms,12
       2026-09-02,ship,T1,A,,4000000,,
+
       """,
     "makeup ledger.csv T1",
     """
@@ -1119,11 +1099,12 @@ test "a share may be a trace though its weight isn't, beside long and wide names
 }
 
 test "a weight may be a trace though its share isn't" with scenarios {
-  expect_report_on(
-    """
+  expect_report(
+    header + """
       2026-09-01,deliver,D1,,A,1,Ames,12
       2026-09-01,deliver,D2,,A,9999,Brandt,14
       2026-09-02,ship,T1,A,,1,,
+
       """,
     "makeup ledger.csv T1 --csv",
     """
@@ -1135,14 +1116,15 @@ test "a weight may be a trace though its share isn't" with scenarios {
 }
 
 test "reach tells apart two deliveries whose names end alike" with scenarios {
-  expect_report_on(
-    """
+  expect_report(
+    header + """
       2026-09-01,deliver,South scale 2026-000017,,A,3000,Ames,12
       2026-09-01,deliver,North scale 2026-000017,,B,1000,Brandt,14
       2026-09-02,ship,T1,A,,1000,,
       2026-09-02,move,,B,A,1000,,
       2026-09-03,ship,T2,A,,2400,,
       2026-09-04,cleanout,,A,,600,,
+
       """,
     "reach ledger.csv 'North scale 2026-000017' --csv",
     """
@@ -1164,16 +1146,14 @@ test "an untidy export with names that fall gets its report" with scenarios {
     "1500,,,,,A,T1,ship,2026-09-02",
     "500,,,,,A,T1,ship,2026-09-03",
   ]
-  with_tool(() => {
-    scenarios.write_file("ledger.csv", lines.join("\r\n"))
-    expect run_command("shipments ledger.csv") == CommandResult {
-      stdout: """
-        shipment    kg  protein  possible deliveries
-        T1        2000   12.50%                    2
-
-        """,
-    }
-  })
+  expect_report(
+    lines.join("\r\n"),
+    "shipments ledger.csv",
+    """
+      shipment    kg  protein  possible deliveries
+      T1        2000   12.50%                    2
+      """,
+  )
 }
 
 test "a repeated delivery is reported before a later row's date" with scenarios {

@@ -100,6 +100,11 @@ pub fn of_season(
   replay
 }
 
+// The ledger's lines, with just README.md's columns or, for the general reader, with one more.
+pub fn Replay.lines(self, is_usual: Bool) -> List<Text> {
+  @csv.lines().map(line => if is_usual { "{line}\n" } else { "{line},\n" })
+}
+
 fn Replay.date(self) -> Text { "{2000 + @day}-09-01" }
 
 fn Replay.deliver(edit self, bin: Int, kg: Int) {
