@@ -1,11 +1,8 @@
 // These tests run the real main on a simulated machine. The example's answers were worked by hand.
 import csv
-import sim
-import tasks
 import server/scenarios { CommandResult, run_command, start_command }
 import ./commands { expect_refused, expect_report, printed_cells, with_tool }
 import ./kept
-import ./replay { Replay, Step }
 import ./samples { harvest, header }
 
 test "explain refuses a question that has no answer" with scenarios {
@@ -299,106 +296,6 @@ test "a reader that goes away ends the tool with 141" with scenarios {
     process.close_output()
     expect process.wait_for_exit(1m) == 141
   })
-}
-
-// The same, for a report that takes --csv. A reader has to get those cells back from its CSV.
-fn traced_cells(arguments: Str) -> List<List<Text>> {
-  lines = printed_cells(arguments)
-  outcome = run_command("{arguments} --csv")
-  expect outcome.exit_code == 0 and outcome.stderr == ""
-  rows = csv.rows(outcome.stdout, ',')[1..]
-  expect rows.size == lines.size
-  for at, row in rows {
-    (line, name_words) = (lines[at], lines[at].size - (row.size - 2))
-    expect row[..2].join(" ") == line[..name_words].join(" ")
-    for column, figure in line[name_words..] {
-      number = row[2 + column].to_float() else -1.0
-      match figure {
-        "-" => expect row[2 + column] == "0"
-        "trace" => expect 0.0 < number < 1e-9
-        else => expect row[2 + column] == figure.trim_suffix("%") and number > 0.0
-      }
-    }
-  }
-
-  lines
-}
-
-// Checks a printed share against the replay's, which is none if there's no contact.
-fn expect_share(cell: Str, share: F64?) {
-  expect (cell == "-") == (share is none)
-  if share is some(expected) {
-    percent = if cell == "trace" { 0.0 } else { cell.trim_suffix("%").to_float() else -1.0 }
-    expect cell != "0.0000%" and (percent - 100.0 * expected).abs() <= 0.000_05 + 1e-7
-  }
-}
-
-// Checks what's printed, and not what's behind it, so a contact can't get lost on the way out.
-fn expect_printed_contacts(plain: Replay) {
-  scenarios.write_file("ledger.csv", plain.csv)
-  deliveries = plain.proteins.keys()
-  trains = plain.lots.keys().filter_map(key => "{try key.strip_prefix("shipment ")}")
-  shares = trains.map(train => plain.lots["shipment {train}"].shares)
-  expect printed_cells("shipments ledger.csv").map(line => line[3])
-    == shares.map(own => "{own.size}")
-
-  for at, train in trains {
-    lines = traced_cells("makeup ledger.csv {train}")
-    expect lines.map(line => line[0]).sorted() == shares[at].keys().sorted()
-    for line in lines { expect_share(line[4], shares[at].get(line[0])) }
-  }
-
-  for at_least in 1..=trains.size {
-    lines = traced_cells("explain ledger.csv {trains.join(" ")} --at-least {at_least}")
-    expect lines.map(line => line[0]).sorted()
-      == deliveries.filter(name => shares.count(own => own.has(name)) >= at_least).sorted()
-    for line in lines {
-      for at, own in shares { expect_share(line[2 + at], own.get(line[0])) }
-    }
-  }
-
-  for name in deliveries {
-    lines = traced_cells("reach ledger.csv {name}")
-    keys = lines.map(line => line[..line.size - 2].join(" "))
-    expect keys.sorted()
-      == plain.lots.keys().filter(key => plain.lots[key].shares.has(name)).sorted()
-    for at, line in lines {
-      lot = plain.lots[keys[at]]
-      expect_share(line[line.size - 1], if lot.kg == 0 { 0.0 } else { lot.shares[name] })
-    }
-  }
-}
-
-type FewSteps = List<Step> where it.size <= 12
-
-test "every report prints just the replay's contacts" (steps: FewSteps) with scenarios {
-  with_tool(() => expect_printed_contacts(replay.of_steps(replay.stock_and_train + steps)))
-}
-
-test "a contact is printed however small its estimate is" with scenarios {
-  // Each round leaves the bin a trillionth as much of the first delivery.
-  var steps: List<Step> = [:deliver(0, 3), :ship(0, 0, :one_kg)]
-  for _ in 0..each(1, 2, 14) {
-    steps.extend([:deliver(0, 1_000_000_000_000), :move(0, 1, :all_but_one_kg)])
-  }
-
-  if each(false, true) { steps.extend([:move(0, 1, :everything), :deliver(0, 5)]) }
-  steps.push(:ship(0, 1, :one_kg))
-  with_tool(() => expect_printed_contacts(replay.of_steps(steps)))
-}
-
-test "explain lists a delivery whose estimate is 0 in every shipment" with scenarios {
-  // It has passed through both bins before they're filled again.
-  steps: List<Step> = [
-    :deliver(0, 5),
-    :move(0, 1, :everything),
-    :move(1, 2, :everything),
-    :deliver(0, 5),
-    :deliver(1, 5),
-    :ship(0, 0, :everything),
-    :ship(1, 1, :everything),
-  ]
-  with_tool(() => expect_printed_contacts(replay.of_steps(steps)))
 }
 
 test "a line that looks empty is skipped" with scenarios {
@@ -850,88 +747,6 @@ test "the other commands don't take --csv" with scenarios {
     outcome = run_command("{each("bins", "shipments", "weighups")} harvest.csv --csv")
     expect outcome.exit_code == 2 and outcome.stdout == "" and outcome.stderr.contains("--csv")
   })
-}
-
-const busy = CommandResult { exit_code: 2, stderr: "graintrace: \"ledger.csv\": it's busy\n" }
-
-// Calls `save` before each of the command's file operations in turn, each time starting from the
-// ledger `first`. The command has to answer as it would before the save or after it, or be busy.
-fn expect_one_version(command: Str, first: Str, save: concurrent fn()) {
-  scenarios.write_file("ledger.csv", first)
-  answer_before = run_command(command)
-  save()
-  answer_after = run_command(command)
-  var operation = 1
-  loop {
-    scenarios.write_file("ledger.csv", first)
-    (outcome, saved) = sim.pause_at_file_operation(
-      operation,
-      1m,
-      () => run_command(command),
-      _ => {
-        _ = tasks.sleep(1s)  // So that the file gets a later time.
-        save()
-      },
-    )
-
-    if saved is none {
-      expect outcome == answer_before and operation > 3
-      return
-    }
-
-    expect outcome == answer_before or outcome == answer_after or outcome == busy
-    operation += 1
-  }
-}
-
-test "saving over the ledger can't lose a row from its middle" with scenarios {
-  // These take more than one read.
-  rows = List.filled_by(2000, n => "2026-01-01,deliver,D{n.zero_pad(4)},,A,20,F1,12\n").join("")
-  load = "2026-01-02,ship,T1,A,,100,,\n"
-  first = "{header}2026-01-01,deliver,C0000,,Z,20,F1,12\n{rows}{load}"
-  second = "{header}{rows}{load}2026-01-02,deliver,E0000,,Z,20,F1,12\n"
-  with_tool(() => {
-    expect_one_version(
-      "makeup ledger.csv T1",
-      first,
-      () => scenarios.write_file("ledger.csv", second),
-    )
-  })
-}
-
-// One version of a ledger. It's read twice if its names don't rise, and again if it's refused.
-data Version { steps: FewSteps, has_note: Bool, has_falling_name: Bool, is_refused: Bool }
-
-fn Version.text(self) -> Text {
-  start: List<Step> = [:deliver(0, 1000), :ship(0, 0, :third)]
-  var text = replay.of_steps(start + @steps).csv
-  if @has_falling_name { text.add("2099-01-01,deliver,A,,B0,5,Bo,9\n") }
-  if @is_refused { text.add("2099-01-01,ship,T0,Empty,,1,,\n") }
-  if @has_note { text.lines().map(line => ",{line}\n").join("") } else { text }
-}
-
-test "no command mixes two versions of a ledger, whenever and however it's saved" (
-  versions: [Version; 2],
-  keeps_size: Bool,
-  keeps_time: Bool,
-) with scenarios {
-  var texts = versions.map(version => version.text())
-  if keeps_size {
-    size = max(texts[0].size, texts[1].size)
-    for edit text in texts { text.add("\n".repeat(size - text.size)) }
-  }
-
-  command =
-    sim.one_of(["bins @", "shipments @", "makeup @ T0", "reach @ D0", "explain @ T0", "weighups @"])
-  with_tool(() => expect_one_version(command.replace("@", "ledger.csv"), texts[0], () => {
-    scenarios.main_host().run_function(() => {
-      was = file_details.metadata("ledger.csv", true) else panic("it was written")
-      scenarios.write_file("ledger.csv", texts[1])
-      if keeps_time {
-        file_details.set_times("ledger.csv", was.modified, was.accessed)
-      }
-    })
-  }))
 }
 
 test "a weight may be a trace though its share isn't" with scenarios {

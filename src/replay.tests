@@ -40,6 +40,9 @@ pub type Step =
   | weighup(bin: Few, Reading)
   | next_day
 
+// For a test that runs the whole command many times.
+pub type FewSteps = List<Step> where it.size <= 12
+
 // Starting with grain in two bins lets more of a test's generated steps do something. The longer
 // starts also give it a train or two to ask about.
 pub const stock: List<Step> = [:deliver(0, 1000), :deliver(1, 77)]
