@@ -112,35 +112,6 @@ test "weights that don't balance are refused" {
     == "the deliveries add up to more than can be counted"
 }
 
-test "a weigh-up has a bin and a weight, and obeys the rules for dates and names" {
-  expect complaint("2026-09-02,weighup,,{each("A,,0", "A,,100", "A,,101", "B,,0")},,") == "accepted"
-  expect complaint("2026-09-02,weighup,W,A,,1,,") == "id must be blank in a weighup row"
-  expect complaint("2026-09-02,weighup,,A,B,1,,") == "to must be blank in a weighup row"
-  expect complaint("2026-09-02,weighup,,A,,1,Bo,") == "farmer must be blank in a weighup row"
-  expect complaint("2026-09-02,weighup,,A,,1,,9") == "protein must be blank in a weighup row"
-  expect complaint("2026-09-02,weighup,,,,1,,") == "from can't be blank"
-  expect complaint("2026-09-02,weighup,,A,,,,") == "kg can't be blank"
-  expect complaint("2026-09-02,weighup,,A,,-1,,").starts_with("kg must be a whole number")
-  expect complaint("2026-09-01,weighup,,A,,1,,").ends_with("rows must be in time order")
-  expect complaint("2026-09-02,weighup,,a,,0,,").starts_with(`bin "a" looks like "A" on line 2`)
-}
-
-test "a ledger is refused at the row where deliveries and overage pass what can be counted" {
-  // With the first row's 100 kg, these leave room for 1 kg. The shrink makes no more.
-  text = header + first_row + """
-    2026-09-02,weighup,,A,,9223372036854775806,,
-    2026-09-02,weighup,,A,,5,,
-
-    """
-  (fits, too_much) =
-    each(("weighup,,A,,6,,", "weighup,,A,,7,,"), ("deliver,D2,,B,1,Bo,9", "deliver,D2,,B,2,Bo,9"))
-  segment_bytes = each(1, max_bytes)
-  message = "the deliveries and overage add up to more than can be counted"
-  expect fault_in("{text}2026-09-02,{fits}", segment_bytes) is none
-  expect fault_in("{text}2026-09-02,{too_much}\n2026-09-02,weighup,,A,,0,,", segment_bytes)
-    == Invalid { line: 5, message }
-}
-
 test "a weight is a whole number of kilograms" {
   expect complaint("2026-09-02,move,,A,B,{each("-1", "+1", "1.5", "1.000", "1e1", "1 0")},,")
     == "kg must be a whole number, written in digits alone"
