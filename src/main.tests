@@ -2,7 +2,7 @@
 import server/scenarios { CommandResult, run_command, start_command }
 import ./commands { expect_refused, expect_report, with_tool }
 import ./kept
-import ./samples { harvest, header }
+import ./samples { harvest, header, two_bins }
 
 test "explain refuses a question that has no answer" with scenarios {
   with_tool(() => {
@@ -108,21 +108,6 @@ test "a quoted cell may have commas and doubled quotes" with scenarios {
         """,
     }
   })
-}
-
-const two_bins = """
-  2026-09-01,deliver,D1,,A,1000,Ames,12
-  2026-09-01,deliver,D2,,B,1000,Cho,12
-  2026-09-02,ship,T1,A,,500,,
-
-  """
-
-test "a train or a farmer can't be nameless" with scenarios {
-  (row, complaint) = each(
-    ("2026-09-02,ship,\u{200b},B,,500,,", "line 5: id can't be blank"),
-    ("2026-09-03,deliver,D3,,A,500,\u{200e} \u{3164},12", "line 5: farmer can't be blank"),
-  )
-  expect_refused("{header}{two_bins}{row}\n", complaint)
 }
 
 const write_it_out = "has no letter or digit; write the name out"
@@ -295,27 +280,6 @@ test "a reader that goes away ends the tool with 141" with scenarios {
     process.close_output()
     expect process.wait_for_exit(1m) == 141
   })
-}
-
-test "a line that looks empty is skipped" with scenarios {
-  expect_report(
-    "{header} \n2026-09-01,deliver,D1,\u{200b},A,3000,Ames,12\n\t\n\"\"\n,,,\n"
-      + "2026-09-01,deliver,D2,,A,1000,Cho,14\n,,,,,,,,,,\n\u{200e},,,,,,,\n\u{ad},\u{2063}\n"
-      + "2026-09-02,ship,T1,A,,2000,\u{200e},\n \n",
-    "makeup ledger.csv T1",
-    """
-      delivery  farmer  protein        kg     share
-      D1        Ames     12.00%  1500.000  75.0000%
-      D2        Cho      14.00%   500.000  25.0000%
-      """,
-  )
-}
-
-test "a skipped line still counts, and a short row that isn't blank is refused" with scenarios {
-  expect_refused(
-    "{header}{two_bins} \n,,,\n,,B\n",
-    "line 7: a row has a different number of cells than the header",
-  )
 }
 
 test "an untidy export with names that fall gets its report" with scenarios {
