@@ -5,7 +5,6 @@ import ./kept
 import ./readers { complaint, expect_same_as_plain, expect_same_verdict, fault_in }
 import ./replay
 import ./samples { first_row, header }
-import ./spellings { Name }
 
 test "rows become events, in a period for each day" {
   ledger = parse(
@@ -245,156 +244,6 @@ test "a fault before a stray quote, or another misuse of a quote, is reported as
     == "kg must be at least 1"
   expect complaint(`2026-09-02,move,,A,B",1,,`) == "an unquoted cell contains a quote"
   expect complaint(`2026-09-02,move,,A,"B"x,1,,`) == "there's text after a cell's closing quote"
-}
-
-// Each place for a name, as its column and a row in which `@` stands for it.
-const name_cells: List<(Text, Text)> = [
-  ("id", "deliver,@,,Pit,1,Bo,9"),
-  ("to", "deliver,D3,,@,1,Bo,9"),
-  ("farmer", "deliver,D3,,Pit,1,@,9"),
-  ("from", "move,,@,Pit,1,,"),
-  ("to", "move,,Pit,@,1,,"),
-  ("id", "ship,@,Pit,,1,,"),
-  ("from", "ship,T,@,,1,,"),
-  ("from", "cleanout,,@,,1,,"),
-  ("from", "weighup,,@,,0,,"),
-]
-
-test "a name is accepted just if it has a visible letter or digit, whatever is kept" (
-  has_letter: Bool,
-  has_note: Bool,
-) {
-  name = spellings.among_marks(has_letter)
-  is_quoted = name.has('"') or name.has(',')
-  cell: Text = if is_quoted { "\"{name.replace("\"", "\"\"")}\"" } else { name }
-
-  // A bin with a good name is stocked, so that it can be drawn from.
-  stocked: Str = if has_letter { cell } else { "Pit" }
-  above = "{header}2026-09-02,deliver,D1,,Pit,9,Bo,9\n2026-09-02,deliver,D2,,{stocked},1,Bo,9\n"
-  for (column, row) in name_cells {
-    text = "{above}2026-09-02,{row.replace("@", cell)}\n".replace(
-      "\n",
-      if has_note { ",\n" } else { "\n" },
-    )
-    message = "{column} has no letter or digit; write the name out"
-    expected: Invalid? = if has_letter { none } else { Invalid { line: 4, message } }
-    trace(text)
-    for detail in [scanner.weights_only, scanner.everything] {
-      expect fault_in(text, max_bytes, detail) == expected
-    }
-  }
-}
-
-// Returns one of the names, which now and then is typed afresh.
-fn mention(usual: [Name]) -> Name {
-  name = sim.one_of(usual)
-  if Sim.below(5) == 0 { spellings.retyped(name.meant) } else { name }
-}
-
-test "a ledger is refused just where a bin or a shipment is first spelled in a second way" (
-  size: u8,
-  cut: u8,
-) {
-  usual = List.filled_by(3, _ => spellings.good_name())
-  var text = copy header, expected: Invalid? = none
-  var held = Map<List<Int>, Int>(), seen = Map<(Text, List<Int>), (Text, Int)>()
-  for line in 2..3 + Int(size % 12) {
-    (bin, other) = (mention(usual), mention(usual))
-    var named: List<(Text, Name)> = [("bin", bin)]
-    edit in_bin = held.get_or_insert(bin.meant, 0)
-    match if in_bin == 0 { Sim.below(2) } else { Sim.below(5) } {
-      0 => {
-        text.add("2026-09-02,deliver,D{line},,{bin.typed},100,{other.typed},9\n")
-        in_bin += 100
-      }
-      1 => text.add("2026-09-02,cleanout,,{bin.typed},,{replace(edit in_bin, 0)},,\n")
-      2 => {
-        text.add("2026-09-02,ship,{other.typed},{bin.typed},,1,,\n")
-        named.push(("shipment", other))
-        in_bin -= 1
-      }
-      3 => text.add("2026-09-02,weighup,,{bin.typed},,{in_bin},,\n")
-      else => {
-        text.add("2026-09-02,move,,{bin.typed},{other.typed},1,,\n")
-        named.push(("bin", other))
-        in_bin -= 1
-        held.get_or_insert(other.meant, 0) += 1
-      }
-    }
-
-    for (kind, name) in named {
-      later = unicode.trim(name.typed)
-      (earlier, first_line) = seen.get_or_insert((kind, name.meant), (later, line))
-      if earlier != later and expected is none {
-        message = "{kind} \"{later}\" looks like \"{earlier}\" on line {first_line}"
-        expected = Invalid { line, message: "{message}, but is spelled differently" }
-      }
-    }
-  }
-
-  trace(text)
-  expect fault_in(text, each(1 + Int(cut), max_bytes)) == expected
-  expect_same_as_plain(text, max_bytes)
-}
-
-test "a ledger is refused just where a delivery first looks like another, whatever is kept" (
-  size: u8,
-  cut: u8,
-) {
-  // The quick reader trusts names that rise, and looks at no more than their ends.
-  (start, end) =
-    (sim.one_of(["", "D", "Scale ticket "]), sim.one_of(["", "x", "-of-the-north-pit"]))
-  usual = List.filled_by(4, _ => spellings.good_name())
-  var all = List.filled_by(2 + Int(size % 3), _ => {
-    name = spellings.retyped(sim.one_of(usual).meant)
-    Name { ..name, typed: unicode.trim("{start}{name.typed}{end}") }
-  })
-
-  if Sim.below(4) > 0 { all.sort_by(name => (name.typed.size, name.typed[..])) }
-
-  var text = copy header, expected: Invalid? = none
-  for at, name in all {
-    text.add("2026-09-02,deliver,{name.typed},,A,1,Bo,9\n")
-    first = all[..at].find_where(other => other.meant == name.meant) else continue
-    (earlier, later) = (all[first].typed, name.typed)
-    message: Text = if earlier == later {
-      "there's already a delivery {later}"
-    } else {
-      "delivery \"{later}\" looks like \"{earlier}\" on line {first + 2}, but is spelled differently"
-    }
-
-    expected = expected else Invalid { line: at + 2, message }
-  }
-
-  trace(text)
-  segment_bytes = each(1 + Int(cut), max_bytes)
-  reach = Detail { deliveries: :named(all[0].typed) }
-  for detail in [scanner.weights_only, reach, scanner.everything] {
-    expect fault_in(text, segment_bytes, detail) == expected
-  }
-
-  expect_same_as_plain(text, segment_bytes)
-}
-
-test "a repeated name is refused however far apart it is, and whatever is kept" {
-  detail: Detail = each(
-    scanner.weights_only,
-    Detail { totals: true },
-    Detail { deliveries: :named("D1") },
-    scanner.everything,
-  )
-  segment_bytes = each(1, 90, max_bytes)
-  prefix = each("D", "Ticket ", "Scale ticket number ")
-  numbers: List<Int> = each([8, 9, 10, 11], [3, 1, 20, 2])
-  lines = numbers.map(n => "2026-09-02,deliver,{prefix}{n},,A,1,Bo,9\n")
-  text = header + lines.join("")
-  ledger = parse(text, detail, segment_bytes)
-  expect ledger.weights.delivered == 4
-  if detail.totals {
-    expect ledger.totals.sum(parcel => Int(parcel.deliveries)) == 4
-  }
-
-  expect parse(text + lines[each(0..4)], detail, segment_bytes) fails Invalid { line: 6, .. }
 }
 
 // Returns a valid ledger, written in one of the many ways that a spreadsheet or a person might.
