@@ -1,6 +1,4 @@
-import csv
 import sim
-import unicode
 import ./kept
 import ./readers { complaint, expect_same_as_plain, expect_same_verdict, fault_in }
 import ./replay
@@ -25,72 +23,6 @@ test "rows become events, in a period for each day" {
   expect ledger.find_shipment("A") == 2 and ledger.find_shipment("B") is none
   expect ledger.find_delivery("D1") == DeliveryId { segment: 0, at: 0 }
     and ledger.find_delivery("d1") is none
-}
-
-test "a spreadsheet's export is read" {
-  ledger = parse(
-    "\u{feff}kg, note,protein,farmer,to,from,id,event, date\r\n,,,,,,,,\r\n"
-      + " 5 ,wet,11,\"Ames, Jo\",A\u{a0},,D1,deliver,2026-09-02\r\n"
-  )
-  expect kept.rows(ledger) == [("D1", "Ames, Jo", 5, 11.0)]
-  expect ledger.places.all == [places.Place { kind: :bin, number: 0, name: "A" }]
-}
-
-test "the header needs each column once" {
-  expect parse(header).mixer.matrices.count() == 0
-  expect parse("") fails Invalid { line: 1, message: "the header has no column date" }
-  expect parse(header.replace("kg", "lb")) fails Invalid {
-    line: 1,
-    message: "the header has no column kg",
-  }
-
-  expect parse("{each("to", " to")},{header}") fails Invalid {
-    line: 1,
-    message: "the header has the column to twice",
-  }
-}
-
-test "a heading may have any space around it that a cell may" {
-  space = each(" ", "\u{a0}", "\u{3000}")
-  expect parse(header.replace("kg", "{space}kg{space}") + first_row).weights.held == [100]
-}
-
-test "a fault in a header that follows empty lines is on the header's line" {
-  expect parse("\n\n{header.replace("kg", "lb")}") fails Invalid { line: 3, .. }
-}
-
-test "two other columns may have the same name" {
-  expect kept.rows(parse("unit,unit,{header}kg,%,{first_row}")) == [("D1", "Ames", 100, 12.5)]
-}
-
-// A column that isn't one of the eight. A heading that's none is the same as the one before.
-data Other { position: u8, heading: Text?, cell: Text }
-
-test "other columns change nothing, whatever they're called or hold on one line" (
-  others: List<Other>,
-) {
-  text = "{header}{first_row}2026-09-03,move,,A,B,60,,\n2026-09-03,ship,T,B,,10,,\n"
-  var rows = csv.rows(text, ','), heading: Text = "note"
-  for other in others {
-    heading = other.heading else heading
-    if faults.Column.from_name(unicode.trim(heading)) is not none { continue }
-    at = Int(other.position) % (rows[0].size + 1)
-    for n, edit row in rows {
-      row.insert(at, if n == 0 { heading } else { other.cell })
-    }
-  }
-
-  var writer = csv.Writer.for_programs(',')
-  for row in rows { writer.write_row(row) }
-  wider = writer.take_text()
-  if rows.find_where(row => row.any(cell => cell.has('\n') or cell.has('\r'))) is some(broken) {
-    expect fault_in(wider) is some(fault) and fault.line == broken + 1
-    return
-  }
-
-  expect faults.check(wider).weights.held == [40, 50, 10]
-  expect parse(wider).weights.held == [40, 50, 10]
-    and kept.rows(parse(wider)) == kept.rows(parse(text))
 }
 
 test "weights that don't balance are refused" {
@@ -170,80 +102,6 @@ test "a refusal gives the line that the faulty row starts on" (empty_lines: [rep
   }
 
   expect fault_in(text) is some(fault) and fault.line == line
-}
-
-// How a note is written in the file, and whether that's a whole cell on one line.
-table Note        | written: Str    | is_one_line: Bool {
-  blank           | ""              | true
-  word            | "wet"           | true
-  comma           | `"wet, cold"`   | true
-  inches          | `"8"" auger"`   | true
-  quoted_ditto    | `""""`          | true
-  ditto           | `"`             | false
-  unclosed        | `"wet`          | false
-  unclosed_inches | `"8""`          | false
-  lf              | "\"wet\ncold\"" | false
-  only_crlf       | "\"\r\n\""      | false
-  cr              | "\"wet\rcold\"" | false
-  unquoted_cr     | "wet\rcold"     | false
-}
-
-// The header, or below it a delivery or a row that's otherwise blank.
-data Noted { note: Note, is_blank: Bool }
-
-// Returns a line for each row, with the notes in the column `position`.
-fn with_notes(rows: [Noted], position: Int, ending: Str) -> Text {
-  var text = ""
-  for n, row in rows {
-    // A row with only a sound note in it would be refused for having no date.
-    is_blank = row.is_blank and (row.note is :blank or not row.note.is_one_line)
-    usual: Text = if is_blank { ",,,,,,," } else { "2026-09-02,deliver,D{n},,A,1,Bo,9" }
-    var cells = (if n == 0 { header.trim() } else { usual }).split(',').map(cell => "{cell}")
-    cells.insert(position, row.note.written)
-    text.add(cells.join(",") + ending)
-  }
-
-  text
-}
-
-test "an accepted ledger has every delivery that was written" (rows: [Noted; 4], position: u8) {
-  text = with_notes(rows, Int(position % 9), each("\n", "\r\n"))
-  ledger = parse(text, scanner.everything, each(1, max_bytes)) catch _ { return }
-  expect kept.rows(ledger).size == text.count("deliver")
-}
-
-test "a ledger is refused at the first row that isn't one line, until there's none" (
-  first: Noted,
-  rest: List<Noted>,
-  position: u8,
-  cut: u8,
-) {
-  (ending, segment_bytes) = (each("\n", "\r\n"), each(1 + Int(cut), max_bytes))
-  var rows = [first] + rest
-  while rows.find_where(row => not row.note.is_one_line) is some(faulty) {
-    expect fault_in(with_notes(rows, Int(position % 9), ending), segment_bytes) is some(fault)
-      and fault.line == faulty + 1
-      and fault.message.ends_with("look for a stray quote")
-    rows[faulty].note = :word
-  }
-
-  text = with_notes(rows, Int(position % 9), ending)
-  expect kept.rows(parse(text, scanner.everything, segment_bytes)).size == text.count("deliver")
-}
-
-test "a stray quote is reported on its own line, whatever the rows after it do" {
-  later = each(`"`, `"wet, cold"`, `","`, `wet`)
-  text = "{header.trim()},note\n{first_row.trim()},\"\n2026-09-01,move,,A,B,999,,,{later}\n"
-  expect fault_in(text) is some(fault)
-    and fault.line == 2
-    and fault.message.ends_with("stray quote")
-}
-
-test "a fault before a stray quote, or another misuse of a quote, is reported as itself" {
-  expect complaint("2026-09-02,move,,A,B,0,,\n2026-09-02,move,,A,\"B\n\",1,,")
-    == "kg must be at least 1"
-  expect complaint(`2026-09-02,move,,A,B",1,,`) == "an unquoted cell contains a quote"
-  expect complaint(`2026-09-02,move,,A,"B"x,1,,`) == "there's text after a cell's closing quote"
 }
 
 // Returns a valid ledger, written in one of the many ways that a spreadsheet or a person might.

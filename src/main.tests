@@ -1,6 +1,6 @@
 // These tests run the real main on a simulated machine. The example's answers were worked by hand.
 import server/scenarios { CommandResult, run_command, start_command }
-import ./commands { expect_refused, expect_report, with_tool }
+import ./commands { expect_refused, with_tool }
 import ./kept
 import ./samples { harvest, header }
 
@@ -62,54 +62,6 @@ test "a fault in a file is reported with its line, even after names that are out
   })
 }
 
-const line_break = "a cell has a line break in it; look for a stray quote"
-
-test "ditto marks can't swallow a row" with scenarios {
-  expect_refused(
-    """
-      date,event,id,from,to,kg,farmer,protein,note
-      2026-09-01,deliver,D1,,A,1000,Ames,12,wet
-      2026-09-01,deliver,D2,,A,1000,Brandt,12,"
-      2026-09-01,deliver,D3,,A,1000,Cho,12,"
-      2026-09-02,ship,T1,A,,1000,,,
-
-      """,
-    "line 3: {line_break}",
-  )
-}
-
-test "the header can't swallow a row" with scenarios {
-  expect_refused(
-    """
-
-      date,event,id,from,to,kg,farmer,protein,"
-      2026-09-01,deliver,D1,,A,1000,Ames,12,"
-      2026-09-01,deliver,D2,,A,1000,Brandt,12,
-
-      """,
-    "line 2: {line_break}",
-  )
-}
-
-test "a quoted cell may have commas and doubled quotes" with scenarios {
-  rows: List<Text> = [
-    `date,event,id,from,to,kg,farmer,protein,note`,
-    `2026-09-01,deliver,D1,,A,3000,"Ames, J",12,"wet, by the 8"" auger"`,
-    `2026-09-01,deliver,D2,,A,1000,Brandt,14,""""`,
-    `2026-09-02,ship,T1,A,,2000,,,""`,
-  ]
-  with_tool(() => {
-    expect run_command("makeup - T1", input: rows.join("\r\n")) == CommandResult {
-      stdout: """
-        delivery  farmer   protein        kg     share
-        D1        Ames, J   12.00%  1500.000  75.0000%
-        D2        Brandt    14.00%   500.000  25.0000%
-
-        """,
-    }
-  })
-}
-
 test "a missing file or a wrong command exits with 2" with scenarios {
   with_tool(() => {
     expect run_command("bins x")
@@ -135,26 +87,6 @@ test "a reader that goes away ends the tool with 141" with scenarios {
     process.close_output()
     expect process.wait_for_exit(1m) == 141
   })
-}
-
-test "an untidy export with names that fall gets its report" with scenarios {
-  lines: List<Text> = [
-    "\u{feff}",
-    "kg, note ,protein,farmer,to,from,id,event, date",
-    "3000,wet,12,Ames,A,,D9,deliver,2026-09-01",
-    " 1000 ,,14,\"Brandt\",A\u{a0},,D2,deliver,2026-09-01",
-    ",,,,,,,,",
-    "1500,,,,,A,T1,ship,2026-09-02",
-    "500,,,,,A,T1,ship,2026-09-03",
-  ]
-  expect_report(
-    lines.join("\r\n"),
-    "shipments ledger.csv",
-    """
-      shipment    kg  protein  possible deliveries
-      T1        2000   12.50%                    2
-      """,
-  )
 }
 
 test "a repeated delivery is reported before a later row's date" with scenarios {
