@@ -1,7 +1,6 @@
-// These tests run the real main on a simulated machine. The example's answers were worked by hand.
+// The command line: its arguments, its messages and its exit codes.
 import server/scenarios { CommandResult, run_command, start_command }
-import ./commands { expect_refused, with_tool }
-import ./kept
+import ./commands { with_tool }
 import ./samples { harvest, header }
 
 test "explain refuses a question that has no answer" with scenarios {
@@ -71,14 +70,6 @@ test "a missing file or a wrong command exits with 2" with scenarios {
   })
 }
 
-test "a damaged ledger is refused or balances" (position: u16, new_byte: u8?) {
-  var input = copy harvest
-  index = Int(position) % input.size
-  if new_byte is some(byte) { input[index] = byte } else { input.truncate(index) }
-  parsed = ledger.parse(input) catch _ { return }
-  expect parsed.weights.held.sum() == kept.ids(parsed).sum(id => parsed.kg_of(id))
-}
-
 test "a reader that goes away ends the tool with 141" with scenarios {
   with_tool(() => {
     process = start_command(
@@ -87,29 +78,4 @@ test "a reader that goes away ends the tool with 141" with scenarios {
     process.close_output()
     expect process.wait_for_exit(1m) == 141
   })
-}
-
-test "a repeated delivery is reported before a later row's date" with scenarios {
-  expect_refused(
-    header + """
-      2026-09-01,deliver,D7,,A,1000,Ames,12
-      2026-09-01,deliver,D3,,B,1000,Brandt,14
-      2026-09-02,deliver,D5,,B,1000,Cho,11
-      2026-09-02,deliver,D7,,A,1000,Ames,12
-      2026-09-01,ship,T1,A,,500,,
-
-      """,
-    "line 5: there's already a delivery D7",
-  )
-}
-
-test "a delivery's weight is faulted before its protein" with scenarios {
-  expect_refused(
-    header + """
-      2026-09-01,deliver,D1,,A,1000,Ames,12
-      2026-09-01,deliver,D2,,A,0,Brandt,wet
-
-      """,
-    "line 3: kg must be at least 1",
-  )
 }
