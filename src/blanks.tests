@@ -5,7 +5,7 @@ import ./commands { expect_refused, expect_report }
 import ./faults { Invalid }
 import ./kept
 import ./ledger { parse }
-import ./readers { complaint, expect_same_as_plain, expect_same_verdict, fault_in, weighed }
+import ./readers { expect_same_as_plain, expect_same_verdict, fault_in, weighed }
 import ./replay
 import ./samples { first_row, header, two_bins }
 import ./scanner

@@ -5,7 +5,7 @@ import server/scenarios { CommandResult, run_command }
 import ./commands { expect_refused, with_tool }
 import ./faults { Invalid }
 import ./ledger { parse }
-import ./readers { complaint, expect_same_as_plain, fault_in }
+import ./readers { expect_same_as_plain, fault_in }
 import ./samples { header, two_bins }
 import ./scanner { Detail }
 import ./segment { max_bytes }

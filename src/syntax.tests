@@ -6,11 +6,11 @@ import ./commands { expect_refused, expect_report, with_tool }
 import ./faults { Invalid }
 import ./kept
 import ./ledger { parse }
+import ./places
 import ./readers { complaint, fault_in }
 import ./samples { first_row, header }
 import ./scanner
 import ./segment { max_bytes }
-import ./places
 
 test "the header needs each column once" {
   expect parse(header).mixer.matrices.count() == 0
