@@ -7,6 +7,8 @@ import os
 import subprocess
 import time
 
+HEADER = "date,event,id,from,to,kg,farmer,protein\n"
+
 
 @dataclasses.dataclass
 class Lot:
@@ -46,7 +48,7 @@ class Elevator:
         self.bins, self.shipments = [Lot() for _ in range(bin_count)], collections.defaultdict(Lot)
         self.suspect, self.delivery_count = suspect, 0
         self.weighups = []
-        self.rows = ["date,event,id,from,to,kg,farmer,protein\n"]
+        self.rows = [HEADER]
 
     def deliver(self, date, to, kg, farmer, protein):
         n = self.delivery_count

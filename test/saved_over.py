@@ -8,12 +8,13 @@ import signal
 import subprocess
 import time
 
-HEADER = b"date,event,id,from,to,kg,farmer,protein\n"
+from elevator import HEADER
+
 SKIPPED = b"\n"
 
 
 def version(kg):
-    return SKIPPED + HEADER + b"".join(
+    return SKIPPED + HEADER.encode() + b"".join(
         b"2026-01-01,deliver,D%07d,,A,%d,F1,12.0\n" % (n, kg) for n in range(1_000_000))
 
 
