@@ -3,8 +3,9 @@
 import csv
 import time
 import unicode
-import ./look_alikes { Look, looks_blank }
+import ./look_alikes { Look }
 import ./places { Places }
+import ./visible { has_letter_or_digit, looks_blank }
 import ./weights { Event, Kg, Load, ParcelId, PlaceId, Refusal, Weights }
 
 // What the rows so far add up to.
@@ -123,7 +124,7 @@ fn Row.required(self, column: Column) -> Str {
 
 fn Row.name(self, column: Column) -> Str {
   name = @required(column)
-  if not look_alikes.has_letter_or_digit(name) {
+  if not has_letter_or_digit(name) {
     fail @invalid("{column.name} has no letter or digit; write the name out")
   }
 

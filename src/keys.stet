@@ -6,6 +6,7 @@
 import unicode
 import ./look_alikes
 import ./names { Span }
+import ./visible { is_visible_ascii }
 
 // The last 16 bytes of a key, as a number. Tickets are usually numbered in order, and while these
 // keep rising, no two names can look alike.
@@ -22,9 +23,6 @@ pub type Keys {
 
 pub fn Keys.new() -> Keys { Keys {} }
 
-// A plain byte is its own key, apart from capitals.
-inline fn is_plain(byte: u8) -> Bool { byte is '!'..='~' }
-
 pub fn Keys.of(edit self, name: [u8]) -> edit [u8] {
   @key.grow_to(name.size, 0)
   var at = 0, size = 0
@@ -32,10 +30,12 @@ pub fn Keys.of(edit self, name: [u8]) -> edit [u8] {
     byte = name[at]
     if byte < 0x80 {
       @key[size] = byte.lower_ascii()
-      if is_plain(byte) { size += 1 }
+      if is_visible_ascii(byte) { size += 1 }
       at += 1
     } else {
-      run = name[at..at + (name[at..].find_where(next => is_plain(next)) else name.size - at)]
+      run = name[
+        at..at + (name[at..].find_where(next => is_visible_ascii(next)) else name.size - at)
+      ]
       run_key = @runs.get_or_insert_by(run, () => slow_key(run))
       @key.grow_to(size + run_key.size + name.size, 0)
       @key[size..size + run_key.size].copy_from(run_key)

@@ -82,7 +82,7 @@ inline fn put_names(
 ) {
   delivery = kept.all[at]
   name_word = delivery.name.load_le64(0)
-  if table.is_plain_word(name_word) {
+  if table.is_printable_word(name_word) {
     page.put_word(line, name_word)
   } else {
     page.put_name(line, kept.name(at))
@@ -120,7 +120,7 @@ fn Survey.of(report: Report, kept: Deliveries) -> Survey {
     has_farmer[delivery.farmer] = true
 
     // A name that fits in a word is no wider than its heading.
-    if not table.is_plain_word(delivery.name.load_le64(0)) {
+    if not table.is_printable_word(delivery.name.load_le64(0)) {
       name_width = max(name_width, table.width_of(kept.name(u16(at))))
     }
   }

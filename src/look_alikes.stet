@@ -1,10 +1,11 @@
-// Reads cells as a person sees them. It finds names that would be taken for the same, so that one
-// bin, train or delivery can't become two.
+// Finds names that a person would take for the same, so that one bin, train or delivery can't
+// become two.
 import parallel
 import unicode
 import sorted/numbers
 import ./names
 import ./places { Place, PlaceKind }
+import ./visible { is_unseen }
 
 // Two places look alike if they have the same Look.
 pub data Look { kind: PlaceKind, key: Text }
@@ -20,28 +21,12 @@ pub fn key(name: Str) -> Text {
   if name.bytes.all(byte => byte is '!'..='~') { return name.lower_ascii() }
 
   // These go first, since one may stand between a letter and its accent.
-  var visible = ""
+  var seen = ""
   for c in name.chars {
-    if not is_unseen(c) { visible.push_char(c) }
+    if not is_unseen(c) { seen.push_char(c) }
   }
 
-  unicode.name_key(visible)
-}
-
-// Whether a cell is blank. `Str.is_blank` won't do, since it knows few of the invisible characters.
-pub fn looks_blank(cell: Str) -> Bool { cell.chars.all(c => is_unseen(c)) }
-
-// Whether a cell can be a name, and not just a mark such as `"` that stands for the name above.
-pub fn has_letter_or_digit(cell: Str) -> Bool {
-  cell.chars.any(c => (unicode.is_letter(c) or is_number(c)) and not is_unseen(c))
-}
-
-fn is_number(c: Char) -> Bool {
-  unicode.category(c) is :decimal_number | :letter_number | :other_number
-}
-
-fn is_unseen(c: Char) -> Bool {
-  c.is_space() or unicode.category(c) is :control or unicode.is_default_ignorable(c)
+  unicode.name_key(seen)
 }
 
 // Whether no two bins look alike, and no two shipments.

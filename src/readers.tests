@@ -4,11 +4,11 @@ import unicode
 import ./faults { Invalid }
 import ./kept
 import ./ledger { parse }
-import ./look_alikes
 import ./places { Places }
 import ./samples { first_row, header }
 import ./scanner { Detail }
 import ./segment { max_bytes }
+import ./visible
 import ./weights { Weights }
 
 // Returns the fault that a ledger is refused for, if it is.
@@ -60,7 +60,7 @@ pub fn expect_same_as_plain(bytes: [u8], segment_bytes: Size) {
   var listed = List<(Text, Text, Int, F64)>()
   for row in all[1..] {
     if row.size != all[0].size {
-      expect row.all(cell => look_alikes.looks_blank(cell))
+      expect row.all(cell => visible.looks_blank(cell))
       continue
     }
 

@@ -11,10 +11,10 @@ import unicode
 import ./deliveries { Deliveries }
 import ./faults { Action }
 import ./keys { Keys, Serial }
-import ./look_alikes
 import ./names { Names, Span, margin }
 import ./rows { Block, Cells }
 import ./segment { Refused, Segment }
+import ./visible { is_visible_ascii }
 import ./weights { Kg, Load }
 
 // What a command needs besides the weights. `totals` are each parcel's protein and deliveries.
@@ -240,7 +240,7 @@ inline fn require_name(text: [u8], cell: Span) fails Refused {
     return
   }
 
-  if not look_alikes.has_letter_or_digit(text_of(text, cell)) { fail Refused {} }
+  if not visible.has_letter_or_digit(text_of(text, cell)) { fail Refused {} }
 }
 
 inline fn is_alphanumeric(byte: u8) -> Bool { byte.is_letter() or byte.is_digit() }
@@ -253,13 +253,16 @@ inline fn require_blank(text: [u8], cell: Span) fails Refused {
 // Nothing is left of a blank cell.
 inline fn trimmed(text: [u8], cell: Span) -> Span {
   bytes = cell.of(text)
-  if bytes.size > 0 and bytes[0] is '!'..='~' and bytes[bytes.size - 1] is '!'..='~' { return cell }
+  if bytes.size > 0 and is_visible_ascii(bytes[0]) and is_visible_ascii(bytes[bytes.size - 1]) {
+    return cell
+  }
+
   trimmed_slowly(text, cell)
 }
 
 fn trimmed_slowly(text: [u8], cell: Span) -> Span {
   (spaces, rest) = unicode.split_prefix_where(text_of(text, cell), c => c.is_space())
-  size = if look_alikes.looks_blank(rest) { 0 } else { unicode.trim(rest).size }
+  size = if visible.looks_blank(rest) { 0 } else { unicode.trim(rest).size }
   Span { start: cell.start + spaces.size, size }
 }
 

@@ -16,24 +16,25 @@ pub fn printed(name: Str) -> Printed {
   Printed { width: unicode.display_width(text), text }
 }
 
-inline fn is_plain(name: [u8]) -> Bool { name.all(byte => byte is ' '..='~') }
+inline fn is_printable_ascii(name: [u8]) -> Bool { name.all(byte => byte is ' '..='~') }
 
 // A short text is quickest to write as a word: a u64 that has its bytes, padded with spaces.
 pub const word_size = 8
 
 // Whether all of the word's bytes are printable ASCII.
-pub inline fn is_plain_word(word: u64) -> Bool {
+pub inline fn is_printable_word(word: u64) -> Bool {
   ones: u64 = 0x0101_0101_0101_0101
   ((word -% 0x20 * ones) | (word +% ones) | word) & (0x80 * ones) == 0
 }
 
 pub fn width_of(name: [u8]) -> Size {
-  if is_plain(name) { name.size } else { printed(text_of(name)).width }
+  if is_printable_ascii(name) { name.size } else { printed(text_of(name)).width }
 }
 
-// Returns the text padded with spaces to fill a word, or none if it's too long or isn't plain.
+// Returns the text padded with spaces to fill a word, or none if it's too long or isn't printable
+// ASCII.
 pub fn word_of(text: [u8], align: unicode.Align) -> u64? {
-  if text.size > word_size or not is_plain(text) { return none }
+  if text.size > word_size or not is_printable_ascii(text) { return none }
   var word = [u8(' '); word_size]
   start = if align is :right { word_size - text.size } else { 0 }
   for at, byte in text { word[start + at] = byte }
@@ -84,7 +85,7 @@ pub inline fn Page.put_right(edit self, end: Size, text: Str) {
 
 // Names have to be put in the order that they appear.
 pub fn Page.put_name(edit self, at: Size, name: [u8]) {
-  if is_plain(name) {
+  if is_printable_ascii(name) {
     @bytes[at..at + name.size].copy_from(name)
   } else {
     @splices.push(Splice { at, name: printed(text_of(name)) })

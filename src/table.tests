@@ -46,12 +46,12 @@ test "wide, joined, invisible and unsafe characters are too" {
   expect_as_formatted(odd[each(0..odd.size)], odd)
 }
 
-test "a word is plain if each of its bytes is" {
+test "a word is printable if each of its bytes is" {
   for at in 0..8 {
     for byte in 0..256 {
       var word = List.filled(8, if byte % 2 == 0 { u8(' ') } else { '~' })
       word[at] = u8(byte)
-      expect is_plain_word(word.load_le64(0)) == is_plain(word)
+      expect is_printable_word(word.load_le64(0)) == is_printable_ascii(word)
     }
   }
 }
