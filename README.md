@@ -167,7 +167,7 @@ is digits, with a point and one or two decimals if wanted, as in `--over 0.5`.
    For `--csv`, src/spreadsheet.stet rewrites the cells that the table would have.
 
 Once the whole file is read, src/look_alikes.stet compares the names of its bins and shipments.
-Deliveries are only compared (src/repeats.stet) if their simplified names (src/keys.stet) don't keep
+Deliveries are only compared (src/repeats.stet) if their simplified names (src/simplifier.stet) don't keep
 rising. If the quick reader refuses a ledger, a plain one (src/faults.stet) reads it again to say why.
 
 These times are for ten years of a large terminal (test/terminal.py) on four cores, with the output

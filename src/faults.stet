@@ -13,7 +13,7 @@ pub type Checked {
   pub readonly places: Places = Places.new(),
   pub readonly weights: Weights = Weights.new(),
   date: time.Date? = none,
-  deliveries: Map<Text, Spelling> = Map(),  // By the keys of their names.
+  deliveries: Map<Text, Spelling> = Map(),  // By their simplified names.
   spellings: Map<Look, Spelling> = Map(),
 }
 
@@ -206,7 +206,8 @@ fn Checked.read_event(edit self, row: Row) -> Event {
 
 fn Checked.add_delivery(edit self, row: Row) -> ParcelId {
   name = row.name(:id)
-  if @deliveries.put(look_alikes.key(name), Spelling { name, line: row.line }) is some(earlier) {
+  if @deliveries.put(look_alikes.simplified(name), Spelling { name, line: row.line })
+      is some(earlier) {
     if earlier.name == name { fail row.invalid("there's already a delivery {name}") }
     fail row.respelled("delivery", name, earlier)
   }

@@ -6,7 +6,7 @@ import time
 import ./deliveries { Deliveries, DeliveryId }
 import ./faults { Invalid }
 import ./history { Spot, Step, balances, delivered, findings, held, intake, overage, shrink }
-import ./keys { Serial }
+import ./simplifier { Serial }
 import ./look_alikes
 import ./merging { Merged }
 import ./mixing { Mixer }

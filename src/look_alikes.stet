@@ -1,5 +1,5 @@
 // Finds names that a person would take for the same, so that one bin, train or delivery can't
-// become two.
+// become two. The quick reader compares bins and shipments here, and deliveries in repeats.stet.
 import parallel
 import unicode
 import sorted/numbers
@@ -8,16 +8,20 @@ import ./places { Place, PlaceKind }
 import ./visible { is_unseen }
 
 // Two places look alike if they have the same Look.
-pub data Look { kind: PlaceKind, key: Text }
+pub data Look { kind: PlaceKind, form: Text }
 
 // Sweepings have none, since nobody types their names and two may share one.
 pub fn look_of(place: Place) -> Look? {
-  if place.kind is :sweepings { none } else { Look { kind: place.kind, key: key(place.name) } }
+  if place.kind is :sweepings {
+    none
+  } else {
+    Look { kind: place.kind, form: simplified(place.name) }
+  }
 }
 
-// Two names have the same key if they differ only in capitals, spaces, invisible characters and how
-// their accents are typed.
-pub fn key(name: Str) -> Text {
+// The plain rule. Two names have the same simplified form if they differ only in capitals, spaces,
+// invisible characters and how their accents are typed.
+pub fn simplified(name: Str) -> Text {
   if name.bytes.all(byte => byte is '!'..='~') { return name.lower_ascii() }
 
   // These go first, since one may stand between a letter and its accent.
@@ -34,7 +38,7 @@ pub spec fn are_distinct(all: [Place]) -> Bool {
   every j in 0..all.size {
     every i in 0..j {
       if all[i].kind == all[j].kind and all[j].kind is not :sweepings {
-        key(all[i].name) != key(all[j].name)
+        simplified(all[i].name) != simplified(all[j].name)
       }
     }
   }
@@ -56,7 +60,7 @@ pub fn has_pair(all: [Place]) -> Bool {
 
 fn hash_of(place: Place, id: Size) -> u64 {
   look = look_of(place) else return u64(id)
-  names.hash(look.key) ^ u64(Int(look.kind))
+  names.hash(look.form) ^ u64(Int(look.kind))
 }
 
 fn has_repeat(take hashes: List<u64>) -> Bool {

@@ -1,17 +1,17 @@
 import ./spellings
 
 test "just the spaces, controls and default-ignorable characters don't count" {
-  plain = key("T1")
+  plain = simplified("T1")
   for code in 0..0x11_0000 {
     c = Char.of(u32(code)) else continue
-    expect (key("T{c}1") == plain) == visible.is_listed(code)
+    expect (simplified("T{c}1") == plain) == visible.is_listed(code)
   }
 }
 
 test "two names look alike just if they were meant to be the same" (is_retyped: Bool) {
   first = spellings.any_name()
   second = if is_retyped { spellings.retyped(first.meant) } else { spellings.any_name() }
-  expect (key(first.typed) == key(second.typed)) == (first.meant == second.meant)
+  expect (simplified(first.typed) == simplified(second.typed)) == (first.meant == second.meant)
 }
 
 test "places that only share a hash don't look alike" {

@@ -25,11 +25,11 @@ pub inline fn Packed.push(edit self, name: [u8]) {
   @ends.push(@bytes.size)
 }
 
-// A name of up to this many bytes is its own key, with its size in the top byte. A longer one's key
-// is a hash with the top bit set. So no key is 0, which marks a free slot.
+// A name of up to this many bytes is its own tag, with its size in the top byte. A longer one's tag
+// is a hash with the top bit set. So no tag is 0, which marks a free slot.
 const short_size = 7
 
-data Slot { key: u64 = 0, number: Size = 0 }
+data Slot { tag: u64 = 0, number: Size = 0 }
 
 // Numbers names from 0, in the order that they're added. It's a hash table with linear probing.
 pub type Names {
@@ -46,7 +46,7 @@ const multiplier: u64 = 0x9e37_79b9_7f4a_7c15
 
 inline fn is_short(name: Span) -> Bool { 1 <= name.size <= short_size }
 
-inline fn key_of(text: [u8], name: Span) -> u64 {
+inline fn tag_of(text: [u8], name: Span) -> u64 {
   if not is_short(name) { return hash(name.of(text)) | (u64(1) << 63) }
   mask = (u64(1) << (8 * name.size)) - 1
   (text.load_le64(name.start) & mask) | (u64(name.size) << 56)
@@ -61,25 +61,25 @@ pub inline fn hash(name: [u8]) -> u64 {
 
 inline fn mixed(word: u64) -> u64 { (word *% multiplier) ^ word.mul_high(multiplier) }
 
-inline fn Names.first_slot(self, key: u64) -> Size { Size((key *% multiplier) >> @shift) }
+inline fn Names.first_slot(self, tag: u64) -> Size { Size((tag *% multiplier) >> @shift) }
 
 pub inline fn Names.find(self, text: [u8], name: Span) -> Size? {
   if is_short(name) {
-    key = key_of(text, name)
-    slot = @slots[@first_slot(key)]
-    if slot.key == key { return slot.number }
+    tag = tag_of(text, name)
+    slot = @slots[@first_slot(tag)]
+    if slot.tag == tag { return slot.number }
   }
 
   @search(text, name)
 }
 
 fn Names.search(self, text: [u8], name: Span) -> Size? {
-  key = key_of(text, name)
-  var at = @first_slot(key)
+  tag = tag_of(text, name)
+  var at = @first_slot(tag)
   loop {
     slot = @slots[at]
-    if slot.key == 0 { return none }
-    if slot.key == key and (is_short(name) or @all.get(slot.number) == name.of(text)) {
+    if slot.tag == 0 { return none }
+    if slot.tag == tag and (is_short(name) or @all.get(slot.number) == name.of(text)) {
       return slot.number
     }
 
@@ -97,7 +97,7 @@ pub fn Names.add(edit self, text: [u8], name: Span) -> Size {
   if 4 * @all.count() >= @slots.size { @grow() }
   number = @all.count()
   @all.push(name.of(text))
-  @place(Slot { key: key_of(text, name), number })
+  @place(Slot { tag: tag_of(text, name), number })
   number
 }
 
@@ -105,12 +105,12 @@ fn Names.grow(edit self) {
   old_slots = replace(edit @slots, List.filled(4 * @slots.size, Slot {}))
   @shift -= 2
   for slot in old_slots {
-    if slot.key != 0 { @place(slot) }
+    if slot.tag != 0 { @place(slot) }
   }
 }
 
 inline fn Names.place(edit self, slot: Slot) {
-  var at = @first_slot(slot.key)
-  while @slots[at].key != 0 { at = (at + 1) & (@slots.size - 1) }
+  var at = @first_slot(slot.tag)
+  while @slots[at].tag != 0 { at = (at + 1) & (@slots.size - 1) }
   @slots[at] = slot
 }

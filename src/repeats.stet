@@ -3,7 +3,7 @@
 import parallel
 import sorted/numbers
 import ./deliveries { Deliveries }
-import ./keys { Keys }
+import ./simplifier { Simplifier }
 import ./names
 
 // Hashes are grouped by this many of their top bits, and each group is sorted on its own.
@@ -30,23 +30,23 @@ pub fn has_repeated_name(segments: [Deliveries]) -> Bool {
 }
 
 fn grouped_hashes(kept: Deliveries) -> List<List<u64>> {
-  var groups = List.filled(1 << group_bits, List<u64>()), keys = Keys.new()
+  var groups = List.filled(1 << group_bits, List<u64>()), quick = Simplifier.new()
   for edit group in groups { group.reserve_exact((kept.count() >> group_bits) * 9 / 8) }
   for at in 0..kept.count() {
-    hash = names.hash(keys.of(kept.name(u16(at))))
+    hash = names.hash(quick.decomposed(kept.name(u16(at))))
     groups[Int(hash >> (64 - group_bits))].push(hash)
   }
 
   groups
 }
 
-// Different keys can share a hash, so only the keys themselves can settle it.
+// Different forms can share a hash, so only the forms themselves can settle it.
 fn has_repeat_among(segments: [Deliveries], hashes: Set<u64>) -> Bool {
-  var seen = Set<List<u8>>(), keys = Keys.new()
+  var seen = Set<List<u8>>(), quick = Simplifier.new()
   for kept in segments {
     for at in 0..kept.count() {
-      key = keys.of(kept.name(u16(at)))
-      if hashes.has(names.hash(key)) and not seen.add(copy key) { return true }
+      form = quick.decomposed(kept.name(u16(at)))
+      if hashes.has(names.hash(form)) and not seen.add(copy form) { return true }
     }
   }
 

@@ -10,7 +10,7 @@ import time
 import unicode
 import ./deliveries { Deliveries }
 import ./faults { Action }
-import ./keys { Keys, Serial }
+import ./simplifier { Simplifier, Serial }
 import ./names { Names, Span, margin }
 import ./rows { Block, Cells }
 import ./segment { Refused, Segment }
@@ -39,7 +39,7 @@ pub type Scanner {
   pub readonly first_serial: Serial? = none,
   pub readonly last_serial: Serial = (0, 0),
   pub readonly are_serials_rising: Bool = true,
-  keys: Keys = Keys.new(),
+  simplifier: Simplifier = Simplifier.new(),
   farmers: Names = Names.new(),
   readings: Names = Names.new(),                  // How each of `deliveries.proteins` is written.
   date_bytes: (u64, u16) = (u64.max_value(), 0),  // No UTF-8 matches this first value.
@@ -54,7 +54,7 @@ pub fn Scanner.new(detail: Detail, bytes: Size) -> Scanner {
   var scanner = Scanner { keeps_totals: detail.totals }
   if detail.deliveries is :named(name) and not name.is_empty() {
     scanner.wanted_bits =
-      scanner.keys.serial(names.with_margin(name), Span { start: 0, size: name.size }).1
+      scanner.simplifier.serial(names.with_margin(name), Span { start: 0, size: name.size }).1
   }
 
   if detail.deliveries is :everyone {
@@ -121,7 +121,7 @@ inline fn Scanner.deliver(
 ) fails Refused {
   require_name(text, name)
   require_name(text, farmer)
-  serial = @keys.serial(text, name)
+  serial = @simplifier.serial(text, name)
   if @first_serial is none { @first_serial = serial }
   if serial <= @last_serial { @are_serials_rising = false }
   @last_serial = serial

@@ -1,100 +1,0 @@
-// Works out the keys that say which deliveries look alike, quickly enough for a million of them.
-//
-// A name's key here is that of look_alikes.stet, with each accent as a character of its own.
-// Nothing then combines with a plain byte, so a key can be put together from those of the name's
-// parts.
-import unicode
-import ./look_alikes
-import ./names { Span }
-import ./visible { is_visible_ascii }
-
-// The last 16 bytes of a key, as a number. Tickets are usually numbered in order, and while these
-// keep rising, no two names can look alike.
-pub type Serial = (u64, u64)
-
-pub type Keys {
-  key: List<u8> = [],
-  // The keys of the runs between plain bytes, which are slow to work out but seldom new.
-  runs: Map<List<u8>, Text> = Map(),
-  // What came before the last name's plain ending, such as "Ticket ". The next usually shares it.
-  stem: List<u8> = [],
-  stem_serial: Serial = (0, 0),
-}
-
-pub fn Keys.new() -> Keys { Keys {} }
-
-pub fn Keys.of(edit self, name: [u8]) -> edit [u8] {
-  @key.grow_to(name.size, 0)
-  var at = 0, size = 0
-  while at < name.size {
-    byte = name[at]
-    if byte < 0x80 {
-      @key[size] = byte.lower_ascii()
-      if is_visible_ascii(byte) { size += 1 }
-      at += 1
-    } else {
-      run = name[
-        at..at + (name[at..].find_where(next => is_visible_ascii(next)) else name.size - at)
-      ]
-      run_key = @runs.get_or_insert_by(run, () => slow_key(run))
-      @key.grow_to(size + run_key.size + name.size, 0)
-      @key[size..size + run_key.size].copy_from(run_key)
-      size += run_key.size
-      at += run.size
-    }
-  }
-
-  @key[..size]
-}
-
-fn slow_key(run: [u8]) -> Text {
-  unicode.nfd(look_alikes.key(run.utf8() else panic("names are UTF-8")))
-}
-
-pub inline fn Keys.serial(edit self, text: [u8], name: Span) -> Serial {
-  require name.size > 0
-
-  last = if name.size < 8 {
-    text.load_be64(name.start) >> (64 - 8 * name.size)
-  } else {
-    text.load_be64(name.start + name.size - 8)
-  }
-
-  ending = plain_ending(last)
-  if ending == name.size { return (0, lower_word(last)) }
-
-  stem = name.of(text)[..name.size - ending]
-  if stem != @stem { @set_stem(stem) }
-  if ending == 0 { return @stem_serial }
-  (high, low) = @stem_serial
-  if ending == 8 { return (low, lower_word(last)) }
-  bits = 8 * ending
-  (
-    (high <<% bits) | (low >> (64 - bits)),
-    (low <<% bits) | lower_word(last & ~(u64.max_value() <<% bits)),
-  )
-}
-
-fn Keys.set_stem(edit self, stem: [u8]) {
-  var high: u64 = 0, low: u64 = 0
-  for byte in @of(stem).last_items(16) {
-    (high, low) = ((high <<% 8) | (low >> 56), (low <<% 8) | u64(byte))
-  }
-
-  @stem_serial = (high, low)
-  @stem.clear()
-  @stem.extend(stem)
-}
-
-const ones: u64 = 0x0101_0101_0101_0101
-
-// Counts the plain bytes at the low end of a word.
-inline fn plain_ending(word: u64) -> Int {
-  (((word -% 0x21 * ones) | (word +% ones) | word) & (0x80 * ones)).trailing_zeros() / 8
-}
-
-// Puts a word of ASCII in lower case.
-inline fn lower_word(word: u64) -> u64 {
-  capitals = (word +% (0x80 - 0x41) * ones) & ~(word +% (0x7f - 0x5a) * ones) & (0x80 * ones)
-  word | (capitals >> 2)
-}
