@@ -184,8 +184,8 @@ fn read_once<E: Copy>(
   )
 
   ledger.mixer.end_period()
-  if look_alikes.has_pair(ledger.places.all) { fail Refused {} }
-  if not ledger.are_serials_rising and repeats.has_repeated_name(ledger.deliveries) {
+  if look_alikes.has_alike_places(ledger.places.all) { fail Refused {} }
+  if not ledger.are_serials_rising and repeats.has_alike_deliveries(ledger.deliveries) {
     fail Refused {}
   }
 
@@ -259,7 +259,7 @@ fn Ledger.add_segment(edit self, take scanned: Segment, ids: Ids) fails Refusal 
   claim if fails Refusal(_) { not balances(rows) or intake(rows) > Int.max_value() }
 
   // Rows are merged on the understanding that different numbers are different bins.
-  if has_repeat(ids.bins, @places) { panic("a segment numbers each name once") }
+  if has_bin_twice(ids.bins, @places) { panic("a segment numbers each name once") }
 
   var own = scanned
   own.finish()
@@ -311,7 +311,7 @@ fn Ledger.add_segment(edit self, take scanned: Segment, ids: Ids) fails Refusal 
   @history = proof_only(merged)
 }
 
-fn has_repeat(bins: [PlaceId], known: Places) -> Bool {
+fn has_bin_twice(bins: [PlaceId], known: Places) -> Bool {
   claim if not result {
     every j in 0..bins.size {
       every i in 0..j { known.number(bins[i]) != known.number(bins[j]) }

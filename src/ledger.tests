@@ -26,8 +26,8 @@ test "rows become events, in a period for each day" {
 test "two of a segment's numbers for one bin would be noticed" {
   var known = Places.new()
   (train, north, south) = (known.shipment("T"), known.bin("North"), known.bin("South"))
-  expect train == 0 and not has_repeat([south, north], known)
-  expect has_repeat([north, south, north], known)
+  expect train == 0 and not has_bin_twice([south, north], known)
+  expect has_bin_twice([north, south, north], known)
 }
 
 test "a date can't go backward, even from one segment to the next" {

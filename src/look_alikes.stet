@@ -44,11 +44,11 @@ pub spec fn are_distinct(all: [Place]) -> Bool {
   }
 }
 
-pub fn has_pair(all: [Place]) -> Bool {
+pub fn has_alike_places(all: [Place]) -> Bool {
   claim result == not are_distinct(all)
 
   // A ledger may have a million names, and their hashes nearly always settle it.
-  if not has_repeat(parallel.filled_by(all.size, id => hash_of(all[id], id))) { return false }
+  if not has_equal_hashes(parallel.filled_by(all.size, id => hash_of(all[id], id))) { return false }
 
   var seen = Set<Look>()
   for place in all {
@@ -63,7 +63,7 @@ fn hash_of(place: Place, id: Size) -> u64 {
   names.hash(look.form) ^ u64(Int(look.kind))
 }
 
-fn has_repeat(take hashes: List<u64>) -> Bool {
+fn has_equal_hashes(take hashes: List<u64>) -> Bool {
   claim result == not (old hashes).all_distinct(hash => hash)
 
   numbers.sort_u64s(edit hashes)

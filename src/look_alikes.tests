@@ -18,6 +18,6 @@ test "places that only share a hash don't look alike" {
   sweepings = Place { kind: :sweepings, number: 0, name: "A on 2026-09-01" }
   unnamed = Place { kind: :shipment, number: 0, name: "\u{200b}" }
   expect hash_of(sweepings, 0) == hash_of(unnamed, 1)
-  expect not has_pair([sweepings, unnamed, Place { ..unnamed, kind: :bin }, sweepings])
-  expect has_pair([sweepings, unnamed, Place { ..unnamed, name: "\u{ad}" }])
+  expect not has_alike_places([sweepings, unnamed, Place { ..unnamed, kind: :bin }, sweepings])
+  expect has_alike_places([sweepings, unnamed, Place { ..unnamed, name: "\u{ad}" }])
 }

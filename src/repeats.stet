@@ -9,7 +9,7 @@ import ./names
 // Hashes are grouped by this many of their top bits, and each group is sorted on its own.
 const group_bits = 6
 
-pub fn has_repeated_name(segments: [Deliveries]) -> Bool {
+pub fn has_alike_deliveries(segments: [Deliveries]) -> Bool {
   dealt = parallel.map(segments, kept => grouped_hashes(kept))
   shared = Set.of(
     parallel
@@ -26,7 +26,7 @@ pub fn has_repeated_name(segments: [Deliveries]) -> Bool {
       .flatten()
   )
 
-  not shared.is_empty() and has_repeat_among(segments, shared)
+  not shared.is_empty() and has_alike_among(segments, shared)
 }
 
 fn grouped_hashes(kept: Deliveries) -> List<List<u64>> {
@@ -41,7 +41,7 @@ fn grouped_hashes(kept: Deliveries) -> List<List<u64>> {
 }
 
 // Different forms can share a hash, so only the forms themselves can settle it.
-fn has_repeat_among(segments: [Deliveries], hashes: Set<u64>) -> Bool {
+fn has_alike_among(segments: [Deliveries], hashes: Set<u64>) -> Bool {
   var seen = Set<List<u8>>(), quick = Simplifier.new()
   for kept in segments {
     for at in 0..kept.count() {
