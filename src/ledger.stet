@@ -6,7 +6,6 @@ import time
 import ./deliveries { Deliveries, DeliveryId }
 import ./faults { Invalid }
 import ./history { Spot, Step, balances, delivered, findings, held, intake, overage, shrink }
-import ./simplifier { Serial }
 import ./look_alikes
 import ./merging { Merged }
 import ./mixing { Mixer }
@@ -14,6 +13,7 @@ import ./places { Places }
 import ./repeats
 import ./scanner { Detail, Scanner }
 import ./segment { Entry, Parcel, Refused, Segment, Setting, max_bytes }
+import ./serials { Trend }
 import ./stretch
 import ./weighups { Logbook }
 import ./weights { Event, Kg, ParcelId, PlaceId, Refusal, Weights }
@@ -30,8 +30,7 @@ pub type Ledger {
   pub readonly history: ProofOnly<Merged> = proof_only(Merged {}),
   pub readonly detail: Detail,
   date: time.Date? = none,
-  last_serial: Serial = (0, 0),
-  are_serials_rising: Bool = true,
+  serials: Trend = Trend.new(),
 }
   // Each place weighs what the rows say, one by one, and no row overdraws a bin.
   claim are_weighed(@history.rows, @places, @weights)
@@ -177,15 +176,13 @@ fn read_once<E: Copy>(
     },
     (edit so_far, take scanned) => {
       so_far.add(scanned)
-      if not so_far.are_serials_rising and detail.deliveries is not :everyone {
-        fail NamesNeeded {}
-      }
+      if not so_far.serials.is_rising and detail.deliveries is not :everyone { fail NamesNeeded {} }
     },
   )
 
   ledger.mixer.end_period()
   if look_alikes.has_alike_places(ledger.places.all) { fail Refused {} }
-  if not ledger.are_serials_rising and repeats.has_alike_deliveries(ledger.deliveries) {
+  if not ledger.serials.is_rising and repeats.has_alike_deliveries(ledger.deliveries) {
     fail Refused {}
   }
 
@@ -200,11 +197,7 @@ fn Ledger.add(edit self, take scanned: Scanner) fails Refused {
       and @deliveries[@deliveries.size - 1].first_parcel == old @parcel_count
   }
 
-  if scanned.first_serial is some(first) {
-    @are_serials_rising &= scanned.are_serials_rising and first > @last_serial
-    @last_serial = scanned.last_serial
-  }
-
+  @serials.extend(scanned.serials)
   ids = @add_places(scanned)
   var kept = take scanned.deliveries
   kept.first_parcel = @parcel_count

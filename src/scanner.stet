@@ -10,10 +10,11 @@ import time
 import unicode
 import ./deliveries { Deliveries }
 import ./faults { Action }
-import ./simplifier { Simplifier, Serial }
 import ./names { Names, Span, margin }
 import ./rows { Block, Cells }
 import ./segment { Refused, Segment }
+import ./serials { Serial, Trend }
+import ./simplifier { Simplifier }
 import ./visible { is_visible_ascii }
 import ./weights { Kg, Load }
 
@@ -36,9 +37,7 @@ pub type Scanner {
   pub deliveries: Deliveries = Deliveries.new(),
   pub readonly bins: Names = Names.new(),
   pub readonly shipments: Names = Names.new(),
-  pub readonly first_serial: Serial? = none,
-  pub readonly last_serial: Serial = (0, 0),
-  pub readonly are_serials_rising: Bool = true,
+  pub readonly serials: Trend = Trend.new(),
   simplifier: Simplifier = Simplifier.new(),
   farmers: Names = Names.new(),
   readings: Names = Names.new(),                  // How each of `deliveries.proteins` is written.
@@ -122,9 +121,7 @@ inline fn Scanner.deliver(
   require_name(text, name)
   require_name(text, farmer)
   serial = @simplifier.serial(text, name)
-  if @first_serial is none { @first_serial = serial }
-  if serial <= @last_serial { @are_serials_rising = false }
-  @last_serial = serial
+  @serials.add(serial)
 
   reading = @readings.find(text, protein) else @add_reading(text, protein)
   parcel = @segment.deliver(bin, kg)

@@ -6,11 +6,8 @@
 import unicode
 import ./look_alikes
 import ./names { Span }
+import ./serials { Serial }
 import ./visible { is_visible_ascii }
-
-// The last 16 bytes of a decomposed name, as a number. Tickets are usually numbered in order, and
-// while these keep rising, no two names can look alike.
-pub type Serial = (u64, u64)
 
 pub type Simplifier {
   form: List<u8> = [],
