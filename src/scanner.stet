@@ -43,21 +43,34 @@ pub type Scanner {
   readings: Names = Names.new(),                  // How each of `deliveries.proteins` is written.
   date_bytes: (u64, u16) = (u64.max_value(), 0),  // No UTF-8 matches this first value.
   keeps_totals: Bool,
-  // A delivery is kept if the low word of its serial has these bits under the mask.
-  wanted_bits: u64 = 0,
-  wanted_mask: u64 = u64.max_value(),
+  sieve: Sieve,
 }
+
+// Picks the Wanted deliveries with one test for each row, whichever kind was asked for. It keeps
+// those whose serial's low word has these `bits` under the `mask`.
+data Sieve { mask: u64, bits: u64 }
+
+fn Sieve.of(wanted: Wanted) -> Sieve {
+  match wanted {
+    // An empty mask leaves nothing to differ.
+    :everyone => Sieve { mask: 0, bits: 0 }
+    // This also keeps any other name whose decomposed form ends in the same eight bytes.
+    :named(name) if not name.is_empty() => {
+      var quick = Simplifier.new()
+      (_, low) = quick.serial(names.with_margin(name), Span { start: 0, size: name.size })
+      Sieve { mask: u64.max_value(), bits: low }
+    }
+    // No delivery's low word is 0.
+    :nobody | :named(_) => Sieve { mask: u64.max_value(), bits: 0 }
+  }
+}
+
+inline fn Sieve.keeps(self, serial: Serial) -> Bool { serial.1 & @mask == @bits }
 
 // `bytes` is the size of the segment.
 pub fn Scanner.new(detail: Detail, bytes: Size) -> Scanner {
-  var scanner = Scanner { keeps_totals: detail.totals }
-  if detail.deliveries is :named(name) and not name.is_empty() {
-    scanner.wanted_bits =
-      scanner.simplifier.serial(names.with_margin(name), Span { start: 0, size: name.size }).1
-  }
-
+  var scanner = Scanner { keeps_totals: detail.totals, sieve: Sieve.of(detail.deliveries) }
   if detail.deliveries is :everyone {
-    scanner.wanted_mask = 0
     scanner.deliveries.reserve(bytes.ceil_div(segment.least_delivery_bytes))
   }
 
@@ -127,7 +140,7 @@ inline fn Scanner.deliver(
   parcel = @segment.deliver(bin, kg)
   if @keeps_totals { @segment.add_protein(bin, kg, @deliveries.proteins[reading]) }
 
-  if serial.1 & @wanted_mask == @wanted_bits {
+  if @sieve.keeps(serial) {
     @deliveries.push(
       text,
       name,
@@ -170,13 +183,12 @@ fn Scanner.add_bin(edit self, text: [u8], cell: Span) -> Size fails Refused {
   bin
 }
 
+// Returns the number of a protein reading, and works out its percentage if it's new.
 fn Scanner.add_reading(edit self, text: [u8], cell: Span) -> Size fails Refused {
-  reading = add_name(edit @readings, text, cell)
-  if reading == @deliveries.proteins.size {
-    @deliveries.proteins.push(faults.percentage(@readings.all.text(reading)) else fail Refused {})
-  }
-
-  reading
+  reading = trimmed(text, cell)
+  if @readings.find(text, reading) is some(known) { return known }
+  @deliveries.proteins.push(faults.percentage(text_of(text, reading)) else fail Refused {})
+  @readings.add(text, reading)
 }
 
 // Only trimmed names are added, so a cell that's found needs no trimming.
@@ -186,7 +198,7 @@ inline fn number_in(edit known: Names, text: [u8], cell: Span) -> Size fails Ref
 
 fn add_name(edit known: Names, text: [u8], cell: Span) -> Size fails Refused {
   name = trimmed(text, cell)
-  require_name(text, name)  // A reading passes too, since a percentage has a digit.
+  require_name(text, name)
   known.add(text, name)
 }
 

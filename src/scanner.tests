@@ -1,5 +1,7 @@
 // Holds the quick reader to the plain one, on ledgers in many styles, whole and damaged.
 import sim
+import ./kept
+import ./ledger
 import ./readers { expect_same_as_plain, expect_same_verdict }
 import ./samples { first_row, header }
 import ./segment { max_bytes }
@@ -121,4 +123,18 @@ test "a usual row's id and farmer are trimmed" {
   (id, farmer) =
     each(("{space}D2", "Bo"), ("D1{space}", "Bo"), ("D2", "{space}"), ("D2", "Bo{space}"))
   expect_same_as_plain("{header}{first_row}2026-09-02,deliver,{id},,A,1,{farmer},12.5\n", max_bytes)
+}
+
+fn kept_names(wanted: Wanted) -> List<Text> {
+  rows = ["D1", "D2", "North 2026-017", "South 2026-017"].map(
+    name => "2026-09-02,deliver,{name},,A,1,Bo,9\n"
+  )
+  kept.rows(ledger.parse(header + rows.join(""), Detail { deliveries: wanted })).map(row => row.0)
+}
+
+test "while names rise, only the wanted deliveries are kept, and those that end like them" {
+  expect kept_names(each(:nobody, :named(""), :named("D3"))).is_empty()
+  expect kept_names(:named("D2")) == ["D2"]
+  expect kept_names(:named("South 2026-017")) == ["North 2026-017", "South 2026-017"]
+  expect kept_names(:everyone).size == 4
 }
