@@ -2,7 +2,6 @@
 import sim
 import server/scenarios
 import ./commands { expect_refused, expect_report }
-import ./faults { Invalid }
 import ./kept
 import ./ledger { parse }
 import ./readers { expect_same_as_plain, expect_same_verdict, fault_in, weighed }
@@ -11,6 +10,7 @@ import ./samples { first_row, header, two_bins }
 import ./scanner
 import ./segment { max_bytes }
 import ./spellings
+import ./syntax { Invalid }
 
 test "a train or a farmer can't be nameless" with scenarios {
   (row, complaint) = each(

@@ -1,10 +1,14 @@
-// The ledger's rules, checked plainly, a row at a time. This runs when the quick reader has refused
-// a ledger, to say where and why. The tests hold that reader to it.
+// The plain reader, which checks the ledger's rules a row at a time. It only runs once the quick
+// reader has refused a ledger, to say where and why, and in the tests that hold that reader to it.
+//
+// The checks in this file are its own, and have to stay apart from the quick reader's. The two
+// share only syntax.stet, visible.stet, the plain rule in look_alikes.stet, and Places and Weights.
 import csv
 import time
 import unicode
 import ./look_alikes { Look }
 import ./places { Places }
+import ./syntax { Action, Column, Invalid }
 import ./visible { has_letter_or_digit, looks_blank }
 import ./weights { Event, Kg, Load, ParcelId, PlaceId, Refusal, Weights }
 
@@ -20,8 +24,6 @@ pub type Checked {
 // How a name is first spelled, and on which line.
 data Spelling { name: Text, line: Size }
 
-pub data Invalid { line: Size, message: Text }
-
 pub fn check(bytes: [u8]) -> Checked fails Invalid {
   text = bytes.utf8() else {
     good_lines = bytes.split('\n').list().find_where(line => line.utf8() is none)
@@ -30,9 +32,9 @@ pub fn check(bytes: [u8]) -> Checked fails Invalid {
   }
 
   var reader = csv.reader(text, ','), checked = Checked {}
-  layout = read_header(edit reader)
-  while next_row(edit reader) {
-    if is_blank_row(reader.row) { continue }
+  layout = syntax.read_header(edit reader)
+  while syntax.next_row(edit reader) {
+    if syntax.is_blank_row(reader.row) { continue }
     row = Row { line: reader.line, cells: reader.row, positions: layout.positions }
     if row.cells.size != layout.cell_count {
       fail row.invalid("a row has a different number of cells than the header")
@@ -44,65 +46,12 @@ pub fn check(bytes: [u8]) -> Checked fails Invalid {
   checked
 }
 
-// A spreadsheet saves a blank row as a line of commas, but a person may leave any number of cells.
-pub fn is_blank_row(cells: [Text]) -> Bool { cells.all(cell => looks_blank(cell)) }
-
-const advice = "look for a stray quote"
-const line_break = "a cell has a line break in it; {advice}"
-
-// Reads a row, or returns false if none is left. It has to be one line, or two stray quotes would
-// make one cell of the rows between them.
-pub fn next_row(edit reader: csv.Reader) -> Bool fails Invalid {
-  claim if succeeds and result {
-    every cell in reader.row { not cell.has('\n') and not cell.has('\r') }
-  }
-
-  has_row = reader.next() catch e {
-    // A row that has run past its first line went wrong there, whatever stopped the reader.
-    if e.line > reader.line { fail Invalid { line: reader.line, message: line_break } }
-    hint: Text = if e.kind is :unclosed_quote | :bare_cr { "; {advice}" } else { "" }
-    fail Invalid { line: e.line, message: "{e.kind.message()}{hint}" }
-  }
-
-  if has_row and reader.row.any(cell => cell.bytes.any(byte => byte is '\n' | '\r')) {
-    fail Invalid { line: reader.line, message: line_break }
-  }
-
-  has_row
-}
-
-pub type Column = date | event | id | from | to | kg | farmer | protein
-
 // A cell that an event doesn't use has to be blank, since it suggests that another was meant.
-pub table Action | unused: List<Column> {
-  deliver        | [:from]
-  move           | [:id, :farmer, :protein]
-  ship           | [:to, :farmer, :protein]
-  cleanout       | [:id, :to, :farmer, :protein]
-  weighup        | [:id, :to, :farmer, :protein]
-}
-
-// `positions` says which of a row's `cell_count` cells each Column is in.
-pub data Layout { positions: List<Size>, cell_count: Size }
-
-pub fn Layout.is_usual(self) -> Bool { @cell_count == 8 and @positions.is_sorted() }
-
-// Reads the header as a row, since `csv.named_reader` wouldn't let other columns share a name.
-pub fn read_header(edit reader: csv.Reader) -> Layout fails Invalid {
-  header: [Text] = if next_row(edit reader) { reader.row } else { [] }
-  Layout {
-    positions: Column.all.map(column => position_of(column, header, reader.line)),
-    cell_count: header.size,
-  }
-}
-
-fn position_of(column: Column, header: [Text], line: Size) -> Size {
-  is_wanted = header.map(name => unicode.trim(name) == column.name)
-  if is_wanted.count(it => it) > 1 {
-    fail Invalid { line, message: "the header has the column {column.name} twice" }
-  }
-
-  is_wanted.find(true) else fail Invalid { line, message: "the header has no column {column.name}" }
+table unused_columns(action: Action) -> List<Column> {
+  :deliver              => [:from]
+  :move                 => [:id, :farmer, :protein]
+  :ship                 => [:to, :farmer, :protein]
+  :cleanout or :weighup => [:id, :to, :farmer, :protein]
 }
 
 // `positions` says which cell each Column is in.
@@ -138,7 +87,7 @@ fn Row.date(self) -> time.Date {
 fn Row.action(self) -> Action {
   action = Action.from_name(@cell(:event))
     else fail @invalid("event must be deliver, move, ship, cleanout or weighup")
-  for column in action.unused {
+  for column in unused_columns(action) {
     if not @cell(column).is_empty() {
       fail @invalid("{column.name} must be blank in a {action.name} row")
     }
@@ -157,11 +106,6 @@ fn Row.kg(self) -> Kg {
 }
 
 fn Row.load(self) -> Load { Load.of(@kg()) else fail @invalid("kg must be at least 1") }
-
-pub fn percentage(text: Str) -> F64? {
-  percent = try text.to_float()
-  if 0.0 <= percent <= 100.0 { percent } else { none }
-}
 
 fn Checked.add_row(edit self, row: Row) {
   date = row.date()
@@ -213,7 +157,7 @@ fn Checked.add_delivery(edit self, row: Row) -> ParcelId {
   }
 
   _ = (row.name(:farmer), row.load())
-  if percentage(row.required(:protein)) is none {
+  if syntax.percentage(row.required(:protein)) is none {
     fail row.invalid("protein must be a percentage from 0 to 100")
   }
 

@@ -4,7 +4,7 @@ part proofs/ledger
 import cores
 import time
 import ./deliveries { Deliveries, DeliveryId }
-import ./faults { Invalid }
+import ./faults
 import ./history { Spot, Step, balances, delivered, findings, held, intake, overage, shrink }
 import ./look_alikes
 import ./merging { Merged }
@@ -15,6 +15,7 @@ import ./scanner { Detail, Scanner }
 import ./segment { Entry, Parcel, Refused, Segment, Setting, max_bytes }
 import ./serials { Trend }
 import ./stretch
+import ./syntax { Invalid }
 import ./weighups { Logbook }
 import ./weights { Event, Kg, ParcelId, PlaceId, Refusal, Weights }
 

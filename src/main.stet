@@ -7,12 +7,12 @@ import system
 import unicode
 import unix
 import ./deliveries { DeliveryId }
-import ./faults
 import ./ledger { Ledger }
 import ./listings
 import ./reports
 import ./scanner { Detail }
 import ./segment
+import ./syntax
 import ./weighups { Percent }
 import ./weights { PlaceId }
 
@@ -165,7 +165,7 @@ fn main() -> u8 {
   command = cli.read<Command>("graintrace") catch e { return cli.report(e) }
   report(command) catch e {
     return match e {
-      faults.Invalid(invalid) => complain(1, "line {invalid.line}: {invalid.message}")
+      syntax.Invalid(invalid) => complain(1, "line {invalid.line}: {invalid.message}")
       Unknown(unknown) => complain(2, "the ledger has no {unknown.kind} {unknown.name}")
       cli.Error(misuse) => cli.report(misuse)
       io.Error(reason) => complain(2, "{reason}")

@@ -3,13 +3,13 @@ import sim
 import unicode
 import server/scenarios { CommandResult, run_command }
 import ./commands { expect_refused, with_tool }
-import ./faults { Invalid }
 import ./ledger { parse }
 import ./readers { expect_same_as_plain, fault_in }
 import ./samples { header, two_bins }
 import ./scanner { Detail }
 import ./segment { max_bytes }
 import ./spellings { Name }
+import ./syntax { Invalid }
 
 const write_it_out = "has no letter or digit; write the name out"
 

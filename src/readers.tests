@@ -1,13 +1,14 @@
 // Helpers that read a ledger, and that hold the quick reader to the plain one.
 import csv
 import unicode
-import ./faults { Invalid }
+import ./faults
 import ./kept
 import ./ledger { parse }
 import ./places { Places }
 import ./samples { first_row, header }
 import ./scanner { Detail }
 import ./segment { max_bytes }
+import ./syntax { Invalid }
 import ./visible
 import ./weights { Weights }
 

@@ -1,9 +1,9 @@
 // Cuts a stretch of the CSV file into rows, and each row into cells.
 import csv
 import masks
-import ./faults { Layout }
 import ./names { Span, margin }
 import ./segment { Refused }
+import ./syntax { Layout }
 
 // A row's cells, in the order of Column.
 pub type Cells = [Span; 8]
@@ -13,7 +13,7 @@ pub fn header(text: [u8]) -> (Layout, Size)? fails Refused {
   start = text.skip(if text.starts_with("\u{feff}") { 3 } else { 0 }, line_breaks)
   end = start + (try text[start..].find('\n')) + 1
   var reader = csv.reader(text[..end].utf8() else fail Refused {}, ',')
-  layout = faults.read_header(edit reader) catch _ { fail Refused {} }
+  layout = syntax.read_header(edit reader) catch _ { fail Refused {} }
   (layout, end)
 }
 
@@ -102,8 +102,8 @@ inline fn cut_plain_row(text: [u8], start: Size, edit starts: List<Size>) -> Siz
 fn unquote(row: [u8], layout: Layout, edit unquoted: List<u8>) -> Cells? fails Refused {
   if row == "\n".bytes or row == "\r\n".bytes { return none }
   var reader = csv.reader_with_blank_lines(row.utf8() else fail Refused {}, ',')
-  has_row = faults.next_row(edit reader) catch _ { fail Refused {} }
-  if not has_row or faults.is_blank_row(reader.row) { return none }
+  has_row = syntax.next_row(edit reader) catch _ { fail Refused {} }
+  if not has_row or syntax.is_blank_row(reader.row) { return none }
   if reader.row.size != layout.cell_count { fail Refused {} }
 
   var cells = no_cells

@@ -1,5 +1,5 @@
-// Turns the cells of each row into a segment. It accepts exactly the rows that faults.stet does,
-// but doesn't say what's wrong with the others.
+// The quick reader's checks, which turn the cells of each row into a segment. It accepts exactly
+// the rows that faults.stet does, but doesn't say what's wrong with the others.
 //
 // Each kind of cell has a quick way for how it's nearly always written, and a general way that
 // first trims it.
@@ -9,12 +9,12 @@ import masks
 import time
 import unicode
 import ./deliveries { Deliveries }
-import ./faults { Action }
 import ./names { Names, Span, margin }
 import ./rows { Block, Cells }
 import ./segment { Refused, Segment }
 import ./serials { Serial, Trend }
 import ./simplifier { Simplifier }
+import ./syntax { Action }
 import ./visible { is_visible_ascii }
 import ./weights { Kg, Load }
 
@@ -187,7 +187,7 @@ fn Scanner.add_bin(edit self, text: [u8], cell: Span) -> Size fails Refused {
 fn Scanner.add_reading(edit self, text: [u8], cell: Span) -> Size fails Refused {
   reading = trimmed(text, cell)
   if @readings.find(text, reading) is some(known) { return known }
-  @deliveries.proteins.push(faults.percentage(text_of(text, reading)) else fail Refused {})
+  @deliveries.proteins.push(syntax.percentage(text_of(text, reading)) else fail Refused {})
   @readings.add(text, reading)
 }
 

@@ -1,5 +1,6 @@
 // Holds the quick reader to the plain one, on ledgers in many styles, whole and damaged.
 import sim
+import ./faults
 import ./kept
 import ./ledger
 import ./readers { expect_same_as_plain, expect_same_verdict }

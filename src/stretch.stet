@@ -1,10 +1,10 @@
 // Reads a stretch of the file, through a window that's small enough to stay in the processor's
 // cache. Each function takes the file's size, and `fill`, which copies the part at an offset.
-import ./faults { Layout }
 import ./names { margin }
 import ./rows
 import ./scanner { Detail, Scanner }
 import ./segment { Refused }
+import ./syntax { Layout }
 
 const window_bytes = 64 * 1024
 

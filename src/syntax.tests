@@ -1,9 +1,7 @@
 // The header, other columns, quotes and line breaks.
-import csv
-import unicode
 import server/scenarios { CommandResult, run_command }
 import ./commands { expect_refused, expect_report, with_tool }
-import ./faults { Invalid }
+import ./faults
 import ./kept
 import ./ledger { parse }
 import ./places
@@ -49,7 +47,7 @@ test "other columns change nothing, whatever they're called or hold on one line"
   var rows = csv.rows(text, ','), heading: Text = "note"
   for other in others {
     heading = other.heading else heading
-    if faults.Column.from_name(unicode.trim(heading)) is not none { continue }
+    if Column.from_name(unicode.trim(heading)) is not none { continue }
     at = Int(other.position) % (rows[0].size + 1)
     for n, edit row in rows {
       row.insert(at, if n == 0 { heading } else { other.cell })
@@ -117,7 +115,7 @@ test "a quoted cell may have commas and doubled quotes" with scenarios {
   })
 }
 
-const line_break = "a cell has a line break in it; look for a stray quote"
+const broken_cell = "a cell has a line break in it; look for a stray quote"
 
 test "ditto marks can't swallow a row" with scenarios {
   expect_refused(
@@ -129,7 +127,7 @@ test "ditto marks can't swallow a row" with scenarios {
       2026-09-02,ship,T1,A,,1000,,,
 
       """,
-    "line 3: {line_break}",
+    "line 3: {broken_cell}",
   )
 }
 
@@ -142,7 +140,7 @@ test "the header can't swallow a row" with scenarios {
       2026-09-01,deliver,D2,,A,1000,Brandt,12,
 
       """,
-    "line 2: {line_break}",
+    "line 2: {broken_cell}",
   )
 }
 

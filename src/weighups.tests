@@ -1,12 +1,12 @@
 import server/scenarios { run_command }
 import ./commands { expect_refused, expect_report, printed_cells, with_tool }
-import ./faults { Invalid }
 import ./ledger
 import ./readers { complaint, fault_in }
 import ./replay { Replay }
 import ./samples { first_row, harvest, header }
 import ./scanner
 import ./segment { max_bytes }
+import ./syntax { Invalid }
 
 fn expect_as_replayed(plain: Replay) {
   parsed = ledger.parse(plain.csv, scanner.everything, each(1, 100, segment.max_bytes))
