@@ -33,8 +33,7 @@ pub fn check(bytes: [u8]) -> Checked fails Invalid {
 
   var reader = csv.reader(text, ','), checked = Checked {}
   layout = syntax.read_header(edit reader)
-  while syntax.next_row(edit reader) {
-    if syntax.is_blank_row(reader.row) { continue }
+  while syntax.next_filled_row(edit reader) {
     row = Row { line: reader.line, cells: reader.row, positions: layout.positions }
     if row.cells.size != layout.cell_count {
       fail row.invalid("a row has a different number of cells than the header")

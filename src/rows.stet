@@ -3,7 +3,8 @@ import csv
 import masks
 import ./names { Span, margin }
 import ./segment { Refused }
-import ./syntax { Layout }
+import ./syntax { Column, Layout }
+import ./visible { is_visible_ascii }
 
 // A row's cells, in the order of Column.
 pub type Cells = [Span; 8]
@@ -47,15 +48,15 @@ pub inline fn Block.line_break(self, line: [u8]) -> Int? {
 // `starts` has where each cell of a row starts, and then where another would.
 pub data Scratch { starts: List<Size> = [], unquoted: List<u8> = [] }
 
-// Passes on the line at `at` as a row, and returns where the next one starts. `add` returns false
-// if the row has no date, and then it has to be blank.
+// Passes the line at `at` to `add`, unless it's blank, and returns where the next one starts.
 pub inline fn cut_row(
   text: [u8],
   at: Size,
   layout: Layout,
   edit scratch: Scratch,
-  add: fn([u8], Cells) -> Bool fails Refused,
+  add: fn([u8], Cells) fails Refused,
 ) -> Size fails Refused {
+  // Most rows only have to be cut at their commas. One that might be blank is left to `unquote`.
   if cut_plain_row(text, at, edit scratch.starts) is some(next)
       and scratch.starts.size == layout.cell_count + 1 {
     var cells = no_cells
@@ -64,13 +65,15 @@ pub inline fn cut_row(
       cells[column] = Span { start, size: scratch.starts[layout.positions[column] + 1] - 1 - start }
     }
 
-    if add(text, cells) { return next }
+    if cells[Int(Column.date)].of(text).any(byte => is_visible_ascii(byte)) {
+      add(text, cells)
+      return next
+    }
   }
 
   next = at + (text[at..].find('\n') else panic("a window has whole lines")) + 1
-  if unquote(text[at..next], layout, edit scratch.unquoted) is some(cells)
-      and not add(scratch.unquoted, cells) {
-    fail Refused {}
+  if unquote(text[at..next], layout, edit scratch.unquoted) is some(cells) {
+    add(scratch.unquoted, cells)
   }
 
   next
@@ -100,10 +103,11 @@ inline fn cut_plain_row(text: [u8], start: Size, edit starts: List<Size>) -> Siz
 
 // Reads any row, and puts its cells in `unquoted`. Returns none if it's blank.
 fn unquote(row: [u8], layout: Layout, edit unquoted: List<u8>) -> Cells? fails Refused {
+  // An empty line isn't worth setting up a reader for.
   if row == "\n".bytes or row == "\r\n".bytes { return none }
   var reader = csv.reader_with_blank_lines(row.utf8() else fail Refused {}, ',')
-  has_row = syntax.next_row(edit reader) catch _ { fail Refused {} }
-  if not has_row or syntax.is_blank_row(reader.row) { return none }
+  has_row = syntax.next_filled_row(edit reader) catch _ { fail Refused {} }
+  if not has_row { return none }
   if reader.row.size != layout.cell_count { fail Refused {} }
 
   var cells = no_cells

@@ -82,20 +82,17 @@ pub fn Scanner.finish(edit self) {
   @deliveries.farmers = replace(edit @farmers, Names.new()).all
 }
 
-// Returns false, and adds nothing, if the row has no date.
-pub inline fn Scanner.add_row(edit self, text: [u8], cells: Cells) -> Bool fails Refused {
+pub inline fn Scanner.add_row(edit self, text: [u8], cells: Cells) fails Refused {
   [date, event, id, from, to, kg, farmer, protein] = cells
   is_same_day = date.size == 10 and date_bytes(text, date.start) == @date_bytes
-  if not is_same_day {
-    if not @read_date(text, date) { return false }
-  }
+  if not is_same_day { @read_date(text, date) }
 
   match action(text, event) {
     :deliver => {
       require_blank(text, from)
       (name, owner) = (trimmed(text, id), trimmed(text, farmer))
       @deliver(text, name, @bin(text, to), load(text, kg), owner, protein)
-      return true
+      return
     }
     :ship => {
       require_blank(text, to)
@@ -119,7 +116,6 @@ pub inline fn Scanner.add_row(edit self, text: [u8], cells: Cells) -> Bool fails
 
   require_blank(text, farmer)
   require_blank(text, protein)
-  true
 }
 
 inline fn Scanner.deliver(
@@ -156,13 +152,11 @@ inline fn date_bytes(text: [u8], start: Int) -> (u64, u16) {
   (text.load_le64(start), text.load_le16(start + 8))
 }
 
-// Returns false if the cell isn't a date. It's for rows.stet to say whether the row is blank.
-fn Scanner.read_date(edit self, text: [u8], cell: Span) -> Bool {
+fn Scanner.read_date(edit self, text: [u8], cell: Span) fails Refused {
   date = trimmed(text, cell)
-  day = time.Date.parse(date.of(text)) else return false
+  day = time.Date.parse(date.of(text)) else fail Refused {}
   if date_bytes(text, date.start) != @date_bytes { @segment.start_day(day) }
   @date_bytes = date_bytes(text, date.start)
-  true
 }
 
 inline fn action(text: [u8], cell: Span) -> Action fails Refused {

@@ -34,15 +34,26 @@ fn position_of(column: Column, header: [Text], line: Size) -> Size {
   is_wanted.find(true) else fail Invalid { line, message: "the header has no column {column.name}" }
 }
 
-// A spreadsheet saves a blank row as a line of commas, but a person may leave any number of cells.
-pub fn is_blank_row(cells: [Text]) -> Bool { cells.all(cell => looks_blank(cell)) }
+// Reads the next row that isn't blank, or returns false if none is left. A spreadsheet saves a
+// blank row as a line of commas, but a person may leave any number of cells.
+pub fn next_filled_row(edit reader: csv.Reader) -> Bool fails Invalid {
+  claim if succeeds and result {
+    every cell in reader.row { not cell.has('\n') and not cell.has('\r') }
+  }
+
+  while next_row(edit reader) {
+    if not reader.row.all(cell => looks_blank(cell)) { return true }
+  }
+
+  false
+}
 
 const advice = "look for a stray quote"
 const line_break = "a cell has a line break in it; {advice}"
 
 // Reads a row, or returns false if none is left. It has to be one line, or two stray quotes would
 // make one cell of the rows between them.
-pub fn next_row(edit reader: csv.Reader) -> Bool fails Invalid {
+fn next_row(edit reader: csv.Reader) -> Bool fails Invalid {
   claim if succeeds and result {
     every cell in reader.row { not cell.has('\n') and not cell.has('\r') }
   }
