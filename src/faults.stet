@@ -106,6 +106,11 @@ fn Row.kg(self) -> Kg {
 
 fn Row.load(self) -> Load { Load.of(@kg()) else fail @invalid("kg must be at least 1") }
 
+fn Row.protein(self) -> F64 {
+  syntax.percentage(@required(:protein))
+    else fail @invalid("protein must be a percentage from 0 to 100")
+}
+
 fn Checked.add_row(edit self, row: Row) {
   date = row.date()
   if @date is some(last) and date < last {
@@ -136,7 +141,15 @@ fn Row.respelled(self, kind: Str, name: Str, earlier: Spelling) -> Invalid {
 // Returns the row's event, and adds any delivery or place that's new in it.
 fn Checked.read_event(edit self, row: Row) -> Event {
   match row.action() {
-    :deliver => :deliver(@add_delivery(row), @places.bin(row.name(:to)), row.load())
+    :deliver => {
+      // The event has no use for a farmer or protein, but they have to be sound. The order of these
+      // lines decides which of a row's faults is reported.
+      parcel = @add_delivery(row)
+      _ = row.name(:farmer)
+      kg = row.load()
+      _ = row.protein()
+      :deliver(parcel, @places.bin(row.name(:to)), kg)
+    }
     :move => :transfer(@places.bin(row.name(:from)), @places.bin(row.name(:to)), row.load())
     :ship => :transfer(@places.bin(row.name(:from)), @places.shipment(row.name(:id)), row.load())
     :cleanout => {
@@ -153,11 +166,6 @@ fn Checked.add_delivery(edit self, row: Row) -> ParcelId {
       is some(earlier) {
     if earlier.name == name { fail row.invalid("there's already a delivery {name}") }
     fail row.respelled("delivery", name, earlier)
-  }
-
-  _ = (row.name(:farmer), row.load())
-  if syntax.percentage(row.required(:protein)) is none {
-    fail row.invalid("protein must be a percentage from 0 to 100")
   }
 
   @deliveries.size - 1

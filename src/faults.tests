@@ -114,3 +114,11 @@ test "a delivery's weight is faulted before its protein" with scenarios {
     "line 3: kg must be at least 1",
   )
 }
+
+test "a delivery's faults are reported in the order id, farmer, kg, protein, bin" {
+  expect complaint("2026-09-02,deliver,D1,,,0,,wet") == "there's already a delivery D1"
+  expect complaint("2026-09-02,deliver,D2,,,0,,wet") == "farmer can't be blank"
+  expect complaint("2026-09-02,deliver,D2,,,0,Bo,wet") == "kg must be at least 1"
+  expect complaint("2026-09-02,deliver,D2,,,1,Bo,wet").starts_with("protein must be")
+  expect complaint("2026-09-02,deliver,D2,,,1,Bo,9") == "to can't be blank"
+}
