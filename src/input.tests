@@ -1,5 +1,4 @@
 // Saves over the ledger while a command is reading it.
-import file_details
 import sim
 import tasks
 import server/scenarios { CommandResult, run_command }

@@ -1,17 +1,14 @@
-// The command line. This is the only module that reads or prints anything.
+// The command line. This is the only module that prints, and input.stet is the only one that reads.
 import cli
-import cores
-import file_details
 import io
 import system
 import unicode
-import unix
 import ./deliveries { DeliveryId }
+import ./input { read_ledger }
 import ./ledger { Ledger }
 import ./listings
 import ./reports
 import ./scanner { Detail }
-import ./segment
 import ./syntax
 import ./weighups { Percent }
 import ./weights { PlaceId }
@@ -50,63 +47,6 @@ Command is cli.Cli
 Output is cli.Cli
 Explain is cli.Cli { at_least as "--at-least N" }
 Weighups is cli.Cli { over as "--over PERCENT" }
-
-// A regular file is read a piece at a time, on all cores. Anything else has to be read whole.
-fn read_ledger(name: cli.FileOrDash, detail: Detail) -> Ledger {
-  if name.path() is some(path) {
-    reader = io.reader(path)
-    if reader.size() is none { return ledger.parse(reader.read_all(), detail) }
-    return read_file(io.open(path), detail)
-  }
-
-  file = io.open_stdin() else return ledger.parse(read_stdin(), detail)
-  read_file(file, detail)
-}
-
-// What tells one version of a file from the next. `File.fail_if_changed` leaves out `changed`, so
-// it would miss a save that puts the time back, as `cp -p` does.
-data Stamp { size: Int, modified: system.FileTime, changed: system.FileTime }
-
-// Only a regular file has one.
-fn stamp_of(file: unix.Metadata) -> Stamp? {
-  if file.kind is not :file { return none }
-  Stamp { size: file.size, modified: file.modified, changed: file.changed }
-}
-
-// A file has to be read in order too, if it's open for writing or some of it has been read.
-fn read_stdin() -> List<u8> {
-  stamp = stdin_stamp()
-  bytes = io.read_stdin()
-  if stdin_stamp() != stamp { fail io.error("/dev/stdin", :busy) }
-  bytes
-}
-
-fn stdin_stamp() -> Stamp? {
-  stamp_of(try file_details.metadata("/dev/stdin", follow: true))
-}
-
-fn require_unchanged(file: io.File, stamp: Stamp?) {
-  if stamp_of(file_details.metadata_of(file)) != stamp { fail file.error(:busy) }
-}
-
-// Sorting reads the deliveries at random, which is quicker in huge pages. They'd only slow down a
-// small ledger.
-const huge_pages_from = 16 << 20
-
-fn read_file(file: io.File, detail: Detail) -> Ledger {
-  stamp = stamp_of(file_details.metadata_of(file))
-  if detail.deliveries is :everyone and file.size() >= huge_pages_from { cores.use_huge_pages() }
-  records = ledger.read(file.size(), detail, segment.max_bytes, (at, edit into) => {
-    if file.read_at(at, edit into) < into.size { fail file.error(:busy) }  // It has been cut short.
-  }) catch segment.Refused(_) {
-    bytes = file.reader().read_all()
-    require_unchanged(file, stamp)  // A mix of two versions may have a fault that neither has.
-    return ledger.parse(bytes, detail)
-  }
-
-  require_unchanged(file, stamp)
-  records
-}
 
 // An unknown name is an error, so that a typo can't pass for a clean result.
 data Unknown { kind: Text, name: Text }
