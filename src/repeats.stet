@@ -3,8 +3,8 @@
 import parallel
 import sorted/numbers
 import ./deliveries { Deliveries }
-import ./simplifier { Simplifier }
 import ./names
+import ./simplifier { Simplifier }
 
 // Hashes are grouped by this many of their top bits, and each group is sorted on its own.
 const group_bits = 6
